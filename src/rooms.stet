@@ -1,8 +1,9 @@
 // The custodian's list of rooms.
 import calls
 import unicode
-import server/backend { Staff, Tx, User }
+import server/backend { Tx, User }
 import ./records { Area, Name, Room }
+import ./roles { Custodian }
 import ./state { State }
 
 pub data ListedRoom { key id: Text, name: Name, area: Area, is_open: Bool }
@@ -16,7 +17,7 @@ export query list(user: User, db: State) -> List<ListedRoom> {
 }
 
 // Adds all of the rooms, or none of them.
-export mutation add(_: Staff, edit db: State, edit tx: Tx, names: List<Name>, area: Area) {
+export mutation add(_: Custodian, edit db: State, edit tx: Tx, names: List<Name>, area: Area) {
   if names.is_empty() {
     fail calls.invalid("Enter at least one room.", field: "names")
   }

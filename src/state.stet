@@ -29,16 +29,15 @@ pub const store_options: saved_state.Options = saved_state.Options {
   members: members.Options {
     token_transport: :cookie,
     names: :confirmed_emails,
-    // So that an admin who leaves can be removed by another. Any admin can then demote or disable
-    // the rest, so say that in your README.
-    top_role: Role.admin.rank(),
+    // This lets one custodian remove another who has left.
+    top_role: Role.custodian.rank(),
   },
 }
 
 pub State is saved_state.Stored {
   keeps_members = true
   keeps_jobs = true
-  staff_role = Role.staff.rank()  // The lowest rank for an export that takes `Staff`.
+  staff_role = Role.custodian.rank()  // The rank for an export that takes `Custodian`.
 
   // This runs after every change, whichever mutation, job or sign-up made it. If a rule is broken,
   // nothing is saved. To add a rule, copy one of these, and test it in state.tests.
@@ -48,14 +47,14 @@ pub State is saved_state.Stored {
 
     only_own_name = names.all_changes(before.names, (member_id, _, _) => member_id == tx.user_id)
     tx.guard_rule(
-      "only staff can set someone else's name",
-      only_own_name or tx.role >= Role.staff.rank(),
+      "only a custodian can set someone else's name",
+      only_own_name or tx.role >= Role.custodian.rank(),
     )
 
     rooms_are_untouched = rooms.all_changes(before.rooms, (_, _, _) => false)
     kept_rooms = tx.keeps_rule(
       "only a custodian changes the rooms",
-      tx.role >= Role.staff.rank() or rooms_are_untouched,
+      tx.role >= Role.custodian.rank() or rooms_are_untouched,
     )
     proved require kept_rooms
   }

@@ -12,14 +12,14 @@ fn is_allowed(user_id: Str, role: Int = 0, make_edit: fn(edit State)) -> Bool {
   tx.broken_rule is none  // It's an Error, whose text() is the rule's message, or else its name.
 }
 
-test "only staff can set someone else's name" {
+test "only a custodian can set someone else's name" {
   expect is_allowed("ann", current => current.names.put("ann", "Ann"))
   expect not is_allowed("bo", current => current.names.put("ann", "Ann"))
-  expect is_allowed("bo", Role.staff.rank(), current => current.names.put("ann", "Ann"))
+  expect is_allowed("bo", Role.custodian.rank(), current => current.names.put("ann", "Ann"))
 }
 
 test "only a custodian changes the rooms" {
   (id, hall) = (each("gym", "new"), Room { name: "Hall", area: "" })
-  expect is_allowed("cus", Role.staff.rank(), current => current.rooms.put(id, hall))
+  expect is_allowed("cus", Role.custodian.rank(), current => current.rooms.put(id, hall))
   expect not is_allowed("ann", current => current.rooms.put(id, hall))
 }
