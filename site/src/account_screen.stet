@@ -1,17 +1,15 @@
 // A user's own account.
 import ../../src/account
-import ./layout { Field, Layout }
+import ./layout { Field, Shell }
 
-view AccountScreen() at "/account" in Layout {
-  live is_custodian = await Server.account.is_custodian()
+view AccountScreen() at "/account" in Shell {
+  live name = await Server.account.my_name()
   var is_changed = false
 
   <title>"Your account"</title>
-  <nav class="row">
-    <a href="/">"Back"</a>
-    if @is_custodian { <a href="/people">"People"</a> }
-  </nav>
-  <h1>"Your account"</h1>
+  <header>
+    <hgroup><h1>"Your account"</h1><p>"Your reports are signed “{@name}”."</p></hgroup>
+  </header>
   <form
     class="card"
     on.submit={
