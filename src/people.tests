@@ -21,8 +21,8 @@ fn id_of(custodian: TestClient, name: Str) -> Text {
 
 test "a custodian invites another, demotes them, and disables them" with scenarios, test_tabs {
   play(() => {
-    (office, since) = (signed_in("admin").open_tab("/account"), checkpoint())
-    office.click("People")
+    (office, since) = (signed_in("admin").open_tab("/setup/people"), checkpoint())
+    office.click("Invite someone")
     office.type("Their name", "ann")
     office.type("Their email", "ann@example.com")
     office.type("Their role", "custodian")
@@ -31,9 +31,11 @@ test "a custodian invites another, demotes them, and disables them" with scenari
 
     ann = signed_in("ann")
     expect ann.send(Server.people.list()).size == 2
-    office.click("Make ann@example.com staff")
+    office.click("Change ann@example.com")
+    office.click("Make staff")
     expect ann.send(Server.people.list()) fails e and e.kind is :forbidden
-    office.click("Disable ann@example.com")
+    office.click("Change ann@example.com")
+    office.click("Disable")
     expect ann.send(Server.people.list()) fails e and e.kind is :signed_out
   })
 }

@@ -4,9 +4,9 @@ import calls { CallError }
 import site
 import ./layout { Doorstep, Layout }
 import ./account_screen
-import ./people_screen
 import ./reset_screens
 import ./rooms_screen
+import ./setup/people_tab
 import ./sign_in { SignInForm }
 
 // The page's settings, which an ordinary app leaves as they are.

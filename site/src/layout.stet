@@ -35,9 +35,9 @@ pub view Shell(children: view()) in Layout {
     <header>
       <Brand/>
       <nav>
-        <NavLink section="" icon={icons.door_open} label="Rooms"/>
+        <NavLink section="" href="/" icon={icons.door_open} label="Rooms"/>
         if @is_custodian {
-          <NavLink section="people" icon={icons.settings} label="People"/>
+          <NavLink section="setup" href="/setup/people" icon={icons.settings} label="Setup"/>
         }
       </nav>
       <div class="row account">
@@ -69,8 +69,8 @@ view Brand() {
   </a>
 }
 
-view NavLink(section: Str, icon: icons.Drawing, label: Str) {
-  <a href="/{section}" aria-current={if current_section() == section { "page" }}>
+view NavLink(section: Str, icon: icons.Drawing, label: Str, ...a) {
+  <a aria-current={if current_section() == section { "page" }} ...>
     <Icon name={icon}/>
     {label}
   </a>

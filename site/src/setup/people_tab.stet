@@ -1,0 +1,85 @@
+// The custodian's list of accounts.
+import icons { Icon }
+import extra/data_table { DataTable }
+import widgets/menus { Menu, MenuItem }
+import /src/people { Person }
+import /src/roles { Role }
+import ../forms { FormButtons, FormDialog }
+import ../layout { Field }
+import ./frame { Setup }
+
+view PeopleTab() at "/setup/people" in Setup {
+  live everyone = await Server.people.list()
+  live columns = [
+    data_table.column("name", "Name"),
+    data_table.column("email", "Email"),
+    data_table.column("role", "Role"),
+    data_table.actions_column("Actions"),
+  ]
+  live table = data_table.table(@everyone, person => person.id, @columns, default_sort: "name")
+  var is_inviting = false
+
+  <title>"People"</title>
+  <DataTable table={@table} label="Accounts">
+    view buttons() {
+      <button class="primary" on.click={@is_inviting = true}>
+        <Icon name={icons.plus}/>"Invite someone"
+      </button>
+    }
+    view cell(person, field) {
+      match field {
+        "role" => <Standing person={person}/>
+        "actions" => if person.may_change { <PersonMenu person={person}/> }
+        else => "{@table.cell_text(person, field)}"
+      }
+    }
+  </DataTable>
+  if @is_inviting { <InvitationForm on.close={@is_inviting = false}/> }
+}
+
+view Standing(person: Person) {
+  <span class="row">
+    {person.role.name}
+    if person.is_invited { <span class="badge">"Invited"</span> }
+    if person.is_disabled { <span class="badge danger">"Disabled"</span> }
+  </span>
+}
+
+view PersonMenu(person: Person) {
+  <Menu class="ghost icon" aria-label="Change {person.email}">
+    view label() { <Icon name={icons.ellipsis}/> }
+    for role in Role.all.filter(it => it != person.role) key role {
+      <MenuItem on.click={await Server.people.set_role(person.id, role)}>
+        "Make {role.name}"
+      </MenuItem>
+    }
+    <MenuItem on.click={await Server.people.set_disabled(person.id, not person.is_disabled)}>
+      if person.is_disabled { "Enable" } else { "Disable" }
+    </MenuItem>
+    if person.is_invited {
+      <MenuItem on.click={await Server.people.withdraw(person.id)}>"Withdraw invitation"</MenuItem>
+    }
+  </Menu>
+}
+
+view InvitationForm(on.close) {
+  <FormDialog title="New invitation" on.close={on.close()}>
+    <form
+      on.submit={
+        await Server.people.invite(form)
+        on.close()
+      }
+    >
+      <Field label="Their name" name="name" required autocomplete="off"/>
+      <Field label="Their email" name="email" type="email" required autocomplete="off"/>
+      <label>
+        "Their role"
+        <select name="role">
+          for role in Role.all key role { <option value={role}>{role.name}</option> }
+        </select>
+      </label>
+      <p class="muted">"A custodian can demote or disable any other, including you."</p>
+      <FormButtons submit="Invite" on.cancel={on.close()}/>
+    </form>
+  </FormDialog>
+}
