@@ -12,7 +12,6 @@ test "each route keeps users apart" with scenarios {
   access_test.run(play, set_up_users, [
     :shared("/_calls/account/join"),
     :shared("/_calls/reset/*"),
-    :shared("/_calls/rooms/list"),
   ])
 }
 
@@ -41,7 +40,7 @@ fn set_up_users(name: Str) -> Customer {
   Customer {
     people: [user],
     staff: [copy admin],  // They may see every user's data.
-    staff_only: ["/_calls/people/*", "/_calls/rooms/add"],
+    staff_only: ["/_calls/people/*", "/_calls/rooms/*"],
     refused: [(signed_out, "/_calls/account/my_name")],
     leavers: [(leaver, admin.new_call(Server.people.set_disabled(leaver_id, true)))],
   }

@@ -1,19 +1,23 @@
 // The custodian's list of rooms.
-import calls
+import calls { Edit }
+import fields
 import unicode
-import server/backend { Tx, User }
+import server/backend { Tx }
 import ./records { Area, Name, Room }
 import ./roles { Custodian }
 import ./state { State }
 
-pub data ListedRoom { key id: Text, name: Name, area: Area, is_open: Bool }
+pub data RoomDetails { name: Name, area: Area }
+pub data ListedRoom { key id: Text, details: RoomDetails, is_open: Bool }
 
-pub fn ListedRoom.new(id: Str, room: Room) -> ListedRoom {
-  ListedRoom { id, name: room.name, area: room.area, is_open: room.is_open }
-}
+pub RoomDetails is fields.Fields
+pub ListedRoom is fields.Fields
 
-export query list(user: User, db: State) -> List<ListedRoom> {
-  db.all_rooms(user).map(((id, room)) => ListedRoom(id, room))
+fn RoomDetails.new(room: Room) -> RoomDetails { RoomDetails { name: room.name, area: room.area } }
+
+export query list(_: Custodian, db: State) -> List<ListedRoom> {
+  db.all_rooms()
+    .map(((id, room)) => ListedRoom { id, details: RoomDetails(room), is_open: room.is_open })
 }
 
 // Adds all of the rooms, or none of them.
@@ -27,6 +31,24 @@ export mutation add(_: Custodian, edit db: State, edit tx: Tx, names: List<Name>
     check_name_is_free(db, id, name)
     db.rooms.insert(id, Room { name, area })
   }
+}
+
+export mutation update(
+  _: Custodian,
+  edit db: State,
+  id: Text,
+  change: Edit<RoomDetails>,
+) -> RoomDetails {
+  saved = db.room(id)
+  details = change.over(RoomDetails(saved))
+  check_name_is_free(db, id, details.name)
+  db.rooms.put(id, Room { ..saved, name: details.name, area: details.area })
+  details
+}
+
+export mutation set_open(_: Custodian, edit db: State, id: Text, is_open: Bool) {
+  saved = db.room(id)
+  db.rooms.put(id, Room { ..saved, is_open })
 }
 
 fn check_name_is_free(db: State, id: Str, name: Str) {

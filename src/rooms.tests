@@ -5,10 +5,15 @@ import ./main { play }
 
 test "rooms are listed area by area, with their numbers in order" with scenarios, test_tabs {
   play(() => {
-    custodian = signed_in("admin")
-    custodian.send(Server.rooms.add(["Room 10", "Room 9"], "Upstairs"))
-    custodian.send(Server.rooms.add(["Store"], "Basement"))
-    expect joined("ann").open_tab("/").texts(css("li")) == ["Store", "Room 9", "Room 10"]
+    tab = signed_in("admin").open_tab("/setup/rooms")
+    for (names, area) in [("Room 10\nRoom 9\n", "Upstairs"), ("Store\n", "Basement")] {
+      tab.click("Add rooms")
+      tab.paste("Names", names)
+      tab.type("Floor or wing", area)
+      tab.click("Add")
+    }
+
+    expect tab.texts(css("tbody tr > :first-child")) == ["Store", "Room 9", "Room 10"]
   })
 }
 
@@ -18,6 +23,36 @@ test "if one name is taken, none of the rooms is added" with scenarios {
     custodian.send(Server.rooms.add(["Gym"], ""))
     expect custodian.send(Server.rooms.add(["Hall", " gym "], "")) fails e
       and e.message == "There's already a room called Gym."
+    expect custodian.send(Server.rooms.add(["Hall", "hall"], "")) fails e and e.kind is :invalid
     expect custodian.send(Server.rooms.list()).size == 1
+  })
+}
+
+test "a room is renamed, though not to another's name, and closed and reopened"
+    with scenarios, test_tabs {
+  play(() => {
+    custodian = signed_in("admin")
+    custodian.send(Server.rooms.add(["Gym", "Hall"], ""))
+    tab = custodian.open_tab("/setup/rooms")
+    tab.click("Change Gym")
+    tab.click("Edit")
+    tab.type("Name", "HALL")
+    tab.click("Save")
+    expect tab.is_visible("There's already a room called Hall.")
+    tab.type("Name", "Big gym")
+    tab.click("Save")
+
+    tab.click("Change Big gym")
+    tab.click("Close the room")
+    expect tab.texts(css("tbody tr > :nth-child(3)")) == ["Closed", "Open"]
+    tab.click("Change Big gym")
+    tab.click("Reopen the room")
+    expect tab.texts(css("tbody tr > :nth-child(3)")) == ["Open", "Open"]
+  })
+}
+
+test "staff don't get the setup screen" with scenarios, test_tabs {
+  play(() => {
+    expect not joined("ann").open_tab("/setup/rooms").is_visible("Add rooms")
   })
 }

@@ -2,8 +2,8 @@
 // synced to a log on disk before the reply is sent.
 part access
 
+import calls
 import extra/text_order
-import server/backend { User }
 import server/members
 import server/saved_state
 import server/store
@@ -57,5 +57,9 @@ pub State is saved_state.Stored {
       tx.role >= Role.custodian.rank() or rooms_are_untouched,
     )
     proved require kept_rooms
+
+    rooms_stay = rooms.all_changes(before.rooms, (_, _, room) => room is not none)
+    kept_rooms_stay = tx.keeps_rule("no room is deleted", rooms_stay)
+    proved require kept_rooms_stay
   }
 }

@@ -23,3 +23,7 @@ test "only a custodian changes the rooms" {
   expect is_allowed("cus", Role.custodian.rank(), current => current.rooms.put(id, hall))
   expect not is_allowed("ann", current => current.rooms.put(id, hall))
 }
+
+test "no room is deleted" {
+  expect not is_allowed("cus", Role.custodian.rank(), current => current.rooms.remove("gym"))
+}

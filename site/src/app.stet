@@ -5,8 +5,9 @@ import site
 import ./layout { Doorstep, Layout }
 import ./account_screen
 import ./reset_screens
-import ./rooms_screen
+import ./finder_screen
 import ./setup/people_tab
+import ./setup/rooms_tab
 import ./sign_in { SignInForm }
 
 // The page's settings, which an ordinary app leaves as they are.

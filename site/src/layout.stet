@@ -35,7 +35,7 @@ pub view Shell(children: view()) in Layout {
     <header>
       <Brand/>
       <nav>
-        <NavLink section="" href="/" icon={icons.door_open} label="Rooms"/>
+        <NavLink section="" href="/" icon={icons.search} label="Find"/>
         if @is_custodian {
           <NavLink section="setup" href="/setup/people" icon={icons.settings} label="Setup"/>
         }

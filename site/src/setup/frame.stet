@@ -4,6 +4,7 @@ import widgets/tabs
 import ../layout { Shell }
 
 table Tab | label: Str {
+  rooms   | "Rooms"
   people  | "People"
 }
 
