@@ -1,7 +1,7 @@
 // Who may see and do what. Queries and mutations get their rows from these functions.
 part of state
 
-// ## Rooms
+// ## Rooms and things
 // Everyone who is signed in may read these, and an export that changes one takes a Custodian.
 
 // Every room with its id, area by area, with "Room 9" before "Room 10".
@@ -13,4 +13,15 @@ pub fn State.all_rooms(self) -> List<(Text, Room)> {
 
 pub fn State.room(self, id: Str) -> Room {
   @rooms.get(id) else fail calls.not_found("There's no such room.")
+}
+
+// Every thing with its id, in order of their names.
+pub fn State.all_things(self) -> List<(Text, Thing)> {
+  var things = @things.all().to_list()
+  text_order.sort_by(edit things, ((_, thing)) => thing.name)
+  things
+}
+
+pub fn State.thing(self, id: Str) -> Thing {
+  @things.get(id) else fail calls.not_found("There's no such thing.")
 }

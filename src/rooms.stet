@@ -48,6 +48,11 @@ export mutation update(
 
 export mutation set_open(_: Custodian, edit db: State, id: Text, is_open: Bool) {
   saved = db.room(id)
+  if not is_open and db.things.count_by(it => it.kept_in, id) > 0 {
+    resident = db.things.all_with_key(it => it.kept_in, id).values()[0].name
+    fail calls.invalid("{resident} is kept in {saved.name}. Give it another home first.")
+  }
+
   db.rooms.put(id, Room { ..saved, is_open })
 }
 

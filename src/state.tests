@@ -1,11 +1,23 @@
 // These tests break each rule in `State.rules` on purpose. The mutations never do, so nothing else
 // would notice if a rule were weakened or removed. The same works for a rule that you add.
 
-// Returns whether the rules let `user_id` make this edit, starting from a State in which the school
-// has one room.
+const custodian = Role.custodian.rank()
+
+fn ladder_in(home_id: Str) -> Thing {
+  Thing { name: "Ladder", kind: :ladder, description: "", home_id }
+}
+
+// The ladder is kept in the gym, and the attic is closed.
+fn sample_state() -> State {
+  var sample = State {}
+  sample.rooms.insert("gym", Room { name: "Gym", area: "" })
+  sample.rooms.insert("attic", Room { name: "Attic", area: "", is_open: false })
+  sample.things.insert("ladder", ladder_in("gym"))
+  sample
+}
+
 fn is_allowed(user_id: Str, role: Int = 0, make_edit: fn(edit State)) -> Bool {
-  var before = State {}
-  before.rooms.insert("gym", Room { name: "Gym", area: "" })
+  before = sample_state()
   var after = copy before, tx = saved_state.fake_tx(user_id, Moment.epoch(), role)
   make_edit(edit after)
   saved_state.run_rules(before, after, edit tx)
@@ -15,15 +27,30 @@ fn is_allowed(user_id: Str, role: Int = 0, make_edit: fn(edit State)) -> Bool {
 test "only a custodian can set someone else's name" {
   expect is_allowed("ann", current => current.names.put("ann", "Ann"))
   expect not is_allowed("bo", current => current.names.put("ann", "Ann"))
-  expect is_allowed("bo", Role.custodian.rank(), current => current.names.put("ann", "Ann"))
+  expect is_allowed("bo", custodian, current => current.names.put("ann", "Ann"))
 }
 
 test "only a custodian changes the rooms" {
   (id, hall) = (each("gym", "new"), Room { name: "Hall", area: "" })
-  expect is_allowed("cus", Role.custodian.rank(), current => current.rooms.put(id, hall))
+  expect is_allowed("cus", custodian, current => current.rooms.put(id, hall))
   expect not is_allowed("ann", current => current.rooms.put(id, hall))
 }
 
-test "no room is deleted" {
-  expect not is_allowed("cus", Role.custodian.rank(), current => current.rooms.remove("gym"))
+test "only a custodian changes the things" {
+  (id, steps) = (each("ladder", "new"), Thing { ..ladder_in("gym"), name: "Steps" })
+  expect is_allowed("cus", custodian, current => current.things.put(id, steps))
+  expect not is_allowed("ann", current => current.things.put(id, steps))
+}
+
+test "no room or thing is deleted" {
+  expect not is_allowed("cus", custodian, current => current.rooms.remove("attic"))
+  expect not is_allowed("cus", custodian, current => current.things.remove("ladder"))
+}
+
+test "a thing in use has an open room for a home" {
+  homeless = ladder_in(each("attic", "nowhere"))
+  expect not is_allowed("cus", custodian, current => current.things.put("ladder", homeless))
+
+  closed = Room { name: "Gym", area: "", is_open: false }
+  expect not is_allowed("cus", custodian, current => current.rooms.put("gym", closed))
 }

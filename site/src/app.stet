@@ -8,6 +8,7 @@ import ./reset_screens
 import ./finder_screen
 import ./setup/people_tab
 import ./setup/rooms_tab
+import ./setup/things_tab
 import ./sign_in { SignInForm }
 
 // The page's settings, which an ordinary app leaves as they are.

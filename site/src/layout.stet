@@ -37,7 +37,7 @@ pub view Shell(children: view()) in Layout {
       <nav>
         <NavLink section="" href="/" icon={icons.search} label="Find"/>
         if @is_custodian {
-          <NavLink section="setup" href="/setup/people" icon={icons.settings} label="Setup"/>
+          <NavLink section="setup" href="/setup/things" icon={icons.settings} label="Setup"/>
         }
       </nav>
       <div class="row account">

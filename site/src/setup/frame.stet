@@ -4,12 +4,13 @@ import widgets/tabs
 import ../layout { Shell }
 
 table Tab | label: Str {
+  things  | "Things"
   rooms   | "Rooms"
   people  | "People"
 }
 
 pub view Setup(children: view()) in Shell {
-  live current = Tab.from_name(router.segments().last() else "") else Tab.people
+  live current = Tab.from_name(router.segments().last() else "") else Tab.things
 
   <header><h1>"Setup"</h1></header>
   <tabs.Tabs

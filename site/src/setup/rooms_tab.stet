@@ -62,6 +62,7 @@ view NewRoomsForm(on.close) {
   <FormDialog title="New rooms" on.close={on.close()}>
     <form
       on.submit={
+        // allow(unchecked-edit): The chips are new names, and replace nothing.
         await Server.rooms.add(form)
         on.close()
       }

@@ -1,0 +1,47 @@
+// The small school in which most scenes are set. Its helpers go by names, and look up the ids.
+import server/scenarios { TestClient }
+import ./account { signed_in }
+import ./main { play }
+import ./people { invited }
+import ./rooms
+import ./things { ThingDetails }
+
+// Ann and Bo are staff. `ladder` and `projector` are ids.
+pub data School {
+  custodian: TestClient,
+  ann: TestClient,
+  bo: TestClient,
+  ladder: Text,
+  projector: Text,
+}
+
+// The ladder is kept in the Store, and the projector in the Library.
+pub fn at_school(scene: fn(School)) {
+  play(() => {
+    custodian = signed_in("admin")
+    custodian.send(Server.rooms.add(["Art", "Gym", "Hall", "Library", "Store"], ""))
+    (store, library) = (room_id(custodian, "Store"), room_id(custodian, "Library"))
+    custodian.send(Server.things.add(ThingDetails {
+      name: "Ladder",
+      description: "Yellow",
+      home_id: store,
+    }))
+
+    custodian.send(Server.things.add(ThingDetails {
+      name: "Projector",
+      kind: :projector,
+      home_id: library,
+    }))
+
+    listed = custodian.send(Server.things.list())
+    (ann, bo) = (invited("ann").0, invited("bo").0)
+    scene(School { custodian, ann, bo, ladder: listed[0].id, projector: listed[1].id })
+  })
+}
+
+fn room_id(custodian: TestClient, name: Str) -> Text {
+  listed = custodian.send(Server.rooms.list())
+  listed.first_where(room => room.details.name == name)?.id else panic("there's no such room")
+}
+
+pub fn School.room(self, name: Str) -> Text { room_id(@custodian, name) }

@@ -1,0 +1,62 @@
+import test_tabs { css }
+import server/scenarios
+import ./account { signed_in }
+import ./main { play }
+import ./rooms
+import ./school { at_school }
+
+with scenarios
+
+test "the custodian adds a thing, edits it and retires it" with test_tabs {
+  at_school(school => {
+    tab = school.custodian.open_tab("/setup/things")
+    tab.click("Add a thing")
+    tab.type("Name", "ladder")
+    tab.type("What it is", "Cart")
+    tab.type("Where it's kept", "Hall")
+    tab.click("Add")
+    expect tab.is_visible("There's already a thing called Ladder.")
+    tab.type("Name", "Book cart")
+    tab.click("Add")
+    expect tab.texts(css("tbody tr:first-child > *")) == ["Book cart", "Cart", "Hall", "In use", ""]
+
+    tab.click("Change Book cart")
+    tab.click("Edit")
+    tab.type("Where it's kept", "Gym")
+    tab.click("Save")
+    tab.click("Change Book cart")
+    tab.click("Retire")
+    expect tab.texts(css("tbody tr:first-child > *")) == ["Book cart", "Cart", "Gym", "Retired", ""]
+  })
+}
+
+test "a new school is sent to list its rooms first" with test_tabs {
+  play(() => {
+    tab = signed_in("admin").open_tab("/setup/things")
+    expect tab.is_disabled("Add a thing") and tab.is_visible("list the rooms first")
+  })
+}
+
+test "nothing in use is left with a closed room for a home" {
+  at_school(school => {
+    closing = Server.rooms.set_open(school.room("Store"), false)
+    expect school.custodian.send(closing) fails e
+      and e.message == "Ladder is kept in Store. Give it another home first."
+
+    school.custodian.send(Server.things.set_in_use(school.ladder, false))
+    school.custodian.send(closing)
+    expect school.custodian.send(Server.things.set_in_use(school.ladder, true)) fails e
+      and e.message == "Store is closed, so Ladder needs another home."
+  })
+}
+
+test "an edit from a screen that's behind doesn't undo a newer one" {
+  at_school(school => {
+    shown = copy school.custodian.send(Server.things.list())[0].details
+    moved = Edit.of(shown, ThingDetails { ..shown, home_id: school.room("Gym") })
+    renamed = Edit.of(shown, ThingDetails { ..shown, name: "Tall ladder" })
+    _ = school.custodian.send(Server.things.update(school.ladder, moved))
+    expect school.custodian.send(Server.things.update(school.ladder, renamed)) fails e
+      and e.code == "changed_elsewhere"
+  })
+}
