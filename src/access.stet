@@ -25,3 +25,39 @@ pub fn State.all_things(self) -> List<(Text, Thing)> {
 pub fn State.thing(self, id: Str) -> Thing {
   @things.get(id) else fail calls.not_found("There's no such thing.")
 }
+
+// ## Reports
+// Everyone who is signed in may read these. Each function that gives one out takes a User, which
+// only a sign-in can supply, so no export can show one to a visitor.
+
+// One page of the user's reports, newest first.
+pub fn State.own_reports(
+  self,
+  user: User,
+  cursor: Str,
+  size: Int,
+) -> store.Page<(ReportKey, Report)> {
+  newest_first = @reports.all_by(it => it.author).under(user.id).reversed()
+  newest_first.page(cursor, size, (key, report) => some((copy key, copy report)))
+}
+
+pub fn State.add_report(edit self, key: ReportKey, take report: Report) {
+  @reports.insert(key, report)
+}
+
+// The page is told this too, so it offers only what the server would allow.
+pub fn may_retract(user_id: Str, report: Report) -> Bool { report.author_id == user_id }
+
+// It's no mistake to retract a report that has already gone.
+pub fn State.retract_report(edit self, user: User, key: ReportKey) {
+  // The rules would hold if every retraction were refused, so this claims exactly when one is.
+  claim fails == ((old self).reports.row(key) is some(saved) and saved.author_id != user.id)
+  claim if succeeds { @reports.row(key) is none }
+
+  report = @reports.get(key) else return
+  if not may_retract(user.id, report) {
+    fail calls.forbidden("You can only retract your own reports.")
+  }
+
+  @reports.remove(key)
+}

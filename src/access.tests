@@ -1,15 +1,20 @@
 import server/access_test { Customer }
-import server/scenarios { anonymous }
+import server/scenarios { TestClient, anonymous }
 import server/two_worlds
 import ./account { joined, signed_in }
 import ./main { play }
 import ./people { invited }
+import ./records { Note }
+import ./reports
+import ./rooms
+import ./school { room_id }
+import ./things { ThingDetails }
 
 // This fails if a user can see or change what's another's, or use what's only for custodians. It
 // finds each export by itself, so list only what the app means to share.
 test "each route keeps users apart" with scenarios {
   set_time_limit(5m)
-  access_test.run(play, set_up_users, [
+  access_test.run(with_a_ladder, set_up_users, [
     :shared("/_calls/account/join"),
     :shared("/_calls/reset/*"),
   ])
@@ -37,6 +42,7 @@ fn set_up_users(name: Str) -> Customer {
   (user, signed_out, admin) = (joined(name), joined("old-{name}"), signed_in("admin"))
   expect signed_out.post("/_calls/sign_out", "").status() == 204
   (leaver, leaver_id) = invited("left-{name}", :custodian)
+  report_a_sighting(admin, user, name)
   Customer {
     people: [user],
     staff: [copy admin],  // They may see every user's data.
@@ -44,4 +50,18 @@ fn set_up_users(name: Str) -> Customer {
     refused: [(signed_out, "/_calls/account/my_name")],
     leavers: [(leaver, admin.new_call(Server.people.set_disabled(leaver_id, true)))],
   }
+}
+
+fn report_a_sighting(admin: TestClient, user: TestClient, note: Note) {
+  ladder = copy admin.send(Server.things.list())[0].id
+  _ = user.send(Server.reports.add(ladder, room_id(admin, "Gym"), :seen, note))
+}
+
+fn with_a_ladder(scene: fn()) {
+  play(() => {
+    admin = signed_in("admin")
+    admin.send(Server.rooms.add(["Gym"], ""))
+    admin.send(Server.things.add(ThingDetails { name: "Ladder", home_id: room_id(admin, "Gym") }))
+    scene()
+  })
 }

@@ -30,3 +30,18 @@ pub ThingIndexes is store.Indexes<Text, Thing> {
     if thing.is_in_use { @kept_in.add(thing.home_id) }
   }
 }
+
+pub type Outcome = seen | not_there
+
+pub data Report { room_id: Text, outcome: Outcome, note: Note, author_id: Text, at: Moment }
+
+// The thing's id, and then the report's. Ids sort in the order that they were made, so a thing's
+// reports stay in order even if the clock is set back.
+pub type ReportKey = (Text, Text)
+
+// `author` has the author's id, and then the report's.
+pub data ReportIndexes { author: store.Index<(Text, Text)> }
+
+pub ReportIndexes is store.Indexes<ReportKey, Report> {
+  fn add_keys(edit self, key: ReportKey, report: Report) { @author.add((report.author_id, key.1)) }
+}

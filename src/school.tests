@@ -3,6 +3,8 @@ import server/scenarios { TestClient }
 import ./account { signed_in }
 import ./main { play }
 import ./people { invited }
+import ./records { Outcome }
+import ./reports
 import ./rooms
 import ./things { ThingDetails }
 
@@ -39,9 +41,16 @@ pub fn at_school(scene: fn(School)) {
   })
 }
 
-fn room_id(custodian: TestClient, name: Str) -> Text {
+pub fn room_id(custodian: TestClient, name: Str) -> Text {
   listed = custodian.send(Server.rooms.list())
   listed.first_where(room => room.details.name == name)?.id else panic("there's no such room")
 }
 
 pub fn School.room(self, name: Str) -> Text { room_id(@custodian, name) }
+
+// Has someone report on the ladder in each of these rooms in turn.
+pub fn School.report(self, person: TestClient, outcome: Outcome, room_names: [Str]) {
+  for name in room_names {
+    _ = person.send(Server.reports.add(@ladder, @room(name), outcome))
+  }
+}

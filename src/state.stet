@@ -4,10 +4,11 @@ part access
 
 import calls
 import extra/text_order
+import server/backend { User }
 import server/members
 import server/saved_state
 import server/store
-import ./records { Room, RoomIndexes, Thing, ThingIndexes }
+import ./records { Report, ReportIndexes, ReportKey, Room, RoomIndexes, Thing, ThingIndexes }
 import ./roles { Role }
 
 // A form shows the message that follows each `where`.
@@ -19,6 +20,9 @@ pub type State {
   pub names: store.Table<Text, UserName> = store.Table(),
   pub rooms: store.Table<Text, Room, store.InMemory, RoomIndexes> = store.Table(),     // by id
   pub things: store.Table<Text, Thing, store.InMemory, ThingIndexes> = store.Table(),  // by id
+
+  // Reports say who was where and when, so only access.stet can reach this table.
+  reports: store.Table<ReportKey, Report, store.InMemory, ReportIndexes> = store.Table(),
 }
 
 pub State is store.Tables
@@ -44,7 +48,7 @@ pub State is saved_state.Stored {
   // nothing is saved. To add a rule, copy one of these, and test it in state.tests.
   fn rules(before: State, after: State, edit tx: saved_state.Tx) {
     // A new table won't compile until it's listed here. Give it a rule, or write `name: _`.
-    State { names, rooms, things } = after
+    State { names, rooms, things, reports } = after
 
     is_custodian = tx.role >= Role.custodian.rank()
 
@@ -61,6 +65,33 @@ pub State is saved_state.Stored {
       and things.all_changes(before.things, (_, _, thing) => thing is not none)
     kept_rows = tx.keeps_rule("no room or thing is deleted", nothing_is_deleted)
     proved require kept_rows
+
+    only_retracted_by_author = reports.all_changes(before.reports, (_, old_report, report) => {
+      old_report is none or (report is none and old_report?.author_id == tx.user_id)
+    })
+
+    kept_reports = tx.keeps_rule(
+      "a report stands as it was made until its author retracts it",
+      only_retracted_by_author,
+    )
+    proved require kept_reports
+
+    is_signed = reports.all_new_values(
+      before.reports,
+      report => (report.author_id, report.at),
+      ((author_id, at)) => author_id == tx.user_id and at == tx.now,
+    )
+    kept_signatures = tx.keeps_rule("a report has its real author and time", is_signed)
+    proved require kept_signatures
+
+    has_subject = reports.all_changes(before.reports, (key, _, added) => {
+      report = added else return true
+      things.get(key.0)?.is_in_use == true and rooms.get(report.room_id)?.is_open == true
+    })
+
+    kept_subjects =
+      tx.keeps_rule("a new report is about a thing in use and an open room", has_subject)
+    proved require kept_subjects
   }
 
   // These are also tested on the rows that a new release starts with.

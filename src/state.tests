@@ -7,12 +7,18 @@ fn ladder_in(home_id: Str) -> Thing {
   Thing { name: "Ladder", kind: :ladder, description: "", home_id }
 }
 
-// The ladder is kept in the gym, and the attic is closed.
+fn sighting_by(author_id: Str) -> Report {
+  Report { room_id: "gym", outcome: :seen, note: "", author_id, at: Moment.epoch() }
+}
+
+// The ladder is kept in the gym, where Ann has seen it. The attic is closed, and the stool retired.
 fn sample_state() -> State {
   var sample = State {}
   sample.rooms.insert("gym", Room { name: "Gym", area: "" })
   sample.rooms.insert("attic", Room { name: "Attic", area: "", is_open: false })
   sample.things.insert("ladder", ladder_in("gym"))
+  sample.things.insert("stool", Thing { ..ladder_in("gym"), name: "Stool", is_in_use: false })
+  sample.reports.insert(("ladder", "1"), sighting_by("ann"))
   sample
 }
 
@@ -53,4 +59,36 @@ test "a thing in use has an open room for a home" {
 
   closed = Room { name: "Gym", area: "", is_open: false }
   expect not is_allowed("cus", custodian, current => current.rooms.put("gym", closed))
+}
+
+fn may_save(user_id: Str, key: ReportKey, report: Report) -> Bool {
+  is_allowed(user_id, current => current.reports.put(key, report))
+}
+
+test "a report stands as it was made until its author retracts it" {
+  expect is_allowed("ann", current => current.reports.remove(("ladder", "1")))
+  expect not is_allowed(
+    "bo",
+    each(0, custodian),
+    current => current.reports.remove(("ladder", "1")),
+  )
+  expect not may_save("bo", ("ladder", "1"), sighting_by("bo"))
+  expect not may_save("ann", ("ladder", "1"), Report { ..sighting_by("ann"), outcome: :not_there })
+}
+
+test "a report has its real author and time" {
+  expect may_save("bo", ("ladder", "2"), sighting_by("bo"))
+  expect not may_save("bo", ("ladder", "2"), sighting_by("ann"))
+  expect not may_save("bo", ("ladder", "2"), Report {
+    ..sighting_by("bo"),
+    at: Moment.epoch() + 1h,
+  })
+}
+
+test "a new report is about a thing in use and an open room" {
+  expect not may_save("bo", (each("stool", "nothing"), "2"), sighting_by("bo"))
+  expect not may_save("bo", ("ladder", "2"), Report {
+    ..sighting_by("bo"),
+    room_id: each("attic", "nowhere"),
+  })
 }

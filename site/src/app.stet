@@ -4,6 +4,7 @@ import calls { CallError }
 import site
 import ./layout { Doorstep, Layout }
 import ./account_screen
+import ./my_reports_screen
 import ./reset_screens
 import ./finder_screen
 import ./setup/people_tab

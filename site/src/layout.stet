@@ -36,6 +36,7 @@ pub view Shell(children: view()) in Layout {
       <Brand/>
       <nav>
         <NavLink section="" href="/" icon={icons.search} label="Find"/>
+        <NavLink section="reports" href="/reports" icon={icons.clipboard_list} label="My reports"/>
         if @is_custodian {
           <NavLink section="setup" href="/setup/things" icon={icons.settings} label="Setup"/>
         }

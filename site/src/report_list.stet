@@ -1,0 +1,55 @@
+// A list of reports, in which the reader can retract their own.
+import icons { Icon }
+import widgets/dialog
+import widgets/relative_time { RelativeTime }
+import /src/reports { ShownReport }
+
+// `byline` begins each report's small print, with whatever the screen doesn't already say.
+pub view ReportList(reports: [ShownReport], byline: view(ShownReport)) {
+  <ul class="list reports">
+    for report in reports {
+      <li>
+        <span class="outcome {report.outcome.name}">
+          <Icon name={if report.outcome is :seen { icons.eye } else { icons.x }}/>
+        </span>
+        <div>
+          <strong>{summary(report)}</strong>
+          if not report.note.is_blank() { <q>{report.note}</q> }
+          <small>
+            byline(report)
+            " · "
+            <RelativeTime at={report.at} is_past={true}/>
+          </small>
+        </div>
+        if report.may_retract { <RetractButton report={report}/> }
+      </li>
+    }
+  </ul>
+}
+
+fn summary(report: ShownReport) -> Text {
+  match report.outcome {
+    :seen => "Seen in {report.room}"
+    :not_there => "Not in {report.room}"
+  }
+}
+
+view RetractButton(report: ShownReport) {
+  <button
+    class="ghost small"
+    aria-label="Retract {report.thing}: {summary(report)}"
+    on.click={
+      detail = "It will no longer count toward where to look for {report.thing}."
+      if await dialog.confirm(
+        "Retract “{summary(report)}”?",
+        detail: detail,
+        accept: "Retract it",
+        is_destructive: true,
+      ) {
+        await Server.reports.retract(report.thing_id, report.id)
+      }
+    }
+  >
+    "Retract"
+  </button>
+}

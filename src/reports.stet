@@ -1,0 +1,78 @@
+// Making reports, retracting them, and reading one's own.
+import calls
+import server/backend { Tx, User }
+import ./account
+import ./records { Note, Outcome, Report, ReportKey }
+import ./state { State }
+
+pub data ShownReport {
+  key id: Text,
+  thing_id: Text,
+  thing: Text,
+  room: Text,
+  outcome: Outcome,
+  note: Text,
+  author: Text,
+  at: Moment,
+  may_retract: Bool,
+}
+
+pub fn ShownReport.new(db: State, user: User, key: ReportKey, report: Report) -> ShownReport {
+  (thing_id, id) = key
+  ShownReport {
+    id,
+    thing_id,
+    thing: db.thing(thing_id).name,
+    room: db.room(report.room_id).name,
+    outcome: report.outcome,
+    note: report.note,
+    author: account.name_of(db, report.author_id),
+    at: report.at,
+    may_retract: state.may_retract(user.id, report),
+  }
+}
+
+// `next` is what to pass as `before` for the following page, if there is one.
+pub data ReportPage { reports: List<ShownReport>, next: Text? }
+
+const page_size = 30
+
+export query mine(user: User, db: State, before: Text?) -> ReportPage {
+  page = db.own_reports(user, before else "", page_size)
+  reports = page.items.map(((key, report)) => ShownReport(db, user, key, report))
+  ReportPage { reports, next: page.next }
+}
+
+// Returns the report's id, so that the page can offer to undo it.
+export mutation add(
+  _: User,
+  edit db: State,
+  edit tx: Tx,
+  thing_id: Text,
+  room_id: Text,
+  outcome: Outcome,
+  note: Note = "",
+) -> Text {
+  (thing, room) = (db.thing(thing_id), db.room(room_id))
+  if not thing.is_in_use {
+    fail calls.invalid("The custodian has retired {thing.name}.")
+  }
+
+  if not room.is_open { fail calls.invalid("The custodian has closed {room.name}.") }
+
+  id = tx.new_id()
+  db.add_report((thing_id, id), Report {
+    room_id,
+    outcome,
+    note,
+    author_id: tx.user_id,
+    at: tx.now,
+  })
+
+  id
+}
+
+// A report is never edited, so its id is enough to say what the person saw.
+export mutation retract(user: User, edit db: State, thing_id: Text, id: Text) {
+  db.retract_report(user, (thing_id, id))
+}
