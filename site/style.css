@@ -16,6 +16,7 @@ h1, h2, h3, p, li { overflow-wrap: anywhere }
 .mark svg { color: var(--ink) }
 .account { flex-wrap: nowrap; --gap: 0.25rem }
 .account a { text-decoration: none }
+.short { max-width: 30rem }
 .form-dialog { width: 30rem }
 
 /* Signing in */

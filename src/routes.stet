@@ -7,6 +7,7 @@ import ./people
 import ./reports
 import ./reset
 import ./rooms
+import ./school_day
 import ./state { database }
 import ./things
 
@@ -24,6 +25,7 @@ pub fn add(edit router: backend.Router) {
   reports.add_routes(edit router)
   reset.add_routes(edit router)
   rooms.add_routes(edit router)
+  school_day.add_routes(edit router)
   things.add_routes(edit router)
   backend.add_sign_out(edit router, database)
   router.background(() => account_mail.send_codes(database))

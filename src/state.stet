@@ -18,8 +18,9 @@ pub type UserName = Text
 pub type State {
   // By user id. Show these to others, and not email addresses.
   pub names: store.Table<Text, UserName> = store.Table(),
-  pub rooms: store.Table<Text, Room, store.InMemory, RoomIndexes> = store.Table(),     // by id
+  pub rooms: store.Table<Text, Room, store.InMemory, RoomIndexes> = store.Table(),  // by id
   pub things: store.Table<Text, Thing, store.InMemory, ThingIndexes> = store.Table(),  // by id
+  pub time_zone: Text? = none,  // such as "America/Chicago"
 
   // Reports say who was where and when, so only access.stet can reach this table.
   reports: store.Table<ReportKey, Report, store.InMemory, ReportIndexes> = store.Table(),
@@ -48,7 +49,7 @@ pub State is saved_state.Stored {
   // nothing is saved. To add a rule, copy one of these, and test it in state.tests.
   fn rules(before: State, after: State, edit tx: saved_state.Tx) {
     // A new table won't compile until it's listed here. Give it a rule, or write `name: _`.
-    State { names, rooms, things, reports } = after
+    State { names, rooms, things, time_zone, reports } = after
 
     is_custodian = tx.role >= Role.custodian.rank()
 
@@ -57,6 +58,7 @@ pub State is saved_state.Stored {
 
     setup_is_untouched = rooms.all_changes(before.rooms, (_, _, _) => false)
       and things.all_changes(before.things, (_, _, _) => false)
+      and time_zone == before.time_zone
     kept_setup =
       tx.keeps_rule("only a custodian changes the setup", is_custodian or setup_is_untouched)
     proved require kept_setup

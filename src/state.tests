@@ -48,6 +48,11 @@ test "only a custodian changes the things" {
   expect not is_allowed("ann", current => current.things.put(id, steps))
 }
 
+test "only a custodian changes the time zone" {
+  expect is_allowed("cus", custodian, current => { current.time_zone = "Asia/Tokyo" })
+  expect not is_allowed("ann", current => { current.time_zone = "Asia/Tokyo" })
+}
+
 test "no room or thing is deleted" {
   expect not is_allowed("cus", custodian, current => current.rooms.remove("attic"))
   expect not is_allowed("cus", custodian, current => current.things.remove("ladder"))

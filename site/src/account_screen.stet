@@ -11,7 +11,7 @@ view AccountScreen() at "/account" in Shell {
     <hgroup><h1>"Your account"</h1><p>"Your reports are signed “{@name}”."</p></hgroup>
   </header>
   <form
-    class="card"
+    class="card short"
     on.submit={
       @is_changed = false
       await Server.account.change_password(form)

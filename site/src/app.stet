@@ -7,6 +7,7 @@ import ./account_screen
 import ./my_reports_screen
 import ./reset_screens
 import ./finder_screen
+import ./setup/clock_tab
 import ./setup/people_tab
 import ./setup/rooms_tab
 import ./setup/things_tab

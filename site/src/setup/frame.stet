@@ -7,6 +7,7 @@ table Tab | label: Str {
   things  | "Things"
   rooms   | "Rooms"
   people  | "People"
+  clock   | "Time zone"
 }
 
 pub view Setup(children: view()) in Shell {

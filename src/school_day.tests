@@ -1,0 +1,40 @@
+import test_tabs { open_blank_tab }
+import time
+import server/scenarios
+import ./account { sign_in_by_form, signed_in }
+import ./main { play }
+
+fn at(text: Str) -> Moment { time.parse(text) else panic("that isn't a time") }
+
+test "a day runs from midnight to midnight at the school, even when the clocks change" {
+  chicago = tzdata.load("America/Chicago") else never
+  day = day_around(at("2027-03-15T02:00:00Z"), chicago)
+  expect day == Day { start: at("2027-03-14T06:00:00Z"), end: at("2027-03-15T05:00:00Z") }
+  expect day.has(day.start) and not day.has(day.end)
+}
+
+test "the custodian chooses a time zone, which has to be a real one" with scenarios, test_tabs {
+  play(() => {
+    custodian = signed_in("admin")
+    expect custodian.send(Server.school_day.set_time_zone(Edit<Text?>.of(none, "Narnia"))) fails e
+      and e.message == "Choose a time zone from the list."
+
+    tab = custodian.open_tab("/setup/clock")
+    tab.type("The school's time zone", "chicago")
+    tab.click("America/Chicago")
+    tab.click("Save")
+    expect custodian.send(Server.school_day.time_zone()) == "America/Chicago"
+  })
+}
+
+test "until there's a time zone, the device's is suggested" with scenarios, test_tabs {
+  play(() => {
+    custodian = signed_in("admin")
+    tab = open_blank_tab()
+    tab.set_time_zone("Europe/Berlin")
+    tab.visit("/setup/clock")
+    sign_in_by_form(tab, "admin", "a-password")
+    tab.click("Save")
+    expect custodian.send(Server.school_day.time_zone()) == "Europe/Berlin"
+  })
+}
