@@ -1,0 +1,126 @@
+// The order in which to search the rooms for one thing. A `history` is that thing's reports, oldest
+// first, and a report is known here by its position in that.
+import ./records { Report }
+import ./school_day { Day }
+
+// What the history says of one room. `ruled_out_by` is the search that dropped it to the bottom.
+pub data Clues { finds: Int = 0, latest_find: Size? = none, ruled_out_by: Size? = none }
+
+pub data Lead { room_id: Text, clues: Clues }
+
+// Rooms that nothing tells apart stay in the order of `room_ids`.
+pub fn leads(room_ids: [Text], home_id: Str, history: [Report], today: Day) -> List<Lead> {
+  // No room is left out or listed twice, so whoever follows the list to its end has been
+  // everywhere.
+  claim is_permutation(result.map(lead => lead.room_id), room_ids)
+
+  // Nobody is sent to a room that's been searched in vain while there's another left to try.
+  claim every j in 0..result.size {
+    every i in 0..j {
+      if is_ruled_out(history, result[i].room_id, today) {
+        is_ruled_out(history, result[j].room_id, today)
+      }
+    }
+  }
+
+  // The last known room comes first, unless it's been searched in vain.
+  claim every lead in result {
+    if is_last_known(history, lead.room_id) and not is_ruled_out(history, lead.room_id, today) {
+      result[0].room_id == lead.room_id
+    }
+  }
+
+  // The others follow in order of past finds.
+  claim every j in 0..result.size {
+    every i in 0..j {
+      is_last_known(history, result[i].room_id)
+        or is_ruled_out(history, result[j].room_id, today)
+        or finds(history, result[i].room_id) >= finds(history, result[j].room_id)
+    }
+  }
+
+  by_room = gather_clues(history, today)
+  last_known = last_known_room(history)
+  var ordered = room_ids.map(room_id => Lead { room_id, clues: clues_for(by_room, room_id) })
+  ordered.sort_by(lead => sort_key(lead, last_known, home_id))
+  ordered
+}
+
+// A lower key comes earlier, and each part only breaks the ties of the parts before it.
+fn sort_key(lead: Lead, last_known: Text?, home_id: Str) -> (Int, Bool, Int, Int, Bool) {
+  Clues { finds: find_count, latest_find, ruled_out_by } = lead.clues
+  (
+    ruled_out_by else -1,
+    last_known != lead.room_id,
+    -find_count,
+    -(latest_find else 0),
+    lead.room_id != home_id,
+  )
+}
+
+fn last_known_room(history: [Report]) -> Text? {
+  claim every room_id: Text { (result == room_id) == is_last_known(history, room_id) }
+
+  history.last_where(report => report.outcome is :seen)?.room_id
+}
+
+fn clues_for(by_room: Map<Text, Clues>, room_id: Str) -> Clues {
+  by_room.get(room_id) else Clues {}
+}
+
+fn gather_clues(history: [Report], today: Day) -> Map<Text, Clues> {
+  claim every room_id: Text { agrees(clues_for(result, room_id), history, room_id, today) }
+
+  var by_room = Map<Text, Clues>()
+  for position, report in history {
+    invariant every room_id: Text {
+      agrees(clues_for(by_room, room_id), history[..position], room_id, today)
+    }
+
+    clues = clues_for(by_room, report.room_id)
+    if report.outcome is :seen {
+      by_room[report.room_id] = Clues {
+        finds: clues.finds + 1,
+        latest_find: position,
+        ruled_out_by: none,
+      }
+    } else if today.has(report.at) {
+      by_room[report.room_id] = Clues { ..clues, ruled_out_by: position }
+    }
+  }
+
+  by_room
+}
+
+// ## The spec's words
+// Only claims use these. They share nothing with the code above, so one slip can't change both.
+
+spec fn finds(history: [Report], room_id: Str) -> Int {
+  history.count(report => report.outcome is :seen and report.room_id == room_id)
+}
+
+// The room was searched in vain today, and the thing hasn't been seen there since.
+spec fn is_ruled_out(history: [Report], room_id: Str, today: Day) -> Bool {
+  any i in 0..history.size {
+    history[i].outcome is :not_there
+      and history[i].room_id == room_id
+      and today.start <= history[i].at < today.end
+      and every j in i + 1..history.size {
+        history[j].outcome is :not_there or history[j].room_id != room_id
+      }
+  }
+}
+
+// The thing was seen in the room, and hasn't been seen anywhere since.
+spec fn is_last_known(history: [Report], room_id: Str) -> Bool {
+  any i in 0..history.size {
+    history[i].outcome is :seen
+      and history[i].room_id == room_id
+      and every j in i + 1..history.size { history[j].outcome is :not_there }
+  }
+}
+
+spec fn agrees(clues: Clues, history: [Report], room_id: Str, today: Day) -> Bool {
+  clues.finds == finds(history, room_id)
+    and (clues.ruled_out_by is not none) == is_ruled_out(history, room_id, today)
+}
