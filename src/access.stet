@@ -30,6 +30,18 @@ pub fn State.thing(self, id: Str) -> Thing {
 // Everyone who is signed in may read these. Each function that gives one out takes a User, which
 // only a sign-in can supply, so no export can show one to a visitor.
 
+// A thing's latest sighting, and the searches in vain that have come after it, newest first.
+pub fn State.trail(self, _user: User, thing_id: Str) -> (Report?, List<Report>) {
+  var searches = List<Report>()
+  for row in @reports.all().under(thing_id).reversed() {
+    report = row.value()
+    if report.outcome is :seen { return (report, searches) }
+    searches.push(report)
+  }
+
+  (none, searches)
+}
+
 // One page of the user's reports, newest first.
 pub fn State.own_reports(
   self,

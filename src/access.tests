@@ -17,6 +17,7 @@ test "each route keeps users apart" with scenarios {
   access_test.run(with_a_ladder, set_up_users, [
     :shared("/_calls/account/join"),
     :shared("/_calls/reset/*"),
+    :shared("/_calls/finder/cards"),
   ])
 }
 

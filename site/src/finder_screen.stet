@@ -1,4 +1,72 @@
 // The first screen, where someone picks the thing that they're hunting for.
+import icons { Icon }
+import text_search
+import widgets/relative_time { RelativeTime }
+import /share/kinds { Kind }
+import /src/account
+import /src/finder { ThingCard }
 import ./layout { Shell }
+import ./setup/next_step { NextStep }
+import ./thing_parts { KindPicture, WhereaboutsBadge }
 
-view Finder() at "/" in Shell { <h1>"What are you looking for?"</h1> }
+view Finder(edit search: Text = "", edit kind: Kind? = none) at "/" in Shell {
+  live cards = await Server.finder.cards()
+  live is_custodian = await Server.account.is_custodian()
+  live shown =
+    @cards.filter(card => (@kind is none or @kind == card.kind) and matches(card, @search))
+
+  <header><h1>"What are you looking for?"</h1></header>
+  if @is_custodian { <NextStep has_things={not @cards.is_empty()}/> }
+  if @cards.is_empty() {
+    <p class="empty">
+      "Ladders, carts and projectors appear here once the custodian has listed them."
+    </p>
+    return
+  }
+
+  <div class="input search">
+    <Icon name={icons.search}/>
+    <input
+      type="search"
+      aria-label="Search the things"
+      placeholder="Tall ladder"
+      value={edit @search}
+    />
+  </div>
+  <div class="kinds" role="group" aria-label="Kinds">
+    <button aria-pressed={@kind is none} on.click={@kind = none}>"Everything"</button>
+    for choice in Kind.all if @cards.any(card => card.kind == choice) {
+      <button aria-pressed={@kind == choice} on.click={@kind = choice}>{choice.plural}</button>
+    }
+  </div>
+  if @shown.is_empty() {
+    <p class="empty">"Nothing on the custodian's list matches that."</p>
+  }
+  <ul class="things">
+    for card in @shown { <li><Card card={card}/></li> }
+  </ul>
+}
+
+fn matches(card: ThingCard, search: Str) -> Bool {
+  text = "{card.name} {card.kind.label} {card.description}"
+  search.split(' ').all(word => text_search.contains(text, word))
+}
+
+view Card(card: ThingCard) {
+  <div class="card thing">
+    <KindPicture kind={card.kind}/>
+    <hgroup><h2>{card.name}</h2><p>{card.description}</p></hgroup>
+    <div class="place">
+      <p>
+        if card.last_seen is some(sighting) {
+          <small>"Last seen " <RelativeTime at={sighting.at} is_past={true}/></small>
+          <strong>{sighting.room}</strong>
+        } else {
+          <small>"Kept in"</small>
+          <strong>{card.home}</strong>
+        }
+      </p>
+      <WhereaboutsBadge whereabouts={card.whereabouts}/>
+    </div>
+  </div>
+}

@@ -1,0 +1,41 @@
+// How a thing is pictured, on whichever screen.
+import icons { Icon }
+import /share/kinds { Kind }
+import /src/finder { Whereabouts }
+
+pub view KindPicture(kind: Kind) {
+  <span class="picture {kind.name}">
+    match kind {
+      :ladder => <LadderIcon/>
+      :cart => <Icon name={icons.shopping_cart}/>
+      :projector => <Icon name={icons.projector}/>
+      :sound => <Icon name={icons.speaker}/>
+      :cleaning => <Icon name={icons.brush_cleaning}/>
+      :tool => <Icon name={icons.wrench}/>
+      :other => <Icon name={icons.package}/>
+    }
+  </span>
+}
+
+// Lucide's only ladder is a swimming pool's.
+view LadderIcon() {
+  <svg
+    viewBox="0 0 24 24"
+    fill="none"
+    stroke="currentColor"
+    stroke-width="2"
+    stroke-linecap="round"
+    aria-hidden="true"
+  >
+    <path d="M8.5 2 5.5 22M15.5 2l3 20M8 7h8M7 12h10M6.5 17h11"/>
+  </svg>
+}
+
+pub view WhereaboutsBadge(whereabouts: Whereabouts) {
+  match whereabouts {
+    :unseen => <span class="badge">"Not seen yet"</span>
+    :at_home => <span class="badge success">"At home"</span>
+    :away => <span class="badge primary">"Wandered"</span>
+    :missing => <span class="badge danger">"Missing"</span>
+  }
+}

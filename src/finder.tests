@@ -1,0 +1,68 @@
+import calls { Edit }
+import test_tabs { BrowserTab, css }
+import server/scenarios { wait }
+import ./account { signed_in }
+import ./main { play }
+import ./rooms
+import ./school { at_school, room_id }
+import ./school_day
+import ./things { ThingDetails }
+
+with scenarios
+
+fn ladder_card(tab: BrowserTab) -> List<Text> {
+  tab.reload()
+  tab.texts(css(".things li:first-child .place :is(small, strong, .badge)"))
+}
+
+test "a thing's card says where it was last seen, and whether it has gone from there"
+    with test_tabs {
+  at_school(school => {
+    tab = school.bo.open_tab("/")
+    expect ladder_card(tab) == ["Kept in", "Store", "Not seen yet"]
+    school.report(school.ann, :not_there, ["Store"])
+    expect ladder_card(tab) == ["Kept in", "Store", "Missing"]
+    school.report(school.ann, :seen, ["Store"])
+    expect ladder_card(tab) == ["Last seen now", "Store", "At home"]
+    school.report(school.ann, :seen, ["Gym"])
+    wait(5m)
+    school.report(school.ann, :not_there, ["Store"])
+    expect ladder_card(tab) == ["Last seen 5 minutes ago", "Gym", "Wandered"]
+    school.report(school.ann, :not_there, ["Gym", "Hall"])
+    expect ladder_card(tab) == ["Last seen 5 minutes ago", "Gym", "Missing"]
+    expect tab.texts(css(".things .badge")) == ["Missing", "Not seen yet"]
+  })
+}
+
+test "things are found by their words or their kind, unless they're retired" with test_tabs {
+  at_school(school => {
+    tab = school.ann.open_tab("/")
+    tab.type("Search the things", "yellow lad")
+    expect tab.texts(css(".things h2")) == ["Ladder"]
+    tab.click("Projectors")
+    expect tab.is_visible("Nothing on the custodian's list matches that.")
+    tab.type("Search the things", "")
+    expect tab.texts(css(".things h2")) == ["Projector"]
+
+    school.custodian.send(Server.things.set_in_use(school.projector, false))
+    tab.visit("/")
+    expect tab.texts(css(".things h2")) == ["Ladder"]
+  })
+}
+
+test "a new school's custodian is led through the setup" with test_tabs {
+  play(() => {
+    custodian = signed_in("admin")
+    expect custodian.open_tab("/").is_visible("List the rooms")
+    custodian.send(Server.rooms.add(["Gym"], ""))
+    expect custodian.open_tab("/").is_visible("List the things")
+    custodian.send(Server.things.add(ThingDetails {
+      name: "Ladder",
+      home_id: room_id(custodian, "Gym"),
+    }))
+
+    expect custodian.open_tab("/").is_visible("Set the time zone")
+    _ = custodian.send(Server.school_day.set_time_zone(Edit<Text?>.of(none, "UTC")))
+    expect not custodian.open_tab("/").has_text(css("main"), "Step")
+  })
+}
