@@ -11,6 +11,10 @@ pub fn State.all_rooms(self) -> List<(Text, Room)> {
   rooms
 }
 
+pub fn State.open_rooms(self) -> List<(Text, Room)> {
+  @all_rooms().filter(((_, room)) => room.is_open)
+}
+
 pub fn State.room(self, id: Str) -> Room {
   @rooms.get(id) else fail calls.not_found("There's no such room.")
 }
@@ -29,6 +33,20 @@ pub fn State.thing(self, id: Str) -> Thing {
 // ## Reports
 // Everyone who is signed in may read these. Each function that gives one out takes a User, which
 // only a sign-in can supply, so no export can show one to a visitor.
+
+// All of a thing's reports, oldest first.
+pub fn State.history(self, _user: User, thing_id: Str) -> List<Report> {
+  @reports.all().under(thing_id).values()
+}
+
+pub fn State.latest_reports(
+  self,
+  _user: User,
+  thing_id: Str,
+  count: Size,
+) -> List<(ReportKey, Report)> {
+  @reports.all().under(thing_id).reversed().limit(count).to_list()
+}
 
 // A thing's latest sighting, and the searches in vain that have come after it, newest first.
 pub fn State.trail(self, _user: User, thing_id: Str) -> (Report?, List<Report>) {

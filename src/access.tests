@@ -18,6 +18,7 @@ test "each route keeps users apart" with scenarios {
     :shared("/_calls/account/join"),
     :shared("/_calls/reset/*"),
     :shared("/_calls/finder/cards"),
+    :shared("/_calls/hunt/plan"),
   ])
 }
 

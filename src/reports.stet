@@ -2,8 +2,11 @@
 import calls
 import server/backend { Tx, User }
 import ./account
-import ./records { Note, Outcome, Report, ReportKey }
+import ./records { Report, ReportKey }
 import ./state { State }
+
+pub type Note = records.Note
+pub type Outcome = records.Outcome
 
 pub data ShownReport {
   key id: Text,

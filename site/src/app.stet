@@ -4,9 +4,10 @@ import calls { CallError }
 import site
 import ./layout { Doorstep, Layout }
 import ./account_screen
+import ./finder_screen
+import ./hunt/hunt_screen
 import ./my_reports_screen
 import ./reset_screens
-import ./finder_screen
 import ./setup/clock_tab
 import ./setup/people_tab
 import ./setup/rooms_tab

@@ -53,7 +53,7 @@ fn matches(card: ThingCard, search: Str) -> Bool {
 }
 
 view Card(card: ThingCard) {
-  <div class="card thing">
+  <a class="card thing" href="/things/{card.id}">
     <KindPicture kind={card.kind}/>
     <hgroup><h2>{card.name}</h2><p>{card.description}</p></hgroup>
     <div class="place">
@@ -68,5 +68,5 @@ view Card(card: ThingCard) {
       </p>
       <WhereaboutsBadge whereabouts={card.whereabouts}/>
     </div>
-  </div>
+  </a>
 }

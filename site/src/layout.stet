@@ -35,7 +35,7 @@ pub view Shell(children: view()) in Layout {
     <header>
       <Brand/>
       <nav>
-        <NavLink section="" href="/" icon={icons.search} label="Find"/>
+        <NavLink section="things" href="/" icon={icons.search} label="Find"/>
         <NavLink section="reports" href="/reports" icon={icons.clipboard_list} label="My reports"/>
         if @is_custodian {
           <NavLink section="setup" href="/setup/things" icon={icons.settings} label="Setup"/>
@@ -77,7 +77,7 @@ view NavLink(section: Str, icon: icons.Drawing, label: Str, ...a) {
   </a>
 }
 
-fn current_section() -> Text { router.segments().first() else "" }
+fn current_section() -> Text { router.segments().first() else "things" }
 
 // An input and its label. If what's typed is refused, Stet puts the reason after the label, inside
 // the div.

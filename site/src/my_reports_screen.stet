@@ -17,7 +17,7 @@ view MyReports(before: Text? = none) at "/reports" in Shell {
     <p class="empty">"When you say where something is, or where it isn't, it's listed here."</p>
   }
   <ReportList reports={@page.reports}>
-    view byline(report) { {report.thing} }
+    view byline(report) { <a href="/things/{report.thing_id}">{report.thing}</a> }
   </ReportList>
   <div class="row">
     if before is not none { <a href="/reports">"Newest reports"</a> }

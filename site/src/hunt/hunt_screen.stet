@@ -1,0 +1,54 @@
+// One thing: where to look for it, and what people have said of it lately.
+import widgets/relative_time { RelativeTime }
+import /src/finder { Sighting, ThingCard }
+import /src/hunt
+import ../layout { Shell }
+import ../report_list { ReportList }
+import ../thing_parts { KindPicture, WhereaboutsBadge }
+import ./route { Route }
+
+view HuntScreen(id: Text) at "/things/{id}" in Shell {
+  live plan = await Server.hunt.plan(id)
+  live thing = @plan.thing
+
+  <title>{@thing.name}</title>
+  <header><Heading thing={@thing}/></header>
+  <div class="hunt">
+    <div class="stack">
+      if @plan.is_in_use {
+        <Route thing={@thing} stops={@plan.stops}/>
+      } else {
+        <p class="empty">"The custodian has retired this, so there's no need to look for it."</p>
+      }
+    </div>
+    <aside class="stack">
+      <h2>"Latest reports"</h2>
+      if @plan.latest.is_empty() {
+        <p class="muted">"None yet. Each report makes the list a little wiser."</p>
+      }
+      <ReportList reports={@plan.latest}>
+        view byline(report) { {report.author} }
+      </ReportList>
+    </aside>
+  </div>
+}
+
+view Heading(thing: ThingCard) {
+  <div class="heading">
+    <KindPicture kind={thing.kind}/>
+    <div>
+      <div class="row">
+        <h1>{thing.name}</h1><WhereaboutsBadge whereabouts={thing.whereabouts}/>
+      </div>
+      <p class="muted">{thing.description}</p>
+      if thing.last_seen is some(sighting) { <LastSeen sighting={sighting}/> }
+    </div>
+  </div>
+}
+
+view LastSeen(sighting: Sighting) {
+  <p class="last-seen">
+    "Last seen in " <strong>{sighting.room}</strong> " by {sighting.author}, "
+    <RelativeTime at={sighting.at} is_past={true}/>
+  </p>
+}

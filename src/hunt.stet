@@ -1,0 +1,65 @@
+// What someone sees while they hunt for one thing.
+import server/backend { Now, User }
+import ./account
+import ./finder { ThingCard }
+import ./records { Report, Thing }
+import ./reports { ShownReport }
+import ./school_day
+import ./search_order { Lead }
+import ./state { State }
+
+pub data Search { author: Text, at: Moment }
+
+// A room to look in. `search` is the one that ruled it out today. Failing that, it's one from an
+// earlier day, if the thing hasn't been seen anywhere since.
+pub data Stop {
+  key room_id: Text,
+  name: Text,
+  area: Text,
+  finds: Int,
+  is_home: Bool,
+  is_ruled_out: Bool,
+  search: Search?,
+}
+
+// A retired thing has no stops.
+pub data Hunt { thing: ThingCard, is_in_use: Bool, stops: List<Stop>, latest: List<ShownReport> }
+
+const latest_count = 8
+
+export query plan(user: User, db: State, now: Now, id: Text) -> Hunt {
+  thing = db.thing(id)
+  latest = db.latest_reports(user, id, latest_count)
+  Hunt {
+    thing: ThingCard(db, user, id, thing),
+    is_in_use: thing.is_in_use,
+    stops: if thing.is_in_use { stops(db, user, now, id, thing) } else { [] },
+    latest: latest.map(((key, report)) => ShownReport(db, user, key, report)),
+  }
+}
+
+fn stops(db: State, user: User, now: Moment, id: Str, thing: Thing) -> List<Stop> {
+  history = db.history(user, id)
+  (_, searches_since_seen) = db.trail(user, id)
+  room_ids = db.open_rooms().map(((room_id, _)) => room_id)
+  leads = search_order.leads(room_ids, thing.home_id, history, school_day.today(db, now))
+
+  leads.map(lead => {
+    room = db.room(lead.room_id)
+    search = telling_search(lead, history, searches_since_seen)
+    Stop {
+      room_id: lead.room_id,
+      name: room.name,
+      area: room.area,
+      finds: lead.clues.finds,
+      is_home: lead.room_id == thing.home_id,
+      is_ruled_out: lead.clues.ruled_out_by is not none,
+      search: search.map(it => Search { author: account.name_of(db, it.author_id), at: it.at }),
+    }
+  })
+}
+
+fn telling_search(lead: Lead, history: [Report], searches_since_seen: [Report]) -> Report? {
+  if lead.clues.ruled_out_by is some(position) { return history[position] }
+  searches_since_seen.first_where(search => search.room_id == lead.room_id)
+}
