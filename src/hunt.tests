@@ -133,3 +133,25 @@ test "the screen says when there's nowhere left to look, or nothing to look for"
     expect tab.is_visible("There's no such thing.")
   })
 }
+
+test "someone reports on a room by its name, and leaves a hint" with test_tabs {
+  at_school(school => {
+    tab = bo_hunts(school)
+    tab.click("Report on any room")
+    tab.type("Room", "ar")
+    tab.click(css("[role=option]", text: "Art"))
+    tab.type("A hint for the next person", "x".repeat(141))
+    tab.click("Send")
+    expect tab.is_visible("Keep it to 140 characters.")
+    tab.type("A hint for the next person", "By the kiln")
+    tab.click("Send")
+    expect tab.texts(css(".first :is(strong, q)")) == ["Art", "By the kiln"]
+
+    tab.click("Report on any room")
+    tab.type("Room", "gy")
+    tab.click(css("[role=option]", text: "Gym"))
+    tab.click("It isn't there")
+    tab.click("Send")
+    expect route(tab) == "Art Library Hall Store Gym"
+  })
+}

@@ -1,18 +1,27 @@
 // One thing: where to look for it, and what people have said of it lately.
+import icons { Icon }
 import widgets/relative_time { RelativeTime }
 import /src/finder { Sighting, ThingCard }
 import /src/hunt
 import ../layout { Shell }
 import ../report_list { ReportList }
 import ../thing_parts { KindPicture, WhereaboutsBadge }
+import ./report_form { ReportForm }
 import ./route { Route }
 
 view HuntScreen(id: Text) at "/things/{id}" in Shell {
   live plan = await Server.hunt.plan(id)
   live thing = @plan.thing
+  var is_reporting = false
 
   <title>{@thing.name}</title>
-  <header><Heading thing={@thing}/></header>
+  <header>
+    <Heading thing={@thing}/>
+    if @plan.is_in_use {
+      <button on.click={@is_reporting = true}><Icon name={icons.map_pin}/>"Report on any room"</button>
+    }
+  </header>
+  if @is_reporting { <ReportForm thing={@thing} stops={@plan.stops} on.close={@is_reporting = false}/> }
   <div class="hunt">
     <div class="stack">
       if @plan.is_in_use {
