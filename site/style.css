@@ -5,6 +5,7 @@
 
 :root {
   --radius: 10px;
+  --font-size: 15px;
   --signal: #ffcf33;
   --ink: #14233a;
 }
@@ -16,6 +17,7 @@ h1, h2, h3, p, li { overflow-wrap: anywhere }
 .mark svg { color: var(--ink) }
 .account { flex-wrap: nowrap; --gap: 0.25rem }
 .account a { text-decoration: none }
+.big-search { width: 100%; min-height: 3rem; font-size: 1.1rem }
 .short { max-width: 30rem }
 .form-dialog { width: 30rem }
 

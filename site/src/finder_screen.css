@@ -1,7 +1,4 @@
-.search { width: 100%; min-height: 3.25rem; font-size: 1.15rem }
-.search input { font-size: inherit }
-
-.kinds { display: flex; gap: 0.5rem; margin: -0.25rem; padding: 0.25rem; overflow-x: auto; scrollbar-width: none }
+.kinds { display: flex; gap: 0.5rem; margin: 0.75rem -0.25rem; padding: 0.25rem; overflow-x: auto; scrollbar-width: none }
 .kinds button { flex: none; border-radius: 2rem }
 .kinds [aria-pressed=true] { border-color: transparent; background: var(--primary); color: var(--primary-foreground) }
 
@@ -10,6 +7,7 @@
 .thing { display: grid; grid-template: 1fr auto / auto 1fr; gap: 0.85rem; padding: 1rem; color: inherit; text-decoration: none }
 a.thing:hover { border-color: var(--primary); box-shadow: 0 0 0 1px var(--primary) }
 .thing hgroup { display: block; align-self: center }
+.thing :is(h2, p) { margin: 0 }
 .thing h2 { font-size: 1.05rem }
 .thing hgroup p { font-size: 0.875rem }
 

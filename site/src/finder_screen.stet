@@ -1,5 +1,4 @@
 // The first screen, where someone picks the thing that they're hunting for.
-import icons { Icon }
 import text_search
 import widgets/relative_time { RelativeTime }
 import /share/kinds { Kind }
@@ -24,15 +23,13 @@ view Finder(edit search: Text = "", edit kind: Kind? = none) at "/" in Shell {
     return
   }
 
-  <div class="input search">
-    <Icon name={icons.search}/>
-    <input
-      type="search"
-      aria-label="Search the things"
-      placeholder="Tall ladder"
-      value={edit @search}
-    />
-  </div>
+  <input
+    class="big-search"
+    type="search"
+    aria-label="Search the things"
+    placeholder="Ladder, cart, projector…"
+    value={edit @search}
+  />
   <div class="kinds" role="group" aria-label="Kinds">
     <button aria-pressed={@kind is none} on.click={@kind = none}>"Everything"</button>
     for choice in Kind.all if @cards.any(card => card.kind == choice) {

@@ -1,4 +1,4 @@
-li { flex-wrap: nowrap; align-items: start }
+li { flex-wrap: nowrap; align-items: start; gap: 0.75rem }
 li > div { flex: 1; min-width: 0 }
 strong { font-weight: 550 }
 q { display: block }

@@ -18,10 +18,14 @@ view HuntScreen(id: Text) at "/things/{id}" in Shell {
   <header>
     <Heading thing={@thing}/>
     if @plan.is_in_use {
-      <button on.click={@is_reporting = true}><Icon name={icons.map_pin}/>"Report on any room"</button>
+      <button on.click={@is_reporting = true}>
+        <Icon name={icons.map_pin}/>"Report on any room"
+      </button>
     }
   </header>
-  if @is_reporting { <ReportForm thing={@thing} stops={@plan.stops} on.close={@is_reporting = false}/> }
+  if @is_reporting {
+    <ReportForm thing={@thing} stops={@plan.stops} on.close={@is_reporting = false}/>
+  }
   <div class="hunt">
     <div class="stack">
       if @plan.is_in_use {

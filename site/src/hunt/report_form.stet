@@ -11,7 +11,8 @@ import ../reporting
 pub view ReportForm(thing: ThingCard, stops: [Stop], on.close) {
   var typed = ""
   live matches = stops.filter(stop => text_search.contains(stop.name, @typed))
-  live options = @matches[..min(@matches.size, 50)].map(stop => Option { value: stop.room_id, label: stop.name })
+  live options =
+    @matches[..min(@matches.size, 50)].map(stop => Option { value: stop.room_id, label: stop.name })
 
   fn send(room_id: Text, outcome: Outcome, note: Note) {
     room = stops.first_where(stop => stop.room_id == room_id)?.name else "that room"
@@ -27,14 +28,25 @@ pub view ReportForm(thing: ThingCard, stops: [Stop], on.close) {
     >
       <label>
         "Room"
-        <SearchableSelect name="room_id" options={@options} placeholder="Type its name or number" required on.search={@typed = value}/>
+        <SearchableSelect
+          name="room_id"
+          options={@options}
+          placeholder="Type its name or number"
+          required
+          on.search={@typed = value}
+        />
       </label>
       <fieldset>
         <legend>"What did you find?"</legend>
         <label><input type="radio" name="outcome" value="seen" checked/>"It's there"</label>
         <label><input type="radio" name="outcome" value="not_there"/>"It isn't there"</label>
       </fieldset>
-      <Field label="A hint for the next person" name="note" placeholder="Behind the stage curtain" autocomplete="off"/>
+      <Field
+        label="A hint for the next person"
+        name="note"
+        placeholder="Behind the stage curtain"
+        autocomplete="off"
+      />
       <FormButtons submit="Send" on.cancel={on.close()}/>
     </form>
   </FormDialog>

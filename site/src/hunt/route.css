@@ -1,4 +1,5 @@
 ol { margin: 0; padding: 0; list-style: none }
+p { margin: 0 }
 small { display: block; color: var(--muted-foreground) }
 
 .stop { position: relative; display: grid; grid-template-columns: 2rem minmax(0, 1fr) 5rem 14.5rem; align-items: center; gap: 0.6rem 1rem; margin: 0; padding: 0.75rem 1.25rem }
@@ -19,10 +20,11 @@ small { display: block; color: var(--muted-foreground) }
 .first strong { font-size: 1.75rem; font-weight: 750; line-height: 1.2; letter-spacing: -0.01em }
 .first small { color: inherit }
 .first :is(.badge, .bar) { border-color: transparent; background: #14233a22; color: inherit }
-.first button { min-height: 3rem; border-color: var(--ink); outline-color: var(--ink); background: none; color: inherit }
+.first button { min-height: 3rem; border: 1.5px solid var(--ink); outline-color: var(--ink); background: none; color: inherit }
 .first :is(.found, .place-number, .bar span) { border-color: var(--ink); background: var(--ink); color: white }
 
 .searched { border-radius: 1rem; background: var(--muted) }
+.searched button { background: var(--card) }
 .searched strong { color: var(--muted-foreground); text-decoration: line-through }
 .searched .search { font-weight: normal }
 .searched .bar span { background: var(--muted-foreground) }
