@@ -11,8 +11,8 @@ pub fn State.all_rooms(self) -> List<(Text, Room)> {
   rooms
 }
 
-pub fn State.open_rooms(self) -> List<(Text, Room)> {
-  @all_rooms().filter(((_, room)) => room.is_open)
+pub fn State.open_room_ids(self) -> List<Text> {
+  @all_rooms().filter(((_, room)) => room.is_open).map(((id, _)) => id)
 }
 
 pub fn State.room(self, id: Str) -> Room {
@@ -24,6 +24,10 @@ pub fn State.all_things(self) -> List<(Text, Thing)> {
   var things = @things.all().to_list()
   text_order.sort_by(edit things, ((_, thing)) => thing.name)
   things
+}
+
+pub fn State.things_in_use(self) -> List<(Text, Thing)> {
+  @all_things().filter(((_, thing)) => thing.is_in_use)
 }
 
 pub fn State.thing(self, id: Str) -> Thing {
@@ -58,6 +62,12 @@ pub fn State.trail(self, _user: User, thing_id: Str) -> (Report?, List<Report>) 
   }
 
   (none, searches)
+}
+
+// The room of each sighting of a thing after `since`.
+pub fn State.rooms_seen_in(self, _user: User, thing_id: Str, since: Moment) -> List<Text> {
+  sightings = @reports.all_by(it => it.sighting).under(thing_id).after((thing_id, since))
+  sightings.map(row => row.value().room_id)
 }
 
 // One page of the user's reports, newest first.

@@ -48,7 +48,10 @@ fn set_up_users(name: Str) -> Customer {
   Customer {
     people: [user],
     staff: [copy admin],  // They may see every user's data.
-    staff_only: ["/_calls/people/*", "/_calls/rooms/*", "/_calls/school_day/*", "/_calls/things/*"],
+    staff_only: [
+      "/_calls/homes/*", "/_calls/people/*", "/_calls/rooms/*", "/_calls/school_day/*",
+      "/_calls/things/*",
+    ],
     refused: [(signed_out, "/_calls/account/my_name")],
     leavers: [(leaver, admin.new_call(Server.people.set_disabled(leaver_id, true)))],
   }

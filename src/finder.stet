@@ -51,6 +51,5 @@ fn whereabouts(home_id: Str, last_known: Text?, searches_since: [Report]) -> Whe
 }
 
 export query cards(user: User, db: State) -> List<ThingCard> {
-  in_use = db.all_things().filter(((_, thing)) => thing.is_in_use)
-  in_use.map(((id, thing)) => ThingCard(db, user, id, thing))
+  db.things_in_use().map(((id, thing)) => ThingCard(db, user, id, thing))
 }

@@ -41,7 +41,7 @@ export query plan(user: User, db: State, now: Now, id: Text) -> Hunt {
 fn stops(db: State, user: User, now: Moment, id: Str, thing: Thing) -> List<Stop> {
   history = db.history(user, id)
   (_, searches_since_seen) = db.trail(user, id)
-  room_ids = db.open_rooms().map(((room_id, _)) => room_id)
+  room_ids = db.open_room_ids()
   leads = search_order.leads(room_ids, thing.home_id, history, school_day.today(db, now))
 
   leads.map(lead => {

@@ -39,9 +39,15 @@ pub data Report { room_id: Text, outcome: Outcome, note: Note, author_id: Text, 
 // reports stay in order even if the clock is set back.
 pub type ReportKey = (Text, Text)
 
-// `author` has the author's id, and then the report's.
-pub data ReportIndexes { author: store.Index<(Text, Text)> }
+pub data ReportIndexes {
+  author: store.Index<(Text, Text)>,      // the author's id, and the report's
+  sighting: store.Index<(Text, Moment)>,  // the thing's id, and when it was seen
+}
 
 pub ReportIndexes is store.Indexes<ReportKey, Report> {
-  fn add_keys(edit self, key: ReportKey, report: Report) { @author.add((report.author_id, key.1)) }
+  fn add_keys(edit self, key: ReportKey, report: Report) {
+    (thing_id, report_id) = key
+    @author.add((report.author_id, report_id))
+    if report.outcome is :seen { @sighting.add((thing_id, report.at)) }
+  }
 }

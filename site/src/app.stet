@@ -5,6 +5,7 @@ import site
 import ./layout { Doorstep, Layout }
 import ./account_screen
 import ./finder_screen
+import ./homes_screen
 import ./hunt/hunt_screen
 import ./my_reports_screen
 import ./reset_screens

@@ -38,6 +38,7 @@ pub view Shell(children: view()) in Layout {
         <NavLink section="things" href="/" icon={icons.search} label="Find"/>
         <NavLink section="reports" href="/reports" icon={icons.clipboard_list} label="My reports"/>
         if @is_custodian {
+          <NavLink section="homes" href="/homes" icon={icons.house} label="Homes"/>
           <NavLink section="setup" href="/setup/things" icon={icons.settings} label="Setup"/>
         }
       </nav>

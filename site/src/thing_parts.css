@@ -17,3 +17,6 @@
 .cleaning { --hue: 185 }
 .tool { --hue: 50 }
 .other { --hue: 140 }
+
+.bar { display: block; height: 0.4rem; overflow: hidden; border-radius: 1rem; background: color-mix(in srgb, currentColor 12%, transparent) }
+.bar span { display: block; height: 100%; border-radius: inherit; background: var(--bar-color, var(--primary)) }

@@ -39,3 +39,8 @@ pub view WhereaboutsBadge(whereabouts: Whereabouts) {
     :missing => <span class="badge danger">"Missing"</span>
   }
 }
+
+// Its number is always written beside it, so it says nothing to a screen reader.
+pub view FindsBar(finds: Int, out_of: Int) {
+  <span class="bar"><span style.width="{100 * finds / max(out_of, 1)}%"></span></span>
+}

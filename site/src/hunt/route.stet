@@ -4,6 +4,7 @@ import widgets/relative_time { RelativeTime }
 import /src/finder { ThingCard }
 import /src/hunt { Stop }
 import ../reporting
+import ../thing_parts { FindsBar }
 
 // A large school has hundreds of rooms, so the unlikely ones are folded away at first.
 const unfolded_count = 6
@@ -50,7 +51,7 @@ view StopRow(thing: ThingCard, stop: Stop, number: Int, most_finds: Int) {
       <RoomFacts thing={thing} stop={stop}/>
     </div>
     <div class="finds">
-      <span class="bar"><span style.width="{100 * stop.finds / max(most_finds, 1)}%"></span></span>
+      <FindsBar finds={stop.finds} out_of={most_finds}/>
       <small>{stop.finds.with_noun("find", "finds")}</small>
     </div>
     <Answers thing={thing} stop={stop}/>

@@ -1,0 +1,76 @@
+import calls { Edit }
+import test_tabs { css }
+import server/scenarios { move_clock }
+import ./account { signed_in }
+import ./rooms
+import ./school { School, at_school }
+import ./things { ThingDetails }
+
+with scenarios
+
+fn ladder_suggestion() -> Suggestion? {
+  signed_in("admin").send(Server.homes.review())[0].suggestion
+}
+
+fn ladder_haunts_the_gym(school: School) {
+  school.report(school.ann, :seen, ["Gym", "Store", "Gym", "Gym", "Art", "Gym", "Gym", "Hall"])
+  school.report(school.bo, :not_there, ["Store", "Store", "Gym"])
+}
+
+test "the custodian sees the case for a better home, and accepts it" with test_tabs {
+  at_school(school => {
+    ladder_haunts_the_gym(school)
+    tab = school.custodian.open_tab("/")
+    tab.click("Homes")
+    expect tab.texts(css(".stats dd")) == ["1", "1", "0"]
+    expect tab.texts(css("article h2")) == ["Ladder keeps turning up in Gym"]
+    expect tab.texts(css(".shares strong")) == ["5 finds", "1 find", "2 finds"]
+    expect (tab.attribute(css(".best .bar span"), "style") else "").contains("62%")
+    expect tab.texts(css("tbody tr:first-child > *"))
+      == ["Ladder", "Wandered", "Hall", "Store", "1", "7"]
+
+    school.report(school.bo, :not_there, ["Hall"])
+    tab.reload()
+    tab.click("Keep Ladder in Gym")
+    expect tab.texts(css(".stats dd")) == ["0", "0", "1"]
+    expect tab.texts(css("tbody tr:first-child > *"))
+      == ["Ladder", "Missing", "Hall", "Gym", "5", "3"]
+    expect tab.is_visible("Ladder is now kept in Gym.")
+  })
+}
+
+test "finds stop counting toward a move after 60 days" {
+  at_school(school => {
+    ladder_haunts_the_gym(school)
+    move_clock(24h * 59)
+    expect ladder_suggestion()?.room == "Gym"
+    move_clock(25h)
+    expect ladder_suggestion() is none
+  })
+}
+
+test "advice that's out of date can't be accepted" {
+  at_school(school => {
+    ladder_haunts_the_gym(school)
+    accepting = Server.homes.accept(Seen.of((ladder_suggestion() else never).move))
+    school.custodian.send(Server.rooms.set_open(school.room("Gym"), false))
+    expect ladder_suggestion() is none
+    expect school.custodian.send(accepting) fails e and e.message.starts_with("Gym is closed")
+
+    shown = copy school.custodian.send(Server.things.list())[0].details
+    moved = Edit.of(shown, ThingDetails { ..shown, home_id: school.room("Art") })
+    _ = school.custodian.send(Server.things.update(school.ladder, moved))
+    expect school.custodian.send(accepting) fails e and e.code == "changed_elsewhere"
+  })
+}
+
+test "staff aren't offered the advice, and can't read or accept it" with test_tabs {
+  at_school(school => {
+    ladder_haunts_the_gym(school)
+    tab = school.ann.open_tab("/")
+    expect not tab.is_visible("Homes") and not tab.is_visible("Setup")
+    accepting = Server.homes.accept(Seen.of((ladder_suggestion() else never).move))
+    expect school.ann.send(Server.homes.review()) fails e and e.kind is :forbidden
+    expect school.ann.send(accepting) fails e and e.kind is :forbidden
+  })
+}
