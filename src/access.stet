@@ -19,6 +19,12 @@ pub fn State.room(self, id: Str) -> Room {
   @rooms.get(id) else fail calls.not_found("There's no such room.")
 }
 
+pub fn State.open_room(self, id: Str) -> Room {
+  room = @room(id)
+  if not room.is_open { fail calls.invalid("The custodian has closed {room.name}.") }
+  room
+}
+
 // Every thing with its id, in order of their names.
 pub fn State.all_things(self) -> List<(Text, Thing)> {
   var things = @things.all().to_list()

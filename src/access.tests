@@ -19,6 +19,7 @@ test "each route keeps users apart" with scenarios {
     :shared("/_calls/reset/*"),
     :shared("/_calls/finder/cards"),
     :shared("/_calls/hunt/plan"),
+    :shared("/_calls/rounds/*"),
   ])
 }
 

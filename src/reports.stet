@@ -56,12 +56,12 @@ export mutation add(
   outcome: Outcome,
   note: Note = "",
 ) -> Text {
-  (thing, room) = (db.thing(thing_id), db.room(room_id))
+  thing = db.thing(thing_id)
   if not thing.is_in_use {
     fail calls.invalid("The custodian has retired {thing.name}.")
   }
 
-  if not room.is_open { fail calls.invalid("The custodian has closed {room.name}.") }
+  _ = db.open_room(room_id)
 
   id = tx.new_id()
   db.add_report((thing_id, id), Report {

@@ -10,6 +10,7 @@ import ./people
 import ./reports
 import ./reset
 import ./rooms
+import ./rounds
 import ./school_day
 import ./state { database }
 import ./things
@@ -31,6 +32,7 @@ pub fn add(edit router: backend.Router) {
   reports.add_routes(edit router)
   reset.add_routes(edit router)
   rooms.add_routes(edit router)
+  rounds.add_routes(edit router)
   school_day.add_routes(edit router)
   things.add_routes(edit router)
   backend.add_sign_out(edit router, database)

@@ -9,6 +9,8 @@ import ./homes_screen
 import ./hunt/hunt_screen
 import ./my_reports_screen
 import ./reset_screens
+import ./rounds/room_screen
+import ./rounds/rooms_screen
 import ./setup/clock_tab
 import ./setup/people_tab
 import ./setup/rooms_tab

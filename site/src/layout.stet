@@ -36,6 +36,7 @@ pub view Shell(children: view()) in Layout {
       <Brand/>
       <nav>
         <NavLink section="things" href="/" icon={icons.search} label="Find"/>
+        <NavLink section="rooms" href="/rooms" icon={icons.door_open} label="Rooms"/>
         <NavLink section="reports" href="/reports" icon={icons.clipboard_list} label="My reports"/>
         if @is_custodian {
           <NavLink section="homes" href="/homes" icon={icons.house} label="Homes"/>

@@ -1,7 +1,8 @@
 // How a thing is pictured, on whichever screen.
 import icons { Icon }
+import widgets/relative_time { RelativeTime }
 import /share/kinds { Kind }
-import /src/finder { Whereabouts }
+import /src/finder { ThingCard, Whereabouts }
 
 pub view KindPicture(kind: Kind) {
   <span class="picture {kind.name}">
@@ -29,6 +30,15 @@ view LadderIcon() {
   >
     <path d="M8.5 2 5.5 22M15.5 2l3 20M8 7h8M7 12h10M6.5 17h11"/>
   </svg>
+}
+
+pub view LastSeen(thing: ThingCard) {
+  if thing.last_seen is some(sighting) {
+    "Last seen in " <strong>{sighting.room}</strong> " by {sighting.author}, "
+    <RelativeTime at={sighting.at} is_past={true}/>
+  } else {
+    "Kept in " <strong>{thing.home}</strong>
+  }
 }
 
 pub view WhereaboutsBadge(whereabouts: Whereabouts) {

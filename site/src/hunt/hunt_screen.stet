@@ -1,11 +1,10 @@
 // One thing: where to look for it, and what people have said of it lately.
 import icons { Icon }
-import widgets/relative_time { RelativeTime }
-import /src/finder { Sighting, ThingCard }
+import /src/finder { ThingCard }
 import /src/hunt
 import ../layout { Shell }
 import ../report_list { ReportList }
-import ../thing_parts { KindPicture, WhereaboutsBadge }
+import ../thing_parts { KindPicture, LastSeen, WhereaboutsBadge }
 import ./report_form { ReportForm }
 import ./route { Route }
 
@@ -54,14 +53,7 @@ view Heading(thing: ThingCard) {
         <h1>{thing.name}</h1><WhereaboutsBadge whereabouts={thing.whereabouts}/>
       </div>
       <p class="muted">{thing.description}</p>
-      if thing.last_seen is some(sighting) { <LastSeen sighting={sighting}/> }
+      <p class="last-seen"><LastSeen thing={thing}/></p>
     </div>
   </div>
-}
-
-view LastSeen(sighting: Sighting) {
-  <p class="last-seen">
-    "Last seen in " <strong>{sighting.room}</strong> " by {sighting.author}, "
-    <RelativeTime at={sighting.at} is_past={true}/>
-  </p>
 }

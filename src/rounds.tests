@@ -1,0 +1,39 @@
+import test_tabs { css }
+import server/scenarios
+import ./hunt
+import ./rooms
+import ./school { at_school }
+
+with scenarios
+
+test "the rooms are shown by area, each with what should be in it" with test_tabs {
+  at_school(school => {
+    school.custodian.send(Server.rooms.add(["Attic"], "Upstairs"))
+    school.custodian.send(Server.rooms.set_open(school.room("Art"), false))
+    school.report(school.ann, :seen, ["Hall", "Gym"])
+    tab = school.bo.open_tab("/rooms")
+    expect tab.texts(css("section :is(h2, strong)"))
+      == ["Gym", "Hall", "Library", "Store", "Upstairs", "Attic"]
+    expect tab.texts(css(".occupied > *")) == ["Gym", "Ladder"]
+    tab.type("Search the rooms", "upst")
+    expect tab.texts(css(".tile")) == ["Attic"]
+    tab.visit("/rooms/{school.room("Art")}")
+    expect tab.is_visible("The custodian has closed Art.")
+  })
+}
+
+test "someone in a room says what has come and what has gone" with test_tabs {
+  at_school(school => {
+    school.report(school.ann, :seen, ["Gym"])
+    tab = school.bo.open_tab("/rooms/{school.room("Gym")}")
+    expect tab.texts(css(".expected a")) == ["Ladder"]
+    tab.click("Ladder: Still here")
+    tab.click("Projector: It's here")
+    expect tab.texts(css(".expected a")) == ["Ladder", "Projector"]
+    tab.click("Ladder: Gone")
+    expect tab.texts(css(".expected a")) == ["Projector"]
+
+    last = copy school.ann.send(Server.hunt.plan(school.ladder)).stops[4]
+    expect last.name == "Gym" and last.finds == 2 and last.is_ruled_out
+  })
+}
