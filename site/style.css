@@ -17,6 +17,17 @@ h1, h2, h3, p, li { overflow-wrap: anywhere }
 .mark svg { color: var(--ink) }
 .account { flex-wrap: nowrap; --gap: 0.25rem }
 .account a { text-decoration: none }
+.flow > section { border-top: 1px solid var(--border) }
+.dead-end { display: grid; gap: 1rem; padding: 4rem 1rem; text-align: center }
+
+/* On a phone, a toast would cover the navigation. */
+@media (width < 48rem) { .toasts { --toasts-inset: auto 1rem 4.5rem auto } }
+
+/* Lists and forms */
+.list small { white-space: normal }
+time { white-space: nowrap }
+label [role=combobox] { width: 100% }
+.field { display: grid; gap: 0.375rem }
 .big-search { width: 100%; min-height: 3rem; font-size: 1.1rem }
 .short { max-width: 30rem }
 .form-dialog { width: 30rem }
@@ -26,6 +37,7 @@ h1, h2, h3, p, li { overflow-wrap: anywhere }
 .doorstep > .stack { place-self: center; width: min(24rem, 100% - 2rem); padding-block: 2rem }
 .pitch { display: grid; align-content: center; gap: 1rem; padding: clamp(1.5rem, 6vw, 5rem); background: var(--ink); color: #d5deec; font-size: 1.1rem }
 .pitch .brand { display: flex; align-items: center; gap: 0.6rem; color: white; font-weight: 600; text-decoration: none }
+.pitch p { margin: 0 }
 .slogan { color: white; font-size: clamp(1.9rem, 5vw, 3.75rem); font-weight: 750; line-height: 1.05; letter-spacing: -0.02em }
 .slogan em { color: var(--signal); font-style: normal }
 @media (width < 48rem) { .doorstep { grid-template: auto 1fr / 1fr } }

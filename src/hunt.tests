@@ -22,6 +22,7 @@ test "the last known room is first, and the others follow by their finds" with t
     tab = bo_hunts(school)
     expect route(tab) == "Hall Library Gym Store Art"
     expect tab.texts(css(".last-seen")) == ["Last seen in Hall by ann, now"]
+    expect tab.is_visible("It's meant to be kept in Store.")
     expect tab.texts(css(".finds")) == ["1 find", "3 finds", "2 finds", "0 finds", "0 finds"]
     expect (tab.attribute(css(".first .bar span"), "style") else "").contains("33%")
     expect tab.texts(css(".first .badge")) == ["Last seen here"]

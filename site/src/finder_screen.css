@@ -1,4 +1,4 @@
-.kinds { display: flex; gap: 0.5rem; margin: 0.75rem -0.25rem; padding: 0.25rem; overflow-x: auto; scrollbar-width: none }
+.kinds { display: flex; gap: 0.5rem; margin: -0.25rem -0.25rem 0.75rem; padding: 0.25rem; overflow-x: auto; scrollbar-width: none }
 .kinds button { flex: none; border-radius: 2rem }
 .kinds [aria-pressed=true] { border-color: transparent; background: var(--primary); color: var(--primary-foreground) }
 

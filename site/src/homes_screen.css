@@ -1,3 +1,4 @@
+.stats { grid-template-columns: repeat(3, 1fr) }
 .suggestions { display: grid; grid-template-columns: repeat(auto-fill, minmax(min(26rem, 100%), 1fr)); gap: 1rem }
 .suggestions button { margin-top: auto; background: var(--signal); color: var(--ink); font-weight: 600; white-space: normal }
 .title { display: flex; align-items: center; gap: 0.85rem }

@@ -54,6 +54,9 @@ view Heading(thing: ThingCard) {
       </div>
       <p class="muted">{thing.description}</p>
       <p class="last-seen"><LastSeen thing={thing}/></p>
+      if thing.whereabouts is :away {
+        <p class="muted">"It's meant to be kept in {thing.home}."</p>
+      }
     </div>
   </div>
 }
