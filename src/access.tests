@@ -2,12 +2,15 @@ import server/access_test { Customer }
 import server/scenarios { TestClient, anonymous }
 import server/two_worlds
 import ./account { joined, signed_in }
+import ./finder
+import ./hunt
 import ./main { play }
 import ./people { invited }
 import ./records { Note }
 import ./reports
 import ./rooms
-import ./school { room_id }
+import ./rounds
+import ./school { at_school, room_id }
 import ./things { ThingDetails }
 
 // This fails if a user can see or change what's another's, or use what's only for custodians. It
@@ -36,6 +39,17 @@ test "only a custodian can tell what someone's email address is" with scenarios 
       () => admin.post_call(Server.people.invite("Ann", "ann@example.com", :staff)),
       () => admin.post_call(Server.people.invite("Ann", "amy@example.com", :staff)),
     )
+  })
+}
+
+test "a visitor can't see where anything is, or let themselves in" with scenarios {
+  at_school(school => {
+    visitor = anonymous()
+    expect visitor.send(Server.finder.cards()) fails e and e.kind is :signed_out
+    expect visitor.send(Server.hunt.plan(school.ladder)) fails e and e.kind is :signed_out
+    expect visitor.send(Server.rounds.open_rooms()) fails e and e.kind is :signed_out
+    joining = Server.account.join("Mal", "mal@example.com", "a-password", none)
+    expect visitor.send(joining) fails e and e.message == "You need an invitation to join."
   })
 }
 

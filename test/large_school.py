@@ -1,0 +1,81 @@
+#!/usr/bin/env python3
+"""Fills the built server with a large school, from several connections at once, and compares the
+order of rooms with one that's worked out here. Set REPORTS to try a longer history."""
+import json
+import os
+import random
+import subprocess
+import time
+import urllib.request
+import uuid
+from collections import Counter
+from concurrent.futures import ThreadPoolExecutor
+
+URL = os.environ["URL"]
+REPORTS = int(os.environ.get("REPORTS", 2_000))
+EMAIL, PASSWORD = "custodian@example.com", "a-long-test-password"
+browser = urllib.request.build_opener(urllib.request.HTTPCookieProcessor())
+
+
+def call(export, **arguments):
+    headers = {"Content-Type": "application/json", "Origin": URL, "Idempotency-Key": uuid.uuid4().hex}
+    request = urllib.request.Request(f"{URL}/_calls/{export}", json.dumps(arguments).encode(), headers)
+    with browser.open(request, timeout=30) as reply:
+        return json.loads(reply.read() or "null")
+
+
+def timed_call(export, **arguments):
+    start = time.monotonic()
+    result = call(export, **arguments)
+    print(f"{export} took {1000 * (time.monotonic() - start):.0f} ms")
+    return result
+
+
+def wait_for_server():
+    for _ in range(300):
+        try:
+            return browser.open(f"{URL}/healthz", timeout=5).close()
+        except OSError:
+            time.sleep(0.1)
+    raise TimeoutError("the server didn't start")
+
+
+def set_up_school():
+    call("account/sign_in", email=EMAIL, password=PASSWORD)
+    call("rooms/add", names=[f"Room {number}" for number in range(400)], area="")
+    rooms = [room["id"] for room in call("rooms/list")]
+    for number in range(150):
+        call("things/add", details={"name": f"Ladder {number}", "home_id": rooms[number]})
+    return rooms, call("things/list")[0]["id"]
+
+
+def check_order(rooms, ladder):
+    def report(room, outcome="seen"):
+        call("reports/add", thing_id=ladder, room_id=room, outcome=outcome)
+
+    sightings = random.Random(1).choices(rooms[:-1], k=REPORTS)
+    with ThreadPoolExecutor(8) as pool:
+        list(pool.map(report, sightings))
+    finds = Counter(sightings)
+    favorite = finds.most_common(1)[0][0]
+    report(favorite, "not_there")
+    report(rooms[-1])
+
+    order = [stop["room_id"] for stop in timed_call("hunt/plan", id=ladder)["stops"]]
+    assert sorted(order) == sorted(rooms)
+    assert (order[0], order[-1]) == (rooms[-1], favorite)
+    between = [finds[room] for room in order[1:-1]]
+    assert between == sorted(between, reverse=True)
+    assert len(timed_call("finder/cards")) == 150
+    assert timed_call("homes/review")[0]["finds"] == REPORTS + 1
+
+
+settings = {**os.environ, "ADMIN_EMAIL": EMAIL, "ADMIN_PASSWORD": PASSWORD}
+with open("server.log", "w") as log:
+    server = subprocess.Popen([os.environ["PROGRAM"]], env=settings, stderr=log)
+    try:
+        wait_for_server()
+        check_order(*set_up_school())
+    finally:
+        server.terminate()
+        server.wait()
