@@ -54,7 +54,7 @@ view Heading(thing: ThingCard) {
       </div>
       <p class="muted">{thing.description}</p>
       <p class="last-seen"><LastSeen thing={thing}/></p>
-      if thing.whereabouts is :away {
+      if thing.last_seen is not none {
         <p class="muted">"It's meant to be kept in {thing.home}."</p>
       }
     </div>
