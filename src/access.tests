@@ -1,3 +1,4 @@
+import calls { Edit }
 import server/access_test { Customer }
 import server/scenarios { TestClient, anonymous }
 import server/two_worlds
@@ -11,6 +12,7 @@ import ./reports
 import ./rooms
 import ./rounds
 import ./school { at_school, room_id }
+import ./school_day
 import ./things { ThingDetails }
 
 // This fails if a user can see or change what's another's, or use what's only for custodians. It
@@ -39,6 +41,8 @@ test "only a custodian can tell what someone's email address is" with scenarios 
       () => admin.post_call(Server.people.invite("Ann", "ann@example.com", :staff)),
       () => admin.post_call(Server.people.invite("Ann", "amy@example.com", :staff)),
     )
+    expect bo.send(Server.school_day.set_time_zone(Edit<Text?>.of(none, "UTC"))) fails e
+      and e.kind is :forbidden
   })
 }
 

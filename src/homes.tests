@@ -2,6 +2,7 @@ import calls { Edit }
 import test_tabs { css }
 import server/scenarios { move_clock }
 import ./account { signed_in }
+import ./reports
 import ./rooms
 import ./school { School, at_school }
 import ./things { ThingDetails }
@@ -15,6 +16,7 @@ fn ladder_suggestion() -> Suggestion? {
 fn ladder_haunts_the_gym(school: School) {
   school.report(school.ann, :seen, ["Gym", "Store", "Gym", "Gym", "Art", "Gym", "Gym", "Hall"])
   school.report(school.bo, :not_there, ["Store", "Store", "Gym"])
+  _ = school.bo.send(Server.reports.add(school.projector, school.room("Library"), :seen))
 }
 
 test "the custodian sees the case for a better home, and accepts it" with test_tabs {

@@ -78,10 +78,11 @@ test "at the school's midnight, a screen that's open lifts the room, with a warn
     wait(58m)
     tab = bo_hunts(school)
     tab.click("Not here in Hall")
+    school.report(school.ann, :not_there, ["Hall"])
     expect route(tab) == "Library Gym Store Art Hall"
     wait(210s)
     expect route(tab) == "Hall Library Gym Store Art"
-    expect tab.texts(css(".first .search")) == ["bo didn't find it here, 3 minutes ago"]
+    expect tab.texts(css(".first .search")) == ["ann didn't find it here, 3 minutes ago"]
     tab.click("Found it in Gym")
     expect tab.count(css(".search")) == 0
   })
