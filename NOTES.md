@@ -6,7 +6,7 @@
 
 ## Rules that must always hold
 Who may see and do what:
-- A visitor sees nothing but the sign-in form. People join by a custodian's invitation.
+- A visitor sees nothing but the forms for signing in and choosing a password. People join by a custodian's invitation.
 - Staff see every thing, room and report, with the name of whoever made it. They report a sighting or a search in vain.
 - A custodian does all that too. Only a custodian changes the things, the rooms, the time zone and people's accounts, or sees email addresses and the advice on better homes.
 
@@ -27,3 +27,14 @@ Things and rooms:
 - Things are retired and rooms are closed, but neither is deleted, so no report is lost with them.
 - No two things share a name, and no two rooms do.
 - The custodian is never advised to move a thing to a room where it has lately turned up less than at home.
+
+## Other rules that a user would notice
+- Every sighting is one find, even a second one in the same room on the same day. Finds count toward the order for good.
+- Of rooms with as many finds, the one with the later find comes first. Of those with none, home comes first, and the rest go by area and name.
+- Of the rooms that have dropped, the one that was searched last is at the very bottom.
+- "Today" is the day in the school's time zone, which is UTC until a custodian sets it.
+- A thing is "Missing" once its last known room has been searched in vain, or its home if it has never been seen. It stays so until it's seen anywhere.
+- The advice on better homes counts the last 60 days. Accepting it changes a thing's home, and not where it was last seen.
+- A closed room is in nobody's list, though a thing still says that it was last seen there. Reopening a room, or putting a thing back in use, brings its finds back.
+- A report can be retracted at any age.
+- Names that differ only in case, or in spaces at their ends, count as the same. If one of several new rooms has a name that's taken, none is added.
