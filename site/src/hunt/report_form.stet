@@ -22,6 +22,7 @@ pub view ReportForm(thing: ThingCard, stops: [Stop], on.close) {
   <FormDialog title="Report on {thing.name}" on.close={on.close()}>
     <form
       on.submit={
+        // allow(unchecked-edit): This adds a report, and replaces nothing.
         await send(form)
         on.close()
       }
