@@ -7,6 +7,7 @@ import ./rooms
 import ./school { at_school, room_id }
 import ./school_day
 import ./things { ThingDetails }
+import ./reports
 
 with scenarios
 
@@ -31,6 +32,20 @@ test "a thing's card says where it was last seen, and whether it has gone from t
     school.report(school.ann, :not_there, ["Gym", "Hall"])
     expect ladder_card(tab) == ["Last seen 5 minutes ago", "Gym", "Missing"]
     expect tab.texts(css(".things .badge")) == ["Missing", "Not seen yet"]
+  })
+}
+
+test "a card goes back to what it said before each report that's retracted" with test_tabs {
+  at_school(school => {
+    school.report(school.bo, :seen, ["Store"])
+    sighting = school.ann.send(Server.reports.add(school.ladder, school.room("Gym"), :seen))
+    search = school.ann.send(Server.reports.add(school.ladder, school.room("Gym"), :not_there))
+    tab = school.bo.open_tab("/")
+    expect ladder_card(tab) == ["Last seen now", "Gym", "Missing"]
+    school.ann.send(Server.reports.retract(school.ladder, search))
+    expect ladder_card(tab) == ["Last seen now", "Gym", "Wandered"]
+    school.ann.send(Server.reports.retract(school.ladder, sighting))
+    expect ladder_card(tab) == ["Last seen now", "Store", "At home"]
   })
 }
 

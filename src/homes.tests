@@ -51,6 +51,21 @@ test "finds stop counting toward a move after 60 days" {
   })
 }
 
+test "a retracted sighting counts for nothing in the advice, for a move or against one" {
+  at_school(school => {
+    school.report(school.bo, :seen, ["Store", "Gym", "Gym"])
+    in_gym = school.ann.send(Server.reports.add(school.ladder, school.room("Gym"), :seen))
+    at_home = school.ann.send(Server.reports.add(school.ladder, school.room("Store"), :seen))
+    expect ladder_suggestion() is none
+
+    school.ann.send(Server.reports.retract(school.ladder, at_home))
+    expect ladder_suggestion() is some(suggestion) and suggestion.room == "Gym"
+    school.ann.send(Server.reports.retract(school.ladder, in_gym))
+    ladder = copy school.custodian.send(Server.homes.review())[0]
+    expect ladder.finds == 3 and ladder.finds_at_home == 1 and ladder.suggestion is none
+  })
+}
+
 test "advice that's out of date can't be accepted" {
   at_school(school => {
     ladder_haunts_the_gym(school)
