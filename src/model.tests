@@ -1,0 +1,289 @@
+// Plays generated days at the school on the real server and on a slow, plain model, and compares
+// every list, card and piece of advice after each step. The model is written from SPEC.md and
+// NOTES.md, and calls none of the server's code.
+import calls { Edit }
+import server/scenarios { TestClient, kill, move_clock, start }
+import ./account { signed_in }
+import ./finder { ThingCard, Whereabouts }
+import ./homes { HomeReview }
+import ./hunt
+import ./records { Outcome }
+import ./reports
+import ./rooms
+import ./rounds
+import ./school { School, at_school }
+import ./things { ThingDetails }
+
+type Person = admin | ann | bo
+type Item = ladder | projector
+type Place = art | gym | hall | library | store
+
+// Two months make exactly the 60 days that the advice counts.
+table Gap    | hours: Int {
+  afternoon  | 5
+  night      | 15
+  month      | 720
+  clock_back | -10
+}
+
+// `haunt` is three sightings in a row, without which a move would seldom be advised.
+type Step =
+  | report(Person, Item, Place, Outcome)
+  | haunt(Item, Place)
+  | search_first_room(Person, Item)
+  | retract(Person, u8)
+  | set_open(Place, Bool)
+  | set_in_use(Item, Bool)
+  | set_home(Item, Place)
+  | pass(Gap)
+  | restart
+
+type Steps = List<Step> where 12 <= it.size <= 30
+
+// ## The model
+
+data Entry { id: Text, author: Person, item: Item, place: Place, outcome: Outcome, hour: Int }
+
+data Model {
+  entries: List<Entry> = [],
+  closed: Set<Place> = Set(),
+  retired: Set<Item> = Set(),
+  homes: List<Place> = [:store, :library],  // by Item
+  hour: Int = 9,                            // since the first day's midnight
+}
+
+fn Model.home(self, item: Item) -> Place { @homes[Int(item)] }
+
+fn Model.open_places(self) -> List<Place> { Place.all.filter(place => not @closed.has(place)) }
+
+fn Model.sightings(self, item: Item) -> List<Entry> {
+  @entries.filter(entry => entry.item == item and entry.outcome is :seen)
+}
+
+fn Model.last_seen(self, item: Item) -> Place? { @sightings(item).last()?.place }
+
+fn Model.finds(self, item: Item, place: Place) -> Int {
+  @sightings(item).count(entry => entry.place == place)
+}
+
+fn Model.recent_finds(self, item: Item, place: Place) -> Int {
+  @sightings(item).count(entry => entry.place == place and @hour - entry.hour < 60 * 24)
+}
+
+// Each of today's searches moves a room to the end of this list, and a sighting takes it off.
+fn Model.dropped(self, item: Item) -> List<Place> {
+  var places = List<Place>()
+  for entry in @entries.filter(it => it.item == item and not @closed.has(it.place)) {
+    drops = entry.outcome is :not_there and entry.hour.floor_div(24) == @hour.floor_div(24)
+    if drops or entry.outcome is :seen { places.retain(place => place != entry.place) }
+    if drops { places.push(entry.place) }
+  }
+
+  places
+}
+
+// Each line overrules those above it.
+fn Model.order(self, item: Item) -> List<Place> {
+  var places = @open_places()
+  move_to_front(edit places, @home(item))
+  for entry in @sightings(item) { move_to_front(edit places, entry.place) }
+  places.sort_by(place => -@finds(item, place))
+  if @last_seen(item) is some(place) { move_to_front(edit places, place) }
+  places.filter(place => not @dropped(item).has(place)) + @dropped(item)
+}
+
+fn move_to_front(edit places: List<Place>, chosen: Place) {
+  places = places.filter(place => place == chosen) + places.filter(place => place != chosen)
+}
+
+fn Model.whereabouts(self, item: Item) -> Whereabouts {
+  var expected = @home(item), answer = Whereabouts.unseen
+  for entry in @entries.filter(it => it.item == item) {
+    if entry.outcome is :seen {
+      expected = entry.place
+      answer = if entry.place == @home(item) { :at_home } else { :away }
+    } else if entry.place == expected {
+      answer = :missing
+    }
+  }
+
+  answer
+}
+
+// ## Taking a step on both
+
+// Each list is in the order of its variant.
+data Cast { people: List<TestClient>, thing_ids: List<Text>, room_ids: List<Text> }
+
+fn Cast.new(school: School) -> Cast {
+  Cast {
+    people: [school.custodian, school.ann, school.bo],
+    thing_ids: [school.ladder, school.projector],
+    room_ids: ["Art", "Gym", "Hall", "Library", "Store"].map(name => school.room(name)),
+  }
+}
+
+fn Cast.client(self, person: Person) -> TestClient { @people[Int(person)] }
+fn Cast.thing(self, item: Item) -> Text { @thing_ids[Int(item)] }
+fn Cast.room(self, place: Place) -> Text { @room_ids[Int(place)] }
+
+fn Cast.place(self, room_id: Str) -> Place {
+  Place.all.first_where(place => @room(place) == room_id) else panic("there's no such room")
+}
+
+fn is_accepted<E>(call: fn() fails E) -> Bool {
+  call() catch _ { return false }
+  true
+}
+
+fn take_step(edit model: Model, edit cast: Cast, step: Step) {
+  custodian = cast.client(:admin)
+  match step {
+    :report(author, item, place, outcome) => report(edit model, cast, author, item, place, outcome)
+    :haunt(item, place) => for _ in 0..3 { report(edit model, cast, :ann, item, place, :seen) }
+    :search_first_room(author, item) => if copy model.order(item).first() is some(place) {
+      report(edit model, cast, author, item, place, :not_there)
+    }
+    :retract(person, age) => retract(edit model, cast, person, age)
+    :set_open(place, is_open) => {
+      is_a_home = Item.all.any(item => model.home(item) == place and not model.retired.has(item))
+      is_done = is_accepted(() => custodian.send(Server.rooms.set_open(cast.room(place), is_open)))
+      expect is_done == (is_open or not is_a_home)
+      if is_open {
+        _ = model.closed.swap_remove(place)
+      } else if is_done {
+        _ = model.closed.add(place)
+      }
+    }
+    :set_in_use(item, is_in_use) => {
+      setting = Server.things.set_in_use(cast.thing(item), is_in_use)
+      is_done = is_accepted(() => custodian.send(setting))
+      expect is_done == not (is_in_use and model.closed.has(model.home(item)))
+      if not is_in_use {
+        _ = model.retired.add(item)
+      } else if is_done {
+        _ = model.retired.swap_remove(item)
+      }
+    }
+    :set_home(item, place) => {
+      shown = copy custodian.send(Server.things.list())[Int(item)].details
+      moved = Edit.of(shown, ThingDetails { ..shown, home_id: cast.room(place) })
+      is_done = is_accepted(() => {
+        _ = custodian.send(Server.things.update(cast.thing(item), moved))
+      })
+
+      expect is_done == (model.retired.has(item) or not model.closed.has(place))
+      if is_done { model.homes[Int(item)] = place }
+    }
+    :pass(gap) => {
+      move_clock(1h * gap.hours)
+      model.hour += gap.hours
+      if gap is :month {
+        cast.people = Person.all.map(person => signed_in(person.name))
+      }
+    }
+    :restart => {
+      kill()
+      start([])
+    }
+  }
+}
+
+fn report(
+  edit model: Model,
+  cast: Cast,
+  author: Person,
+  item: Item,
+  place: Place,
+  outcome: Outcome,
+) {
+  is_valid = not model.retired.has(item) and not model.closed.has(place)
+  adding = Server.reports.add(cast.thing(item), cast.room(place), outcome)
+  id = cast.client(author).send(adding) catch refusal {
+    expect not is_valid and refusal.kind is :invalid
+    return
+  }
+
+  expect is_valid
+  model.entries.push(Entry { id, author, item, place, outcome, hour: model.hour })
+}
+
+fn retract(edit model: Model, cast: Cast, person: Person, age: u8) {
+  if model.entries.is_empty() { return }
+  position = model.entries.size - 1 - age % model.entries.size
+  entry = copy model.entries[position]
+  retracting = Server.reports.retract(cast.thing(entry.item), entry.id)
+  expect is_accepted(() => cast.client(person).send(retracting)) == (entry.author == person)
+  if entry.author == person { _ = model.entries.remove(position) }
+}
+
+// ## Comparing them
+
+fn check_everything(model: Model, cast: Cast, reader: Person) {
+  client = cast.client(reader)
+  open_rooms = client.send(Server.rounds.open_rooms())
+  expect open_rooms.map(room => cast.place(room.id)) == model.open_places()
+  for item in Item.all { check_hunt(model, cast, reader, item) }
+
+  in_use = Item.all.filter(item => not model.retired.has(item))
+  cards = client.send(Server.finder.cards())
+  reviews = cast.client(:admin).send(Server.homes.review())
+  expect cards.size == in_use.size and reviews.size == in_use.size
+  for i, item in in_use {
+    check_card(model, cast, item, cards[i])
+    check_review(model, cast, item, reviews[i])
+  }
+
+  own = model.entries.filter(entry => entry.author == reader).reversed()
+  expect client.send(Server.reports.mine(none)).reports.map(shown => shown.id)
+    == own[..min(own.size, 30)].map(entry => entry.id)
+}
+
+fn check_hunt(model: Model, cast: Cast, reader: Person, item: Item) {
+  plan = cast.client(reader).send(Server.hunt.plan(cast.thing(item)))
+  check_card(model, cast, item, plan.thing)
+
+  order = if model.retired.has(item) { List<Place>() } else { model.order(item) }
+  expect plan.stops.map(stop => cast.place(stop.room_id)) == order
+  for i, stop in plan.stops {
+    expect stop.finds == model.finds(item, order[i])
+    expect stop.is_home == (order[i] == model.home(item))
+    expect stop.is_ruled_out == model.dropped(item).has(order[i])
+  }
+
+  latest = model.entries.filter(entry => entry.item == item).reversed()
+  expect plan.latest.map(shown => (shown.id, shown.outcome, shown.may_retract))
+    == latest[..min(latest.size, 8)].map(it => (it.id, it.outcome, it.author == reader))
+}
+
+fn check_card(model: Model, cast: Cast, item: Item, card: ThingCard) {
+  expect card.id == cast.thing(item) and card.home.lower_ascii() == model.home(item).name
+  expect card.last_seen.map(sighting => cast.place(sighting.room_id)) == model.last_seen(item)
+  expect card.whereabouts == model.whereabouts(item)
+}
+
+fn check_review(model: Model, cast: Cast, item: Item, review: HomeReview) {
+  check_card(model, cast, item, review.thing)
+
+  at_home = model.recent_finds(item, model.home(item))
+  most = model.open_places().map(place => model.recent_finds(item, place)).max() else 0
+  expect review.finds == Place.all.sum(place => model.recent_finds(item, place))
+  expect review.finds_at_home == at_home
+  expect (review.suggestion is not none) == (most >= 3 and most >= 2 * at_home)
+  if review.suggestion is some(suggestion) {
+    advised = cast.place(suggestion.move.to_id)
+    expect not model.closed.has(advised) and model.recent_finds(item, advised) == most
+    expect suggestion.finds == most and suggestion.room.lower_ascii() == advised.name
+  }
+}
+
+test "the server agrees with a plain model of the school" (steps: Steps) with scenarios {
+  set_time_limit(5m)
+  at_school(school => {
+    var model = Model {}, cast = Cast(school)
+    for i, step in steps {
+      take_step(edit model, edit cast, step)
+      check_everything(model, cast, reader: Person.all[i % Person.all.size])
+    }
+  })
+}
