@@ -44,6 +44,15 @@ pub fn State.thing(self, id: Str) -> Thing {
 // Everyone who is signed in may read these. Each function that gives one out takes a User, which
 // only a sign-in can supply, so no export can show one to a visitor.
 
+// The claims in other modules read the table through these.
+pub spec fn State.saved_report(self, key: ReportKey) -> Report? { @reports.row(key) }
+
+pub spec fn State.differs_only_at_report(self, was: State, key: ReportKey) -> Bool {
+  identical(self, State { ..was, reports: @reports }) and every other: ReportKey {
+    other == key or @reports.row(other) == was.reports.row(other)
+  }
+}
+
 // All of a thing's reports, oldest first.
 pub fn State.history(self, _user: User, thing_id: Str) -> List<Report> {
   @reports.all().under(thing_id).values()
@@ -99,6 +108,7 @@ pub fn State.retract_report(edit self, user: User, key: ReportKey) {
   // The rules would hold if every retraction were refused, so this claims exactly when one is.
   claim fails == ((old self).reports.row(key) is some(saved) and saved.author_id != user.id)
   claim if succeeds { @reports.row(key) is none }
+  claim @differs_only_at_report(old self, key)
 
   report = @reports.get(key) else return
   if not may_retract(user.id, report) {

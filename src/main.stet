@@ -12,8 +12,14 @@ import server/earlier_pages
 import server/http
 import server/saved_state
 import ./people
+import ./reports
 import ./routes
 import ./state { database }
+
+// `State.rules` would let any mutation add or remove its caller's own reports, as closing a room
+// might. Only these two do.
+claim never uses state.State.add_report except [reports.add]
+claim never uses state.State.retract_report except [reports.retract]
 
 fn main() {
   system.private_file_modes()  // so that this machine's other users can't read what it saves

@@ -56,6 +56,19 @@ export mutation add(
   outcome: Outcome,
   note: Note = "",
 ) -> Text {
+  // The rules would hold if every report were refused, so this claims exactly when one is accepted.
+  claim succeeds
+    == ((old db).things.row(thing_id)?.is_in_use == true
+      and (old db).rooms.row(room_id)?.is_open == true)
+
+  // It's saved as it was sent, under the id that's returned, and takes no other's place.
+  claim if succeeds {
+    db.saved_report((thing_id, result))
+        == Report { room_id, outcome, note, author_id: old tx.user_id, at: old tx.now }
+      and (old db).saved_report((thing_id, result)) is none
+      and db.differs_only_at_report(old db, (thing_id, result))
+  }
+
   thing = db.thing(thing_id)
   if not thing.is_in_use {
     fail calls.invalid("The custodian has retired {thing.name}.")
@@ -77,5 +90,12 @@ export mutation add(
 
 // A report is never edited, so its id is enough to say what the person saw.
 export mutation retract(user: User, edit db: State, thing_id: Text, id: Text) {
+  claim fails
+    == ((old db).saved_report((thing_id, id)) is some(saved) and saved.author_id != user.id)
+  claim if succeeds { db.saved_report((thing_id, id)) is none }
+
+  // Nothing else goes with it, not even another of the same author's reports.
+  claim db.differs_only_at_report(old db, (thing_id, id))
+
   db.retract_report(user, (thing_id, id))
 }
