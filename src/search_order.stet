@@ -39,10 +39,37 @@ pub fn leads(room_ids: [Text], home_id: Str, history: [Report], today: Day) -> L
     }
   }
 
+  // This settles every place, including ties and the order of the rooms that have dropped.
+  claim every j in 0..result.size {
+    every i in 0..j {
+      comes_before(result[i].room_id, result[j].room_id, room_ids, home_id, history, today)
+    }
+  }
+
+  claim every lead in result { agrees(lead.clues, history, lead.room_id, today) }
+
   by_room = gather_clues(history, today)
   last_known = last_known_room(history)
   var ordered = room_ids.map(room_id => Lead { room_id, clues: clues_for(by_room, room_id) })
+  spec unsorted = ordered
   ordered.sort_by(lead => sort_key(lead, last_known, home_id))
+  prove every lead in ordered { agrees(lead.clues, history, lead.room_id, today) }
+  prove every j in 0..ordered.size {
+    every i in 0..j {
+      sort_key(ordered[i], last_known, home_id) < sort_key(ordered[j], last_known, home_id)
+        or appears_before(unsorted, ordered[i], ordered[j])
+    }
+  }
+
+  prove every j in 0..ordered.size {
+    every i in 0..j {
+      comes_before(ordered[i].room_id, ordered[j].room_id, room_ids, home_id, history, today)
+    }
+  } by {
+    key_follows_the_spec(ordered[i], ordered[j], last_known, home_id, history, today)
+    key_follows_the_spec(ordered[j], ordered[i], last_known, home_id, history, today)
+  }
+
   ordered
 }
 
@@ -120,7 +147,77 @@ spec fn is_last_known(history: [Report], room_id: Str) -> Bool {
   }
 }
 
+// The position of the room's latest sighting, or -1 if it has none.
+spec fn latest_sighting(history: [Report], room_id: Str) -> Int {
+  claim result == -1 or (0 <= result < history.size and history[result].room_id == room_id)
+  claim (result == -1) == (finds(history, room_id) == 0)
+
+  last = history.last() else return -1
+  if last.outcome is :seen and last.room_id == room_id { return history.size - 1 }
+  latest_sighting(history[..history.size - 1], room_id)
+}
+
+// The position of the room's latest search today, or -1 if it has none.
+spec fn latest_search(history: [Report], room_id: Str, today: Day) -> Int {
+  claim result == -1 or (0 <= result < history.size and history[result].room_id == room_id)
+
+  last = history.last() else return -1
+  if last.outcome is :not_there and last.room_id == room_id and today.start <= last.at < today.end {
+    return history.size - 1
+  }
+
+  latest_search(history[..history.size - 1], room_id, today)
+}
+
+// The whole of the order in NOTES.md. Two rooms tie if neither belongs above the other.
+spec fn belongs_above(a: Str, b: Str, home_id: Str, history: [Report], today: Day) -> Bool {
+  if is_ruled_out(history, a, today) != is_ruled_out(history, b, today) {
+    is_ruled_out(history, b, today)
+  } else if is_ruled_out(history, a, today) {
+    latest_search(history, a, today) < latest_search(history, b, today)
+  } else if is_last_known(history, a) != is_last_known(history, b) {
+    is_last_known(history, a)
+  } else if finds(history, a) != finds(history, b) {
+    finds(history, a) > finds(history, b)
+  } else if finds(history, a) > 0 {
+    latest_sighting(history, a) > latest_sighting(history, b)
+  } else {
+    a == home_id and b != home_id
+  }
+}
+
+// Rooms that tie stay as they were in `room_ids`.
+spec fn comes_before(
+  a: Text,
+  b: Text,
+  room_ids: [Text],
+  home_id: Str,
+  history: [Report],
+  today: Day,
+) -> Bool {
+  not belongs_above(b, a, home_id, history, today)
+    and (belongs_above(a, b, home_id, history, today) or appears_before(room_ids, a, b))
+}
+
 spec fn agrees(clues: Clues, history: [Report], room_id: Str, today: Day) -> Bool {
   clues.finds == finds(history, room_id)
     and (clues.ruled_out_by is not none) == is_ruled_out(history, room_id, today)
+    and (clues.latest_find else -1) == latest_sighting(history, room_id)
+    and (if clues.ruled_out_by is some(position) {
+      position == latest_search(history, room_id, today)
+    })
+}
+
+proof fn key_follows_the_spec(
+  a: Lead,
+  b: Lead,
+  last_known: Text?,
+  home_id: Str,
+  history: [Report],
+  today: Day,
+) {
+  require agrees(a.clues, history, a.room_id, today), agrees(b.clues, history, b.room_id, today)
+  require every room_id: Text { (last_known == room_id) == is_last_known(history, room_id) }
+  claim belongs_above(a.room_id, b.room_id, home_id, history, today)
+    == (sort_key(a, last_known, home_id) < sort_key(b, last_known, home_id))
 }

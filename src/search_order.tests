@@ -33,6 +33,11 @@ test "each room that's searched in vain goes to the very bottom" {
   expect order([seen("a"), seen("b"), searched("a"), searched("b")]) == "cdab"
 }
 
+test "a room that's searched again goes below the others that have dropped" {
+  expect order([searched("a"), searched("b"), searched("a")]) == "cdba"
+  expect order([searched("a"), searched("b"), searched("a", at: day.end)]) == "cdab"
+}
+
 test "only a sighting in that same room lifts it" {
   expect order([seen("a"), searched("a"), seen("b")]) == "bcda"
   expect order([seen("a"), searched("a"), seen("a"), seen("b")]) == "bacd"
