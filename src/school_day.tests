@@ -13,6 +13,13 @@ test "a day runs from midnight to midnight at the school, even when the clocks c
   expect day.has(day.start) and not day.has(day.end)
 }
 
+// Until 2011, Newfoundland's clocks went back from 00:01 to 23:01.
+test "a day has the present moment, even when the clocks go back across midnight" {
+  newfoundland = tzdata.load("America/St_Johns") else never
+  expect day_around(at("2010-11-07T03:00:00Z"), newfoundland)
+    == Day { start: at("2010-11-07T02:30:00Z"), end: at("2010-11-08T03:30:00Z") }
+}
+
 test "the custodian chooses a time zone, which has to be a real one" with scenarios, test_tabs {
   play(() => {
     custodian = signed_in("admin")
