@@ -12,6 +12,18 @@ pub fn State.all_rooms(self) -> List<(Text, Room)> {
 }
 
 pub fn State.open_room_ids(self) -> List<Text> {
+  // These are just the open rooms, each once, by area and name.
+  claim every id: Text { result.has(id) == (@rooms.row(id)?.is_open == true) }
+  claim result.all_distinct(id => id)
+  claim every j in 0..result.size {
+    every i in 0..j {
+      @rooms.row(result[i]) is some(earlier)
+        and @rooms.row(result[j]) is some(later)
+        and (text_order.sort_key(earlier.area), text_order.sort_key(earlier.name))
+          <= (text_order.sort_key(later.area), text_order.sort_key(later.name))
+    }
+  }
+
   @all_rooms().filter(((_, room)) => room.is_open).map(((id, _)) => id)
 }
 
@@ -44,18 +56,23 @@ pub fn State.thing(self, id: Str) -> Thing {
 // Everyone who is signed in may read these. Each function that gives one out takes a User, which
 // only a sign-in can supply, so no export can show one to a visitor.
 
-// The claims in other modules read the table through these.
-pub spec fn State.saved_report(self, key: ReportKey) -> Report? { @reports.row(key) }
-
-pub spec fn State.differs_only_at_report(self, was: State, key: ReportKey) -> Bool {
-  identical(self, State { ..was, reports: @reports }) and every other: ReportKey {
-    other == key or @reports.row(other) == was.reports.row(other)
-  }
-}
-
 // All of a thing's reports, oldest first.
 pub fn State.history(self, _user: User, thing_id: Str) -> List<Report> {
-  @reports.all().under(thing_id).values()
+  claim result == @saved_history(thing_id)
+
+  spec saved = @saved_rows(thing_id)
+  var reports = List<Report>()
+  for row in @reports.all().under(thing_id) {
+    invariant reports.size <= saved.size
+    invariant every i, report in reports { identical(report, saved[i].1) }
+    invariant every i in 0..saved.size { _rest.rows_left().has(saved[i].0) == (i >= reports.size) }
+
+    prove any i in reports.size..saved.size { saved[i].0 == row.key() }
+    prove saved[reports.size].0 == row.key()
+    reports.push(row.value())
+  }
+
+  reports
 }
 
 pub fn State.latest_reports(

@@ -4,7 +4,7 @@ import ./account
 import ./finder { ThingCard }
 import ./records { Report, Thing }
 import ./reports { ShownReport }
-import ./school_day
+import ./school_day { Day }
 import ./search_order { Lead }
 import ./state { State }
 
@@ -28,6 +28,22 @@ pub data Hunt { thing: ThingCard, is_in_use: Bool, stops: List<Stop>, latest: Li
 const latest_count = 8
 
 export query plan(user: User, db: State, now: Now, id: Text) -> Hunt {
+  claim if succeeds {
+    db.things.row(id) is some(saved)
+      and if saved.is_in_use {
+        has_each_open_room_once(result.stops, db)
+          and follows_the_reports(
+            result.stops,
+            db.open_room_ids(),
+            saved.home_id,
+            db.saved_history(id),
+            school_day.today(db, now),
+          )
+      } else {
+        result.stops.is_empty()
+      }
+  }
+
   thing = db.thing(id)
   latest = db.latest_reports(user, id, latest_count)
   Hunt {
@@ -39,10 +55,29 @@ export query plan(user: User, db: State, now: Now, id: Text) -> Hunt {
 }
 
 fn stops(db: State, user: User, now: Moment, id: Str, thing: Thing) -> List<Stop> {
+  claim if succeeds { has_each_open_room_once(result, db) }
+  claim if succeeds {
+    follows_the_reports(
+      result,
+      db.open_room_ids(),
+      thing.home_id,
+      db.saved_history(id),
+      school_day.today(db, now),
+    )
+  }
+
   history = db.history(user, id)
   (_, searches_since_seen) = db.trail(user, id)
   room_ids = db.open_room_ids()
   leads = search_order.leads(room_ids, thing.home_id, history, school_day.today(db, now))
+
+  proof permutation_distinct(leads.map(lead => lead.room_id), room_ids, room_id => room_id)
+  proof permutation_has_same_items(leads.map(lead => lead.room_id), room_ids)
+  prove leads.all_distinct(lead => lead.room_id)
+  prove every lead in leads { room_ids.has(lead.room_id) }
+  prove every room_id in room_ids {
+    any lead in leads { lead.room_id == room_id }
+  }
 
   leads.map(lead => {
     room = db.room(lead.room_id)
@@ -62,4 +97,36 @@ fn stops(db: State, user: User, now: Moment, id: Str, thing: Thing) -> List<Stop
 fn telling_search(lead: Lead, history: [Report], searches_since_seen: [Report]) -> Report? {
   if lead.clues.ruled_out_by is some(position) { return history[position] }
   searches_since_seen.first_where(search => search.room_id == lead.room_id)
+}
+
+// ## The spec's words
+// Neither of these is told who is asking, so everyone gets the same order.
+
+spec fn has_each_open_room_once(listed: [Stop], db: State) -> Bool {
+  listed.all_distinct(stop => stop.room_id) and every id: Text {
+    (any stop in listed { stop.room_id == id }) == (db.rooms.row(id)?.is_open == true)
+  }
+}
+
+spec fn follows_the_reports(
+  listed: [Stop],
+  room_ids: [Text],
+  home_id: Str,
+  history: [Report],
+  today: Day,
+) -> Bool {
+  every j, stop in listed {
+    stop.finds == search_order.finds(history, stop.room_id)
+      and stop.is_ruled_out == search_order.is_ruled_out(history, stop.room_id, today)
+      and every i in 0..j {
+        search_order.comes_before(
+          listed[i].room_id,
+          stop.room_id,
+          room_ids,
+          home_id,
+          history,
+          today,
+        )
+      }
+  }
 }

@@ -122,12 +122,12 @@ fn gather_clues(history: [Report], today: Day) -> Map<Text, Clues> {
 // ## The spec's words
 // Only claims use these. They share nothing with the code above, so one slip can't change both.
 
-spec fn finds(history: [Report], room_id: Str) -> Int {
+pub spec fn finds(history: [Report], room_id: Str) -> Int {
   history.count(report => report.outcome is :seen and report.room_id == room_id)
 }
 
 // The room was searched in vain today, and the thing hasn't been seen there since.
-spec fn is_ruled_out(history: [Report], room_id: Str, today: Day) -> Bool {
+pub spec fn is_ruled_out(history: [Report], room_id: Str, today: Day) -> Bool {
   any i in 0..history.size {
     history[i].outcome is :not_there
       and history[i].room_id == room_id
@@ -187,7 +187,7 @@ spec fn belongs_above(a: Str, b: Str, home_id: Str, history: [Report], today: Da
 }
 
 // Rooms that tie stay as they were in `room_ids`.
-spec fn comes_before(
+pub spec fn comes_before(
   a: Text,
   b: Text,
   room_ids: [Text],

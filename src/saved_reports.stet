@@ -1,0 +1,33 @@
+// What claims may say of the table of reports, which is private. No code can call these.
+part of state
+
+pub spec fn State.saved_report(self, key: ReportKey) -> Report? { @reports.row(key) }
+
+pub spec fn State.differs_only_at_report(self, was: State, key: ReportKey) -> Bool {
+  identical(self, State { ..was, reports: @reports }) and every other: ReportKey {
+    other == key or @reports.row(other) == was.reports.row(other)
+  }
+}
+
+// A thing's saved reports, in the order of their ids.
+pub spec fn State.saved_history(self, thing_id: Str) -> [Report] {
+  @saved_rows(thing_id).map(row => row.1)
+}
+
+spec fn State.saved_rows(self, thing_id: Str) -> [(ReportKey, Report)] {
+  claim every (key, report) in result {
+    key.0 == thing_id and identical(@reports.row(key), some(report))
+  }
+
+  claim every key: ReportKey {
+    if key.0 == thing_id and @reports.row(key) is not none {
+      any row in result { row.0 == key }
+    }
+  }
+
+  claim every j in 0..result.size {
+    every i in 0..j { result[i].0 < result[j].0 }
+  }
+
+  @reports.entries().filter(row => row.0.0 == thing_id)
+}
