@@ -45,6 +45,11 @@ pub fn State.all_things(self) -> List<(Text, Thing)> {
 }
 
 pub fn State.things_in_use(self) -> List<(Text, Thing)> {
+  claim every (id, thing) in result { @things.row(id) == thing and thing.is_in_use }
+  claim every id: Text {
+    if @things.row(id)?.is_in_use == true { result.any(listed => listed.0 == id) }
+  }
+
   @all_things().filter(((_, thing)) => thing.is_in_use)
 }
 
@@ -86,8 +91,22 @@ pub fn State.latest_reports(
 
 // A thing's latest sighting, and the searches in vain that have come after it, newest first.
 pub fn State.trail(self, _user: User, thing_id: Str) -> (Report?, List<Report>) {
+  claim is_trail(result.0, result.1, @saved_history(thing_id))
+
+  spec saved = @saved_rows(thing_id)
   var searches = List<Report>()
   for row in @reports.all().under(thing_id).reversed() {
+    invariant searches.size <= saved.size
+    invariant every i, search in searches {
+      search.outcome is :not_there and identical(search, saved[saved.size - 1 - i].1)
+    }
+
+    invariant every i in 0..saved.size {
+      _rest.rows_left().has(saved[i].0) == (i < saved.size - searches.size)
+    }
+
+    prove any i in 0..saved.size - searches.size { saved[i].0 == row.key() }
+    prove saved[saved.size - 1 - searches.size].0 == row.key()
     report = row.value()
     if report.outcome is :seen { return (report, searches) }
     searches.push(report)

@@ -3,6 +3,8 @@ import server/backend { User }
 import ../share/kinds { Kind }
 import ./account
 import ./records { Report, Thing }
+import ./school_day { Day }
+import ./search_order { is_last_known, is_ruled_out }
 import ./state { State }
 
 // A thing is missing if it wasn't where it was last seen, or at home if it's never been seen.
@@ -21,6 +23,8 @@ pub data ThingCard {
 }
 
 pub fn ThingCard.new(db: State, user: User, id: Str, thing: Thing) -> ThingCard {
+  claim if succeeds { result.id == id and is_true_card(result, db, thing.home_id) }
+
   (sighting, searches) = db.trail(user, id)
   ThingCard {
     id,
@@ -51,5 +55,57 @@ fn whereabouts(home_id: Str, last_known: Text?, searches_since: [Report]) -> Whe
 }
 
 export query cards(user: User, db: State) -> List<ThingCard> {
+  claim if succeeds {
+    every card in result {
+      db.things.row(card.id) is some(thing)
+        and thing.is_in_use
+        and is_true_card(card, db, thing.home_id)
+    }
+  }
+
+  claim if succeeds {
+    every id: Text {
+      if db.things.row(id)?.is_in_use == true {
+        any card in result { card.id == id }
+      }
+    }
+  }
+
   db.things_in_use().map(((id, thing)) => ThingCard(db, user, id, thing))
+}
+
+// ## The spec's words
+// The claims on the order of rooms use the same `is_last_known`, so a card agrees with that.
+
+pub spec fn is_true_card(card: ThingCard, db: State, home_id: Str) -> Bool {
+  history = db.saved_history(card.id)
+  (every room_id: Text {
+    (card.last_seen?.room_id == room_id) == is_last_known(history, room_id)
+  })
+    and (if card.last_seen is some(seen) { db.rooms.row(seen.room_id)?.name == seen.room })
+    and card.whereabouts == true_whereabouts(history, home_id)
+}
+
+spec fn true_whereabouts(history: [Report], home_id: Str) -> Whereabouts {
+  if is_missing(history, home_id) { return :missing }
+  if was_never_seen(history) { return :unseen }
+  if is_last_known(history, home_id) { :at_home } else { :away }
+}
+
+// It wasn't where it was expected, and hasn't been seen anywhere since.
+spec fn is_missing(history: [Report], home_id: Str) -> Bool {
+  any i in 0..history.size {
+    (is_last_known(history, history[i].room_id)
+        or (was_never_seen(history) and history[i].room_id == home_id))
+      and every j in i..history.size { history[j].outcome is :not_there }
+  }
+}
+
+spec fn was_never_seen(history: [Report]) -> Bool {
+  every report in history { report.outcome is :not_there }
+}
+
+pub proof fn is_missing_once_dropped(history: [Report], room_id: Str, home_id: Str, today: Day) {
+  require is_last_known(history, room_id), is_ruled_out(history, room_id, today)
+  claim is_missing(history, home_id)
 }

@@ -44,6 +44,16 @@ export query plan(user: User, db: State, now: Now, id: Text) -> Hunt {
       }
   }
 
+  claim if succeeds {
+    db.things.row(id) is some(saved)
+      and result.thing.id == id
+      and finder.is_true_card(result.thing, db, saved.home_id)
+  }
+
+  // The screen never contradicts itself. The room that's named as "Last seen in" heads the list,
+  // or else it has dropped and the thing is called missing.
+  claim if succeeds { card_agrees_with_list(result.thing, result.stops) }
+
   thing = db.thing(id)
   latest = db.latest_reports(user, id, latest_count)
   Hunt {
@@ -100,7 +110,7 @@ fn telling_search(lead: Lead, history: [Report], searches_since_seen: [Report]) 
 }
 
 // ## The spec's words
-// Neither of these is told who is asking, so everyone gets the same order.
+// None of these is told who is asking, so everyone gets the same order.
 
 spec fn has_each_open_room_once(listed: [Stop], db: State) -> Bool {
   listed.all_distinct(stop => stop.room_id) and every id: Text {
@@ -128,5 +138,51 @@ spec fn follows_the_reports(
           today,
         )
       }
+  }
+}
+
+spec fn card_agrees_with_list(card: ThingCard, listed: [Stop]) -> Bool {
+  every position, stop in listed {
+    if card.last_seen?.room_id == stop.room_id {
+      if stop.is_ruled_out { card.whereabouts is :missing } else { position == 0 }
+    }
+  }
+}
+
+proof fn true_answers_agree(
+  card: ThingCard,
+  listed: [Stop],
+  db: State,
+  room_ids: [Text],
+  home_id: Str,
+  today: Day,
+) {
+  about finder.is_true_card(card, db, home_id),
+    follows_the_reports(listed, room_ids, home_id, db.saved_history(card.id), today)
+
+  require finder.is_true_card(card, db, home_id), has_each_open_room_once(listed, db)
+  require follows_the_reports(listed, room_ids, home_id, db.saved_history(card.id), today)
+
+  claim card_agrees_with_list(card, listed)
+
+  history = db.saved_history(card.id)
+  prove every j in 1..listed.size {
+    listed[0].room_id != listed[j].room_id
+      and search_order.comes_before(
+        listed[0].room_id,
+        listed[j].room_id,
+        room_ids,
+        home_id,
+        history,
+        today,
+      )
+  }
+
+  prove every stop in listed {
+    if stop.is_ruled_out and card.last_seen?.room_id == stop.room_id {
+      card.whereabouts is :missing
+    }
+  } by {
+    finder.is_missing_once_dropped(history, stop.room_id, home_id, today)
   }
 }

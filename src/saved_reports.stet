@@ -31,3 +31,17 @@ spec fn State.saved_rows(self, thing_id: Str) -> [(ReportKey, Report)] {
 
   @reports.entries().filter(row => row.0.0 == thing_id)
 }
+
+// The history ends with that sighting and then those searches. With no sighting, they're all of it.
+pub spec fn is_trail(sighting: Report?, searches: [Report], history: [Report]) -> Bool {
+  earlier = history.size - searches.size
+  earlier >= 0
+    and (every i, search in searches {
+      search.outcome is :not_there and search == history[history.size - 1 - i]
+    })
+    and if sighting is some(report) {
+      earlier > 0 and report.outcome is :seen and report == history[earlier - 1]
+    } else {
+      earlier == 0
+    }
+}

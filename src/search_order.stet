@@ -139,7 +139,7 @@ pub spec fn is_ruled_out(history: [Report], room_id: Str, today: Day) -> Bool {
 }
 
 // The thing was seen in the room, and hasn't been seen anywhere since.
-spec fn is_last_known(history: [Report], room_id: Str) -> Bool {
+pub spec fn is_last_known(history: [Report], room_id: Str) -> Bool {
   any i in 0..history.size {
     history[i].outcome is :seen
       and history[i].room_id == room_id
