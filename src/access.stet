@@ -117,8 +117,76 @@ pub fn State.trail(self, _user: User, thing_id: Str) -> (Report?, List<Report>) 
 
 // The room of each sighting of a thing after `since`.
 pub fn State.rooms_seen_in(self, _user: User, thing_id: Str, since: Moment) -> List<Text> {
-  sightings = @reports.all_by(it => it.sighting).under(thing_id).after((thing_id, since))
-  sightings.map(row => row.value().room_id)
+  claim is_permutation(result, @saved_finds(thing_id, since))
+
+  keys = @keys_of_sightings(thing_id, since)
+  spec var walked: [(ReportKey, Report)] = []
+  var room_ids = List<Text>()
+  for key in keys {
+    invariant room_ids == walked.map(row => row.1.room_id) and walked.all_distinct(row => row.0)
+    invariant every row in walked {
+      keys.has(row.0) and not _rest.has(row.0) and identical(@reports.row(row.0), some(row.1))
+    }
+
+    invariant every other in keys {
+      _rest.has(other) or any row in walked { row.0 == other }
+    }
+
+    report = @reports.get(key) else panic("the index has only saved reports")
+    spec walked += [(key, report)]
+    room_ids.push(report.room_id)
+  }
+
+  spec saved = @saved_sightings(thing_id, since)
+  prove every row in saved {
+    keys.has(row.0) and identical(@reports.row(row.0), some(row.1))
+  }
+
+  prove every row in saved {
+    any other in walked { other.0 == row.0 }
+  }
+
+  proof same_rows_in_any_order(walked, saved)
+  proof permutation_map(walked, saved, row => row.1.room_id)
+  room_ids
+}
+
+// An index may list a row twice, so it takes a Set for a proof to know that this one doesn't.
+fn State.keys_of_sightings(self, thing_id: Str, since: Moment) -> Set<ReportKey> {
+  claim every key: ReportKey {
+    result.has(key)
+      == (key.0 == thing_id and @reports.row(key) is some(report) and is_find(report, since))
+  }
+
+  keys = @reports.all_by(it => it.sighting).under(thing_id).after((thing_id, since)).keys()
+  prove every key: ReportKey {
+    every at: (Text, Moment) {
+      @reports.rows_with(it => it.sighting, at).has(key)
+        == (@reports.row(key) is some(report)
+          and report.outcome is :seen
+          and at == (key.0, report.at))
+    }
+  }
+
+  prove every key in keys {
+    key.0 == thing_id and @reports.row(key) is some(report) and is_find(report, since)
+  }
+
+  prove every key: ReportKey {
+    every at: Moment {
+      if at > since and @reports.rows_with(it => it.sighting, (Text(thing_id), at)).has(key) {
+        keys.has(key)
+      }
+    }
+  }
+
+  prove every key: ReportKey {
+    if key.0 == thing_id and @reports.row(key) is some(report) and is_find(report, since) {
+      keys.has(key)
+    }
+  }
+
+  Set.of(keys)
 }
 
 // One page of the user's reports, newest first.

@@ -34,8 +34,8 @@ fn tally(finds: [Text]) -> Map<Text, Int> {
   counts
 }
 
-spec fn finds_in(room_id: Str, finds: [Text]) -> Int { finds.count(it => it == room_id) }
+pub spec fn finds_in(room_id: Str, finds: [Text]) -> Int { finds.count(it => it == room_id) }
 
-spec fn is_clearly_better(room_id: Str, home_id: Str, finds: [Text]) -> Bool {
+pub spec fn is_clearly_better(room_id: Str, home_id: Str, finds: [Text]) -> Bool {
   finds_in(room_id, finds) >= max(3, 2 * finds_in(home_id, finds))
 }

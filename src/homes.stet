@@ -2,7 +2,7 @@
 import calls { Seen }
 import server/backend { Now, User }
 import ../share/advice_limits { days_considered }
-import ./advice
+import ./advice { finds_in, is_clearly_better }
 import ./finder { ThingCard }
 import ./records { Thing }
 import ./roles { Custodian }
@@ -23,21 +23,60 @@ pub data HomeReview {
 }
 
 export query review(custodian: Custodian, db: State, now: Now) -> List<HomeReview> {
+  // The advice rests on just the sightings that are saved, so a retracted one counts for nothing.
+  claim if succeeds {
+    every shown in result {
+      db.things.row(shown.id) is some(thing)
+        and thing.is_in_use
+        and is_true_review(shown, db, thing.home_id, db.saved_finds(shown.id, now - 24h * 60))
+    }
+  }
+
+  claim if succeeds {
+    every id: Text {
+      if db.things.row(id)?.is_in_use == true {
+        any shown in result { shown.id == id }
+      }
+    }
+  }
+
   user = User.of_staff(custodian)
   open_ids = Set.of(db.open_room_ids())
-  db.things_in_use().map(((id, thing)) => {
-    finds = db.rooms_seen_in(user, id, now - 24h * days_considered)
-    HomeReview {
-      id,
-      thing: ThingCard(db, user, id, thing),
-      finds: finds.size,
-      finds_at_home: finds.count(room_id => room_id == thing.home_id),
-      suggestion: suggest(db, id, thing, finds, open_ids),
-    }
-  })
+  since = now - 24h * days_considered
+  db.things_in_use().map(((id, thing)) => HomeReview(db, user, id, thing, since, open_ids))
+}
+
+fn HomeReview.new(
+  db: State,
+  user: User,
+  id: Str,
+  thing: Thing,
+  since: Moment,
+  open_ids: Set<Text>,
+) -> HomeReview {
+  proved require are_the_open_rooms(open_ids, db)
+  claim if succeeds {
+    result.id == id and is_true_review(result, db, thing.home_id, db.saved_finds(id, since))
+  }
+
+  finds = db.rooms_seen_in(user, id, since)
+  prove every room_id: Text {
+    finds_in(room_id, finds) == finds_in(room_id, db.saved_finds(id, since))
+  }
+
+  HomeReview {
+    id,
+    thing: ThingCard(db, user, id, thing),
+    finds: finds.size,
+    finds_at_home: finds.count(room_id => room_id == thing.home_id),
+    suggestion: suggest(db, id, thing, finds, open_ids),
+  }
 }
 
 fn suggest(db: State, id: Str, thing: Thing, finds: [Text], open_ids: Set<Text>) -> Suggestion? {
+  proved require are_the_open_rooms(open_ids, db)
+  claim if succeeds { is_sound_suggestion(result, db, id, thing.home_id, finds) }
+
   to_id = try advice.better_home(thing.home_id, finds, open_ids)
   Suggestion {
     move: Move { thing_id: id, from_id: thing.home_id, to_id },
@@ -47,8 +86,56 @@ fn suggest(db: State, id: Str, thing: Thing, finds: [Text], open_ids: Set<Text>)
 }
 
 export mutation accept(_: Custodian, edit db: State, seen: Seen<Move>) {
+  // It makes just the move that was shown, and changes nothing else about any thing.
+  claim if succeeds {
+    (old db).things.row(seen.value.thing_id) is some(was)
+      and was.home_id == seen.value.from_id
+      and db.things.row(seen.value.thing_id) == Thing { ..was, home_id: seen.value.to_id }
+      and db.things.differs_only_at((old db).things, seen.value.thing_id)
+  }
+
   move = seen.value
   thing = db.thing(move.thing_id)
   seen.check_unchanged(Move { ..move, from_id: thing.home_id })
   things.save(edit db, move.thing_id, Thing { ..thing, home_id: move.to_id })
+}
+
+// ## The spec's words
+
+spec fn are_the_open_rooms(ids: Set<Text>, db: State) -> Bool {
+  every id: Text { ids.has(id) == (db.rooms.row(id)?.is_open == true) }
+}
+
+spec fn is_true_review(shown: HomeReview, db: State, home_id: Str, finds: [Text]) -> Bool {
+  finder.is_true_card(shown.thing, db, home_id)
+    and shown.thing.id == shown.id
+    and shown.finds == finds.size
+    and shown.finds_at_home == finds_in(home_id, finds)
+    and is_sound_suggestion(shown.suggestion, db, shown.id, home_id, finds)
+}
+
+spec fn is_sound_suggestion(
+  suggestion: Suggestion?,
+  db: State,
+  id: Str,
+  home_id: Str,
+  finds: [Text],
+) -> Bool {
+  if suggestion is some(given) {
+    best = given.move.to_id
+    given.move.thing_id == id
+      and given.move.from_id == home_id
+      and db.rooms.row(best) is some(room)
+      and room.is_open
+      and room.name == given.room
+      and given.finds == finds_in(best, finds)
+      and is_clearly_better(best, home_id, finds)
+      and every other: Text {
+        if db.rooms.row(other)?.is_open == true { finds_in(other, finds) <= given.finds }
+      }
+  } else {
+    every other: Text {
+      if db.rooms.row(other)?.is_open == true { not is_clearly_better(other, home_id, finds) }
+    }
+  }
 }
