@@ -64,6 +64,12 @@ pub State is saved_state.Stored {
       tx.keeps_rule("only a custodian changes the setup", is_custodian or setup_is_untouched)
     proved require kept_setup
 
+    kept_apart = tx.keeps_rule(
+      "no report is lost by a change to the setup",
+      setup_is_untouched or reports.all_old_rows(before.reports, _ => false),
+    )
+    proved require kept_apart
+
     nothing_is_deleted = rooms.all_changes(before.rooms, (_, _, room) => room is not none)
       and things.all_changes(before.things, (_, _, thing) => thing is not none)
     kept_rows = tx.keeps_rule("no room or thing is deleted", nothing_is_deleted)
@@ -116,5 +122,19 @@ pub State is saved_state.Stored {
 
     kept_homes_open = checks.keeps_rule("a room stays open while it's a home", homes_stay_open)
     proved require kept_homes_open
+
+    // Those two only look at the rows that changed, and the second trusts an index that closing a
+    // room uses too. This says that they're enough.
+    proved require if before.has_open_homes() and checks.have_passed() { after.has_open_homes() }
   }
 }
+
+spec fn State.has_open_homes(self) -> Bool {
+  every id: Text {
+    if @things.row(id) is some(thing) and thing.is_in_use {
+      @rooms.row(thing.home_id)?.is_open == true
+    }
+  }
+}
+
+pub proof fn a_new_school_has_open_homes() { claim State {}.has_open_homes() }

@@ -58,6 +58,15 @@ test "no room or thing is deleted" {
   expect not is_allowed("cus", custodian, current => current.things.remove("ladder"))
 }
 
+test "no report is lost by a change to the setup, not even the custodian's own" {
+  retired = Thing { ..ladder_in("gym"), is_in_use: false }
+  expect is_allowed("ann", custodian, current => current.things.put("ladder", retired))
+  expect not is_allowed("ann", custodian, current => {
+    current.things.put("ladder", retired)
+    current.reports.remove(("ladder", "1"))
+  })
+}
+
 test "a thing in use has an open room for a home" {
   homeless = ladder_in(each("attic", "nowhere"))
   expect not is_allowed("cus", custodian, current => current.things.put("ladder", homeless))
