@@ -55,7 +55,9 @@ pub State is saved_state.Stored {
     is_custodian = tx.role >= Role.custodian.rank()
 
     only_own_name = names.all_changes(before.names, (member_id, _, _) => member_id == tx.user_id)
-    tx.guard_rule("only a custodian can set someone else's name", only_own_name or is_custodian)
+    kept_names =
+      tx.keeps_rule("only a custodian can set someone else's name", only_own_name or is_custodian)
+    proved require kept_names
 
     setup_is_untouched = rooms.all_changes(before.rooms, (_, _, _) => false)
       and things.all_changes(before.things, (_, _, _) => false)
