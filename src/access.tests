@@ -1,8 +1,8 @@
 import calls { Edit }
 import server/access_test { Customer }
-import server/scenarios { TestClient, anonymous }
+import server/scenarios { Reply, TestClient, anonymous, checkpoint }
 import server/two_worlds
-import ./account { joined, signed_in }
+import ./account { joined, mailed_code, signed_in }
 import ./finder
 import ./hunt
 import ./main { play }
@@ -14,6 +14,7 @@ import ./rounds
 import ./school { at_school, room_id }
 import ./school_day
 import ./things { ThingDetails }
+import ./reset
 
 // This fails if a user can see or change what's another's, or use what's only for custodians. It
 // finds each export by itself, so list only what the app means to share.
@@ -46,6 +47,60 @@ test "only a custodian can tell what someone's email address is" with scenarios 
   })
 }
 
+// Outsiders try every word of a scene, which in the next two includes the insider's own password.
+const signing_in = "POST /_calls/account/sign_in"
+
+test "a report doesn't give away its author's email address" with scenarios {
+  set_time_limit(5m)
+  two_worlds.run(
+    with_a_ladder,
+    worlds => {
+      (admin, (bo, _)) = (signed_in("admin"), invited("bo"))
+      _ = worlds.secretly_either(
+        owner: admin,
+        outsiders: [bo, anonymous()],
+        () => ann_joins_and_reports(admin, mailbox: "ann"),
+        () => ann_joins_and_reports(admin, mailbox: "amy"),
+      )
+      ladder = copy bo.send(Server.finder.cards())[0].id
+      anns = copy bo.send(Server.hunt.plan(ladder)).latest[0]
+      expect anns.author == "Ann"
+      expect bo.send(Server.reports.retract(ladder, anns.id)) fails e and e.kind is :forbidden
+      expect bo.send(Server.school_day.set_time_zone(Edit<Text?>.of(none, "UTC"))) fails e
+        and e.kind is :forbidden
+    },
+    except: [signing_in],
+  )
+}
+
+fn ann_joins_and_reports(admin: TestClient, mailbox: Str) -> Reply {
+  since = checkpoint()
+  admin.send(Server.people.invite("Ann", "{mailbox}@example.com", :staff))
+  anonymous().send(Server.reset.set_password(mailed_code(mailbox, since), "a-password"))
+  report_a_sighting(admin, signed_in(mailbox), "By the door")
+  admin.post_call(Server.people.list())
+}
+
+// Unlike the next test, this also covers a route that's opened to visitors later.
+test "no route tells a visitor anything of the rooms, the things or the reports" with scenarios {
+  set_time_limit(5m)
+  two_worlds.run(
+    play,
+    worlds => {
+      admin = signed_in("admin")
+      _ = worlds.secretly(owner: admin, outsiders: [anonymous()], () => {
+        add_a_ladder(admin)
+        report_a_sighting(admin, admin, "By the door")
+        admin.post_call(Server.finder.cards())
+      })
+
+      expect anonymous().send(Server.finder.cards()) fails e and e.kind is :signed_out
+      _ = invited("bo")  // This has a visitor choose a password.
+    },
+    except: [signing_in],
+  )
+}
+
 test "a visitor can't see where anything is, or let themselves in" with scenarios {
   at_school(school => {
     visitor = anonymous()
@@ -64,6 +119,7 @@ fn set_up_users(name: Str) -> Customer {
   expect signed_out.post("/_calls/sign_out", "").status() == 204
   (leaver, leaver_id) = invited("left-{name}", :custodian)
   report_a_sighting(admin, user, name)
+  close_and_retire_something(admin, name)
   Customer {
     people: [user],
     staff: [copy admin],  // They may see every user's data.
@@ -81,11 +137,23 @@ fn report_a_sighting(admin: TestClient, user: TestClient, note: Note) {
   _ = user.send(Server.reports.add(ladder, room_id(admin, "Gym"), :seen, note))
 }
 
+fn close_and_retire_something(admin: TestClient, name: Str) {
+  admin.send(Server.rooms.add(["Attic {name}"], ""))
+  attic = room_id(admin, "Attic {name}")
+  admin.send(Server.things.add(ThingDetails { name: "Stool {name}", home_id: attic }))
+  stool = admin.send(Server.things.list()).first_where(it => it.details.home_id == attic)?.id
+  admin.send(Server.things.set_in_use(stool else never, false))
+  admin.send(Server.rooms.set_open(attic, false))
+}
+
 fn with_a_ladder(scene: fn()) {
   play(() => {
-    admin = signed_in("admin")
-    admin.send(Server.rooms.add(["Gym"], ""))
-    admin.send(Server.things.add(ThingDetails { name: "Ladder", home_id: room_id(admin, "Gym") }))
+    add_a_ladder(signed_in("admin"))
     scene()
   })
+}
+
+fn add_a_ladder(admin: TestClient) {
+  admin.send(Server.rooms.add(["Gym"], ""))
+  admin.send(Server.things.add(ThingDetails { name: "Ladder", home_id: room_id(admin, "Gym") }))
 }

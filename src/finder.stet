@@ -1,5 +1,6 @@
 // Where each thing was last seen.
 import server/backend { User }
+import server/saved_state
 import ../share/kinds { Kind }
 import ./account
 import ./records { Report, Thing }
@@ -55,6 +56,8 @@ fn whereabouts(home_id: Str, last_known: Text?, searches_since: [Report]) -> Whe
 }
 
 export query cards(user: User, db: State) -> List<ThingCard> {
+  claim never uses saved_state.Store  // It reads only `db`, which has no email addresses.
+
   claim if succeeds {
     every card in result {
       db.things.row(card.id) is some(thing)

@@ -1,5 +1,6 @@
 // What someone sees while they hunt for one thing.
 import server/backend { Now, User }
+import server/saved_state
 import ./account
 import ./finder { ThingCard }
 import ./records { Report, Thing }
@@ -28,6 +29,8 @@ pub data Hunt { thing: ThingCard, is_in_use: Bool, stops: List<Stop>, latest: Li
 const latest_count = 8
 
 export query plan(user: User, db: State, now: Now, id: Text) -> Hunt {
+  claim never uses saved_state.Store  // It reads only `db`, which has no email addresses.
+
   claim if succeeds {
     db.things.row(id) is some(saved)
       and if saved.is_in_use {

@@ -1,6 +1,7 @@
 // Making reports, retracting them, and reading one's own.
 import calls
 import server/backend { Tx, User }
+import server/saved_state
 import ./account
 import ./records { Report, ReportKey }
 import ./state { State }
@@ -41,6 +42,8 @@ pub data ReportPage { reports: List<ShownReport>, next: Text? }
 const page_size = 30
 
 export query mine(user: User, db: State, before: Text?) -> ReportPage {
+  claim never uses saved_state.Store  // It reads only `db`, which has no email addresses.
+
   page = db.own_reports(user, before else "", page_size)
   reports = page.items.map(((key, report)) => ShownReport(db, user, key, report))
   ReportPage { reports, next: page.next }
