@@ -1,3 +1,4 @@
+import tasks
 import test_tabs { css }
 import server/scenarios
 import ./account { joined, signed_in }
@@ -24,6 +25,17 @@ test "if one name is taken, none of the rooms is added" with scenarios {
     expect custodian.send(Server.rooms.add(["Hall", " gym "], "")) fails e
       and e.message == "There's already a room called Gym."
     expect custodian.send(Server.rooms.add(["Hall", "hall"], "")) fails e and e.kind is :invalid
+    expect custodian.send(Server.rooms.list()).size == 1
+  })
+}
+
+test "a name that's added from several devices at once makes one room" with scenarios {
+  play(() => {
+    custodian = signed_in("admin")
+    adding = Server.rooms.add(["Gym"], "")
+    statuses =
+      simulate(only: [], () => tasks.map_index(3, _ => custodian.post_call(adding).status()))
+    expect statuses.sorted() == [200, 400, 400]
     expect custodian.send(Server.rooms.list()).size == 1
   })
 }

@@ -1,9 +1,10 @@
+import tasks
 import test_tabs { css }
 import server/scenarios
 import ./account { signed_in }
 import ./main { play }
 import ./rooms
-import ./school { at_school }
+import ./school { at_school, room_id }
 
 with scenarios
 
@@ -58,5 +59,33 @@ test "an edit from a screen that's behind doesn't undo a newer one" {
     _ = school.custodian.send(Server.things.update(school.ladder, moved))
     expect school.custodian.send(Server.things.update(school.ladder, renamed)) fails e
       and e.code == "changed_elsewhere"
+  })
+}
+
+test "a thing can't take another's name, even a retired one's" {
+  at_school(school => {
+    school.custodian.send(Server.things.set_in_use(school.projector, each(true, false)))
+    shown = copy school.custodian.send(Server.things.list())[0].details
+    renamed = Edit.of(shown, ThingDetails { ..shown, name: " PROJECTOR " })
+    expect school.custodian.send(Server.things.update(school.ladder, renamed)) fails e
+      and e.message == "There's already a thing called Projector."
+  })
+}
+
+test "if a room is closed just as it's made a home, exactly one of those happens" {
+  play(() => {
+    custodian = signed_in("admin")
+    custodian.send(Server.rooms.add(["Gym"], ""))
+    gym = room_id(custodian, "Gym")
+    requests = [
+      custodian.new_call(Server.rooms.set_open(gym, false)),
+      custodian.new_call(Server.things.add(ThingDetails { name: "Ladder", home_id: gym })),
+    ]
+    statuses = simulate(only: [], () => tasks.map_index(2, i => requests[i].send().status()))
+    expect statuses.sorted() == [200, 400]
+
+    is_a_home = statuses[1] == 200
+    expect custodian.send(Server.rooms.list())[0].is_open == is_a_home
+    expect custodian.send(Server.things.list()).is_empty() != is_a_home
   })
 }
