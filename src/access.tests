@@ -1,9 +1,11 @@
-import calls { Edit }
+import calls { Edit, Seen }
 import server/access_test { Customer }
+import server/request_search
 import server/scenarios { Reply, TestClient, anonymous, checkpoint }
 import server/two_worlds
 import ./account { joined, mailed_code, signed_in }
 import ./finder
+import ./homes { Move }
 import ./hunt
 import ./main { play }
 import ./people { invited }
@@ -29,7 +31,34 @@ test "each route keeps users apart" with scenarios {
   ])
 }
 
-// The test above lets a `:shared` route send anything. This one plays a scene twice, changing only
+// A query's claims only cover the calls that it answers, so this looks for one that panics.
+// Each seed takes seconds, so it has only a few.
+test "no request breaks a rule or gets a 500" with scenarios {
+  set_time_limit(5m)
+  for_invitees: [Str] = [
+    "POST /_calls/account/join",
+    "POST /_calls/people/withdraw",
+    "POST /_calls/reset/set_password",
+  ]
+  request_search.run(with_a_ladder, u8(each(0..12)), set_up_for_search, except: for_invitees)
+}
+
+// The search copies these requests, which it can't make up by itself.
+fn set_up_for_search(name: Str) -> Customer {
+  admin = signed_in("admin")
+  ladder = copy admin.send(Server.things.list())[0]
+  admin.send(Server.rooms.add(["Hall {name}"], ""))
+  (from_id, to_id) = (ladder.details.home_id, room_id(admin, "Hall {name}"))
+  admin.send(Server.homes.accept(Seen.of(Move { thing_id: ladder.id, from_id, to_id })))
+
+  time_zone = admin.send(Server.school_day.time_zone())
+  _ = admin.send(Server.school_day.set_time_zone(Edit<Text?>.of(time_zone, "Asia/Tokyo")))
+
+  admin.send(Server.people.set_role(invited("deputy-{name}").1, :custodian))
+  set_up_users(name)
+}
+
+// The first test lets a `:shared` route send anything. This one plays a scene twice, changing only
 // a secret, and fails if any route then sends an outsider something different. Copy it for each
 // thing that your app hides, such as a private title or a bid.
 test "only a custodian can tell what someone's email address is" with scenarios {

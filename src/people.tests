@@ -40,6 +40,18 @@ test "a custodian invites another, demotes them, and disables them" with scenari
   })
 }
 
+test "an invitation that's withdrawn lets nobody in" with scenarios {
+  play(() => {
+    (admin, since) = (signed_in("admin"), checkpoint())
+    admin.send(Server.people.invite("ann", "ann@example.com", :staff))
+    code = mailed_code("ann", since)
+    admin.send(Server.people.withdraw(id_of(admin, "ann")))
+    expect anonymous().send(Server.reset.set_password(code, "a-password")) fails e
+      and e.kind is :invalid
+    expect admin.send(Server.people.list()).size == 1
+  })
+}
+
 test "staff can't invite anyone, give a role or disable an account" with scenarios {
   play(() => {
     ((ann, _), _) = (invited("ann"), invited("bo"))
