@@ -6,6 +6,11 @@ part of state
 
 // Every room with its id, area by area, with "Room 9" before "Room 10".
 pub fn State.all_rooms(self) -> List<(Text, Room)> {
+  claim every (id, room) in result { identical(@rooms.row(id), some(room)) }
+  claim every id: Text {
+    @rooms.row(id) is none or any listed in result { listed.0 == id }
+  }
+
   var rooms = @rooms.all().to_list()
   rooms.sort_by(((_, room)) => (text_order.sort_key(room.area), text_order.sort_key(room.name)))
   rooms
@@ -115,7 +120,7 @@ pub fn State.trail(self, _user: User, thing_id: Str) -> (Report?, List<Report>) 
   (none, searches)
 }
 
-// The room of each sighting of a thing after `since`.
+// The room of each sighting of a thing after `since`, oldest first.
 pub fn State.rooms_seen_in(self, _user: User, thing_id: Str, since: Moment) -> List<Text> {
   claim is_permutation(result, @saved_finds(thing_id, since))
 

@@ -84,8 +84,6 @@ fn stops(db: State, user: User, now: Moment, id: Str, thing: Thing) -> List<Stop
   room_ids = db.open_room_ids()
   leads = search_order.leads(room_ids, thing.home_id, history, school_day.today(db, now))
 
-  proof permutation_distinct(leads.map(lead => lead.room_id), room_ids, room_id => room_id)
-  proof permutation_has_same_items(leads.map(lead => lead.room_id), room_ids)
   prove leads.all_distinct(lead => lead.room_id)
   prove every lead in leads { room_ids.has(lead.room_id) }
   prove every room_id in room_ids {
@@ -152,6 +150,7 @@ spec fn card_agrees_with_list(card: ThingCard, listed: [Stop]) -> Bool {
   }
 }
 
+// A card and a list that each follow the same reports agree with each other.
 proof fn true_answers_agree(
   card: ThingCard,
   listed: [Stop],

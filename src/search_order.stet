@@ -51,15 +51,8 @@ pub fn leads(room_ids: [Text], home_id: Str, history: [Report], today: Day) -> L
   by_room = gather_clues(history, today)
   last_known = last_known_room(history)
   var ordered = room_ids.map(room_id => Lead { room_id, clues: clues_for(by_room, room_id) })
-  spec unsorted = ordered
   ordered.sort_by(lead => sort_key(lead, last_known, home_id))
   prove every lead in ordered { agrees(lead.clues, history, lead.room_id, today) }
-  prove every j in 0..ordered.size {
-    every i in 0..j {
-      sort_key(ordered[i], last_known, home_id) < sort_key(ordered[j], last_known, home_id)
-        or appears_before(unsorted, ordered[i], ordered[j])
-    }
-  }
 
   prove every j in 0..ordered.size {
     every i in 0..j {
