@@ -11,6 +11,10 @@ pub fn State.all_rooms(self) -> List<(Text, Room)> {
     @rooms.row(id) is none or any listed in result { listed.0 == id }
   }
 
+  claim every j in 0..result.size {
+    every i in 0..j { are_in_order(result[i].1, result[j].1) }
+  }
+
   var rooms = @rooms.all().to_list()
   rooms.sort_by(((_, room)) => (text_order.sort_key(room.area), text_order.sort_key(room.name)))
   rooms
@@ -24,12 +28,18 @@ pub fn State.open_room_ids(self) -> List<Text> {
     every i in 0..j {
       @rooms.row(result[i]) is some(earlier)
         and @rooms.row(result[j]) is some(later)
-        and (text_order.sort_key(earlier.area), text_order.sort_key(earlier.name))
-          <= (text_order.sort_key(later.area), text_order.sort_key(later.name))
+        and are_in_order(earlier, later)
     }
   }
 
   @all_rooms().filter(((_, room)) => room.is_open).map(((id, _)) => id)
+}
+
+spec fn are_in_order(earlier: Room, later: Room) -> Bool {
+  opaque
+
+  (text_order.sort_key(earlier.area), text_order.sort_key(earlier.name))
+    <= (text_order.sort_key(later.area), text_order.sort_key(later.name))
 }
 
 pub fn State.room(self, id: Str) -> Room {
