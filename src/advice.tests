@@ -18,3 +18,8 @@ test "a move takes twice as many finds as at home" {
 test "a closed room is passed over for the next best" {
   expect advised("attic attic attic attic hall hall hall gym") == "hall"
 }
+
+test "of rooms with as many finds, the one where it turned up first is advised" {
+  expect advised("hall gym gym gym hall hall") == "hall"
+  expect advised("gym hall hall gym gym hall") == "gym"
+}
