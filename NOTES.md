@@ -32,7 +32,7 @@ Things and rooms:
 - Every sighting is one find, even a second one in the same room on the same day. Finds count toward the order for good.
 - Of rooms with as many finds, the one with the later find comes first. Of those with none, home comes first, and the rest go by area and name.
 - Of the rooms that have dropped, the one that was searched last is at the very bottom.
-- "Today" is the day in the school's time zone, which is UTC until a custodian sets it.
+- "Today" is the day in the school's time zone, which is UTC until a custodian sets it. If the clocks go back across midnight, the new day begins at the first midnight.
 - A thing is "Missing" once its last known room has been searched in vain, or its home if it has never been seen. It stays so until it's seen anywhere.
 - The advice on better homes counts the last 60 days. Of rooms with as many finds, it picks the one where the thing turned up first in that time. Accepting it changes a thing's home, and not where it was last seen.
 - A closed room is in nobody's list, though a thing still says that it was last seen there. Reopening a room, or putting a thing back in use, brings its finds back.

@@ -11,17 +11,37 @@ Then sign in at http://127.0.0.1:8081 as that first custodian, and the page lead
 ## What's proved and what's tested
 Run `stet prove --thorough` and `stet test --thorough --scripts`. The tests need Node 22.15 or later, Chromium and Python 3.
 
-Proved of every change that the server can save, trusting Stet's store:
+Proved of every change that the server can save:
 - Only its author can retract a report, and nobody can rewrite one.
 - A new report has its real author and time, and is about a thing in use and an open room.
-- Only a custodian changes the things, the rooms or the time zone. No thing or room is deleted, and nothing in use is left with a closed room for a home.
+- Only a custodian changes the things, the rooms, the time zone or someone else's name.
+- No thing or room is deleted, and changing one loses no report. Every thing in use has an open room for a home.
 
-Proved of the functions that decide, for whatever they're given:
-- The order has each room once. Those that were searched in vain today, with no sighting there since, come after all the rest. Of the rest, the last known room is first, and the others follow by their finds.
-- A move is advised exactly when some open room has at least three finds and twice as many as home. The room that's advised has the most finds of any that's open.
-- The function that retracts a report refuses only someone who isn't its author.
+Proved of what people send:
+- A report is accepted exactly when its thing is in use and its room is open. It's saved with the thing, room, outcome and hint that were sent, and no other report changes.
+- A retraction is refused only if the report is someone else's. It removes that report and no other.
+- If a move is accepted, the thing gets the home that was shown, and nothing else about any thing changes.
 
-Only tested: that those functions get the right rooms, reports, user and day; how ties are broken; that names are unique; who may read what; accounts; all that the page shows; and lost replies, crashes and people acting at once. The table of reports is private to one module, which only gives rows out for a signed-in user. test/large_school.py tries the built server with 400 rooms and 150 things.
+Proved of the server's answers. Each is tied to the reports that are saved at that moment, so a retracted one counts for nothing in any of them:
+- A thing in use has a list with every open room once, and no other. Those that were searched in vain today, with no sighting there since, come after all the rest, with the latest search at the very bottom. Of the rest, the last known room is first, and the others follow by their finds. Ties go to the later find, then to home, and then by area and name. None of that depends on who asks.
+- "Today" runs from one midnight to the next in the school's time zone, and has the present moment in it, if the clock is in the years 1970 to 8999.
+- Every thing in use has a card. "Last seen in" names the room of its latest sighting. It's "Missing" exactly when that room has since been searched in vain, or its home has if it has never been seen.
+- The card and the list agree. If the room that the card names is open, either it heads the list, or it has dropped and the card says "Missing".
+- A move is advised exactly when some open room has had at least three finds in the last 60 days, and twice as many as home. The room that's advised has the most of any that's open, and the counts beside it are right.
+
+Where the proofs stop:
+- They trust Stet's libraries: the store, who is signed in, the time zones and how names sort.
+- They cover what the server saves and sends, and not what the page makes of it.
+- They say what's in an answer. That a query does answer, or that a move is accepted, is only tested. The store may also refuse any change, as when its disk is full.
+- "Latest" goes by the reports' ids. That a new report gets the highest is only tested.
+- Rows that another release saved are only checked for their homes, as the server starts.
+
+The compiler checks that the table of reports is private to src/state.stet and its parts, whose functions for adding and retracting are each used by one mutation. It also checks that the three queries which show reports to staff can't reach the accounts, where the email addresses are. That names are unique is checked at run time, by the store on every save.
+
+Only tested: who may read what; accounts; the author, time and hint that are shown with a report; the lists of reports; which of two equally good homes is advised; all that the page shows; and lost replies, crashes and people acting at once. The races run in only some of their possible orders.
+- src/model.tests compares the whole server with a plain model, through generated reports, retractions, changes to the setup, moves of the clock and restarts.
+- src/access.tests looks for a reply that tells a visitor anything of the school, or tells staff an email address, and for a request that gets a 500.
+- test/large_school.py tries the built server with 400 rooms and 150 things.
 
 ## Stet's parts
 The page uses the starter's look, data_table, dialog, toasts, tabs, menus, combobox, relative_time, avatar and icons. It leaves out tooltips and shortcuts, since people hunt with a phone in one hand. The order of rooms is a numbered list and not a data_table, since nobody should be able to sort it another way. The ladder's icon is drawn here, since Lucide's is a swimming pool's.
