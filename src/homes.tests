@@ -1,6 +1,6 @@
 import calls { Edit }
 import test_tabs { css }
-import server/scenarios { move_clock }
+import server/scenarios { move_clock, wait }
 import ./account { signed_in }
 import ./reports
 import ./rooms
@@ -78,6 +78,31 @@ test "advice that's out of date can't be accepted" {
     moved = Edit.of(shown, ThingDetails { ..shown, home_id: school.room("Art") })
     _ = school.custodian.send(Server.things.update(school.ladder, moved))
     expect school.custodian.send(accepting) fails e and e.code == "changed_elsewhere"
+  })
+}
+
+test "a move isn't made if its sightings are retracted while it's on its way" with test_tabs {
+  at_school(school => {
+    school.report(school.bo, :seen, ["Store"])
+    sighting = Server.reports.add(school.ladder, school.room("Gym"), :seen)
+    mistakes = List.filled_by(3, _ => school.ann.send(sighting))
+    tab = school.custodian.open_tab("/homes")
+    tab.set_network(:late_request(1s))
+    tab.click("Keep Ladder in Gym")
+    for id in mistakes { school.ann.send(Server.reports.retract(school.ladder, id)) }
+    wait(3s)
+    expect school.custodian.send(Server.things.list())[0].home == "Store"
+    expect tab.is_visible("The finds no longer favor moving Ladder to Gym.")
+  })
+}
+
+test "a move isn't made once the thing has been retired" {
+  at_school(school => {
+    ladder_haunts_the_gym(school)
+    accepting = Server.homes.accept(Seen.of((ladder_suggestion() else never).move))
+    school.custodian.send(Server.things.set_in_use(school.ladder, false))
+    expect school.custodian.send(accepting) fails e
+      and e.message == "The custodian has retired Ladder."
   })
 }
 
