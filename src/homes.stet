@@ -85,7 +85,7 @@ fn suggest(db: State, id: Str, thing: Thing, finds: [Text], open_ids: Set<Text>)
   }
 }
 
-export mutation accept(_: Custodian, edit db: State, seen: Seen<Move>) {
+export mutation accept(_: Custodian, edit db: State, now: Now, seen: Seen<Move>) {
   // It makes just the move that was shown, and changes nothing else about any thing.
   claim if succeeds {
     (old db).things.row(seen.value.thing_id) is some(was)
@@ -93,6 +93,9 @@ export mutation accept(_: Custodian, edit db: State, seen: Seen<Move>) {
       and db.things.row(seen.value.thing_id) == Thing { ..was, home_id: seen.value.to_id }
       and db.things.differs_only_at((old db).things, seen.value.thing_id)
   }
+
+  // However old the screen is, a thing only moves to a room that the saved sightings favor now.
+  claim if succeeds { has_grounds(seen.value, old db, now) }
 
   move = seen.value
   thing = db.thing(move.thing_id)
@@ -104,6 +107,12 @@ export mutation accept(_: Custodian, edit db: State, seen: Seen<Move>) {
 
 spec fn are_the_open_rooms(ids: Set<Text>, db: State) -> Bool {
   every id: Text { ids.has(id) == (db.rooms.row(id)?.is_open == true) }
+}
+
+spec fn has_grounds(move: Move, db: State, now: Moment) -> Bool {
+  db.things.row(move.thing_id) is some(thing)
+    and thing.is_in_use
+    and is_clearly_better(move.to_id, thing.home_id, db.saved_finds(move.thing_id, now - 24h * 60))
 }
 
 spec fn is_true_review(shown: HomeReview, db: State, home_id: Str, finds: [Text]) -> Bool {
