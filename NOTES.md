@@ -34,7 +34,7 @@ Things and rooms:
 - Of the rooms that have dropped, the one that was searched last is at the very bottom.
 - "Today" is the day in the school's time zone, which is UTC until a custodian sets it. If the clocks go back across midnight, the new day begins at the first midnight.
 - A thing is "Missing" once its last known room has been searched in vain, or its home if it has never been seen. It stays so until it's seen anywhere.
-- The advice on better homes counts the last 60 days. Of rooms with as many finds, it picks the one where the thing turned up first in that time. Accepting it changes a thing's home, and not where it was last seen.
+- The advice on better homes counts the last 60 days. Of rooms with as many finds, it picks the one where the thing turned up first in that time. Accepting it changes a thing's home, and not where it was last seen. That's refused if the thing has since been retired, or the room no longer has enough finds against home, but not just because another room has drawn ahead.
 - A closed room is in nobody's list, though a thing still says that it was last seen there. Reopening a room, or putting a thing back in use, brings its finds back.
 - A report can be retracted at any age.
 - Names that differ only in case, or in spaces at their ends, count as the same. If one of several new rooms has a name that's taken, none is added.

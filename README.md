@@ -20,7 +20,7 @@ Proved of every change that the server can save:
 Proved of what people send:
 - A report is accepted exactly when its thing is in use and its room is open. It's saved with the thing, room, outcome and hint that were sent, and no other report changes.
 - A retraction is refused only if the report is someone else's. It removes that report and no other.
-- If a move is accepted, the thing gets the home that was shown, and nothing else about any thing changes.
+- A move is accepted only if the thing is still in use, and the room still has three finds and twice as many as home. The thing then gets the home that was shown, and nothing else about any thing changes.
 
 Proved of the server's answers. Each is tied to the reports that are saved at that moment, so a retracted one counts for nothing in any of them:
 - A thing in use has a list with every open room once, and no other. Those that were searched in vain today, with no sighting there since, come after all the rest, with the latest search at the very bottom. Of the rest, the last known room is first, and the others follow by their finds. Ties go to the later find, then to home, and then by area and name. None of that depends on who asks.

@@ -72,6 +72,15 @@ pub fn State.thing(self, id: Str) -> Thing {
   @things.get(id) else fail calls.not_found("There's no such thing.")
 }
 
+pub fn State.thing_in_use(self, id: Str) -> Thing {
+  thing = @thing(id)
+  if not thing.is_in_use {
+    fail calls.invalid("The custodian has retired {thing.name}.")
+  }
+
+  thing
+}
+
 // ## Reports
 // Everyone who is signed in may read these. Each function that gives one out takes a User, which
 // only a sign-in can supply, so no export can show one to a visitor.

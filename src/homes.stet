@@ -9,7 +9,7 @@ import ./roles { Custodian }
 import ./state { State }
 import ./things
 
-// What the custodian agrees to. The counts are left out, since another find doesn't change that.
+// What the custodian agrees to. The counts are left out, since `accept` takes them afresh.
 pub data Move { thing_id: Text, from_id: Text, to_id: Text }
 
 pub data Suggestion { move: Move, room: Text, finds: Int }
@@ -42,8 +42,7 @@ export query review(custodian: Custodian, db: State, now: Now) -> List<HomeRevie
 
   user = User.of_staff(custodian)
   open_ids = Set.of(db.open_room_ids())
-  since = now - 24h * days_considered
-  db.things_in_use().map(((id, thing)) => HomeReview(db, user, id, thing, since, open_ids))
+  db.things_in_use().map(((id, thing)) => HomeReview(db, user, id, thing, now, open_ids))
 }
 
 fn HomeReview.new(
@@ -51,19 +50,16 @@ fn HomeReview.new(
   user: User,
   id: Str,
   thing: Thing,
-  since: Moment,
+  now: Moment,
   open_ids: Set<Text>,
 ) -> HomeReview {
   proved require are_the_open_rooms(open_ids, db)
   claim if succeeds {
-    result.id == id and is_true_review(result, db, thing.home_id, db.saved_finds(id, since))
+    result.id == id
+      and is_true_review(result, db, thing.home_id, db.saved_finds(id, now - 24h * 60))
   }
 
-  finds = db.rooms_seen_in(user, id, since)
-  prove every room_id: Text {
-    finds_in(room_id, finds) == finds_in(room_id, db.saved_finds(id, since))
-  }
-
+  finds = recent_finds(db, user, id, now)
   HomeReview {
     id,
     thing: ThingCard(db, user, id, thing),
@@ -71,6 +67,14 @@ fn HomeReview.new(
     finds_at_home: finds.count(room_id => room_id == thing.home_id),
     suggestion: suggest(db, id, thing, finds, open_ids),
   }
+}
+
+fn recent_finds(db: State, user: User, id: Str, now: Moment) -> List<Text> {
+  spec saved = db.saved_finds(id, now - 24h * 60)
+  claim result.size == saved.size
+  claim every room_id: Text { finds_in(room_id, result) == finds_in(room_id, saved) }
+
+  db.rooms_seen_in(user, id, now - 24h * days_considered)
 }
 
 fn suggest(db: State, id: Str, thing: Thing, finds: [Text], open_ids: Set<Text>) -> Suggestion? {
@@ -85,7 +89,7 @@ fn suggest(db: State, id: Str, thing: Thing, finds: [Text], open_ids: Set<Text>)
   }
 }
 
-export mutation accept(_: Custodian, edit db: State, now: Now, seen: Seen<Move>) {
+export mutation accept(custodian: Custodian, edit db: State, now: Now, seen: Seen<Move>) {
   // It makes just the move that was shown, and changes nothing else about any thing.
   claim if succeeds {
     (old db).things.row(seen.value.thing_id) is some(was)
@@ -98,8 +102,16 @@ export mutation accept(_: Custodian, edit db: State, now: Now, seen: Seen<Move>)
   claim if succeeds { has_grounds(seen.value, old db, now) }
 
   move = seen.value
-  thing = db.thing(move.thing_id)
+  thing = db.thing_in_use(move.thing_id)
   seen.check_unchanged(Move { ..move, from_id: thing.home_id })
+
+  // The room only has to beat the home, since the move still helps if another room has drawn ahead.
+  finds = recent_finds(db, User.of_staff(custodian), move.thing_id, now)
+  if advice.better_home(thing.home_id, finds, Set.of([move.to_id])) is none {
+    room = db.room(move.to_id)
+    fail calls.invalid("The finds no longer favor moving {thing.name} to {room.name}.")
+  }
+
   things.save(edit db, move.thing_id, Thing { ..thing, home_id: move.to_id })
 }
 

@@ -96,6 +96,16 @@ test "a move isn't made if its sightings are retracted while it's on its way" wi
   })
 }
 
+test "a move is still made after more finds, if its room has twice as many as home" {
+  at_school(school => {
+    ladder_haunts_the_gym(school)
+    accepting = Server.homes.accept(Seen.of((ladder_suggestion() else never).move))
+    school.report(school.bo, :seen, ["Store", "Art", "Art", "Art", "Art", "Art"])
+    school.custodian.send(accepting)
+    expect school.custodian.send(Server.things.list())[0].home == "Gym"
+  })
+}
+
 test "a move isn't made once the thing has been retired" {
   at_school(school => {
     ladder_haunts_the_gym(school)

@@ -72,11 +72,7 @@ export mutation add(
       and db.differs_only_at_report(old db, (thing_id, result))
   }
 
-  thing = db.thing(thing_id)
-  if not thing.is_in_use {
-    fail calls.invalid("The custodian has retired {thing.name}.")
-  }
-
+  _ = db.thing_in_use(thing_id)
   _ = db.open_room(room_id)
 
   id = tx.new_id()
