@@ -1,6 +1,7 @@
 import calls { Edit }
 import test_tabs { BrowserTab, css }
 import server/scenarios { becomes_true, wait }
+import ./records { Name }
 import ./reports
 import ./rooms
 import ./school { School, at_school }
@@ -155,5 +156,19 @@ test "someone reports on a room by its name, and leaves a hint" with test_tabs {
     tab.click("It isn't there")
     tab.click("Send")
     expect route(tab) == "Art Library Hall Store Gym"
+  })
+}
+
+test "a room can be reported on even if its name begins sixty others" with test_tabs {
+  at_school(school => {
+    first_floor = List.filled_by(60, i => Name("Room {100 + i}"))
+    school.custodian.send(Server.rooms.add(first_floor, "First floor"))
+    school.custodian.send(Server.rooms.add(["Room 1"], "Ground floor"))
+    tab = school.bo.open_tab("/things/{school.ladder}")
+    tab.click("Report on any room")
+    tab.type("Room", "Room 1")
+    tab.press("tab")
+    tab.click("Send")
+    expect tab.texts(css(".first strong")) == ["Room 1"]
   })
 }
