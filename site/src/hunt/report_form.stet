@@ -11,8 +11,7 @@ import ../reporting
 pub view ReportForm(thing: ThingCard, stops: [Stop], on.close) {
   var typed = ""
   live matches = stops.filter(stop => text_search.contains(stop.name, @typed))
-  live options =
-    @matches[..min(@matches.size, 50)].map(stop => Option { value: stop.room_id, label: stop.name })
+  live options = @matches.map(stop => Option { value: stop.room_id, label: stop.name })
 
   fn send(room_id: Text, outcome: Outcome, note: Note) {
     room = stops.first_where(stop => stop.room_id == room_id)?.name else "that room"

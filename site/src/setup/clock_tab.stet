@@ -32,7 +32,7 @@ view ClockTab() at "/setup/clock" in Setup {
       "The school's time zone"
       <SelectField
         value={edit @draft}
-        options={@matches[..min(@matches.size, 50)].map(name => as_option(name))}
+        options={@matches.map(name => as_option(name))}
         saved={(if @saved is none { locale.zone_name() } else { @saved }).map(
           name => as_option(name)
         )}
