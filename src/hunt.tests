@@ -172,3 +172,15 @@ test "a room can be reported on even if its name begins sixty others" with test_
     expect tab.texts(css(".first strong")) == ["Room 1"]
   })
 }
+
+test "the report form finds a room after the space that a phone's keyboard adds" with test_tabs {
+  at_school(school => {
+    tab = school.bo.open_tab("/things/{school.ladder}")
+    tab.click("Report on any room")
+    tab.type("Room", "Gym ")
+    expect tab.texts(css("[role=option]")) == ["Gym"]
+    tab.click(css("[role=option]"))
+    tab.click("Send")
+    expect tab.texts(css(".first strong")) == ["Gym"]
+  })
+}
