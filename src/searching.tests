@@ -5,6 +5,7 @@ import ./records { Name }
 import ./rooms
 import ./school { at_school }
 import ./school_day
+import ./things { ThingDetails }
 
 with scenarios
 
@@ -32,6 +33,51 @@ test "the setup offers every time zone that has what's typed, however many do" w
     for typed in ["a", "america", "europe", "york"] {
       expect offered(tab, "The school's time zone", typed)
         == names.filter(name => name.lower_ascii().contains(typed)).sorted()
+    }
+  })
+}
+
+// Two words in either order, with and without spare spaces before, between and after them.
+fn ways_to_type(first: Str, second: Str) -> List<Text> {
+  var ways = List<Text>()
+  for gap in [" ", "  "] {
+    for words in ["{first}{gap}{second}", "{second}{gap}{first}"] {
+      ways += ["{words}", " {words}", "{words} "]
+    }
+  }
+
+  ways
+}
+
+test "every search field finds just what has all of the words, however they're spaced"
+    with test_tabs {
+  at_school(school => {
+    school.custodian.send(Server.rooms.add(["Small gym", "Small hall"], ""))
+    ladder = ThingDetails { name: "Tall ladder", home_id: school.room("Gym") }
+    cart = ThingDetails { ..ladder, name: "Tall cart", kind: :cart }
+    for details in [ladder, cart] { school.custodian.send(Server.things.add(details)) }
+
+    tab = school.custodian.open_tab("/")
+    for typed in ways_to_type("tall", "ladder") {
+      tab.type("Search the things", typed)
+      expect tab.texts(css(".things h2")) == ["Tall ladder"]
+    }
+
+    tab.visit("/rooms")
+    for typed in ways_to_type("small", "gym") {
+      tab.type("Search the rooms", typed)
+      expect tab.texts(css(".tile")) == ["Small gym"]
+    }
+
+    tab.visit("/setup/clock")
+    for typed in ways_to_type("new", "york") {
+      expect offered(tab, "The school's time zone", typed) == ["America/New_York"]
+    }
+
+    hunt = school.bo.open_tab("/things/{school.ladder}")
+    hunt.click("Report on any room")
+    for typed in ways_to_type("small", "gym") {
+      expect offered(hunt, "Room", typed) == ["Small gym"]
     }
   })
 }
