@@ -1,5 +1,4 @@
 // The first screen, where someone picks the thing that they're hunting for.
-import text_search
 import widgets/relative_time { RelativeTime }
 import /share/kinds { Kind }
 import /src/account
@@ -7,6 +6,7 @@ import /src/finder { ThingCard }
 import ./layout { Shell }
 import ./setup/next_step { NextStep }
 import ./thing_parts { KindPicture, WhereaboutsBadge }
+import ./word_search { has_all_words }
 
 view Finder(edit search: Text = "", edit kind: Kind? = none) at "/" in Shell {
   live cards = await Server.finder.cards()
@@ -45,8 +45,7 @@ view Finder(edit search: Text = "", edit kind: Kind? = none) at "/" in Shell {
 }
 
 fn matches(card: ThingCard, search: Str) -> Bool {
-  text = "{card.name} {card.kind.label} {card.description}"
-  search.split(' ').all(word => text_search.contains(text, word))
+  has_all_words("{card.name} {card.kind.label} {card.description}", search)
 }
 
 view Card(card: ThingCard) {

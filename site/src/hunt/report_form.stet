@@ -1,5 +1,4 @@
 // A report on any room, for someone who wasn't following the list or has something to add.
-import text_search
 import widgets/combobox { Option, SearchableSelect }
 import /src/finder { ThingCard }
 import /src/hunt { Stop }
@@ -7,10 +6,11 @@ import /src/reports { Note, Outcome }
 import ../forms { FormButtons, FormDialog }
 import ../layout { Field }
 import ../reporting
+import ../word_search { has_all_words }
 
 pub view ReportForm(thing: ThingCard, stops: [Stop], on.close) {
   var typed = ""
-  live matches = stops.filter(stop => text_search.contains(stop.name, @typed))
+  live matches = stops.filter(stop => has_all_words(stop.name, @typed))
   live options = @matches.map(stop => Option { value: stop.room_id, label: stop.name })
 
   fn send(room_id: Text, outcome: Outcome, note: Note) {

@@ -1,15 +1,14 @@
 // Every open room, area by area, with what should be in it.
-import text_search
 import /src/finder { ThingCard }
 import /src/rounds { OpenRoom }
 import ../layout { Shell }
 import ../thing_parts { KindPicture }
+import ../word_search { has_all_words }
 
 view RoomsScreen(edit search: Text = "") at "/rooms" in Shell {
   live rooms = await Server.rounds.open_rooms()
   live things = await Server.finder.cards()
-  live shown =
-    @rooms.filter(room => text_search.contains("{room.name} {room.area}", @search.trim()))
+  live shown = @rooms.filter(room => has_all_words("{room.name} {room.area}", @search))
 
   <title>"Rooms"</title>
   <header><h1>"Where are you?"</h1></header>

@@ -1,10 +1,10 @@
 // Where the custodian says when the school's midnight is.
 import editing { Draft }
 import locale
-import text_search
 import widgets/combobox { Option, SelectField }
 import widgets/toasts
 import /src/school_day
+import ../word_search { has_all_words }
 import ./frame { Setup }
 
 view ClockTab() at "/setup/clock" in Setup {
@@ -13,7 +13,7 @@ view ClockTab() at "/setup/clock" in Setup {
   var draft =
     Draft.of(@saved).preset((edit zone) => if @saved is none { zone.set(locale.zone_name()) })
   var typed = ""
-  live matches = @names.filter(name => text_search.contains(name, @typed.replace(" ", "_")))
+  live matches = @names.filter(name => has_all_words(name, @typed))
 
   <title>"Set up the time zone"</title>
   <form
