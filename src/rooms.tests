@@ -29,6 +29,25 @@ test "if one name is taken, none of the rooms is added" with scenarios {
   })
 }
 
+test "a second space in a room's name doesn't make it another room" with scenarios {
+  play(() => {
+    custodian = signed_in("admin")
+    custodian.send(Server.rooms.add(["Room 12"], ""))
+    expect custodian.send(Server.rooms.add(["Room  12"], "")) fails e
+      and e.message == "There's already a room called Room 12."
+  })
+}
+
+test "a stray space doesn't take a room out of its place in the list" with scenarios {
+  play(() => {
+    custodian = signed_in("admin")
+    custodian.send(Server.rooms.add(["Room 1", " Room 3"], "Upstairs"))
+    custodian.send(Server.rooms.add(["Room 2"], "Upstairs "))
+    expect custodian.send(Server.rooms.list()).map(room => Text(room.details.name.trim()))
+      == ["Room 1", "Room 2", "Room 3"]
+  })
+}
+
 test "a name that's added from several devices at once makes one room" with scenarios {
   play(() => {
     custodian = signed_in("admin")
