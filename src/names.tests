@@ -1,0 +1,86 @@
+// Gives rooms and things names that read as "No 8", "No 9" or "No 10", in generated spellings.
+import calls { Edit }
+import server/scenarios { TestClient }
+import ./account { signed_in }
+import ./main { play }
+import ./records { Name }
+import ./rooms { RoomDetails }
+import ./school { room_id }
+import ./things { ThingDetails }
+
+table Padding | text: Str {
+  nothing     | ""
+  space       | " "
+  zero_width  | "\u{200b}"
+  direction   | "\u{200e}"
+}
+
+table Gap  | text: Str {
+  space    | " "
+  no_break | "\u{a0}"
+  tab      | "\t"
+  new_line | "\n"
+}
+
+type Number = Int where 8 <= it <= 10
+
+data Spelling { number: Number, is_upper: Bool, gap: Gap, paddings: [Padding; 3] }
+
+fn Spelling.name(self) -> Name {
+  [start, middle, end] = @paddings
+  word = if @is_upper { "NO" } else { "No" }
+  "{start.text}{word}{middle.text}{@gap.text}{@number}{end.text}"
+}
+
+type Table = rooms | things
+
+// `place` picks the row to rename. If the list has no such row, one is added.
+type Place = Int where 0 <= it <= 3
+data Step { place: Place, spelling: Spelling }
+type Steps = List<Step> where 4 <= it.size <= 12
+
+fn listed_names(custodian: TestClient, of: Table) -> List<Name> {
+  match of {
+    :rooms => custodian.send(Server.rooms.list()).map(room => room.details.name)
+    :things => custodian.send(Server.things.list()).map(thing => thing.details.name)
+  }
+}
+
+fn name_a_room(custodian: TestClient, place: Place, name: Name) -> Int {
+  listed = custodian.send(Server.rooms.list())
+  room = listed.get(place) else return custodian.post_call(Server.rooms.add([name], "")).status()
+  change = Edit.of(room.details, RoomDetails { ..room.details, name })
+  custodian.post_call(Server.rooms.update(room.id, change)).status()
+}
+
+fn name_a_thing(custodian: TestClient, place: Place, name: Name) -> Int {
+  details = ThingDetails { name, home_id: room_id(custodian, "Store") }
+  listed = custodian.send(Server.things.list())
+  thing = listed.get(place) else return custodian.post_call(Server.things.add(details)).status()
+  custodian.post_call(Server.things.update(thing.id, Edit.of(thing.details, details))).status()
+}
+
+test "names clash and sort by how they read, and not by how they're typed" (steps: Steps)
+    with scenarios {
+  of = each(Table.rooms, Table.things)
+  play(() => {
+    custodian = signed_in("admin")
+    if of is :things { custodian.send(Server.rooms.add(["Store"], "")) }
+
+    var saved = List<Spelling>()
+    for Step { place, spelling } in steps {
+      var others = copy saved
+      if place < others.size { _ = others.remove(place) }
+      is_free = others.all(other => other.number != spelling.number)
+      if is_free { saved = (others + [spelling]).sorted_by(it => it.number) }
+
+      status = match of {
+        :rooms => name_a_room(custodian, place, spelling.name())
+        :things => name_a_thing(custodian, place, spelling.name())
+      }
+
+      expect status == if is_free { 200 } else { 400 }
+      expect listed_names(custodian, of) == saved.map(it => it.name())
+    }
+  })
+}
