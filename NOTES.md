@@ -37,4 +37,4 @@ Things and rooms:
 - The advice on better homes counts the last 60 days. Of rooms with as many finds, it picks the one where the thing turned up first in that time. Accepting it changes a thing's home, and not where it was last seen. That's refused if the thing has since been retired, or the room no longer has enough finds against home, but not just because another room has drawn ahead.
 - A closed room is in nobody's list, though a thing still says that it was last seen there. Reopening a room, or putting a thing back in use, brings its finds back.
 - A report can be retracted at any age.
-- Names that differ only in case, or in spaces at their ends, count as the same. If one of several new rooms has a name that's taken, none is added.
+- Names that differ only in case, in spare spaces, in the kind of space or in invisible characters count as the same. If another release saved such a pair, both stay until a custodian renames one. If one of several new rooms has a name that's taken, none is added.

@@ -36,7 +36,7 @@ Where the proofs stop:
 - "Latest" goes by the reports' ids. That a new report gets the highest is only tested.
 - Rows that another release saved are only checked for their homes, as the server starts.
 
-The compiler checks that the table of reports is private to src/state.stet and its parts, whose functions for adding and retracting are each used by one mutation. It also checks that the three queries which show reports to staff can't reach the accounts, where the email addresses are. That names are unique is checked at run time, by the store on every save.
+The compiler checks that the table of reports is private to src/state.stet and its parts, whose functions for adding and retracting are each used by one mutation. It also checks that the three queries which show reports to staff can't reach the accounts, where the email addresses are. That no room or thing is given another's name is checked at run time, on every save.
 
 Only tested: who may read what; accounts; the author, time and hint that are shown with a report; the lists of reports; which of two equally good homes is advised; all that the page shows; and lost replies, crashes and people acting at once. The races run in only some of their possible orders.
 - src/model.tests compares the whole server with a plain model, through generated reports, retractions, changes to the setup, moves of the clock and restarts.

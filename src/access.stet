@@ -16,7 +16,7 @@ pub fn State.all_rooms(self) -> List<(Text, Room)> {
   }
 
   var rooms = @rooms.all().to_list()
-  rooms.sort_by(((_, room)) => (text_order.sort_key(room.area), text_order.sort_key(room.name)))
+  rooms.sort_by(((_, room)) => (spelling.sort_key(room.area), spelling.sort_key(room.name)))
   rooms
 }
 
@@ -38,8 +38,8 @@ pub fn State.open_room_ids(self) -> List<Text> {
 spec fn are_in_order(earlier: Room, later: Room) -> Bool {
   opaque
 
-  (text_order.sort_key(earlier.area), text_order.sort_key(earlier.name))
-    <= (text_order.sort_key(later.area), text_order.sort_key(later.name))
+  (spelling.sort_key(earlier.area), spelling.sort_key(earlier.name))
+    <= (spelling.sort_key(later.area), spelling.sort_key(later.name))
 }
 
 pub fn State.room(self, id: Str) -> Room {
@@ -55,7 +55,7 @@ pub fn State.open_room(self, id: Str) -> Room {
 // Every thing with its id, in order of their names.
 pub fn State.all_things(self) -> List<(Text, Thing)> {
   var things = @things.all().to_list()
-  text_order.sort_by(edit things, ((_, thing)) => thing.name)
+  things.sort_by(((_, thing)) => spelling.sort_key(thing.name))
   things
 }
 

@@ -1,7 +1,7 @@
 // The rows that the server saves. A form shows the message that follows each `where`.
-import unicode
 import server/store
 import ../share/kinds { Kind }
+import ./spelling
 
 pub type Name = Text
   where not it.is_blank() and it.char_count() <= 60, "Enter a name of up to 60 characters."
@@ -16,7 +16,7 @@ pub data Room { name: Name, area: Area, is_open: Bool = true }
 pub data RoomIndexes { name: store.Index<Text> }
 
 pub RoomIndexes is store.Indexes<Text, Room> {
-  fn add_keys(edit self, _id: Text, room: Room) { @name.add_unique(unicode.name_key(room.name)) }
+  fn add_keys(edit self, _id: Text, room: Room) { @name.add(spelling.key(room.name)) }
 }
 
 // `home_id` is the room where it's meant to be kept.
@@ -26,7 +26,7 @@ pub data ThingIndexes { name: store.Index<Text>, kept_in: store.Index<Text> }
 
 pub ThingIndexes is store.Indexes<Text, Thing> {
   fn add_keys(edit self, _id: Text, thing: Thing) {
-    @name.add_unique(unicode.name_key(thing.name))
+    @name.add(spelling.key(thing.name))
     if thing.is_in_use { @kept_in.add(thing.home_id) }
   }
 }

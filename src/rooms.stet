@@ -1,10 +1,10 @@
 // The custodian's list of rooms.
 import calls { Edit }
 import fields
-import unicode
 import server/backend { Tx }
 import ./records { Area, Name, Room }
 import ./roles { Custodian }
+import ./spelling
 import ./state { State }
 
 pub data RoomDetails { name: Name, area: Area }
@@ -57,8 +57,10 @@ export mutation set_open(_: Custodian, edit db: State, id: Text, is_open: Bool) 
 }
 
 fn check_name_is_free(db: State, id: Str, name: Str) {
-  (holder_id, holder) = db.rooms.find(it => it.name, unicode.name_key(name)) else return
-  if holder_id != id {
-    fail calls.invalid("There's already a room called {holder.name}.")
+  if db.rooms.get(id)?.name == name { return }
+  for holder in db.rooms.all_with_key(it => it.name, spelling.key(name)) {
+    if holder.key() != id {
+      fail calls.invalid("There's already a room called {holder.value().name}.")
+    }
   }
 }

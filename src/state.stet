@@ -4,13 +4,13 @@ part access
 part saved_reports
 
 import calls
-import extra/text_order
 import server/backend { User }
 import server/members
 import server/saved_state
 import server/store
 import ./records { Report, ReportIndexes, ReportKey, Room, RoomIndexes, Thing, ThingIndexes }
 import ./roles { Role }
+import ./spelling
 
 // A form shows the message that follows each `where`.
 pub type UserName = Text
@@ -76,6 +76,21 @@ pub State is saved_state.Stored {
       and things.all_changes(before.things, (_, _, thing) => thing is not none)
     kept_rows = tx.keeps_rule("no room or thing is deleted", nothing_is_deleted)
     proved require kept_rows
+
+    // Unlike a unique index, this lets the server start if another release saved a name twice.
+    room_names_are_free = rooms.all_new_values(
+      before.rooms,
+      room => room.name,
+      name => rooms.count_by(it => it.name, spelling.key(name)) == 1,
+    )
+    tx.guard_rule("no room is given another's name", room_names_are_free)
+
+    thing_names_are_free = things.all_new_values(
+      before.things,
+      thing => thing.name,
+      name => things.count_by(it => it.name, spelling.key(name)) == 1,
+    )
+    tx.guard_rule("no thing is given another's name", thing_names_are_free)
 
     only_retracted_by_author = reports.all_changes(before.reports, (_, old_report, report) => {
       old_report is none or (report is none and old_report?.author_id == tx.user_id)

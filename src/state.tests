@@ -58,6 +58,18 @@ test "no room or thing is deleted" {
   expect not is_allowed("cus", custodian, current => current.things.remove("ladder"))
 }
 
+test "no room or thing is given another's name" {
+  room = Room { name: "GYM ", area: "" }
+  expect not is_allowed("cus", custodian, current => current.rooms.put(each("attic", "new"), room))
+
+  thing = Thing { ..ladder_in("gym"), name: "LADDER " }
+  expect not is_allowed(
+    "cus",
+    custodian,
+    current => current.things.put(each("stool", "new"), thing),
+  )
+}
+
 test "no report is lost by a change to the setup, not even the custodian's own" {
   retired = Thing { ..ladder_in("gym"), is_in_use: false }
   expect is_allowed("ann", custodian, current => current.things.put("ladder", retired))

@@ -1,11 +1,11 @@
 // The custodian's list of things.
 import calls { Edit }
 import fields
-import unicode
 import server/backend { Tx }
 import ../share/kinds { Kind }
 import ./records { Name, Note, Thing }
 import ./roles { Custodian }
+import ./spelling
 import ./state { State }
 
 pub data ThingDetails { name: Name, kind: Kind = :ladder, description: Note = "", home_id: Text }
@@ -54,15 +54,20 @@ export mutation set_in_use(_: Custodian, edit db: State, id: Text, is_in_use: Bo
 }
 
 pub fn save(edit db: State, id: Str, take thing: Thing) {
-  if db.things.find(it => it.name, unicode.name_key(thing.name)) is some((holder_id, holder))
-      and holder_id != id {
-    fail calls.invalid("There's already a thing called {holder.name}.")
-  }
-
+  check_name_is_free(db, id, thing.name)
   home = db.room(thing.home_id)
   if thing.is_in_use and not home.is_open {
     fail calls.invalid("{home.name} is closed, so {thing.name} needs another home.")
   }
 
   db.things.put(id, thing)
+}
+
+fn check_name_is_free(db: State, id: Str, name: Str) {
+  if db.things.get(id)?.name == name { return }
+  for holder in db.things.all_with_key(it => it.name, spelling.key(name)) {
+    if holder.key() != id {
+      fail calls.invalid("There's already a thing called {holder.value().name}.")
+    }
+  }
 }
