@@ -49,8 +49,9 @@ fn set_up_for_search(name: Str) -> Customer {
   ladder = copy admin.send(Server.things.list())[0]
   admin.send(Server.rooms.add(["Hall {name}"], ""))
   (from_id, to_id) = (ladder.details.home_id, room_id(admin, "Hall {name}"))
-  while admin.send(Server.homes.review())[0].suggestion?.move.to_id != to_id {
-    _ = admin.send(Server.reports.add(ladder.id, to_id, :seen))
+  finds_at_home = admin.send(Server.homes.review())[0].finds_at_home
+  for number in 0..max(3, 2 * finds_at_home) {
+    _ = admin.send(Server.reports.add(ladder.id, to_id, :seen, "Find {number}"))
   }
 
   admin.send(Server.homes.accept(Seen.of(Move { thing_id: ladder.id, from_id, to_id })))
