@@ -10,6 +10,7 @@ import urllib.request
 import uuid
 from collections import Counter
 from concurrent.futures import ThreadPoolExecutor
+from timeit import timeit
 
 URL = os.environ["URL"]
 REPORTS = int(os.environ.get("REPORTS", 2_000))
@@ -70,12 +71,38 @@ def check_order(rooms, ladder):
     assert timed_call("homes/review")[0]["finds"] == REPORTS + 1
 
 
+def thing_with_history(name, outcome, rooms):
+    call("things/add", details={"name": name, "home_id": rooms[0]})
+    [thing] = [listed["id"] for listed in call("things/list") if listed["details"]["name"] == name]
+
+    def report(room):
+        call("reports/add", thing_id=thing, room_id=room, outcome=outcome)
+
+    with ThreadPoolExecutor(8) as pool:
+        list(pool.map(report, random.Random(1).choices(rooms, k=3 * REPORTS)))
+    return thing
+
+
+def check_that_no_history_is_slow(rooms):
+    # With ten times the rooms, any work that grows with rooms times reports stands out from the noise.
+    call("rooms/add", names=[f"Closet {number}" for number in range(9 * len(rooms))], area="")
+    things = [thing_with_history(outcome, outcome, rooms[:1]) for outcome in ("seen", "not_there")]
+
+    # They take turns, and each keeps its best time, so that a busy machine doesn't skew the result.
+    rounds = [[timeit(lambda: call("hunt/plan", id=thing), number=1) for thing in things] for _ in range(30)]
+    best = [min(times) for times in zip(*rounds)]
+    print("equally long histories took", ", ".join(f"{1000 * seconds:.1f} ms" for seconds in best))
+    assert max(best) < 2.5 * min(best)
+
+
 settings = {**os.environ, "ADMIN_EMAIL": EMAIL, "ADMIN_PASSWORD": PASSWORD}
 with open("server.log", "w") as log:
     server = subprocess.Popen([os.environ["PROGRAM"]], env=settings, stderr=log)
     try:
         wait_for_server()
-        check_order(*set_up_school())
+        rooms, ladder = set_up_school()
+        check_order(rooms, ladder)
+        check_that_no_history_is_slow(rooms)
     finally:
         server.terminate()
         server.wait()
