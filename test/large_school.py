@@ -1,6 +1,7 @@
 #!/usr/bin/env python3
 """Fills the built server with a large school, from several connections at once, and compares the
-order of rooms with one that's worked out here. Set REPORTS to try a longer history."""
+order of rooms with one that's worked out here. It also checks that a list takes about as long
+whatever the reports say. Set REPORTS to try a longer history."""
 import json
 import os
 import random
@@ -86,7 +87,11 @@ def thing_with_history(name, outcome, rooms):
 def check_that_no_history_is_slow(rooms):
     # With ten times the rooms, any work that grows with rooms times reports stands out from the noise.
     call("rooms/add", names=[f"Closet {number}" for number in range(9 * len(rooms))], area="")
-    things = [thing_with_history(outcome, outcome, rooms[:1]) for outcome in ("seen", "not_there")]
+    things = [
+        thing_with_history(f"{outcome} in {count}", outcome, rooms[:count])
+        for outcome in ("seen", "not_there")
+        for count in (1, len(rooms))
+    ]
 
     # They take turns, and each keeps its best time, so that a busy machine doesn't skew the result.
     rounds = [[timeit(lambda: call("hunt/plan", id=thing), number=1) for thing in things] for _ in range(30)]
