@@ -81,6 +81,7 @@ fn stops(db: State, user: User, now: Moment, id: Str, thing: Thing) -> List<Stop
 
   history = db.history(user, id)
   (_, searches_since_seen) = db.trail(user, id)
+  warnings = newest_by_room(searches_since_seen)
   room_ids = db.open_room_ids()
   leads = search_order.leads(room_ids, thing.home_id, history, school_day.today(db, now))
 
@@ -92,7 +93,7 @@ fn stops(db: State, user: User, now: Moment, id: Str, thing: Thing) -> List<Stop
 
   leads.map(lead => {
     room = db.room(lead.room_id)
-    search = telling_search(lead, history, searches_since_seen)
+    search = telling_search(lead, history, warnings)
     Stop {
       room_id: lead.room_id,
       name: room.name,
@@ -105,9 +106,18 @@ fn stops(db: State, user: User, now: Moment, id: Str, thing: Thing) -> List<Stop
   })
 }
 
-fn telling_search(lead: Lead, history: [Report], searches_since_seen: [Report]) -> Report? {
+fn newest_by_room(newest_first: [Report]) -> Map<Text, Report> {
+  var by_room = Map<Text, Report>()
+  for report in newest_first {
+    if not by_room.has(report.room_id) { by_room[report.room_id] = report }
+  }
+
+  by_room
+}
+
+fn telling_search(lead: Lead, history: [Report], warnings: Map<Text, Report>) -> Report? {
   if lead.clues.ruled_out_by is some(position) { return history[position] }
-  searches_since_seen.first_where(search => search.room_id == lead.room_id)
+  warnings.get(lead.room_id)
 }
 
 // ## The spec's words
