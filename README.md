@@ -20,12 +20,13 @@ Proved of every change that the server can save:
 Proved of what people send:
 - A report is accepted exactly when its thing is in use and its room is open. It's saved with the thing, room, outcome and hint that were sent, and no other report changes.
 - A retraction is refused only if the report is someone else's. It removes that report and no other.
+- Editing a room or a thing saves the details that the reply shows, and doesn't reopen, close or retire it. Closing or retiring one, or undoing that, changes none of its details. No other row of that list changes.
 - A move is accepted only if the thing is still in use, and the room still has three finds and twice as many as home. The thing then gets the home that was shown, and nothing else about any thing changes.
 
 Proved of the server's answers. Each is tied to the reports that are saved at that moment, so a retracted one counts for nothing in any of them:
-- A thing in use has a list with every open room once, and no other. Those that were searched in vain today, with no sighting there since, come after all the rest, with the latest search at the very bottom. Of the rest, the last known room is first, and the others follow by their finds. Ties go to the later find, then to home, and then by area and name. None of that depends on who asks.
+- A thing in use has a list with every open room once, under its own name and area, and no other. Those that were searched in vain today, with no sighting there since, come after all the rest, with the latest search at the very bottom. Of the rest, the last known room is first, and the others follow by their finds. Ties go to the later find, then to home, and then by area and name. None of that depends on who asks.
 - "Today" runs from one midnight to the next in the school's time zone, and has the present moment in it, if the clock is in the years 1970 to 8999.
-- Every thing in use has a card. "Last seen in" names the room of its latest sighting. It's "Missing" exactly when that room has since been searched in vain, or its home has if it has never been seen.
+- Every thing in use has a card, with its own name, description and home. "Last seen in" names the room of its latest sighting. It's "Missing" exactly when that room has since been searched in vain, or its home has if it has never been seen.
 - The card and the list agree. If the room that the card names is open, either it heads the list, or it has dropped and the card says "Missing".
 - A move is advised exactly when some open room has had at least three finds in the last 60 days, and twice as many as home. The room that's advised has the most of any that's open, and the counts beside it are right.
 

@@ -25,6 +25,7 @@ pub data ThingCard {
 
 pub fn ThingCard.new(db: State, user: User, id: Str, thing: Thing) -> ThingCard {
   claim if succeeds { result.id == id and is_true_card(result, db, thing.home_id) }
+  claim if succeeds { describes(result, thing, db) }
 
   (sighting, searches) = db.trail(user, id)
   ThingCard {
@@ -63,6 +64,7 @@ export query cards(user: User, db: State) -> List<ThingCard> {
       db.things.row(card.id) is some(thing)
         and thing.is_in_use
         and is_true_card(card, db, thing.home_id)
+        and describes(card, thing, db)
     }
   }
 
@@ -87,6 +89,13 @@ pub spec fn is_true_card(card: ThingCard, db: State, home_id: Str) -> Bool {
   })
     and (if card.last_seen is some(seen) { db.rooms.row(seen.room_id)?.name == seen.room })
     and card.whereabouts == true_whereabouts(history, home_id)
+}
+
+pub spec fn describes(card: ThingCard, thing: Thing, db: State) -> Bool {
+  card.name == thing.name
+    and card.kind == thing.kind
+    and card.description == thing.description
+    and db.rooms.row(thing.home_id)?.name == card.home
 }
 
 spec fn true_whereabouts(history: [Report], home_id: Str) -> Whereabouts {

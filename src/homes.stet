@@ -28,6 +28,7 @@ export query review(custodian: Custodian, db: State, now: Now) -> List<HomeRevie
     every shown in result {
       db.things.row(shown.id) is some(thing)
         and thing.is_in_use
+        and finder.describes(shown.thing, thing, db)
         and is_true_review(shown, db, thing.home_id, db.saved_finds(shown.id, now - 24h * 60))
     }
   }
@@ -56,6 +57,7 @@ fn HomeReview.new(
   proved require are_the_open_rooms(open_ids, db)
   claim if succeeds {
     result.id == id
+      and finder.describes(result.thing, thing, db)
       and is_true_review(result, db, thing.home_id, db.saved_finds(id, now - 24h * 60))
   }
 

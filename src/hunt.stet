@@ -35,6 +35,7 @@ export query plan(user: User, db: State, now: Now, id: Text) -> Hunt {
     db.things.row(id) is some(saved)
       and if saved.is_in_use {
         has_each_open_room_once(result.stops, db)
+          and has_true_labels(result.stops, db, saved.home_id)
           and follows_the_reports(
             result.stops,
             db.open_room_ids(),
@@ -51,6 +52,7 @@ export query plan(user: User, db: State, now: Now, id: Text) -> Hunt {
     db.things.row(id) is some(saved)
       and result.thing.id == id
       and finder.is_true_card(result.thing, db, saved.home_id)
+      and finder.describes(result.thing, saved, db)
   }
 
   // The screen never contradicts itself. The room that's named as "Last seen in" heads the list,
@@ -69,6 +71,7 @@ export query plan(user: User, db: State, now: Now, id: Text) -> Hunt {
 
 fn stops(db: State, user: User, now: Moment, id: Str, thing: Thing) -> List<Stop> {
   claim if succeeds { has_each_open_room_once(result, db) }
+  claim if succeeds { has_true_labels(result, db, thing.home_id) }
   claim if succeeds {
     follows_the_reports(
       result,
@@ -126,6 +129,16 @@ fn telling_search(lead: Lead, history: [Report], warnings: Map<Text, Report>) ->
 spec fn has_each_open_room_once(listed: [Stop], db: State) -> Bool {
   listed.all_distinct(stop => stop.room_id) and every id: Text {
     (any stop in listed { stop.room_id == id }) == (db.rooms.row(id)?.is_open == true)
+  }
+}
+
+// The other claims go by a room's id, but a searcher goes by what it's called.
+spec fn has_true_labels(listed: [Stop], db: State, home_id: Str) -> Bool {
+  every stop in listed {
+    db.rooms.row(stop.room_id) is some(room)
+      and stop.name == room.name
+      and stop.area == room.area
+      and stop.is_home == (stop.room_id == home_id)
   }
 }
 

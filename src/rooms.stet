@@ -39,6 +39,12 @@ export mutation update(
   id: Text,
   change: Edit<RoomDetails>,
 ) -> RoomDetails {
+  claim if succeeds {
+    (old db).rooms.row(id) is some(was)
+      and db.rooms.row(id) == Room { name: result.name, area: result.area, is_open: was.is_open }
+      and db.rooms.differs_only_at((old db).rooms, id)
+  }
+
   saved = db.room(id)
   details = change.over(RoomDetails(saved))
   check_name_is_free(db, id, details.name)
@@ -47,6 +53,12 @@ export mutation update(
 }
 
 export mutation set_open(_: Custodian, edit db: State, id: Text, is_open: Bool) {
+  claim if succeeds {
+    (old db).rooms.row(id) is some(was)
+      and db.rooms.row(id) == Room { ..was, is_open }
+      and db.rooms.differs_only_at((old db).rooms, id)
+  }
+
   saved = db.room(id)
   if not is_open and db.things.count_by(it => it.kept_in, id) > 0 {
     resident = db.things.all_with_key(it => it.kept_in, id).values()[0].name

@@ -82,6 +82,19 @@ test "a room is renamed, though not to another's name, and closed and reopened"
   })
 }
 
+test "a room is moved to another area" with scenarios, test_tabs {
+  play(() => {
+    custodian = signed_in("admin")
+    custodian.send(Server.rooms.add(["Gym"], "Basement"))
+    tab = custodian.open_tab("/setup/rooms")
+    tab.click("Change Gym")
+    tab.click("Edit")
+    tab.type("Floor or wing", "Annex")
+    tab.click("Save")
+    expect tab.texts(css("tbody tr > *")) == ["Gym", "Annex", "Open", ""]
+  })
+}
+
 test "staff don't get the setup screen" with scenarios, test_tabs {
   play(() => {
     expect not joined("ann").open_tab("/setup/rooms").is_visible("Add rooms")

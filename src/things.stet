@@ -42,6 +42,13 @@ export mutation update(
   id: Text,
   change: Edit<ThingDetails>,
 ) -> ThingDetails {
+  claim if succeeds {
+    ThingDetails { name, kind, description, home_id } = result
+    (old db).things.row(id) is some(was)
+      and db.things.row(id) == Thing { name, kind, description, home_id, is_in_use: was.is_in_use }
+      and db.things.differs_only_at((old db).things, id)
+  }
+
   saved = db.thing(id)
   details = change.over(ThingDetails(saved))
   save(edit db, id, details.as_thing(saved.is_in_use))
@@ -49,6 +56,12 @@ export mutation update(
 }
 
 export mutation set_in_use(_: Custodian, edit db: State, id: Text, is_in_use: Bool) {
+  claim if succeeds {
+    (old db).things.row(id) is some(was)
+      and db.things.row(id) == Thing { ..was, is_in_use }
+      and db.things.differs_only_at((old db).things, id)
+  }
+
   thing = Thing { ..db.thing(id), is_in_use }
   save(edit db, id, thing)
 }
