@@ -2,7 +2,11 @@
 
 ## Open questions about the spec
 - **Does a search in vain outlast its day?** The spec says that a room "searched in vain today" drops "until the item is seen there again". Here the drop ends at that sighting or at the school's midnight, whichever comes first. Otherwise one search would keep the ladder's favorite room below rooms where it has never been, perhaps for weeks. After midnight the room has its place back, with a warning if the thing hasn't been seen anywhere since.
-- **May a custodian retract someone else's report?** The spec only speaks of staff. Here nobody may.
+- **May a custodian retract someone else's report?** The spec only speaks of staff. Here nobody may, so a disabled person's wrong sightings count toward the order for good. A custodian could be allowed to retract those.
+- **Should disabling a custodian end the invitations that they sent?** Here those work for the rest of their week. So a custodian who has invited a second address of their own can come back as a custodian, unless it's withdrawn. Ending them would mean saving who sent each, and wouldn't stop a second account that's already in use.
+- **Is a repeated sighting another find?** Here every sighting is one, even in the same room on the same day. So one person who taps "Still here" three times can get a move advised. A room could count just once until the thing is seen elsewhere, or once a day.
+- **Should one person's reports be limited?** Here they aren't. A script with a member's password can add over 1,500 a second, which slows the lists and in the end fills the server. A daily limit would slow that, but has to allow for someone who walks the whole school.
+- **Should "Missing" depend on one room?** A lost thing that has never been seen goes back to "Not seen yet" if it gets a home that nobody has searched. One that was last seen in a room that's now closed stays "Wandered", even when every open room has been searched. Both could be called missing.
 
 ## Rules that must always hold
 Who may see and do what:
@@ -25,16 +29,17 @@ Where to look:
 Things and rooms:
 - Every thing in use has a home, which is an open room.
 - Things are retired and rooms are closed, but neither is deleted, so no report is lost with them.
-- No two things share a name, and no two rooms do.
+- No thing is given another thing's name, and no room another room's.
 - The custodian is never advised to move a thing to a room where it has lately turned up less than at home.
 
 ## Other rules that a user would notice
-- Every sighting is one find, even a second one in the same room on the same day. Finds count toward the order for good.
+- Finds count toward the order for good.
 - Of rooms with as many finds, the one with the later find comes first. Of those with none, home comes first, and the rest go by area and name.
 - Of the rooms that have dropped, the one that was searched last is at the very bottom.
 - "Today" is the day in the school's time zone, which is UTC until a custodian sets it. If the clocks go back across midnight, the new day begins at the first midnight.
-- A thing is "Missing" once its last known room has been searched in vain, or its home if it has never been seen. It stays so until it's seen anywhere.
+- A thing is "Missing" once its last known room has been searched in vain, or its present home if it has never been seen. Midnight doesn't end that, and a sighting anywhere does.
 - The advice on better homes counts the last 60 days. Of rooms with as many finds, it picks the one where the thing turned up first in that time. Accepting it changes a thing's home, and not where it was last seen. That's refused if the thing has since been retired, or the room no longer has enough finds against home, but not just because another room has drawn ahead.
 - A closed room is in nobody's list, though a thing still says that it was last seen there. Reopening a room, or putting a thing back in use, brings its finds back.
 - A report can be retracted at any age.
 - Names that differ only in case, in spare spaces, in the kind of space or in invisible characters count as the same. If another release saved such a pair, both stay until a custodian renames one. If one of several new rooms has a name that's taken, none is added.
+- A search field finds whatever has all of the words that are typed, in any order.

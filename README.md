@@ -4,7 +4,7 @@ A finder for a school's wandering ladders, carts and projectors. Pick a thing, a
 
     ADMIN_EMAIL=you@example.com ADMIN_PASSWORD=… stet run --watch
 
-Then sign in at http://127.0.0.1:8081 as that first custodian, and the page leads you through the setup. Invite staff under Setup, People. `stet run` prints each invitation instead of mailing it. Any custodian can demote or disable another.
+Then sign in at http://127.0.0.1:8081 as that first custodian, and the page leads you through the setup. Invite staff under Setup, People. `stet run` prints each invitation instead of mailing it. Any custodian can demote or disable another. After doing so, look through People for accounts and invitations that you don't know, since those that they made still work.
 
 [NOTES.md](NOTES.md) has the rules, and the open questions about the spec. To read the code, begin with src/search_order.stet, and then src/state.stet and src/access.stet. The other files in src/ serve the screens in site/src/.
 
@@ -31,18 +31,20 @@ Proved of the server's answers. Each is tied to the reports that are saved at th
 - A move is advised exactly when some open room has had at least three finds in the last 60 days, and twice as many as home. The room that's advised has the most of any that's open, and the counts beside it are right.
 
 Where the proofs stop:
-- They trust Stet's libraries: the store, who is signed in, the time zones and how names sort.
+- They trust Stet's libraries: the store, who is signed in, and the time zones. How names compare and sort is only tested.
 - They cover what the server saves and sends, and not what the page makes of it.
 - They say what's in an answer. That a query does answer, or that a move is accepted, is only tested. The store may also refuse any change, as when its disk is full.
 - "Latest" goes by the reports' ids. That a new report gets the highest is only tested.
+- "The last 60 days" has no end, so if the server's clock was once ahead, the sightings from that time count for longer.
 - Rows that another release saved are only checked for their homes, as the server starts.
 
 The compiler checks that the table of reports is private to src/state.stet and its parts, whose functions for adding and retracting are each used by one mutation. It also checks that the three queries which show reports to staff can't reach the accounts, where the email addresses are. That no room or thing is given another's name is checked at run time, on every save.
 
-Only tested: who may read what; accounts; the author, time and hint that are shown with a report; the lists of reports; which of two equally good homes is advised; all that the page shows; and lost replies, crashes and people acting at once. The races run in only some of their possible orders.
+Only tested: who may read what; accounts; that a new or edited room or thing is saved as it was typed; which search is shown beside a room; the author, time and hint that are shown with a report; the lists of reports; which of two equally good homes is advised; all that the page shows; and lost replies, crashes and people acting at once. The races run in only some of their possible orders.
 - src/model.tests compares the whole server with a plain model, through generated reports, retractions, changes to the setup, moves of the clock and restarts.
 - src/access.tests looks for a reply that tells a visitor anything of the school, or tells staff an email address, and for a request that gets a 500.
-- test/large_school.py tries the built server with 400 rooms and 150 things.
+- src/names.tests adds and renames rooms and things in generated spellings, and src/searching.tests tries each search field.
+- test/large_school.py tries the built server with 400 rooms and 150 things, and then checks that no kind of history makes a list much slower than another.
 
 ## Stet's parts
 The page uses the starter's look, data_table, dialog, toasts, tabs, menus, combobox, relative_time, avatar and icons. It leaves out tooltips and shortcuts, since people hunt with a phone in one hand. The order of rooms is a numbered list and not a data_table, since nobody should be able to sort it another way. The ladder's icon is drawn here, since Lucide's is a swimming pool's.
