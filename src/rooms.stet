@@ -68,6 +68,7 @@ export mutation set_open(_: Custodian, edit db: State, id: Text, is_open: Bool) 
   db.rooms.put(id, Room { ..saved, is_open })
 }
 
+// A room may keep the name that it has, even if another release let a second room have it too.
 fn check_name_is_free(db: State, id: Str, name: Str) {
   if db.rooms.get(id)?.name == name { return }
   for holder in db.rooms.all_with_key(it => it.name, spelling.key(name)) {

@@ -12,7 +12,7 @@ fn sighting_by(author_id: Str) -> Report {
 }
 
 // The ladder is kept in the gym, where Ann has seen it. The attic is closed, and the stool retired.
-fn sample_state() -> State {
+pub fn sample_state() -> State {
   var sample = State {}
   sample.rooms.insert("gym", Room { name: "Gym", area: "" })
   sample.rooms.insert("attic", Room { name: "Attic", area: "", is_open: false })

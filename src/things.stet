@@ -76,6 +76,7 @@ pub fn save(edit db: State, id: Str, take thing: Thing) {
   db.things.put(id, thing)
 }
 
+// A thing may keep the name that it has, even if another release let a second thing have it too.
 fn check_name_is_free(db: State, id: Str, name: Str) {
   if db.things.get(id)?.name == name { return }
   for holder in db.things.all_with_key(it => it.name, spelling.key(name)) {

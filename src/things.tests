@@ -72,6 +72,15 @@ test "a thing can't take another's name, even a retired one's" {
   })
 }
 
+test "a thing can be retired even if another release saved a second with its name" {
+  var db = state.sample_state()
+  ladder = Thing { name: "Tall ladder", kind: :ladder, description: "", home_id: "gym" }
+  db.things.insert("first", ladder)
+  db.things.insert("second", Thing { ..ladder, name: "Tall  ladder" })
+  save(edit db, "first", Thing { ..ladder, is_in_use: false })
+  expect db.things.get("first")?.is_in_use == false
+}
+
 test "if a room is closed just as it's made a home, exactly one of those happens" {
   play(() => {
     custodian = signed_in("admin")
