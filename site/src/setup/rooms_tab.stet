@@ -78,7 +78,9 @@ view NewRoomsForm(on.close) {
           chosen={@names}
           on.change={@names = value}
         />
-        <small class="muted">"Press Enter after each, or paste a column from a spreadsheet. A comma or a semicolon ends a name too."</small>
+        <small class="muted">
+          "Press Enter after each, or paste a column from a spreadsheet. A comma or a semicolon ends a name too."
+        </small>
       </div>
       <Field label="Floor or wing" name="area" placeholder="Ground floor"/>
       <FormButtons submit="Add" on.cancel={on.close()}/>
