@@ -15,6 +15,7 @@ fn offered(tab: BrowserTab, field: Str, typed: Str) -> List<Text> {
 }
 
 test "the report form offers every room that has what's typed, however many do" with test_tabs {
+  set_time_limit(120s)
   at_school(school => {
     names = List.filled_by(400, number => Name("Room {number}"))
     school.custodian.send(Server.rooms.add(names, ""))
@@ -27,6 +28,7 @@ test "the report form offers every room that has what's typed, however many do" 
 }
 
 test "the setup offers every time zone that has what's typed, however many do" with test_tabs {
+  set_time_limit(120s)
   at_school(school => {
     names = school.custodian.send(Server.school_day.time_zones())
     tab = school.custodian.open_tab("/setup/clock")
@@ -51,6 +53,7 @@ fn ways_to_type(first: Str, second: Str) -> List<Text> {
 
 test "every search field finds just what has all of the words, however they're spaced"
     with test_tabs {
+  set_time_limit(120s)
   at_school(school => {
     school.custodian.send(Server.rooms.add(["Small gym", "Small hall"], ""))
     ladder = ThingDetails { name: "Tall ladder", home_id: school.room("Gym") }

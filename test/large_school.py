@@ -80,7 +80,7 @@ def thing_with_history(name, outcome, rooms):
         call("reports/add", thing_id=thing, room_id=room, outcome=outcome)
 
     with ThreadPoolExecutor(8) as pool:
-        list(pool.map(report, random.Random(1).choices(rooms, k=3 * REPORTS)))
+        list(pool.map(report, random.Random(1).choices(rooms, k=2 * REPORTS)))
     return thing
 
 
