@@ -1,8 +1,8 @@
 // What becomes of an invitation when its sender stops being a custodian.
-import server/scenarios { TestClient, anonymous, checkpoint }
+import server/scenarios { TestClient, anonymous, checkpoint, kill, start }
 import ./account { mailed_code, signed_in }
 import ./main { play }
-import ./people { invited }
+import ./people { id_of, invited }
 import ./reset
 import ./roles { Role }
 
@@ -49,6 +49,90 @@ test "a removed custodian's invitations end for good, and whoever has joined sta
       for code in codes { expect not joins_by(code) }
       expect listed_names(admin) == ["Custodian", "bea", "zoe"]
       expect signed_in("zoe").send(Server.account.my_name()) == "zoe"
+    }
+  })
+}
+
+// ## Generated comings and goings
+
+type Sender = bea | cy
+type Guest = xan | yu | zoe
+
+type Step =
+  | invite(Sender, Guest, Role)
+  | try_links(Guest)
+  | withdraw(Guest)
+  | set_removed(Sender, Removal, Bool)
+  | restart
+
+type Steps = List<Step> where 10 <= it.size <= 20
+
+data Sent { sender: Sender, code: Text, is_accepted: Bool = false }
+
+data Model {
+  standing: Map<Guest, Sent> = Map(),
+  mailed: List<(Guest, Text)> = [],  // every code, including those that have ended
+  removals: List<(Sender, Removal)> = [],
+}
+
+fn take_step(edit model: Model, admin: TestClient, step: Step) {
+  match step {
+    :invite(sender, guest, role) => {
+      if model.removals.any(((removed, _)) => removed == sender) { return }
+      if model.standing.get(guest)?.is_accepted == true { return }
+      code = invite(signed_in(sender.name), guest.name, role)
+      model.standing[guest] = Sent { sender, code }
+      model.mailed.push((guest, code))
+    }
+    :try_links(guest) => for (_, code) in model.mailed.filter(((to, _)) => to == guest) {
+      if edit model.standing.get(guest) is some(sent)
+          and sent.code == code
+          and not sent.is_accepted {
+        expect joins_by(code)
+        sent.is_accepted = true
+      } else {
+        expect not joins_by(code)
+      }
+    }
+    :withdraw(guest) => if model.standing.get(guest)?.is_accepted == false {
+      admin.send(Server.people.withdraw(id_of(admin, guest.name)))
+      _ = model.standing.swap_remove(guest)
+    }
+    :set_removed(sender, removal, is_removed) => {
+      set_removed(admin, id_of(admin, sender.name), removal, is_removed)
+      if is_removed {
+        model.removals.push((sender, removal))
+        model.standing.retain((_, sent) => sent.sender != sender or sent.is_accepted)
+      } else {
+        model.removals.retain(it => it != (sender, removal))
+      }
+    }
+    :restart => {
+      kill()
+      start([])
+    }
+  }
+}
+
+fn check_people(model: Model, admin: TestClient) {
+  everyone = admin.send(Server.people.list())
+  for guest in Guest.all {
+    listed = everyone.first_where(person => person.name == guest.name)
+    expect listed?.is_invited == model.standing.get(guest).map(sent => not sent.is_accepted)
+  }
+}
+
+test "a link works until it's used, replaced or withdrawn, or its sender is removed" (
+  steps: Steps,
+) {
+  set_time_limit(2m)
+  play(() => {
+    admin = signed_in("admin")
+    for sender in Sender.all { _ = invited(sender.name, :custodian) }
+    var model = Model {}
+    for step in steps + Guest.all.map(guest => Step.try_links(guest)) {
+      take_step(edit model, admin, step)
+      check_people(model, admin)
     }
   })
 }
