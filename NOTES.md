@@ -3,7 +3,6 @@
 ## Open questions about the spec
 - **Does a search in vain outlast its day?** The spec says that a room "searched in vain today" drops "until the item is seen there again". Here the drop ends at that sighting or at the school's midnight, whichever comes first. Otherwise one search would keep the ladder's favorite room below rooms where it has never been, perhaps for weeks. After midnight the room has its place back, with a warning if the thing hasn't been seen anywhere since.
 - **May a custodian retract someone else's report?** The spec only speaks of staff. Here nobody may, so a disabled person's wrong sightings count toward the order for good. A custodian could be allowed to retract those.
-- **Should disabling a custodian end the invitations that they sent?** Here those work for the rest of their week. So a custodian who has invited a second address of their own can come back as a custodian, unless it's withdrawn. Ending them would mean saving who sent each, and wouldn't stop a second account that's already in use.
 - **Is a repeated sighting another find?** Here every sighting is one, even in the same room on the same day. So one person who taps "Still here" three times can get a move advised. A room could count just once until the thing is seen elsewhere, or once a day.
 - **Should one person's reports be limited?** Here they aren't. A script with a member's password can add over 1,500 a second, which slows the lists and in the end fills the server. A daily limit would slow that, but has to allow for someone who walks the whole school.
 - **Should "Missing" depend on one room?** A lost thing that has never been seen goes back to "Not seen yet" if it gets a home that nobody has searched. One that was last seen in a room that's now closed stays "Wandered", even when every open room has been searched. Both could be called missing.
@@ -13,6 +12,7 @@ Who may see and do what:
 - A visitor sees nothing but the forms for signing in and choosing a password. People join by a custodian's invitation.
 - Staff see every thing, room and report, with the name of whoever made it. They report a sighting or a search in vain.
 - A custodian does all that too. Only a custodian changes the things, the rooms, the time zone and people's accounts, or sees email addresses and the advice on better homes.
+- No invitation with a known sender can be accepted once that sender has been disabled or demoted.
 
 Reports:
 - Nobody retracts anyone else's report, and nobody rewrites one.
@@ -42,4 +42,6 @@ Things and rooms:
 - A closed room is in nobody's list, though a thing still says that it was last seen there. Reopening a room, or putting a thing back in use, brings its finds back.
 - A report can be retracted at any age.
 - Names that differ only in case, in spare spaces, in the kind of space or in invisible characters count as the same. If another release saved such a pair, both stay until a custodian renames one. If one of several new rooms has a name that's taken, none is added.
+- Disabling or demoting a custodian withdraws every invitation of theirs that nobody has accepted, whatever its role. Enabling or promoting them brings none back, and people who have joined stay.
+- An invitation belongs to the custodian who sent it last. Changing its role, or asking for its link by "Forgot your password?", doesn't change that. One from before senders were saved has none, and lasts out its week.
 - A search field finds whatever has all of the words that are typed, in any order.

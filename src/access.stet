@@ -245,3 +245,20 @@ pub fn State.retract_report(edit self, user: User, key: ReportKey) {
 
   @reports.remove(key)
 }
+
+// ## Invitations
+// Only a custodian may know who invited whom, so each of these takes one.
+
+// The ids of those whom that person was the last to invite, whether or not they've joined.
+pub fn State.invitees_of(self, _custodian: Custodian, sender_id: Str) -> List<Text> {
+  @invitations.all_with_key(it => it.sender, sender_id).keys()
+}
+
+pub fn State.set_sender(edit self, _custodian: Custodian, invitee_id: Str, sender_id: Str) {
+  @invitations.put(invitee_id, Invitation { sender_id })
+}
+
+pub fn State.forget_invitee(edit self, _custodian: Custodian, invitee_id: Str) {
+  @invitations.remove(invitee_id)
+  @names.remove(invitee_id)
+}

@@ -1,5 +1,6 @@
 // What becomes of an invitation when its sender stops being a custodian.
-import server/scenarios { TestClient, anonymous, checkpoint, kill, start }
+import tasks
+import server/scenarios { TestClient, anonymous, checkpoint, kill, start, wait }
 import ./account { mailed_code, signed_in }
 import ./main { play }
 import ./people { id_of, invited }
@@ -50,6 +51,48 @@ test "a removed custodian's invitations end for good, and whoever has joined sta
       expect listed_names(admin) == ["Custodian", "bea", "zoe"]
       expect signed_in("zoe").send(Server.account.my_name()) == "zoe"
     }
+  })
+}
+
+test "a link that's asked for by \"Forgot your password?\" ends with its invitation" {
+  play(() => {
+    (admin, (bea, bea_id)) = (signed_in("admin"), invited("bea", :custodian))
+    _ = invite(bea, "xan", :custodian)
+    wait(11m)
+    since = checkpoint()
+    anonymous().send(Server.reset.send_link("xan@example.com"))
+    code = mailed_code("xan", since)
+    set_removed(admin, bea_id, :disable, true)
+    expect not joins_by(code)
+  })
+}
+
+test "an invitation can't be saved by disabling its account for a while" {
+  play(() => {
+    (admin, (bea, bea_id)) = (signed_in("admin"), invited("bea", :custodian))
+    _ = invite(bea, "xan", :custodian)
+    bea.send(Server.people.set_disabled(id_of(bea, "xan"), true))
+    set_removed(admin, bea_id, :demote, true)
+    expect listed_names(admin) == ["Custodian", "bea"]
+  })
+}
+
+test "an invitation that's sent or accepted just as its sender is removed is never left open" {
+  removal = each(Removal.disable, Removal.demote)
+  play(() => {
+    (admin, (bea, bea_id)) = (signed_in("admin"), invited("bea", :custodian))
+    requests = [
+      match removal {
+        :disable => admin.new_call(Server.people.set_disabled(bea_id, true))
+        :demote => admin.new_call(Server.people.set_role(bea_id, :staff))
+      },
+      anonymous().new_call(Server.reset.set_password(invite(bea, "xan", :custodian), "a-password")),
+      bea.new_call(Server.people.invite("yu", "yu@example.com", :custodian)),
+    ]
+    statuses = simulate(only: [], () => tasks.map_index(3, i => requests[i].send().status()))
+    expect statuses[0] == 200
+    expect listed_names(admin).has("xan") == (statuses[1] == 200)
+    expect admin.send(Server.people.list()).all(person => not person.is_invited)
   })
 }
 

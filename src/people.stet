@@ -50,50 +50,66 @@ export query list(custodian: Custodian) -> List<Person> {
   })
 }
 
-// Adds a member, and mails them a link. Until they've used it, inviting them again sends a new one.
+// Adds a member, and mails them a link. Until they've used it, inviting them again sends a new one,
+// which belongs to whoever sent that.
+//
 // Checking the mail settings needs a port, which a transaction can't use. So this returns `After`,
-// and Invitation's `save` is the transaction.
+// and NewInvitation's `save` is the transaction.
 export mutation invite(
   _: Custodian,
   name: UserName,
   email: Text,
   role: Role,
-) -> After<Invitation, ()> {
+) -> After<NewInvitation, ()> {
   account_mail.check_can_send()
-  After(Invitation { name, email, role })
+  After(NewInvitation { name, email, role })
 }
 
-data Invitation { name: UserName, email: Text, role: Role }
+data NewInvitation { name: UserName, email: Text, role: Role }
 
-Invitation is backend.Change {
+NewInvitation is backend.Change {
   fn save(self, custodian: Custodian, edit db: State, edit tx: Tx) {
     member = password_reset.invite(edit tx, @email, members.as_staff(custodian), database)
     members.set_role(edit tx, member.id, @role.rank(), members.as_staff(custodian), database)
     db.names.put(member.id, @name)
+    db.set_sender(custodian, member.id, tx.user_id)
   }
 }
 
 // Removes someone who hasn't accepted, which ends their link and frees their address.
 export mutation withdraw(custodian: Custodian, edit db: State, edit tx: Tx, id: Text) {
-  members.withdraw_invitation(edit tx, id, members.as_staff(custodian), database)
-  db.names.remove(id)
+  remove_invitee(custodian, edit db, edit tx, id)
 }
 
-export mutation set_role(custodian: Custodian, edit _db: State, edit tx: Tx, id: Text, role: Role) {
+export mutation set_role(custodian: Custodian, edit db: State, edit tx: Tx, id: Text, role: Role) {
   members.set_role(edit tx, id, role.rank(), members.as_staff(custodian), database)
+  if role is not :custodian { withdraw_all_from(custodian, edit db, edit tx, id) }
 }
 
 // For someone who has left. They're signed out and can't sign in, and their rows stay.
 export mutation set_disabled(
   custodian: Custodian,
-  edit _db: State,
+  edit db: State,
   edit tx: Tx,
   id: Text,
   is_disabled: Bool,
 ) {
   if is_disabled {
     members.disable(edit tx, id, members.as_staff(custodian), database)
+    withdraw_all_from(custodian, edit db, edit tx, id)
   } else {
     members.enable(edit tx, id, members.as_staff(custodian), database)
   }
+}
+
+// Otherwise a custodian who is removed could come back by an invitation to a spare address.
+fn withdraw_all_from(custodian: Custodian, edit db: State, edit tx: Tx, sender_id: Str) {
+  for id in db.invitees_of(custodian, sender_id) {
+    if tx.members.get(id)?.invited == true { remove_invitee(custodian, edit db, edit tx, id) }
+  }
+}
+
+fn remove_invitee(custodian: Custodian, edit db: State, edit tx: Tx, id: Str) {
+  members.withdraw_invitation(edit tx, id, members.as_staff(custodian), database)
+  db.forget_invitee(custodian, id)
 }

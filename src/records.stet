@@ -51,3 +51,12 @@ pub ReportIndexes is store.Indexes<ReportKey, Report> {
     if report.outcome is :seen { @sighting.add((thing_id, report.at)) }
   }
 }
+
+// It's kept once it has been accepted. The accounts say whether it has, and hold its link.
+pub data Invitation { sender_id: Text }
+
+pub data InvitationIndexes { sender: store.Index<Text> }
+
+pub InvitationIndexes is store.Indexes<Text, Invitation> {
+  fn add_keys(edit self, _id: Text, invitation: Invitation) { @sender.add(invitation.sender_id) }
+}

@@ -8,8 +8,11 @@ import server/backend { User }
 import server/members
 import server/saved_state
 import server/store
-import ./records { Report, ReportIndexes, ReportKey, Room, RoomIndexes, Thing, ThingIndexes }
-import ./roles { Role }
+import ./records {
+  Invitation, InvitationIndexes, Report, ReportIndexes, ReportKey, Room, RoomIndexes, Thing,
+  ThingIndexes,
+}
+import ./roles { Custodian, Role }
 import ./spelling
 
 // A form shows the message that follows each `where`.
@@ -25,6 +28,9 @@ pub type State {
 
   // Reports say who was where and when, so only access.stet can reach this table.
   reports: store.Table<ReportKey, Report, store.InMemory, ReportIndexes> = store.Table(),
+
+  // By the invited person's id. Someone who was invited before senders were saved has no row.
+  invitations: store.Table<Text, Invitation, store.InMemory, InvitationIndexes> = store.Table(),
 }
 
 pub State is store.Tables
@@ -50,7 +56,7 @@ pub State is saved_state.Stored {
   // nothing is saved. To add a rule, copy one of these, and test it in state.tests.
   fn rules(before: State, after: State, edit tx: saved_state.Tx) {
     // A new table won't compile until it's listed here. Give it a rule, or write `name: _`.
-    State { names, rooms, things, time_zone, reports } = after
+    State { names, rooms, things, time_zone, reports, invitations } = after
 
     is_custodian = tx.role >= Role.custodian.rank()
 
@@ -118,6 +124,14 @@ pub State is saved_state.Stored {
     kept_subjects =
       tx.keeps_rule("a new report is about a thing in use and an open room", has_subject)
     proved require kept_subjects
+
+    has_real_sender = invitations.all_new_values(
+      before.invitations,
+      invitation => invitation.sender_id,
+      sender_id => sender_id == tx.user_id and is_custodian,
+    )
+    kept_senders = tx.keeps_rule("an invitation names the custodian who sent it", has_real_sender)
+    proved require kept_senders
   }
 
   // These are also tested on the rows that a new release starts with.

@@ -118,3 +118,10 @@ test "a new report is about a thing in use and an open room" {
     room_id: each("attic", "nowhere"),
   })
 }
+
+test "an invitation names the custodian who sent it" {
+  anns = Invitation { sender_id: "ann" }
+  expect is_allowed("ann", custodian, current => current.invitations.put("cy", anns))
+  expect not is_allowed("bo", custodian, current => current.invitations.put("cy", anns))
+  expect not is_allowed("ann", current => current.invitations.put("cy", anns))
+}
