@@ -11,7 +11,7 @@
 Who may see and do what:
 - A visitor sees nothing but the forms for signing in and choosing a password. People join by a custodian's invitation.
 - Staff see every thing, room and report, with the name of whoever made it. They report a sighting or a search in vain.
-- A custodian does all that too. Only a custodian changes the things, the rooms, the time zone and people's accounts, or sees email addresses and the advice on better homes.
+- A custodian does all that too. Only a custodian changes the things, the rooms, the time zone and people's accounts, or sees email addresses, who invited whom and the advice on better homes.
 - No invitation with a known sender can be accepted once that sender has been disabled or demoted.
 
 Reports:
@@ -43,5 +43,6 @@ Things and rooms:
 - A report can be retracted at any age.
 - Names that differ only in case, in spare spaces, in the kind of space or in invisible characters count as the same. If another release saved such a pair, both stay until a custodian renames one. If one of several new rooms has a name that's taken, none is added.
 - Disabling or demoting a custodian withdraws every invitation of theirs that nobody has accepted, whatever its role. Enabling or promoting them brings none back, and people who have joined stay.
-- An invitation belongs to the custodian who sent it last. Changing its role, or asking for its link by "Forgot your password?", doesn't change that. One from before senders were saved has none, and lasts out its week.
+- An invitation belongs to the custodian who sent it last. Changing its role, or asking for its link by "Forgot your password?", doesn't change that. People shows that sender's name and address, also after the person has joined.
+- An invitation or account from before senders were saved shows none. Such an invitation lasts out its week, whoever is removed.
 - A search field finds whatever has all of the words that are typed, in any order.

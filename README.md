@@ -4,7 +4,7 @@ A finder for a school's wandering ladders, carts and projectors. Pick a thing, a
 
     ADMIN_EMAIL=you@example.com ADMIN_PASSWORD=… stet run --watch
 
-Then sign in at http://127.0.0.1:8081 as that first custodian, and the page leads you through the setup. Invite staff under Setup, People. `stet run` prints each invitation instead of mailing it. Any custodian can demote or disable another. That withdraws the invitations that they sent, but whoever has already joined stays, so look through People for accounts that you don't know.
+Then sign in at http://127.0.0.1:8081 as that first custodian, and the page leads you through the setup. Invite staff under Setup, People. `stet run` prints each invitation instead of mailing it. Any custodian can demote or disable another. That withdraws the invitations that they sent, but whoever has already joined stays, so look over the accounts that People says they invited.
 
 [NOTES.md](NOTES.md) has the rules, and the open questions about the spec. To read the code, begin with src/search_order.stet, and then src/state.stet and src/access.stet. The other files in src/ serve the screens in site/src/.
 

@@ -249,6 +249,10 @@ pub fn State.retract_report(edit self, user: User, key: ReportKey) {
 // ## Invitations
 // Only a custodian may know who invited whom, so each of these takes one.
 
+pub fn State.sender_id(self, _custodian: Custodian, invitee_id: Str) -> Text? {
+  @invitations.get(invitee_id)?.sender_id
+}
+
 // The ids of those whom that person was the last to invite, whether or not they've joined.
 pub fn State.invitees_of(self, _custodian: Custodian, sender_id: Str) -> List<Text> {
   @invitations.all_with_key(it => it.sender, sender_id).keys()

@@ -81,6 +81,26 @@ test "only a custodian can tell what someone's email address is" with scenarios 
   })
 }
 
+test "only a custodian can tell who sent an invitation" with scenarios {
+  set_time_limit(5m)
+  two_worlds.run(play, worlds => {
+    (admin, (bo, _), (deputy, _)) = (signed_in("admin"), invited("bo"), invited("di", :custodian))
+    _ = worlds.secretly_either(
+      owner: admin,
+      outsiders: [bo, anonymous()],
+      () => ann_is_invited(admin, sender: admin),
+      () => ann_is_invited(admin, sender: deputy),
+    )
+    expect bo.send(Server.school_day.set_time_zone(Edit<Text?>.of(none, "UTC"))) fails e
+      and e.kind is :forbidden
+  })
+}
+
+fn ann_is_invited(admin: TestClient, sender: TestClient) -> Reply {
+  sender.send(Server.people.invite("Ann", "ann@example.com", :staff))
+  admin.post_call(Server.people.list())
+}
+
 // Outsiders try every word of a scene, which in the next two includes the insider's own password.
 const signing_in = "POST /_calls/account/sign_in"
 

@@ -1,5 +1,6 @@
 // What becomes of an invitation when its sender stops being a custodian.
 import tasks
+import test_tabs { css }
 import server/scenarios { TestClient, anonymous, checkpoint, kill, start, wait }
 import ./account { mailed_code, signed_in }
 import ./main { play }
@@ -50,7 +51,24 @@ test "a removed custodian's invitations end for good, and whoever has joined sta
       for code in codes { expect not joins_by(code) }
       expect listed_names(admin) == ["Custodian", "bea", "zoe"]
       expect signed_in("zoe").send(Server.account.my_name()) == "zoe"
+      expect admin.send(Server.people.list())[2].inviter == "bea"
     }
+  })
+}
+
+test "People shows who sent each invitation last, and nobody for the first custodian"
+    with test_tabs {
+  play(() => {
+    (admin, (bea, bea_id)) = (signed_in("admin"), invited("bea", :custodian))
+    (first, second) = (invite(bea, "xan", :custodian), invite(admin, "xan", :custodian))
+    expect joins_by(invite(bea, "zoe", :staff))
+    set_removed(admin, bea_id, :disable, true)
+    expect not joins_by(first) and joins_by(second)
+
+    tab = admin.open_tab("/setup/people")
+    expect tab.texts(css("tbody tr > :first-child")) == ["bea", "Custodian", "xan", "zoe"]
+    expect tab.texts(css("tbody tr > :nth-child(4)"))
+      == ["Custodian admin@example.com", "", "Custodian admin@example.com", "bea bea@example.com"]
   })
 }
 
@@ -162,6 +180,7 @@ fn check_people(model: Model, admin: TestClient) {
   for guest in Guest.all {
     listed = everyone.first_where(person => person.name == guest.name)
     expect listed?.is_invited == model.standing.get(guest).map(sent => not sent.is_accepted)
+    expect listed?.inviter == model.standing.get(guest)?.sender.name
   }
 }
 

@@ -34,19 +34,26 @@ pub data Person {
   is_invited: Bool,
   is_disabled: Bool,
   may_change: Bool,
+  inviter: Text?,
+  inviter_email: Text?,  // since two custodians may have the same name
 }
 
 pub Person is fields.Fields
 
 export query list(custodian: Custodian) -> List<Person> {
-  database.members().list().items.map(member => Person {
-    id: member.id,
-    name: account.name_of(database.state(), member.id),
-    email: member.name,
-    role: roles.with_rank(member.role),
-    is_invited: member.invited,
-    is_disabled: member.disabled,
-    may_change: member.id != custodian.id,
+  database.members().list().items.map(member => {
+    sender_id = database.state().sender_id(custodian, member.id)
+    Person {
+      id: member.id,
+      name: account.name_of(database.state(), member.id),
+      email: member.name,
+      role: roles.with_rank(member.role),
+      is_invited: member.invited,
+      is_disabled: member.disabled,
+      may_change: member.id != custodian.id,
+      inviter: sender_id.map(id => account.name_of(database.state(), id)),
+      inviter_email: if sender_id is some(id) { database.members().get(id)?.name } else { none },
+    }
   })
 }
 

@@ -13,7 +13,8 @@ view PeopleTab() at "/setup/people" in Setup {
   live columns = [
     data_table.column("name", "Name"),
     data_table.column("email", "Email"),
-    data_table.column("role", "Role"),
+    data_table.column("role", "Role", cell_class: "card-top"),
+    data_table.column("inviter", "Invited by", also_shows: ["inviter_email"]),
     data_table.actions_column("Actions"),
   ]
   live table = data_table.table(@everyone, person => person.id, @columns, default_sort: "name")
@@ -29,6 +30,7 @@ view PeopleTab() at "/setup/people" in Setup {
     view cell(person, field) {
       match field {
         "role" => <Standing person={person}/>
+        "inviter" => <Inviter person={person}/>
         "actions" => if person.may_change { <PersonMenu person={person}/> }
         else => "{@table.cell_text(person, field)}"
       }
@@ -43,6 +45,12 @@ view Standing(person: Person) {
     if person.is_invited { <span class="badge">"Invited"</span> }
     if person.is_disabled { <span class="badge danger">"Disabled"</span> }
   </span>
+}
+
+view Inviter(person: Person) {
+  if person.inviter is some(name) and person.inviter_email is some(email) {
+    <span>"{name} " <small class="muted">{email}</small></span>
+  }
 }
 
 view PersonMenu(person: Person) {
