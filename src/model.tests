@@ -12,6 +12,7 @@ import ./reports
 import ./rooms
 import ./rounds
 import ./school { School, at_school }
+import ./school_day
 import ./things { ThingDetails }
 
 type Person = admin | ann | bo
@@ -26,15 +27,25 @@ table Gap    | hours: Int {
   clock_back | -10
 }
 
-// `haunt` is three sightings in a row, without which a move would seldom be advised.
+// None of these ever changes its clocks.
+table Region | zone: Str          | hours_ahead: Int {
+  utc        | "UTC"              | 0
+  honolulu   | "Pacific/Honolulu" | -10
+  tokyo      | "Asia/Tokyo"       | 9
+}
+
+// `haunt` is three trips to one room, without which a move would seldom be advised. Without
+// `still_here`, a sighting would seldom be repeated.
 type Step =
   | report(Person, Item, Place, Outcome)
   | haunt(Item, Place)
+  | still_here(Person, Item)
   | search_first_room(Person, Item)
   | retract(Person, u8)
   | set_open(Place, Bool)
   | set_in_use(Item, Bool)
   | set_home(Item, Place)
+  | set_zone(Region)
   | pass(Gap)
   | restart
 
@@ -49,7 +60,8 @@ data Model {
   closed: Set<Place> = Set(),
   retired: Set<Item> = Set(),
   homes: List<Place> = [:store, :library],  // by Item
-  hour: Int = 9,                            // since the first day's midnight
+  hour: Int = 9,                            // since the first day's midnight in UTC
+  region: Region = :utc,
 }
 
 fn Model.home(self, item: Item) -> Place { @homes[Int(item)] }
@@ -62,19 +74,32 @@ fn Model.sightings(self, item: Item) -> List<Entry> {
 
 fn Model.last_seen(self, item: Item) -> Place? { @sightings(item).last()?.place }
 
+fn Model.day(self, hour: Int) -> Int { (hour + @region.hours_ahead).floor_div(24) }
+
+// Of each run of sightings that share a room and a day, only the first is a find.
+fn Model.all_finds(self, item: Item) -> List<Entry> {
+  var firsts = List<Entry>(), run: (Place, Int)? = none
+  for entry in @sightings(item) {
+    if run != (entry.place, @day(entry.hour)) { firsts.push(entry) }
+    run = (entry.place, @day(entry.hour))
+  }
+
+  firsts
+}
+
 fn Model.finds(self, item: Item, place: Place) -> Int {
-  @sightings(item).count(entry => entry.place == place)
+  @all_finds(item).count(entry => entry.place == place)
 }
 
 fn Model.recent_finds(self, item: Item, place: Place) -> Int {
-  @sightings(item).count(entry => entry.place == place and @hour - entry.hour < 60 * 24)
+  @all_finds(item).count(entry => entry.place == place and @hour - entry.hour < 60 * 24)
 }
 
 // Each of today's searches moves a room to the end of this list, and a sighting takes it off.
 fn Model.dropped(self, item: Item) -> List<Place> {
   var places = List<Place>()
   for entry in @entries.filter(it => it.item == item and not @closed.has(it.place)) {
-    drops = entry.outcome is :not_there and entry.hour.floor_div(24) == @hour.floor_div(24)
+    drops = entry.outcome is :not_there and @day(entry.hour) == @day(@hour)
     if drops or entry.outcome is :seen { places.retain(place => place != entry.place) }
     if drops { places.push(entry.place) }
   }
@@ -86,7 +111,7 @@ fn Model.dropped(self, item: Item) -> List<Place> {
 fn Model.order(self, item: Item) -> List<Place> {
   var places = @open_places()
   move_to_front(edit places, @home(item))
-  for entry in @sightings(item) { move_to_front(edit places, entry.place) }
+  for entry in @all_finds(item) { move_to_front(edit places, entry.place) }
   places.sort_by(place => -@finds(item, place))
   if @last_seen(item) is some(place) { move_to_front(edit places, place) }
   places.filter(place => not @dropped(item).has(place)) + @dropped(item)
@@ -140,7 +165,16 @@ fn take_step(edit model: Model, edit cast: Cast, step: Step) {
   custodian = cast.client(:admin)
   match step {
     :report(author, item, place, outcome) => report(edit model, cast, author, item, place, outcome)
-    :haunt(item, place) => for _ in 0..3 { report(edit model, cast, :ann, item, place, :seen) }
+    :haunt(item, place) => {
+      others = Place.all.filter(other => other != place)
+      for stop in [place, others[0], place, others[1], place] {
+        report(edit model, cast, :ann, item, stop, :seen)
+      }
+    }
+    :still_here(author, item) => {
+      place = model.last_seen(item) else model.home(item)
+      report(edit model, cast, author, item, place, :seen)
+    }
     :search_first_room(author, item) => if copy model.order(item).first() is some(place) {
       report(edit model, cast, author, item, place, :not_there)
     }
@@ -174,6 +208,11 @@ fn take_step(edit model: Model, edit cast: Cast, step: Step) {
 
       expect is_done == (model.retired.has(item) or not model.closed.has(place))
       if is_done { model.homes[Int(item)] = place }
+    }
+    :set_zone(region) => {
+      change = Edit<Text?>.of(custodian.send(Server.school_day.time_zone()), Text(region.zone))
+      _ = custodian.send(Server.school_day.set_time_zone(change))
+      model.region = region
     }
     :pass(gap) => {
       move_clock(1h * gap.hours)
