@@ -3,7 +3,6 @@
 ## Open questions about the spec
 - **Does a search in vain outlast its day?** The spec says that a room "searched in vain today" drops "until the item is seen there again". Here the drop ends at that sighting or at the school's midnight, whichever comes first. Otherwise one search would keep the ladder's favorite room below rooms where it has never been, perhaps for weeks. After midnight the room has its place back, with a warning if the thing hasn't been seen anywhere since.
 - **May a custodian retract someone else's report?** The spec only speaks of staff. Here nobody may, so a disabled person's wrong sightings count toward the order for good. A custodian could be allowed to retract those.
-- **Is a repeated sighting another find?** Here every sighting is one, even in the same room on the same day. So one person who taps "Still here" three times can get a move advised. A room could count just once until the thing is seen elsewhere, or once a day.
 - **Should one person's reports be limited?** Here they aren't. A script with a member's password can add over 1,500 a second, which slows the lists and in the end fills the server. A daily limit would slow that, but has to allow for someone who walks the whole school.
 - **Should "Missing" depend on one room?** A lost thing that has never been seen goes back to "Not seen yet" if it gets a home that nobody has searched. One that was last seen in a room that's now closed stays "Wandered", even when every open room has been searched. Both could be called missing.
 
@@ -18,7 +17,8 @@ Reports:
 - Nobody retracts anyone else's report, and nobody rewrites one.
 - A report carries the name of whoever made it, and the time when it arrived.
 - A new report is about a thing that's in use and a room that's open.
-- A retracted report counts for nothing.
+- After a retraction, every list and all advice are as if that report had never been made.
+- A repeated sighting never changes a count of finds or the advice.
 
 Where to look:
 - Everyone gets the same list, and it has every open room exactly once.
@@ -33,6 +33,9 @@ Things and rooms:
 - The custodian is never advised to move a thing to a room where it has lately turned up less than at home.
 
 ## Other rules that a user would notice
+- A sighting is a repeat if that thing's previous sighting, by anyone, was in the same room on the same day. Every other sighting is a find. Searches in vain between the two make no difference.
+- That goes by the reports that stand and the school's present time zone, so a retraction or a new zone can turn a repeat into a find, or a find into a repeat. A repeat stays one when the find before it falls out of the advice's 60 days.
+- In every other way a repeat is a sighting. It's saved and listed, gives "Last seen" its author, time and hint, lifts its room from the bottom, and ends "Missing".
 - Finds count toward the order for good.
 - Of rooms with as many finds, the one with the later find comes first. Of those with none, home comes first, and the rest go by area and name.
 - Of the rooms that have dropped, the one that was searched last is at the very bottom.

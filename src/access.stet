@@ -139,47 +139,38 @@ pub fn State.trail(self, _user: User, thing_id: Str) -> (Report?, List<Report>) 
   (none, searches)
 }
 
-// The room of each sighting of a thing after `since`, oldest first.
-pub fn State.rooms_seen_in(self, _user: User, thing_id: Str, since: Moment) -> List<Text> {
-  claim is_permutation(result, @saved_finds(thing_id, since))
+// As much of a thing's history as it takes to tell its finds after `since`, oldest first.
+pub fn State.recent_history(self, _user: User, thing_id: Str, since: Moment) -> List<Report> {
+  claim repeats.is_recent_part(result, @saved_history(thing_id), since)
 
-  keys = @keys_of_sightings(thing_id, since)
-  spec var walked: [(ReportKey, Report)] = []
-  var room_ids = List<Text>()
-  for key in keys {
-    invariant room_ids == walked.map(row => row.1.room_id) and walked.all_distinct(row => row.0)
-    invariant every row in walked {
-      keys.has(row.0) and not _rest.has(row.0) and identical(@reports.row(row.0), some(row.1))
+  // The walk can't stop at the first older report, since the clock may have been set back.
+  first_key = @keys_of_sightings(thing_id, since).min() else return []
+
+  spec saved = @saved_rows(thing_id)
+  var reports = List<Report>()
+  for row in @reports.all().under(thing_id).reversed() {
+    invariant reports.size <= saved.size
+    invariant every i, report in reports { identical(report, saved[saved.size - 1 - i].1) }
+    invariant every i in 0..saved.size {
+      _rest.rows_left().has(saved[i].0) == (i < saved.size - reports.size)
     }
 
-    invariant every other in keys {
-      _rest.has(other) or any row in walked { row.0 == other }
-    }
-
-    report = @reports.get(key) else panic("the index has only saved reports")
-    spec walked += [(key, report)]
-    room_ids.push(report.room_id)
+    prove any i in 0..saved.size - reports.size { saved[i].0 == row.key() }
+    prove saved[saved.size - 1 - reports.size].0 == row.key()
+    report = row.value()
+    is_far_enough = report.outcome is :seen and row.key() < first_key
+    reports.push(report)
+    if is_far_enough { break }
   }
 
-  spec saved = @saved_sightings(thing_id, since)
-  prove every row in saved {
-    keys.has(row.0) and identical(@reports.row(row.0), some(row.1))
-  }
-
-  prove every row in saved {
-    any other in walked { other.0 == row.0 }
-  }
-
-  proof same_rows_in_any_order(walked, saved)
-  proof permutation_map(walked, saved, row => row.1.room_id)
-  room_ids
+  reports.reverse()
+  reports
 }
 
-// An index may list a row twice, so it takes a Set for a proof to know that this one doesn't.
-fn State.keys_of_sightings(self, thing_id: Str, since: Moment) -> Set<ReportKey> {
+fn State.keys_of_sightings(self, thing_id: Str, since: Moment) -> List<ReportKey> {
   claim every key: ReportKey {
     result.has(key)
-      == (key.0 == thing_id and @reports.row(key) is some(report) and is_find(report, since))
+      == (key.0 == thing_id and @reports.row(key) is some(report) and is_seen_after(report, since))
   }
 
   keys = @reports.all_by(it => it.sighting).under(thing_id).after((thing_id, since)).keys()
@@ -193,7 +184,7 @@ fn State.keys_of_sightings(self, thing_id: Str, since: Moment) -> Set<ReportKey>
   }
 
   prove every key in keys {
-    key.0 == thing_id and @reports.row(key) is some(report) and is_find(report, since)
+    key.0 == thing_id and @reports.row(key) is some(report) and is_seen_after(report, since)
   }
 
   prove every key: ReportKey {
@@ -205,12 +196,12 @@ fn State.keys_of_sightings(self, thing_id: Str, since: Moment) -> Set<ReportKey>
   }
 
   prove every key: ReportKey {
-    if key.0 == thing_id and @reports.row(key) is some(report) and is_find(report, since) {
+    if key.0 == thing_id and @reports.row(key) is some(report) and is_seen_after(report, since) {
       keys.has(key)
     }
   }
 
-  Set.of(keys)
+  keys
 }
 
 // One page of the user's reports, newest first.

@@ -43,21 +43,26 @@ test "no request breaks a rule or gets a 500" with scenarios {
   request_search.run(with_a_ladder, u8(each(0..12)), set_up_for_search, except: for_invitees)
 }
 
-// The search copies these requests, which it can't make up by itself.
+// The search copies these requests, which it can't make up by itself. The move and the change of
+// zone are undone, so that their copies aren't out of date.
 fn set_up_for_search(name: Str) -> Customer {
   admin = signed_in("admin")
   ladder = copy admin.send(Server.things.list())[0]
-  admin.send(Server.rooms.add(["Hall {name}"], ""))
+  admin.send(Server.rooms.add(["Hall {name}", "Yard {name}"], ""))
   (from_id, to_id) = (ladder.details.home_id, room_id(admin, "Hall {name}"))
-  finds_at_home = admin.send(Server.homes.review())[0].finds_at_home
-  for number in 0..max(3, 2 * finds_at_home) {
-    _ = admin.send(Server.reports.add(ladder.id, to_id, :seen, "Find {number}"))
+  yard = room_id(admin, "Yard {name}")
+  for number, stop in [to_id, yard, to_id, yard, to_id] {
+    _ = admin.send(Server.reports.add(ladder.id, stop, :seen, "Find {number}"))
   }
 
   admin.send(Server.homes.accept(Seen.of(Move { thing_id: ladder.id, from_id, to_id })))
+  moved = ThingDetails { ..ladder.details, home_id: to_id }
+  _ = admin.send(Server.things.update(ladder.id, Edit.of(moved, ladder.details)))
 
-  time_zone = admin.send(Server.school_day.time_zone())
-  _ = admin.send(Server.school_day.set_time_zone(Edit<Text?>.of(time_zone, "Asia/Tokyo")))
+  for chosen in ["Asia/Tokyo", "UTC", "Asia/Tokyo"] {
+    time_zone = admin.send(Server.school_day.time_zone())
+    _ = admin.send(Server.school_day.set_time_zone(Edit<Text?>.of(time_zone, Text(chosen))))
+  }
 
   admin.send(Server.people.set_role(invited("deputy-{name}").1, :custodian))
   set_up_users(name)

@@ -5,7 +5,9 @@ import ../share/advice_limits { days_considered }
 import ./advice { finds_in, is_clearly_better }
 import ./finder { ThingCard }
 import ./records { Thing }
+import ./repeats
 import ./roles { Custodian }
+import ./school_day
 import ./state { State }
 import ./things
 
@@ -29,7 +31,7 @@ export query review(custodian: Custodian, db: State, now: Now) -> List<HomeRevie
       db.things.row(shown.id) is some(thing)
         and thing.is_in_use
         and finder.describes(shown.thing, thing, db)
-        and is_true_review(shown, db, thing.home_id, db.saved_finds(shown.id, now - 24h * 60))
+        and is_true_review(shown, db, thing.home_id, saved_finds(db, shown.id, now))
     }
   }
 
@@ -58,7 +60,7 @@ fn HomeReview.new(
   claim if succeeds {
     result.id == id
       and finder.describes(result.thing, thing, db)
-      and is_true_review(result, db, thing.home_id, db.saved_finds(id, now - 24h * 60))
+      and is_true_review(result, db, thing.home_id, saved_finds(db, id, now))
   }
 
   finds = recent_finds(db, user, id, now)
@@ -72,11 +74,14 @@ fn HomeReview.new(
 }
 
 fn recent_finds(db: State, user: User, id: Str, now: Moment) -> List<Text> {
-  spec saved = db.saved_finds(id, now - 24h * 60)
+  spec saved = saved_finds(db, id, now)
   claim result.size == saved.size
   claim every room_id: Text { finds_in(room_id, result) == finds_in(room_id, saved) }
 
-  db.rooms_seen_in(user, id, now - 24h * days_considered)
+  (since, school_zone) = (now - 24h * days_considered, school_day.present_zone(db))
+  history = db.recent_history(user, id, since)
+  proof repeats.the_recent_part_is_enough(history, db.saved_history(id), since, school_zone)
+  repeats.rooms_found_in(history, since, school_zone)
 }
 
 fn suggest(db: State, id: Str, thing: Thing, finds: [Text], open_ids: Set<Text>) -> Suggestion? {
@@ -119,6 +124,12 @@ export mutation accept(custodian: Custodian, edit db: State, now: Now, seen: See
 
 // ## The spec's words
 
+// The room of each find that the saved reports give a thing in the last 60 days.
+spec fn saved_finds(db: State, id: Str, now: Moment) -> [Text] {
+  repeats.finds_after(now - 24h * 60, db.saved_history(id), school_day.present_zone(db))
+    .map(find => find.room_id)
+}
+
 spec fn are_the_open_rooms(ids: Set<Text>, db: State) -> Bool {
   every id: Text { ids.has(id) == (db.rooms.row(id)?.is_open == true) }
 }
@@ -126,7 +137,7 @@ spec fn are_the_open_rooms(ids: Set<Text>, db: State) -> Bool {
 spec fn has_grounds(move: Move, db: State, now: Moment) -> Bool {
   db.things.row(move.thing_id) is some(thing)
     and thing.is_in_use
-    and is_clearly_better(move.to_id, thing.home_id, db.saved_finds(move.thing_id, now - 24h * 60))
+    and is_clearly_better(move.to_id, thing.home_id, saved_finds(db, move.thing_id, now))
 }
 
 spec fn is_true_review(shown: HomeReview, db: State, home_id: Str, finds: [Text]) -> Bool {

@@ -14,7 +14,11 @@ fn ladder_suggestion() -> Suggestion? {
 }
 
 fn ladder_haunts_the_gym(school: School) {
-  school.report(school.ann, :seen, ["Gym", "Store", "Gym", "Gym", "Art", "Gym", "Gym", "Hall"])
+  school.report(school.ann, :seen, ["Gym", "Store", "Gym"])
+  move_clock(24h)
+  school.report(school.ann, :seen, ["Gym", "Art", "Gym"])
+  move_clock(24h)
+  school.report(school.ann, :seen, ["Gym", "Hall"])
   school.report(school.bo, :not_there, ["Store", "Store", "Gym"])
   _ = school.bo.send(Server.reports.add(school.projector, school.room("Library"), :seen))
 }
@@ -44,8 +48,10 @@ test "the custodian sees the case for a better home, and accepts it" with test_t
 test "finds stop counting toward a move after 60 days" {
   at_school(school => {
     ladder_haunts_the_gym(school)
-    move_clock(24h * 59)
-    expect ladder_suggestion()?.room == "Gym"
+    move_clock(24h * 57)
+    expect ladder_suggestion() is some(all) and all.room == "Gym" and all.finds == 5
+    move_clock(25h)
+    expect ladder_suggestion()?.finds == 3
     move_clock(25h)
     expect ladder_suggestion() is none
   })
@@ -53,7 +59,8 @@ test "finds stop counting toward a move after 60 days" {
 
 test "a retracted sighting counts for nothing in the advice, for a move or against one" {
   at_school(school => {
-    school.report(school.bo, :seen, ["Store", "Gym", "Gym"])
+    school.report(school.bo, :seen, ["Gym", "Store", "Gym"])
+    move_clock(24h)
     in_gym = school.ann.send(Server.reports.add(school.ladder, school.room("Gym"), :seen))
     at_home = school.ann.send(Server.reports.add(school.ladder, school.room("Store"), :seen))
     expect ladder_suggestion() is none
@@ -85,7 +92,11 @@ test "a move isn't made if its sightings are retracted while it's on its way" wi
   at_school(school => {
     school.report(school.bo, :seen, ["Store"])
     sighting = Server.reports.add(school.ladder, school.room("Gym"), :seen)
-    mistakes = List.filled_by(3, _ => school.ann.send(sighting))
+    mistakes = List.filled_by(3, _ => {
+      move_clock(24h)
+      school.ann.send(sighting)
+    })
+
     tab = school.custodian.open_tab("/homes")
     tab.set_network(:late_request(1s))
     tab.click("Keep Ladder in Gym")
@@ -100,7 +111,9 @@ test "a move is still made after more finds, if its room has twice as many as ho
   at_school(school => {
     ladder_haunts_the_gym(school)
     accepting = Server.homes.accept(Seen.of((ladder_suggestion() else never).move))
-    school.report(school.bo, :seen, ["Store", "Art", "Art", "Art", "Art", "Art"])
+    school.report(school.bo, :seen, ["Store"])
+    for _ in 0..5 { school.report(school.bo, :seen, ["Art", "Library"]) }
+    expect ladder_suggestion()?.room == "Art"
     school.custodian.send(accepting)
     expect school.custodian.send(Server.things.list())[0].home == "Gym"
   })

@@ -1,4 +1,5 @@
 // What someone sees while they hunt for one thing.
+import zone { Zone }
 import server/backend { Now, User }
 import server/saved_state
 import ./account
@@ -42,6 +43,7 @@ export query plan(user: User, db: State, now: Now, id: Text) -> Hunt {
             saved.home_id,
             db.saved_history(id),
             school_day.today(db, now),
+            school_day.present_zone(db),
           )
       } else {
         result.stops.is_empty()
@@ -79,6 +81,7 @@ fn stops(db: State, user: User, now: Moment, id: Str, thing: Thing) -> List<Stop
       thing.home_id,
       db.saved_history(id),
       school_day.today(db, now),
+      school_day.present_zone(db),
     )
   }
 
@@ -86,7 +89,8 @@ fn stops(db: State, user: User, now: Moment, id: Str, thing: Thing) -> List<Stop
   (_, searches_since_seen) = db.trail(user, id)
   warnings = newest_by_room(searches_since_seen)
   room_ids = db.open_room_ids()
-  leads = search_order.leads(room_ids, thing.home_id, history, school_day.today(db, now))
+  (today, school_zone) = (school_day.today(db, now), school_day.present_zone(db))
+  leads = search_order.leads(room_ids, thing.home_id, history, today, school_zone)
 
   prove leads.all_distinct(lead => lead.room_id)
   prove every lead in leads { room_ids.has(lead.room_id) }
@@ -148,9 +152,10 @@ spec fn follows_the_reports(
   home_id: Str,
   history: [Report],
   today: Day,
+  school_zone: Zone,
 ) -> Bool {
   every j, stop in listed {
-    stop.finds == search_order.finds(history, stop.room_id)
+    stop.finds == search_order.finds(history, stop.room_id, school_zone)
       and stop.is_ruled_out == search_order.is_ruled_out(history, stop.room_id, today)
       and every i in 0..j {
         search_order.comes_before(
@@ -160,6 +165,7 @@ spec fn follows_the_reports(
           home_id,
           history,
           today,
+          school_zone,
         )
       }
   }
@@ -181,12 +187,20 @@ proof fn true_answers_agree(
   room_ids: [Text],
   home_id: Str,
   today: Day,
+  school_zone: Zone,
 ) {
   about finder.is_true_card(card, db, home_id),
-    follows_the_reports(listed, room_ids, home_id, db.saved_history(card.id), today)
+    follows_the_reports(listed, room_ids, home_id, db.saved_history(card.id), today, school_zone)
 
   require finder.is_true_card(card, db, home_id), has_each_open_room_once(listed, db)
-  require follows_the_reports(listed, room_ids, home_id, db.saved_history(card.id), today)
+  require follows_the_reports(
+    listed,
+    room_ids,
+    home_id,
+    db.saved_history(card.id),
+    today,
+    school_zone,
+  )
 
   claim card_agrees_with_list(card, listed)
 
@@ -200,6 +214,7 @@ proof fn true_answers_agree(
         home_id,
         history,
         today,
+        school_zone,
       )
   }
 

@@ -13,7 +13,7 @@ fn route(tab: BrowserTab) -> Text { tab.texts(css(".stop strong")).join(" ") }
 
 // The ladder has turned up three times in the Library, twice in the Gym, and last in the Hall.
 fn bo_hunts(school: School) -> BrowserTab {
-  school.report(school.ann, :seen, ["Library", "Library", "Gym", "Library", "Gym", "Hall"])
+  school.report(school.ann, :seen, ["Library", "Gym", "Library", "Gym", "Library", "Hall"])
   _ = school.ann.send(Server.reports.add(school.projector, school.room("Art"), :seen))
   school.bo.open_tab("/things/{school.ladder}")
 }
@@ -96,6 +96,7 @@ test "a find counts once, whatever the network does" with test_tabs {
     tab.click("Found it in Art")
     wait(45s)
     expect tab.texts(css(".first :is(strong, .finds)")) == ["Art", "1 find"]
+    expect tab.count(css(".reports strong", text: "Seen in Art")) == 1
   })
 }
 

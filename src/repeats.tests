@@ -122,3 +122,13 @@ test "a repeat stays one when the find before it falls out of the 60 days" {
     expect ladder_review().finds == 1
   })
 }
+
+test "a recent find counts even if the clock was then set back past the 60 days" {
+  at_school(school => {
+    school.report(school.ann, :seen, ["Hall"])
+    move_clock(-10h)
+    school.report(school.ann, :seen, ["Gym", "Art"])
+    move_clock(24h * 60 + 5h)
+    expect ladder_review().finds == 1
+  })
+}

@@ -33,7 +33,9 @@ test "someone in a room says what has come and what has gone" with test_tabs {
     tab.click("Ladder: Gone")
     expect tab.texts(css(".expected a")) == ["Projector"]
 
-    last = copy school.ann.send(Server.hunt.plan(school.ladder)).stops[4]
-    expect last.name == "Gym" and last.finds == 2 and last.is_ruled_out
+    plan = school.ann.send(Server.hunt.plan(school.ladder))
+    expect plan.latest.map(report => report.outcome) == [:not_there, :seen, :seen]
+    last = plan.stops[4]
+    expect last.name == "Gym" and last.finds == 1 and last.is_ruled_out
   })
 }

@@ -46,30 +46,6 @@ pub spec fn is_trail(sighting: Report?, searches: [Report], history: [Report]) -
     }
 }
 
-// The room of each of a thing's saved sightings after `since`.
-pub spec fn State.saved_finds(self, thing_id: Str, since: Moment) -> [Text] {
-  @saved_sightings(thing_id, since).map(row => row.1.room_id)
-}
-
-spec fn State.saved_sightings(self, thing_id: Str, since: Moment) -> [(ReportKey, Report)] {
-  claim result.all_distinct(row => row.0)
-
-  @saved_rows(thing_id).filter(row => is_find(row.1, since))
-}
-
-spec fn is_find(report: Report, since: Moment) -> Bool {
+spec fn is_seen_after(report: Report, since: Moment) -> Bool {
   report.outcome is :seen and report.at > since
-}
-
-proof fn same_rows_in_any_order(a: [(ReportKey, Report)], b: [(ReportKey, Report)]) {
-  require a.all_distinct(row => row.0), b.all_distinct(row => row.0)
-  require every row in a {
-    any other in b { identical(row, other) }
-  }
-
-  require every row in b {
-    any other in a { identical(row, other) }
-  }
-
-  claim is_permutation(a, b)
 }

@@ -20,18 +20,35 @@ pub fn today(db: State, now: Moment) -> Day {
   // 9999.
   claim if 1970 <= time.date(now).year < 9000 { result.start <= now < result.end }
 
-  day_around(now, tzdata.load(db.time_zone else "UTC") else Zone.new_utc())
+  day_around(now, present_zone(db))
+}
+
+pub fn present_zone(db: State) -> Zone {
+  claim if tzdata.load(db.time_zone else "UTC") is some(chosen) { identical(result, chosen) }
+
+  tzdata.load(db.time_zone else "UTC") else Zone.new_utc()
 }
 
 fn day_around(moment: Moment, school_zone: Zone) -> Day {
   claim if 0 < school_zone.to_local(moment).date.year < 9999 { result.start <= moment < result.end }
   claim is_one_day(result, school_zone)
 
+  date = date_at(moment, school_zone)
+  Day { start: school_zone.start_of_day(date), end: school_zone.start_of_day(day_after(date)) }
+}
+
+pub fn date_at(moment: Moment, school_zone: Zone) -> time.Date {
+  claim if 0 < school_zone.to_local(moment).date.year < 9999 {
+    school_zone.start_of_day(result) <= moment
+  }
+
+  claim if result.plus_days(1) is some(next) { moment < school_zone.start_of_day(next) }
+
   var date = school_zone.to_local(moment).date
 
   // If the clocks go back across midnight, they show yesterday again after today has begun.
-  while school_zone.start_of_day(day_after(date)) <= moment { date = day_after(date) }
-  Day { start: school_zone.start_of_day(date), end: school_zone.start_of_day(day_after(date)) }
+  while date.plus_days(1) is some(next) and school_zone.start_of_day(next) <= moment { date = next }
+  date
 }
 
 fn day_after(date: time.Date) -> time.Date {

@@ -2,9 +2,10 @@
 
 const rooms: List<Text> = ["a", "b", "c", "d"]
 const day = Day { start: Moment.epoch() + 24h, end: Moment.epoch() + 48h }
+const yesterday = day.start - 1ms
 
-fn seen(room_id: Str) -> Report {
-  Report { room_id, outcome: :seen, note: "", author_id: "ann", at: day.start }
+fn seen(room_id: Str, at: Moment = day.start) -> Report {
+  Report { room_id, outcome: :seen, note: "", author_id: "ann", at }
 }
 
 fn searched(room_id: Str, at: Moment = day.start) -> Report {
@@ -12,16 +13,16 @@ fn searched(room_id: Str, at: Moment = day.start) -> Report {
 }
 
 fn order(history: [Report]) -> Text {
-  leads(rooms, "c", history, day).map(lead => lead.room_id).join("")
+  leads(rooms, "c", history, day, Zone.new_utc()).map(lead => lead.room_id).join("")
 }
 
 test "with nothing to go on, home comes first" {
   expect order([]) == "cabd"
-  expect leads([], "c", [seen("a")], day).is_empty()
+  expect leads([], "c", [seen("a")], day, Zone.new_utc()).is_empty()
 }
 
 test "the last known room comes first, and then those with the most finds" {
-  expect order([seen("d"), seen("d"), seen("a"), seen("b")]) == "bdac"
+  expect order([seen("d", at: yesterday), seen("d"), seen("a"), seen("b")]) == "bdac"
 }
 
 test "of rooms with as many finds, the one with the later find comes first" {
@@ -49,5 +50,5 @@ test "a search on any other day doesn't count, even one that a wrong clock put i
 }
 
 test "a room that's no longer listed leaves the others in order of finds" {
-  expect order([seen("d"), seen("d"), seen("a"), seen("closed")]) == "dacb"
+  expect order([seen("d", at: yesterday), seen("d"), seen("a"), seen("closed")]) == "dacb"
 }

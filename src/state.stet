@@ -12,6 +12,7 @@ import ./records {
   Invitation, InvitationIndexes, Report, ReportIndexes, ReportKey, Room, RoomIndexes, Thing,
   ThingIndexes,
 }
+import ./repeats
 import ./roles { Custodian, Role }
 import ./spelling
 

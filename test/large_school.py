@@ -11,6 +11,7 @@ import urllib.request
 import uuid
 from collections import Counter
 from concurrent.futures import ThreadPoolExecutor
+from itertools import groupby
 from timeit import timeit
 
 URL = os.environ["URL"]
@@ -44,6 +45,9 @@ def wait_for_server():
 
 def set_up_school():
     call("account/sign_in", email=EMAIL, password=PASSWORD)
+    # It's about noon at the school, so the whole run is on one day.
+    zone = f"Etc/GMT{time.gmtime().tm_hour - 12:+}"
+    call("school_day/set_time_zone", change={"now": zone})
     call("rooms/add", names=[f"Room {number}" for number in range(400)], area="")
     rooms = [room["id"] for room in call("rooms/list")]
     for number in range(150):
@@ -53,12 +57,12 @@ def set_up_school():
 
 def check_order(rooms, ladder):
     def report(room, outcome="seen"):
-        call("reports/add", thing_id=ladder, room_id=room, outcome=outcome)
+        return call("reports/add", thing_id=ladder, room_id=room, outcome=outcome)
 
     sightings = random.Random(1).choices(rooms[:-1], k=REPORTS)
     with ThreadPoolExecutor(8) as pool:
-        list(pool.map(report, sightings))
-    finds = Counter(sightings)
+        as_saved = [room for _, room in sorted(zip(pool.map(report, sightings), sightings))]
+    finds = Counter(room for room, _ in groupby(as_saved))
     favorite = finds.most_common(1)[0][0]
     report(favorite, "not_there")
     report(rooms[-1])
@@ -69,7 +73,7 @@ def check_order(rooms, ladder):
     between = [finds[room] for room in order[1:-1]]
     assert between == sorted(between, reverse=True)
     assert len(timed_call("finder/cards")) == 150
-    assert timed_call("homes/review")[0]["finds"] == REPORTS + 1
+    assert timed_call("homes/review")[0]["finds"] == sum(finds.values()) + 1
 
 
 def thing_with_history(name, outcome, rooms):
