@@ -1,6 +1,7 @@
 // Which sightings count as finds. A thing that stays in a corridor all day may be reported by
 // everyone who passes, but it has only turned up there once. Nothing of this is saved, since a
 // retraction or a new time zone can change it.
+import time
 import zone { Zone }
 import ./records { Report }
 import ./school_day { date_at }
@@ -57,6 +58,43 @@ pub spec fn all_finds(history: [Report], school_zone: Zone) -> [Report] {
 
 pub spec fn finds_after(since: Moment, history: [Report], school_zone: Zone) -> [Report] {
   all_finds(history, school_zone).filter(find => find.at > since)
+}
+
+// Whatever is reported later, the finds are just what they'd have been without the repeat.
+pub proof fn a_repeat_changes_no_find(
+  earlier: [Report],
+  repeat: Report,
+  later: [Report],
+  school_zone: Zone,
+) {
+  require repeat.outcome is :seen, is_repeat(repeat, earlier, school_zone)
+  claim all_finds(earlier + [repeat] + later, school_zone)
+    == all_finds(earlier + later, school_zone)
+
+  if later.size > 0 {
+    a_repeat_changes_no_find(earlier, repeat, later[..later.size - 1], school_zone)
+  }
+}
+
+// However many people walk past a thing, a day in one room is one find.
+pub proof fn one_stay_counts_once(
+  history: [Report],
+  room_id: Text,
+  date: time.Date,
+  school_zone: Zone,
+) {
+  require every report in history {
+    if report.outcome is :seen {
+      report.room_id == room_id and date_at(report.at, school_zone) == date
+    }
+  }
+
+  claim all_finds(history, school_zone).size
+    == if history.any(it => it.outcome is :seen) { 1 } else { 0 }
+
+  if history.size > 0 {
+    one_stay_counts_once(history[..history.size - 1], room_id, date, school_zone)
+  }
 }
 
 // `part` is the end of the history. It has every sighting after `since`, and the one before those.
