@@ -39,3 +39,18 @@ test "someone in a room says what has come and what has gone" with test_tabs {
     expect last.name == "Gym" and last.finds == 1 and last.is_ruled_out
   })
 }
+
+test "a thing that's not seen yet is expected in its home, until it's gone" with test_tabs {
+  at_school(school => {
+    tiles = school.bo.open_tab("/rooms")
+    store = school.bo.open_tab("/rooms/{school.room("Store")}")
+    expect tiles.texts(css(".occupied > *")) == ["Library", "Projector", "Store", "Ladder"]
+    expect store.texts(css(".expected :is(a, button)")) == ["Ladder", "Still here", "Gone"]
+
+    store.click("Ladder: Gone")
+    tiles.reload()
+    expect school.ann.send(Server.hunt.plan(school.ladder)).thing.whereabouts is :missing
+    expect tiles.texts(css(".occupied > *")) == ["Library", "Projector"]
+    expect store.count(css(".expected a")) == 0
+  })
+}
