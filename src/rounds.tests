@@ -1,6 +1,7 @@
 import test_tabs { css }
 import server/scenarios
 import ./hunt
+import ./records { Outcome }
 import ./rooms
 import ./school { at_school }
 
@@ -52,5 +53,31 @@ test "a thing that's not seen yet is expected in its home, until it's gone" with
     expect school.ann.send(Server.hunt.plan(school.ladder)).thing.whereabouts is :missing
     expect tiles.texts(css(".occupied > *")) == ["Library", "Projector"]
     expect store.count(css(".expected a")) == 0
+  })
+}
+
+table Place | label: Str {
+  gym       | "Gym"
+  store     | "Store"
+}
+
+type Reports = List<(Place, Outcome)> where it.size <= 4
+
+test "a thing is expected in just the room that its card names, unless it's missing" (
+  reports: Reports,
+) with test_tabs {
+  set_time_limit(5m)
+  at_school(school => {
+    for (place, outcome) in reports { school.report(school.ann, outcome, [place.label]) }
+    tab = school.bo.open_tab("/")
+    [named, badge] = tab.texts(css(".things li:first-child .place :is(strong, .badge)")) else never
+    for place in Place.all {
+      is_expected = place.label == named and badge != "Missing"
+      tab.visit("/rooms?search={place.label}")
+      expect tab.texts(css(".occupant")).has("Ladder") == is_expected
+      tab.click(css(".tile"))
+      expect tab.texts(css(".expected a")).has("Ladder") == is_expected
+      expect tab.is_visible("Ladder: It's here") != is_expected
+    }
   })
 }
