@@ -41,6 +41,7 @@ Things and rooms:
 - Of the rooms that have dropped, the one that was searched last is at the very bottom.
 - "Today" is the day in the school's time zone, which is UTC until a custodian sets it. If the clocks go back across midnight, the new day begins at the first midnight.
 - A thing is "Missing" once its last known room has been searched in vain, or its present home if it has never been seen. Midnight doesn't end that, and a sighting anywhere does.
+- A room's screen and its tile expect each thing that was last seen there, and each that's kept there and "Not seen yet". A "Missing" thing is expected nowhere.
 - The advice on better homes counts the last 60 days. Of rooms with as many finds, it picks the one where the thing turned up first in that time. Accepting it changes a thing's home, and not where it was last seen. That's refused if the thing has since been retired, or the room no longer has enough finds against home, but not just because another room has drawn ahead.
 - A closed room is in nobody's list, though a thing still says that it was last seen there. Reopening a room, or putting a thing back in use, brings its finds back.
 - A report can be retracted at any age.

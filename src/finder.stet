@@ -18,6 +18,7 @@ pub data ThingCard {
   name: Text,
   kind: Kind,
   description: Text,
+  home_id: Text,
   home: Text,
   last_seen: Sighting?,
   whereabouts: Whereabouts,
@@ -33,6 +34,7 @@ pub fn ThingCard.new(db: State, user: User, id: Str, thing: Thing) -> ThingCard 
     name: thing.name,
     kind: thing.kind,
     description: thing.description,
+    home_id: thing.home_id,
     home: db.room(thing.home_id).name,
     last_seen: sighting.map(report => Sighting(db, report)),
     whereabouts: whereabouts(thing.home_id, sighting?.room_id, searches),
@@ -95,6 +97,7 @@ pub spec fn describes(card: ThingCard, thing: Thing, db: State) -> Bool {
   card.name == thing.name
     and card.kind == thing.kind
     and card.description == thing.description
+    and card.home_id == thing.home_id
     and db.rooms.row(thing.home_id)?.name == card.home
 }
 

@@ -15,7 +15,7 @@ test "the rooms are shown by area, each with what should be in it" with test_tab
     tab = school.bo.open_tab("/rooms")
     expect tab.texts(css("section :is(h2, strong)"))
       == ["Gym", "Hall", "Library", "Store", "Upstairs", "Attic"]
-    expect tab.texts(css(".occupied > *")) == ["Gym", "Ladder"]
+    expect tab.texts(css(".occupied > *")) == ["Gym", "Ladder", "Library", "Projector"]
     tab.type("Search the rooms", "upst")
     expect tab.texts(css(".tile")) == ["Attic"]
     tab.visit("/rooms/{school.room("Art")}")

@@ -35,7 +35,7 @@ view RoomsScreen(edit search: Text = "") at "/rooms" in Shell {
 }
 
 pub fn should_be_in(thing: ThingCard, room: OpenRoom) -> Bool {
-  thing.last_seen?.room_id == room.id and thing.whereabouts is not :missing
+  (thing.last_seen?.room_id else thing.home_id) == room.id and thing.whereabouts is not :missing
 }
 
 fn by_area(rooms: [OpenRoom]) -> Map<Text, List<OpenRoom>> {
