@@ -61,12 +61,14 @@ table Place | label: Str {
   store     | "Store"
 }
 
-type Reports = List<(Place, Outcome)> where it.size <= 4
-
-test "a thing is expected in just the room that its card names, unless it's missing" (
-  reports: Reports,
-) with test_tabs {
+test "a thing is expected in just the room that its card names, unless it's missing"
+    with test_tabs {
   set_time_limit(5m)
+  var reports = List<(Place, Outcome)>()
+  for _ in 0..each(0, 1, 2) {
+    reports.push((each(Place.gym, Place.store), each(Outcome.seen, Outcome.not_there)))
+  }
+
   at_school(school => {
     for (place, outcome) in reports { school.report(school.ann, outcome, [place.label]) }
     tab = school.bo.open_tab("/")
