@@ -1,11 +1,12 @@
 // Gives rooms and things names that read as "No 8", "No 9" or "No 10", in generated spellings.
 import calls { Edit }
+import test_tabs
 import server/scenarios { TestClient }
 import ./account { signed_in }
 import ./main { play }
 import ./records { Name }
 import ./rooms { RoomDetails }
-import ./school { room_id }
+import ./school { at_school, room_id }
 import ./things { ThingDetails }
 
 table Padding | text: Str {
@@ -82,5 +83,22 @@ test "names clash and sort by how they read, and not by how they're typed" (step
       expect status == if is_free { 200 } else { 400 }
       expect listed_names(custodian, of) == saved.map(it => it.name())
     }
+  })
+}
+
+const no_name = "Enter a name of up to 60 characters."
+
+test "a name that can't be seen is refused, as an empty one is" with scenarios, test_tabs {
+  at_school(school => {
+    expect school.custodian.send(Server.rooms.add(["\u{ad}"], "")) fails e and e.message == no_name
+    school.custodian.send(Server.rooms.add(["Lab\u{200e}"], ""))
+
+    tab = school.custodian.open_tab("/setup/things")
+    tab.click("Change Ladder")
+    tab.click("Edit")
+    tab.type("Name", "\u{200e} \u{fe0f}")
+    tab.click("Save")
+    expect tab.is_visible(no_name)
+    expect listed_names(school.custodian, :things) == ["Ladder", "Projector"]
   })
 }
