@@ -1,4 +1,5 @@
-// Gives rooms and things names that read as "No 8", "No 9" or "No 10", in generated spellings.
+// Gives rooms and things names that read as "No 8", "No 9", "No 10" or nothing at all, in generated
+// spellings.
 import calls { Edit }
 import test_tabs
 import server/scenarios { TestClient }
@@ -8,6 +9,7 @@ import ./records { Name }
 import ./rooms { RoomDetails }
 import ./school { at_school, room_id }
 import ./things { ThingDetails }
+import ./people
 
 table Padding | text: Str {
   nothing     | ""
@@ -100,5 +102,49 @@ test "a name that can't be seen is refused, as an empty one is" with scenarios, 
     tab.click("Save")
     expect tab.is_visible(no_name)
     expect listed_names(school.custodian, :things) == ["Ladder", "Projector"]
+  })
+}
+
+table Invisible      | text: Str {
+  space              | " "
+  control            | "\u{1}"
+  delete             | "\u{7f}"
+  no_break           | "\u{a0}"
+  soft_hyphen        | "\u{ad}"
+  grapheme_joiner    | "\u{34f}"
+  arabic_direction   | "\u{61c}"
+  zero_width         | "\u{200b}"
+  direction          | "\u{200e}"
+  direction_override | "\u{202e}"
+  separator          | "\u{2063}"
+  braille_blank      | "\u{2800}"
+  wide_space         | "\u{3000}"
+  hangul_filler      | "\u{3164}"
+  emoji_selector     | "\u{fe0f}"
+  byte_order         | "\u{feff}"
+  annotation         | "\u{fff9}"
+  tag                | "\u{e0041}"
+}
+
+type Picks = List<Invisible> where 1 <= it.size <= 4
+
+test "wherever a name is given, it needs one character that can be seen" (picks: Picks)
+    with scenarios {
+  marks = picks.map(pick => pick.text).join("")
+  play(() => {
+    custodian = signed_in("admin")
+    custodian.send(Server.rooms.add(["Attic", "Store"], ""))
+    expect name_a_thing(custodian, 0, "Ladder") == 200
+
+    // Place 3 adds a row, and place 0 renames one. A name that's blank can't even be sent from
+    // here.
+    for (place, visible) in [(3, ""), (0, ""), (3, "7"), (0, "🪜")] {
+      name = Name.of("{marks}{visible}{marks}") else continue
+      expected = if visible == "" { 400 } else { 200 }
+      expect name_a_room(custodian, place, name) == expected
+      expect name_a_thing(custodian, place, name) == expected
+      inviting = Server.people.invite(name, "ann@example.com", :staff)
+      expect custodian.post_call(inviting).status() == expected
+    }
   })
 }
