@@ -12,6 +12,7 @@ import ./account { UserName }
 import ./account_mail
 import ./roles
 import ./roles { Custodian, Role }
+import ./spelling
 import ./state { database, State }
 
 // If the role went to whoever joined first, a stranger could take over a new server. If no
@@ -68,6 +69,7 @@ export mutation invite(
   email: Text,
   role: Role,
 ) -> After<NewInvitation, ()> {
+  spelling.check_is_visible(name, longest: 100)
   account_mail.check_can_send()
   After(NewInvitation { name, email, role })
 }

@@ -28,7 +28,7 @@ export mutation add(_: Custodian, edit db: State, edit tx: Tx, names: List<Name>
 
   for name in names {
     id = tx.new_id()
-    check_name_is_free(db, id, name)
+    check_name(db, id, name, field: "names")
     db.rooms.insert(id, Room { name, area })
   }
 }
@@ -47,7 +47,7 @@ export mutation update(
 
   saved = db.room(id)
   details = change.over(RoomDetails(saved))
-  check_name_is_free(db, id, details.name)
+  check_name(db, id, details.name)
   db.rooms.put(id, Room { ..saved, name: details.name, area: details.area })
   details
 }
@@ -68,9 +68,10 @@ export mutation set_open(_: Custodian, edit db: State, id: Text, is_open: Bool) 
   db.rooms.put(id, Room { ..saved, is_open })
 }
 
-// A room may keep the name that it has, even if another release let a second room have it too.
-fn check_name_is_free(db: State, id: Str, name: Str) {
+// A room may keep the name that it has, even if only an earlier release would have allowed it.
+fn check_name(db: State, id: Str, name: Str, field: Str = "name") {
   if db.rooms.get(id)?.name == name { return }
+  spelling.check_is_visible(name, field: field)
   for holder in db.rooms.all_with_key(it => it.name, spelling.key(name)) {
     if holder.key() != id {
       fail calls.invalid("There's already a room called {holder.value().name}.")

@@ -1,4 +1,5 @@
 // A name is saved as it was typed, but it's compared and sorted as it reads on a page.
+import calls
 import unicode
 import extra/text_order
 
@@ -7,6 +8,21 @@ pub fn key(name: Str) -> Text { unicode.name_key(as_read(name)) }
 
 // This puts "Room 9" before "Room 10".
 pub fn sort_key(name: Str) -> Text { text_order.sort_key(as_read(name)) }
+
+// The types of names can't require this, since an earlier release may have saved one without it.
+pub fn is_visible(name: Str) -> Bool { not as_read(name).chars.all(draws_nothing) }
+
+// This refuses a name in the words that its type has for an empty one.
+pub fn check_is_visible(name: Str, longest: Int = 60, field: Str = "name") {
+  if not is_visible(name) {
+    fail calls.invalid("Enter a name of up to {longest} characters.", field: field)
+  }
+}
+
+// Unicode doesn't class control codes, Braille's blank or annotation marks as ignorable.
+fn draws_nothing(character: Char) -> Bool {
+  unicode.category(character) is :control or character is ' ' | '\u{2800}' | '\u{fff9}'..='\u{fffb}'
+}
 
 // Pasted text often has spare spaces, no-break spaces or invisible marks.
 fn as_read(name: Str) -> Text {

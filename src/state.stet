@@ -99,6 +99,19 @@ pub State is saved_state.Stored {
     )
     tx.guard_rule("no thing is given another's name", thing_names_are_free)
 
+    names_are_visible = rooms.all_new_values(
+      before.rooms,
+      room => room.name,
+      name => spelling.is_visible(name),
+    )
+      and things.all_new_values(
+        before.things,
+        thing => thing.name,
+        name => spelling.is_visible(name),
+      )
+      and names.all_new_values(before.names, name => name, name => spelling.is_visible(name))
+    tx.guard_rule("a new name can be seen", names_are_visible)
+
     only_retracted_by_author = reports.all_changes(before.reports, (_, old_report, report) => {
       old_report is none or (report is none and old_report?.author_id == tx.user_id)
     })

@@ -70,6 +70,13 @@ test "no room or thing is given another's name" {
   )
 }
 
+test "a new name can be seen" {
+  (room, thing) = (Room { name: "\u{ad}", area: "" }, Thing { ..ladder_in("gym"), name: "\u{ad}" })
+  expect not is_allowed("cus", custodian, current => current.rooms.put("gym", room))
+  expect not is_allowed("cus", custodian, current => current.things.put("new", thing))
+  expect not is_allowed("cus", custodian, current => current.names.put("ann", "\u{ad}"))
+}
+
 test "no report is lost by a change to the setup, not even the custodian's own" {
   retired = Thing { ..ladder_in("gym"), is_in_use: false }
   expect is_allowed("ann", custodian, current => current.things.put("ladder", retired))

@@ -67,7 +67,7 @@ export mutation set_in_use(_: Custodian, edit db: State, id: Text, is_in_use: Bo
 }
 
 pub fn save(edit db: State, id: Str, take thing: Thing) {
-  check_name_is_free(db, id, thing.name)
+  check_name(db, id, thing.name)
   home = db.room(thing.home_id)
   if thing.is_in_use and not home.is_open {
     fail calls.invalid("{home.name} is closed, so {thing.name} needs another home.")
@@ -76,9 +76,10 @@ pub fn save(edit db: State, id: Str, take thing: Thing) {
   db.things.put(id, thing)
 }
 
-// A thing may keep the name that it has, even if another release let a second thing have it too.
-fn check_name_is_free(db: State, id: Str, name: Str) {
+// A thing may keep the name that it has, even if only an earlier release would have allowed it.
+fn check_name(db: State, id: Str, name: Str) {
   if db.things.get(id)?.name == name { return }
+  spelling.check_is_visible(name)
   for holder in db.things.all_with_key(it => it.name, spelling.key(name)) {
     if holder.key() != id {
       fail calls.invalid("There's already a thing called {holder.value().name}.")

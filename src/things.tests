@@ -1,8 +1,10 @@
 import tasks
 import test_tabs { css }
+import server/saved_state
 import server/scenarios
 import ./account { signed_in }
 import ./main { play }
+import ./roles { Role }
 import ./rooms
 import ./school { at_school, room_id }
 
@@ -79,6 +81,18 @@ test "a thing can be retired even if another release saved a second with its nam
   db.things.insert("second", Thing { ..ladder, name: "Tall  ladder" })
   save(edit db, "first", Thing { ..ladder, is_in_use: false })
   expect db.things.get("first")?.is_in_use == false
+}
+
+test "a thing whose name an earlier release left invisible can be retired or renamed" {
+  var before = state.sample_state()
+  nameless = Thing { name: "\u{ad}", kind: :ladder, description: "", home_id: "gym" }
+  before.things.insert("nameless", nameless)
+
+  var after = copy before, tx = saved_state.fake_tx("cus", Moment.epoch(), Role.custodian.rank())
+  changed = each(Thing { ..nameless, is_in_use: false }, Thing { ..nameless, name: "Steps" })
+  save(edit after, "nameless", changed)
+  saved_state.run_rules(before, after, edit tx)
+  expect after.things.get("nameless") == changed and tx.broken_rule is none
 }
 
 test "if a room is closed just as it's made a home, exactly one of those happens" {
