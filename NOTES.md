@@ -1,10 +1,7 @@
 # Notes
 
 ## Open questions about the spec
-- **Does a search in vain outlast its day?** The spec says that a room "searched in vain today" drops "until the item is seen there again". Here the drop ends at that sighting or at the school's midnight, whichever comes first. Otherwise one search would keep the ladder's favorite room below rooms where it has never been, perhaps for weeks. After midnight the room has its place back, with a warning if the thing hasn't been seen anywhere since.
-- **May a custodian retract someone else's report?** The spec only speaks of staff. Here nobody may, so a disabled person's wrong sightings count toward the order for good. A custodian could be allowed to retract those.
-- **Should one person's reports be limited?** Here they aren't. A script with a member's password can add over 1,500 a second, which slows the lists and in the end fills the server. A daily limit would slow that, but has to allow for someone who walks the whole school.
-- **Should "Missing" depend on one room?** A lost thing that has never been seen goes back to "Not seen yet" if it gets a home that nobody has searched. One that was last seen in a room that's now closed stays "Wandered", even when every open room has been searched. Both could be called missing.
+None.
 
 ## Rules that must always hold
 Who may see and do what:
@@ -33,12 +30,20 @@ Things and rooms:
 - The custodian is never advised to move a thing to a room where it has lately turned up less than at home.
 
 ## Other rules that a user would notice
+The owner has decided these:
+- A drop ends at the next sighting in that room, or at the school's midnight.
+- Nobody retracts another's report, not even a custodian for a leaver.
+- One person's reports aren't limited. The remedy is to disable the account.
+- "Missing" depends on the one room. So a thing that has never been seen goes back to "Not seen yet" if it gets a home that nobody has searched, and one that was last seen in a room that's now closed stays "Wandered".
+
+The rest:
 - A sighting is a repeat if that thing's previous sighting, by anyone, was in the same room on the same day. Every other sighting is a find. Searches in vain between the two make no difference.
 - That goes by the reports that stand and the school's present time zone, so a retraction or a new zone can turn a repeat into a find, or a find into a repeat. A repeat stays one when the find before it falls out of the advice's 60 days.
 - In every other way a repeat is a sighting. It's saved and listed, gives "Last seen" its author, time and hint, lifts its room from the bottom, and ends "Missing".
 - Finds count toward the order for good.
 - Of rooms with as many finds, the one with the later find comes first. Of those with none, home comes first, and the rest go by area and name.
 - Of the rooms that have dropped, the one that was searched last is at the very bottom.
+- After midnight a room that had dropped has its place back, with a warning if the thing hasn't been seen anywhere since.
 - "Today" is the day in the school's time zone, which is UTC until a custodian sets it. If the clocks go back across midnight, the new day begins at the first midnight.
 - A thing is "Missing" once its last known room has been searched in vain, or its present home if it has never been seen. Midnight doesn't end that, and a sighting anywhere does.
 - A room's screen and its tile expect each thing that was last seen there, and each that's kept there and "Not seen yet". A "Missing" thing is expected nowhere.

@@ -6,7 +6,9 @@ A finder for a school's wandering ladders, carts and projectors. Pick a thing, a
 
 Then sign in at http://127.0.0.1:8081 as that first custodian, and the page leads you through the setup. Invite staff under Setup, People. `stet run` prints each invitation instead of mailing it. Any custodian can demote or disable another. That withdraws the invitations that they sent, but whoever has already joined stays, so look over the accounts that People says they invited.
 
-[NOTES.md](NOTES.md) has the rules, and the open questions about the spec. To read the code, begin with src/search_order.stet, and then src/state.stet and src/access.stet. The other files in src/ serve the screens in site/src/.
+One person's reports aren't limited, so a script with a member's password could slow the lists and in the end fill the server. The remedy is to disable that account. Its reports stay.
+
+[NOTES.md](NOTES.md) has the rules. To read the code, begin with src/search_order.stet, and then src/state.stet and src/access.stet. The other files in src/ serve the screens in site/src/.
 
 ## What's proved and what's tested
 Run `stet prove --thorough` and `stet test --thorough --scripts`. The tests need Node 22.15 or later, Chromium and Python 3.
