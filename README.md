@@ -8,7 +8,7 @@ Then sign in at http://127.0.0.1:8081 as that first custodian, and the page lead
 
 One person's reports aren't limited, so a script with a member's password could slow the lists and in the end fill the server. The remedy is to disable that account. Its reports stay.
 
-[NOTES.md](NOTES.md) has the rules. To read the code, begin with src/search_order.stet, and then src/state.stet and src/access.stet. The other files in src/ serve the screens in site/src/.
+[NOTES.md](NOTES.md) has the rules. To read the code, begin with src/search_order.stet and src/repeats.stet, and then src/state.stet and src/access.stet. The other files in src/ serve the screens in site/src/.
 
 ## What's proved and what's tested
 Run `stet prove --thorough` and `stet test --thorough --scripts`. The tests need Node 22.15 or later, Chromium and Python 3.
@@ -17,6 +17,7 @@ Proved of every change that the server can save:
 - Only its author can retract a report, and nobody can rewrite one.
 - A new report has its real author and time, and is about a thing in use and an open room.
 - Only a custodian changes the things, the rooms, the time zone or someone else's name.
+- The sender that's saved for an invitation is the custodian who made that change.
 - No thing or room is deleted, and changing one loses no report. Every thing in use has an open room for a home.
 
 Proved of what people send:
@@ -27,24 +28,26 @@ Proved of what people send:
 
 Proved of the server's answers. Each is tied to the reports that are saved at that moment, so a retracted one counts for nothing in any of them:
 - A thing in use has a list with every open room once, under its own name and area, and no other. Those that were searched in vain today, with no sighting there since, come after all the rest, with the latest search at the very bottom. Of the rest, the last known room is first, and the others follow by their finds. Ties go to the later find, then to home, and then by area and name. None of that depends on who asks.
+- Every count of finds leaves out just the repeats, which are the sightings in the same room and on the same day as the one before. That also goes for the advice, and for the check when a move is accepted. With or without a repeat, the same other reports give the same finds.
 - "Today" runs from one midnight to the next in the school's time zone, and has the present moment in it, if the clock is in the years 1970 to 8999.
 - Every thing in use has a card, with its own name, description and home. "Last seen in" names the room of its latest sighting. It's "Missing" exactly when that room has since been searched in vain, or its home has if it has never been seen.
 - The card and the list agree. If the room that the card names is open, either it heads the list, or it has dropped and the card says "Missing".
 - A move is advised exactly when some open room has had at least three finds in the last 60 days, and twice as many as home. The room that's advised has the most of any that's open, and the counts beside it are right.
 
 Where the proofs stop:
-- They trust Stet's libraries: the store, who is signed in, and the time zones. How names compare and sort is only tested.
+- They trust Stet's libraries: the store, who is signed in, and the time zones. How names compare and sort, and which characters are invisible, is only tested.
 - They cover what the server saves and sends, and not what the page makes of it.
 - They say what's in an answer. That a query does answer, or that a move is accepted, is only tested. The store may also refuse any change, as when its disk is full.
 - "Latest" goes by the reports' ids. That a new report gets the highest is only tested.
 - "The last 60 days" has no end, so if the server's clock was once ahead, the sightings from that time count for longer.
 - Rows that another release saved are only checked for their homes, as the server starts.
 
-The compiler checks that the table of reports is private to src/state.stet and its parts, whose functions for adding and retracting are each used by one mutation. It also checks that the three queries which show reports to staff can't reach the accounts, where the email addresses are. That no room or thing is given another's name is checked at run time, on every save.
+The compiler checks that the table of reports is private to src/state.stet and its parts, whose functions for adding and retracting are each used by one mutation. It also checks that the three queries which show reports to staff can't reach the accounts, where the email addresses are. That no room or thing is given another's name, and that a new name can be seen, is checked at run time, on every save.
 
-Only tested: who may read what; accounts; that a new or edited room or thing is saved as it was typed; which search is shown beside a room; the author, time and hint that are shown with a report; the lists of reports; which of two equally good homes is advised; all that the page shows; and lost replies, crashes and people acting at once. The races run in only some of their possible orders.
-- src/model.tests compares the whole server with a plain model, through generated reports, retractions, changes to the setup, moves of the clock and restarts.
-- src/access.tests looks for a reply that tells a visitor anything of the school, or tells staff an email address, and for a request that gets a 500.
+Only tested: who may read what; accounts, including that a removed custodian's invitations end and whom People shows as a sender; which room expects a thing; that a new or edited room or thing is saved as it was typed; which search is shown beside a room; the author, time and hint that are shown with a report; the lists of reports; which of two equally good homes is advised; all that the page shows; and lost replies, crashes and people acting at once. The races run in only some of their possible orders.
+- src/model.tests compares the whole server with a plain model, through generated reports, retractions, changes to the setup and the time zone, moves of the clock and restarts.
+- src/access.tests looks for a reply that tells a visitor anything of the school, or tells staff an email address or who sent an invitation, and for a request that gets a 500.
+- src/invitations.tests tries every link that was mailed, through generated invitations, removals and restarts.
 - src/names.tests adds and renames rooms and things in generated spellings, and src/searching.tests tries each search field.
 - test/large_school.py tries the built server with 400 rooms and 150 things, and then checks that no kind of history makes a list much slower than another.
 
@@ -53,6 +56,8 @@ The page uses the starter's look, data_table, dialog, toasts, tabs, menus, combo
 
 ## Putting it online
 Stet's pages are experimental, and `stet doc KNOWN.pages` lists their known bugs.
+
+A release from before senders were saved won't start on data that has one. `stet doc STORE-MIGRATIONS.back` says how to go back anyway. When you upgrade from such a release, look over its open invitations, since no removal ends those.
 
 For a hosting service, run `stet release --verify --target x86_64-linux-gnu` and then `stet deploy docker`, which adds a Dockerfile and out/backup. Ship everything in out/, and give it these settings. `stet doc DEPLOY BACKUPS` has the rest.
 - HOST=0.0.0.0 serves other machines, and PORT is 8080 by default. HOSTS lists the names that people call it by, separated by commas, such as notes.example.com or a router's nas.lan or nas.fritz.box. The server refuses any other, apart from an address or a local name such as localhost.
