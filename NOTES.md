@@ -6,7 +6,7 @@ None.
 ## Rules that must always hold
 Who may see and do what:
 - A visitor sees nothing but the forms for signing in and choosing a password. People join by a custodian's invitation.
-- Staff see every thing, room and report, with the name of whoever made it. They report a sighting or a search in vain.
+- Staff see every thing, room and report, with the name of whoever made it. They also see who has each thing and who is waiting for it. They report a sighting, a search in vain, a taking or a return.
 - A custodian does all that too. Only a custodian changes the things, the rooms, the time zone and people's accounts, or sees email addresses, who invited whom and the advice on better homes.
 - No invitation with a known sender can be accepted once that sender has been disabled or demoted.
 
@@ -16,6 +16,13 @@ Reports:
 - A new report is about a thing that's in use and a room that's open.
 - After a retraction, every list and all advice are as if that report had never been made.
 - A repeated sighting never changes a count of finds or the advice.
+- Takings and returns are reports, and each is a sighting in its room. A return is never a find.
+
+Having a thing, and waiting for it:
+- At most one person has a thing at any moment, and only by their own taking.
+- No taking is saved ahead of someone with priority, unless its author confirmed that very person.
+- Nobody removes another's place in a line, except by disabling them or retiring the thing.
+- Waiting never changes the order of rooms, a count of finds or the advice.
 
 Where to look:
 - Everyone gets the same list, and it has every open room exactly once.
@@ -36,8 +43,25 @@ The owner has decided these:
 - One person's reports aren't limited. The remedy is to disable the account.
 - "Missing" depends on the one room. So a thing that has never been seen goes back to "Not seen yet" if it gets a home that nobody has searched, and one that was last seen in a room that's now closed stays "Wandered".
 
+Taking and returning:
+- The author of a thing's latest taking has it until its end time, unless someone has since returned it, seen it in another room or searched that room in vain. That goes by the reports that stand. Meanwhile it's "Taken", and not "At home" or "Wandered".
+- Nothing else ends that, not even disabling that person, closing the room, retiring the thing or changing the time zone.
+- The end time is after now and no later than the school's midnight. The form offers an hour ahead, or midnight if that's sooner.
+- Times are in the school's zone, and 00:00 is the midnight that ends the day. A time that the clocks show twice is the first that's still to come, and one that they skip moves forward with them. A taking that's only confirmed after midnight is refused.
+- "I'm taking it" is on a thing's screen. It's also offered for as long as Undo is, after a sighting that isn't itself a taking or a return.
+- "Put it back" is offered to everyone while a thing isn't "At home" or "Not seen yet", and reports the home that was shown. "Left it here" is offered to whoever has it, and reports the room that they took it to. Like any sighting, each is accepted from a screen that's out of date.
+- The first screen begins with the things that the reader has, and then those that nobody has and that they're first in line for.
+
+Lines and priority:
+- Anyone but the person who has a thing can join its line. Joining twice changes nothing.
+- A place ends when that person leaves the line, takes the thing or is disabled, when the thing is retired, and at midnight. As with a room's drop, its day goes by the school's present time zone.
+- Retracting a taking gives back the place that it ended, unless that would have ended anyway. Someone who had joined again then has just the earlier place.
+- Someone who is in line keeps their place if a retraction means that they have the thing again.
+- Priority belongs to whoever has the thing, or else to the first in line. Anyone else has to confirm that person to take it, and is asked again if priority has passed to a third. Nothing else needs confirming, and no mail is sent.
+
 The rest:
-- A sighting is a repeat if that thing's previous sighting, by anyone, was in the same room on the same day. Every other sighting is a find. Searches in vain between the two make no difference.
+- A "Missing" thing's card stresses the room that heads its list. That can be one that was searched in vain, after midnight or once every room has been.
+- A sighting is a repeat if that thing's previous sighting, by anyone, was in the same room on the same day. Every other sighting is a find, unless it's a return. Searches in vain between the two make no difference.
 - That goes by the reports that stand and the school's present time zone, so a retraction or a new zone can turn a repeat into a find, or a find into a repeat. A repeat stays one when the find before it falls out of the advice's 60 days.
 - In every other way a repeat is a sighting. It's saved and listed, gives "Last seen" its author, time and hint, lifts its room from the bottom, and ends "Missing".
 - Finds count toward the order for good.
