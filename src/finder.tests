@@ -24,7 +24,7 @@ test "a thing's card says where it was last seen, and whether it has gone from t
     school.report(school.ann, :not_there, ["Store"])
     expect ladder_card(tab) == ["Kept in", "Store", "Missing"]
     school.report(school.ann, :seen, ["Store"])
-    expect ladder_card(tab) == ["Last seen now", "Store", "At home"]
+    expect ladder_card(tab) == ["Last seen just now", "Store", "At home"]
     school.report(school.ann, :seen, ["Gym"])
     wait(5m)
     school.report(school.ann, :not_there, ["Store"])
@@ -41,11 +41,11 @@ test "a card goes back to what it said before each report that's retracted" with
     sighting = school.ann.send(Server.reports.add(school.ladder, school.room("Gym"), :seen))
     search = school.ann.send(Server.reports.add(school.ladder, school.room("Gym"), :not_there))
     tab = school.bo.open_tab("/")
-    expect ladder_card(tab) == ["Last seen now", "Gym", "Missing"]
+    expect ladder_card(tab) == ["Last seen just now", "Gym", "Missing"]
     school.ann.send(Server.reports.retract(school.ladder, search))
-    expect ladder_card(tab) == ["Last seen now", "Gym", "Wandered"]
+    expect ladder_card(tab) == ["Last seen just now", "Gym", "Wandered"]
     school.ann.send(Server.reports.retract(school.ladder, sighting))
-    expect ladder_card(tab) == ["Last seen now", "Store", "At home"]
+    expect ladder_card(tab) == ["Last seen just now", "Store", "At home"]
   })
 }
 
@@ -79,5 +79,22 @@ test "a new school's custodian is led through the setup" with test_tabs {
     expect custodian.open_tab("/").is_visible("Set the time zone")
     _ = custodian.send(Server.school_day.set_time_zone(Edit<Text?>.of(none, "UTC")))
     expect not custodian.open_tab("/").has_text(css("main"), "Step")
+  })
+}
+
+test "a sighting is \"just now\" for its first minute, on a screen that stays open" with test_tabs {
+  at_school(school => {
+    tab = school.bo.open_tab("/")
+    for room in ["Gym", "Hall"] {
+      school.report(school.ann, :seen, [room])
+      var readings = List<Text>()
+      for _ in 0..25 {
+        wait(3s)
+        [reading] = tab.texts(css(".things time")) else never
+        if readings.last() != reading { readings.push(reading) }
+      }
+
+      expect readings == ["just now", "1 minute ago"]
+    }
   })
 }

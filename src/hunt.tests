@@ -22,7 +22,7 @@ test "the last known room is first, and the others follow by their finds" with t
   at_school(school => {
     tab = bo_hunts(school)
     expect route(tab) == "Hall Library Gym Store Art"
-    expect tab.texts(css(".last-seen")) == ["Last seen in Hall by ann, now"]
+    expect tab.texts(css(".last-seen")) == ["Last seen in Hall by ann, just now"]
     expect tab.is_visible("It's meant to be kept in Store.")
     expect tab.texts(css(".finds")) == ["1 find", "3 finds", "2 finds", "0 finds", "0 finds"]
     expect (tab.attribute(css(".first .bar span"), "style") else "").contains("33%")
@@ -39,11 +39,11 @@ test "a search in vain drops a room for everyone, until the thing is seen there"
     ann.click(css(".thing h2", text: "Ladder"))
     bo.click("Not here in Library")
     expect becomes_true(5s, () => route(ann) == "Hall Gym Store Art Library")
-    expect ann.texts(css(".searched .search")) == ["bo didn't find it here, now"]
+    expect ann.texts(css(".searched .search")) == ["bo didn't find it here, just now"]
 
     bo.click("Found it in Art")
     expect route(bo) == "Art Gym Hall Store Library"
-    expect bo.texts(css(".searched .search")) == ["bo didn't find it here, now"]
+    expect bo.texts(css(".searched .search")) == ["bo didn't find it here, just now"]
     bo.click("Found it in Library")
     expect becomes_true(5s, () => route(ann) == "Library Gym Art Hall Store")
     expect not ann.is_visible("Searched in vain today")

@@ -42,7 +42,7 @@ test "three sightings in a row are three reports, and one find" with test_tabs {
 
     tab = school.ann.open_tab("/things/{school.ladder}")
     expect tab.count(css(".reports li")) == 3
-    expect tab.texts(css(".last-seen")) == ["Last seen in Hall by bo, now"]
+    expect tab.texts(css(".last-seen")) == ["Last seen in Hall by bo, just now"]
     expect tab.texts(css(".first :is(q, .finds)")) == ["On stage", "1 find"]
 
     school.ann.send(Server.reports.retract(school.ladder, first))

@@ -1,11 +1,11 @@
 // The first screen, where someone picks the thing that they're hunting for.
-import widgets/relative_time { RelativeTime }
 import /share/kinds { Kind }
 import /src/account
 import /src/finder { ThingCard }
 import ./layout { Shell }
 import ./setup/next_step { NextStep }
 import ./thing_parts { KindPicture, WhereaboutsBadge }
+import ./time_ago { TimeAgo }
 import ./word_search { has_all_words }
 
 view Finder(edit search: Text = "", edit kind: Kind? = none) at "/" in Shell {
@@ -55,7 +55,7 @@ view Card(card: ThingCard) {
     <div class="place">
       <p>
         if card.last_seen is some(sighting) {
-          <small>"Last seen " <RelativeTime at={sighting.at} is_past={true}/></small>
+          <small>"Last seen " <TimeAgo at={sighting.at}/></small>
           <strong>{sighting.room}</strong>
         } else {
           <small>"Kept in"</small>

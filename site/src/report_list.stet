@@ -1,8 +1,8 @@
 // A list of reports, in which the reader can retract their own.
 import icons { Icon }
 import widgets/dialog
-import widgets/relative_time { RelativeTime }
 import /src/reports { ShownReport }
+import ./time_ago { TimeAgo }
 
 // `byline` begins each report's small print, with whatever the screen doesn't already say.
 pub view ReportList(reports: [ShownReport], byline: view(ShownReport)) {
@@ -18,7 +18,7 @@ pub view ReportList(reports: [ShownReport], byline: view(ShownReport)) {
           <small>
             byline(report)
             " · "
-            <RelativeTime at={report.at} is_past={true}/>
+            <TimeAgo at={report.at}/>
           </small>
         </div>
         if report.may_retract { <RetractButton report={report}/> }

@@ -1,8 +1,8 @@
 // How a thing is pictured, on whichever screen.
 import icons { Icon }
-import widgets/relative_time { RelativeTime }
 import /share/kinds { Kind }
 import /src/finder { ThingCard, Whereabouts }
+import ./time_ago { TimeAgo }
 
 pub view KindPicture(kind: Kind) {
   <span class="picture {kind.name}">
@@ -35,7 +35,7 @@ view LadderIcon() {
 pub view LastSeen(thing: ThingCard) {
   if thing.last_seen is some(sighting) {
     "Last seen in " <strong>{sighting.room}</strong> " by {sighting.author}, "
-    <RelativeTime at={sighting.at} is_past={true}/>
+    <TimeAgo at={sighting.at}/>
   } else {
     "Kept in " <strong>{thing.home}</strong>
   }

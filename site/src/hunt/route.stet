@@ -1,10 +1,10 @@
 // The rooms to search, in the server's order.
 import icons { Icon }
-import widgets/relative_time { RelativeTime }
 import /src/finder { ThingCard }
 import /src/hunt { Stop }
 import ../reporting
 import ../thing_parts { FindsBar }
+import ../time_ago { TimeAgo }
 
 // A large school has hundreds of rooms, so the unlikely ones are folded away at first.
 const unfolded_count = 6
@@ -70,7 +70,7 @@ view RoomFacts(thing: ThingCard, stop: Stop) {
   if stop.search is some(search) {
     <small class="search">
       "{search.author} didn't find it here, "
-      <RelativeTime at={search.at} is_past={true}/>
+      <TimeAgo at={search.at}/>
     </small>
   } else if @is_last_known and thing.last_seen is some(sighting) and not sighting.note.is_blank() {
     <q>{sighting.note}</q>
