@@ -5,6 +5,7 @@ import server/scenarios { Reply, TestClient, anonymous, checkpoint }
 import server/two_worlds
 import ./account { joined, mailed_code, signed_in }
 import ./finder
+import ./first_screen
 import ./homes { Move }
 import ./hunt
 import ./main { play }
@@ -26,6 +27,7 @@ test "each route keeps users apart" with scenarios {
     :shared("/_calls/account/join"),
     :shared("/_calls/reset/*"),
     :shared("/_calls/finder/cards"),
+    :shared("/_calls/first_screen/listings"),
     :shared("/_calls/hunt/plan"),
     :shared("/_calls/rounds/*"),
   ])
@@ -164,6 +166,7 @@ test "a visitor can't see where anything is, or let themselves in" with scenario
   at_school(school => {
     visitor = anonymous()
     expect visitor.send(Server.finder.cards()) fails e and e.kind is :signed_out
+    expect visitor.send(Server.first_screen.listings()) fails e and e.kind is :signed_out
     expect visitor.send(Server.hunt.plan(school.ladder)) fails e and e.kind is :signed_out
     expect visitor.send(Server.rounds.open_rooms()) fails e and e.kind is :signed_out
     joining = Server.account.join("Mal", "mal@example.com", "a-password", none)

@@ -22,7 +22,7 @@ test "a thing's card says where it was last seen, and whether it has gone from t
     tab = school.bo.open_tab("/")
     expect ladder_card(tab) == ["Kept in", "Store", "Not seen yet"]
     school.report(school.ann, :not_there, ["Store"])
-    expect ladder_card(tab) == ["Kept in", "Store", "Missing"]
+    expect ladder_card(tab) == ["Look first in", "Art", "Kept in Store", "Missing"]
     school.report(school.ann, :seen, ["Store"])
     expect ladder_card(tab) == ["Last seen just now", "Store", "At home"]
     school.report(school.ann, :seen, ["Gym"])
@@ -30,7 +30,8 @@ test "a thing's card says where it was last seen, and whether it has gone from t
     school.report(school.ann, :not_there, ["Store"])
     expect ladder_card(tab) == ["Last seen 5 minutes ago", "Gym", "Wandered"]
     school.report(school.ann, :not_there, ["Gym", "Hall"])
-    expect ladder_card(tab) == ["Last seen 5 minutes ago", "Gym", "Missing"]
+    expect ladder_card(tab)
+      == ["Look first in", "Art", "Last seen in Gym, 5 minutes ago", "Missing"]
     expect tab.texts(css(".things .badge")) == ["Missing", "Not seen yet"]
   })
 }
@@ -41,7 +42,7 @@ test "a card goes back to what it said before each report that's retracted" with
     sighting = school.ann.send(Server.reports.add(school.ladder, school.room("Gym"), :seen))
     search = school.ann.send(Server.reports.add(school.ladder, school.room("Gym"), :not_there))
     tab = school.bo.open_tab("/")
-    expect ladder_card(tab) == ["Last seen just now", "Gym", "Missing"]
+    expect ladder_card(tab) == ["Look first in", "Store", "Last seen in Gym, just now", "Missing"]
     school.ann.send(Server.reports.retract(school.ladder, search))
     expect ladder_card(tab) == ["Last seen just now", "Gym", "Wandered"]
     school.ann.send(Server.reports.retract(school.ladder, sighting))

@@ -4,6 +4,7 @@ import server/http
 import ./account
 import ./account_mail
 import ./finder
+import ./first_screen
 import ./homes
 import ./hunt
 import ./people
@@ -26,6 +27,7 @@ pub fn config() -> http.Config {
 pub fn add(edit router: backend.Router) {
   account.add_routes(edit router)
   finder.add_routes(edit router)
+  first_screen.add_routes(edit router)
   homes.add_routes(edit router)
   hunt.add_routes(edit router)
   people.add_routes(edit router)

@@ -2,6 +2,7 @@
 import /share/kinds { Kind }
 import /src/account
 import /src/finder { ThingCard }
+import /src/first_screen { Listing }
 import ./layout { Shell }
 import ./setup/next_step { NextStep }
 import ./thing_parts { KindPicture, WhereaboutsBadge }
@@ -9,10 +10,11 @@ import ./time_ago { TimeAgo }
 import ./word_search { has_all_words }
 
 view Finder(edit search: Text = "", edit kind: Kind? = none) at "/" in Shell {
-  live cards = await Server.finder.cards()
+  live listings = await Server.first_screen.listings()
   live is_custodian = await Server.account.is_custodian()
+  live cards = @listings.map(listing => listing.thing)
   live shown =
-    @cards.filter(card => (@kind is none or @kind == card.kind) and matches(card, @search))
+    @listings.filter(it => (@kind is none or @kind == it.thing.kind) and matches(it.thing, @search))
 
   <header><h1>"What are you looking for?"</h1></header>
   if @is_custodian { <NextStep has_things={not @cards.is_empty()}/> }
@@ -40,7 +42,7 @@ view Finder(edit search: Text = "", edit kind: Kind? = none) at "/" in Shell {
     <p class="empty">"Nothing on the custodian's list matches that."</p>
   }
   <ul class="things">
-    for card in @shown { <li><Card card={card}/></li> }
+    for listing in @shown { <li><Card listing={listing}/></li> }
   </ul>
 }
 
@@ -48,13 +50,24 @@ fn matches(card: ThingCard, search: Str) -> Bool {
   has_all_words("{card.name} {card.kind.label} {card.description}", search)
 }
 
-view Card(card: ThingCard) {
+view Card(listing: Listing) {
+  card = listing.thing
   <a class="card thing" href="/things/{card.id}">
     <KindPicture kind={card.kind}/>
     <hgroup><h2>{card.name}</h2><p>{card.description}</p></hgroup>
     <div class="place">
       <p>
-        if card.last_seen is some(sighting) {
+        if listing.look_first is some(room) {
+          <small>"Look first in"</small>
+          <strong>{room}</strong>
+          <small>
+            if card.last_seen is some(sighting) {
+              "Last seen in {sighting.room}, " <TimeAgo at={sighting.at}/>
+            } else {
+              "Kept in {card.home}"
+            }
+          </small>
+        } else if card.last_seen is some(sighting) {
           <small>"Last seen " <TimeAgo at={sighting.at}/></small>
           <strong>{sighting.room}</strong>
         } else {
