@@ -204,6 +204,26 @@ fn State.keys_of_sightings(self, thing_id: Str, since: Moment) -> List<ReportKey
   keys
 }
 
+// The taking by which someone has the thing now, and its end time.
+pub fn State.holding(self, _user: User, thing_id: Str, now: Moment) -> (Report, Moment)? {
+  key = try @latest_taking(thing_id)
+  taking = try @reports.get(key)
+  some(:taken(until)) = taking.handling else return none
+  if until <= now { return none }
+  for row in @reports.all().under(thing_id).after(key) {
+    later = row.value()
+    is_there = later.room_id == taking.room_id
+    if later.handling is not none or is_there != (later.outcome is :seen) { return none }
+  }
+
+  (taking, until)
+}
+
+fn State.latest_taking(self, thing_id: Str) -> ReportKey? {
+  for row in @reports.all_with_key(it => it.taking, thing_id).reversed() { return row.key() }
+  none
+}
+
 // One page of the user's reports, newest first.
 pub fn State.own_reports(
   self,

@@ -16,6 +16,7 @@ import ./rooms
 import ./rounds
 import ./school { at_school, room_id }
 import ./school_day
+import ./takings
 import ./things { ThingDetails }
 import ./reset
 
@@ -30,6 +31,7 @@ test "each route keeps users apart" with scenarios {
     :shared("/_calls/first_screen/listings"),
     :shared("/_calls/hunt/plan"),
     :shared("/_calls/rounds/*"),
+    :shared("/_calls/takings/add"),  // Its question names whoever has priority.
   ])
 }
 
@@ -53,7 +55,7 @@ fn set_up_for_search(name: Str) -> Customer {
   admin.send(Server.rooms.add(["Hall {name}", "Yard {name}"], ""))
   (from_id, to_id) = (ladder.details.home_id, room_id(admin, "Hall {name}"))
   yard = room_id(admin, "Yard {name}")
-  for number, stop in [to_id, yard, to_id, yard, to_id] {
+  for number, stop in [to_id, yard, to_id, yard, to_id, yard, to_id] {
     _ = admin.send(Server.reports.add(ladder.id, stop, :seen, "Find {number}"))
   }
 
@@ -127,6 +129,7 @@ test "a report doesn't give away its author's email address" with scenarios {
       anns = copy bo.send(Server.hunt.plan(ladder)).latest[0]
       expect anns.author == "Ann"
       expect bo.send(Server.reports.retract(ladder, anns.id)) fails e and e.kind is :forbidden
+      take_the_ladder(admin, bo)
       expect bo.send(Server.school_day.set_time_zone(Edit<Text?>.of(none, "UTC"))) fails e
         and e.kind is :forbidden
     },
@@ -139,6 +142,7 @@ fn ann_joins_and_reports(admin: TestClient, mailbox: Str) -> Reply {
   admin.send(Server.people.invite("Ann", "{mailbox}@example.com", :staff))
   anonymous().send(Server.reset.set_password(mailed_code(mailbox, since), "a-password"))
   report_a_sighting(admin, signed_in(mailbox), "By the door")
+  take_the_ladder(admin, signed_in(mailbox))
   admin.post_call(Server.people.list())
 }
 
@@ -181,7 +185,9 @@ fn set_up_users(name: Str) -> Customer {
   expect signed_out.post("/_calls/sign_out", "").status() == 204
   (leaver, leaver_id) = invited("left-{name}", :custodian)
   report_a_sighting(admin, user, name)
+  take_the_ladder(admin, user)
   close_and_retire_something(admin, name)
+  admin.send(Server.people.invite("Guest", "guest-{name}@example.com", :staff))  // for withdrawing
   Customer {
     people: [user],
     staff: [copy admin],  // They may see every user's data.
@@ -199,6 +205,14 @@ fn report_a_sighting(admin: TestClient, user: TestClient, note: Note) {
   _ = user.send(Server.reports.add(ladder, room_id(admin, "Gym"), :seen, note))
 }
 
+fn take_the_ladder(admin: TestClient, user: TestClient) {
+  (ladder, gym) = (copy admin.send(Server.things.list())[0].id, room_id(admin, "Gym"))
+  end = user.send(Server.takings.offered_end())
+  if user.send(Server.takings.add(ladder, gym, end)) is :confirm(first) {
+    expect user.send(Server.takings.add(ladder, gym, end, "", first.person_id)) is :saved(_)
+  }
+}
+
 fn close_and_retire_something(admin: TestClient, name: Str) {
   admin.send(Server.rooms.add(["Attic {name}"], ""))
   attic = room_id(admin, "Attic {name}")
@@ -208,9 +222,12 @@ fn close_and_retire_something(admin: TestClient, name: Str) {
   admin.send(Server.rooms.set_open(attic, false))
 }
 
+// The custodian has it, so that each user who takes it is asked the same question.
 fn with_a_ladder(scene: fn()) {
   play(() => {
-    add_a_ladder(signed_in("admin"))
+    admin = signed_in("admin")
+    add_a_ladder(admin)
+    take_the_ladder(admin, admin)
     scene()
   })
 }

@@ -1,17 +1,22 @@
-// Where each thing was last seen.
-import server/backend { User }
+// Where each thing was last seen, and who has it.
+import time
+import server/backend { Now, User }
 import server/saved_state
 import ../share/kinds { Kind }
 import ./account
+import ./end_time { EndTime }
 import ./records { Report, Thing }
 import ./school_day { Day }
 import ./search_order { is_last_known, is_ruled_out }
 import ./state { State }
 
 // A thing is missing if it wasn't where it was last seen, or at home if it's never been seen.
-pub type Whereabouts = unseen | at_home | away | missing
+pub type Whereabouts = unseen | at_home | away | missing | taken
 
 pub data Sighting { room_id: Text, room: Text, note: Text, author: Text, at: Moment }
+
+// Whoever has a thing. `until` is by the school's clocks.
+pub data Holder { name: Text, is_me: Bool, room_id: Text, room: Text, until: time.TimeOfDay }
 
 pub data ThingCard {
   key id: Text,
@@ -21,14 +26,16 @@ pub data ThingCard {
   home_id: Text,
   home: Text,
   last_seen: Sighting?,
+  holder: Holder?,
   whereabouts: Whereabouts,
 }
 
-pub fn ThingCard.new(db: State, user: User, id: Str, thing: Thing) -> ThingCard {
+pub fn ThingCard.new(db: State, user: User, now: Moment, id: Str, thing: Thing) -> ThingCard {
   claim if succeeds { result.id == id and is_true_card(result, db, thing.home_id) }
   claim if succeeds { describes(result, thing, db) }
 
   (sighting, searches) = db.trail(user, id)
+  holding = db.holding(user, id, now)
   ThingCard {
     id,
     name: thing.name,
@@ -37,7 +44,12 @@ pub fn ThingCard.new(db: State, user: User, id: Str, thing: Thing) -> ThingCard 
     home_id: thing.home_id,
     home: db.room(thing.home_id).name,
     last_seen: sighting.map(report => Sighting(db, report)),
-    whereabouts: whereabouts(thing.home_id, sighting?.room_id, searches),
+    holder: holding.map(((taking, until)) => Holder(db, user, taking, until)),
+    whereabouts: if holding is none {
+      whereabouts(thing.home_id, sighting?.room_id, searches)
+    } else {
+      :taken
+    },
   }
 }
 
@@ -52,13 +64,23 @@ fn Sighting.new(db: State, report: Report) -> Sighting {
   }
 }
 
+fn Holder.new(db: State, user: User, taking: Report, until: Moment) -> Holder {
+  Holder {
+    name: account.name_of(db, taking.author_id),
+    is_me: taking.author_id == user.id,
+    room_id: taking.room_id,
+    room: db.room(taking.room_id).name,
+    until: EndTime(until, school_day.present_zone(db)).time,
+  }
+}
+
 fn whereabouts(home_id: Str, last_known: Text?, searches_since: [Report]) -> Whereabouts {
   expected = last_known else home_id
   if searches_since.any(search => search.room_id == expected) { return :missing }
   if last_known is none { :unseen } else if expected == home_id { :at_home } else { :away }
 }
 
-export query cards(user: User, db: State) -> List<ThingCard> {
+export query cards(user: User, db: State, now: Now) -> List<ThingCard> {
   claim never uses saved_state.Store  // It reads only `db`, which has no email addresses.
 
   claim if succeeds {
@@ -78,7 +100,7 @@ export query cards(user: User, db: State) -> List<ThingCard> {
     }
   }
 
-  db.things_in_use().map(((id, thing)) => ThingCard(db, user, id, thing))
+  db.things_in_use().map(((id, thing)) => ThingCard(db, user, now, id, thing))
 }
 
 // ## The spec's words

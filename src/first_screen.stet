@@ -13,7 +13,7 @@ pub data Listing { key id: Text, thing: ThingCard, look_first: Text? }
 export query listings(user: User, db: State, now: Now) -> List<Listing> {
   claim never uses saved_state.Store  // It reads only `db`, which has no email addresses.
 
-  cards = db.things_in_use().map(((id, thing)) => ThingCard(db, user, id, thing))
+  cards = db.things_in_use().map(((id, thing)) => ThingCard(db, user, now, id, thing))
 
   // Sorting the rooms is slow, so it's done once at most.
   is_any_missing = cards.any(card => card.whereabouts is :missing)

@@ -66,7 +66,7 @@ fn HomeReview.new(
   finds = recent_finds(db, user, id, now)
   HomeReview {
     id,
-    thing: ThingCard(db, user, id, thing),
+    thing: ThingCard(db, user, now, id, thing),
     finds: finds.size,
     finds_at_home: finds.count(room_id => room_id == thing.home_id),
     suggestion: suggest(db, id, thing, finds, open_ids),

@@ -64,7 +64,7 @@ export query plan(user: User, db: State, now: Now, id: Text) -> Hunt {
   thing = db.thing(id)
   latest = db.latest_reports(user, id, latest_count)
   Hunt {
-    thing: ThingCard(db, user, id, thing),
+    thing: ThingCard(db, user, now, id, thing),
     is_in_use: thing.is_in_use,
     stops: if thing.is_in_use { stops(db, user, now, id, thing) } else { [] },
     latest: latest.map(((key, report)) => ShownReport(db, user, key, report)),

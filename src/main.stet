@@ -15,10 +15,11 @@ import ./people
 import ./reports
 import ./routes
 import ./state { database }
+import ./takings
 
 // `State.rules` would let any mutation add or remove its caller's own reports, as closing a room
-// might. Only these two do.
-claim never uses state.State.add_report except [reports.add]
+// might. Only these do.
+claim never uses state.State.add_report except [reports.add, takings.add]
 claim never uses state.State.retract_report except [reports.retract]
 
 fn main() {

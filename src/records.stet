@@ -33,7 +33,17 @@ pub ThingIndexes is store.Indexes<Text, Thing> {
 
 pub type Outcome = seen | not_there
 
-pub data Report { room_id: Text, outcome: Outcome, note: Note, author_id: Text, at: Moment }
+// What the author did with the thing. A report that has one of these is always a sighting.
+pub type Handling = taken(until: Moment)
+
+pub data Report {
+  room_id: Text,
+  outcome: Outcome,
+  note: Note,
+  author_id: Text,
+  at: Moment,
+  handling: Handling? = none,
+}
 
 // The thing's id, and then the report's. Ids sort in the order that they were made, so a thing's
 // reports stay in order even if the clock is set back.
@@ -42,6 +52,7 @@ pub type ReportKey = (Text, Text)
 pub data ReportIndexes {
   author: store.Index<(Text, Text)>,      // the author's id, and the report's
   sighting: store.Index<(Text, Moment)>,  // the thing's id, and when it was seen
+  taking: store.Index<Text>,              // the thing's id
 }
 
 pub ReportIndexes is store.Indexes<ReportKey, Report> {
@@ -49,6 +60,7 @@ pub ReportIndexes is store.Indexes<ReportKey, Report> {
     (thing_id, report_id) = key
     @author.add((report.author_id, report_id))
     if report.outcome is :seen { @sighting.add((thing_id, report.at)) }
+    if report.handling is some(:taken(_)) { @taking.add(thing_id) }
   }
 }
 

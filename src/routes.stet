@@ -14,6 +14,7 @@ import ./rooms
 import ./rounds
 import ./school_day
 import ./state { database }
+import ./takings
 import ./things
 
 // To keep one user from filling the server, add `calls_per_tenant` (`stet doc OVERLOAD`).
@@ -36,6 +37,7 @@ pub fn add(edit router: backend.Router) {
   rooms.add_routes(edit router)
   rounds.add_routes(edit router)
   school_day.add_routes(edit router)
+  takings.add_routes(edit router)
   things.add_routes(edit router)
   backend.add_sign_out(edit router, database)
   router.background(() => account_mail.send_codes(database))

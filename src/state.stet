@@ -139,6 +139,14 @@ pub State is saved_state.Stored {
       tx.keeps_rule("a new report is about a thing in use and an open room", has_subject)
     proved require kept_subjects
 
+    is_a_sighting = reports.all_changes(before.reports, (_, _, added) => {
+      report = added else return true
+      report.handling is none or report.outcome is :seen
+    })
+
+    kept_sightings = tx.keeps_rule("whoever handles a thing has seen it", is_a_sighting)
+    proved require kept_sightings
+
     has_real_sender = invitations.all_new_values(
       before.invitations,
       invitation => invitation.sender_id,

@@ -52,6 +52,7 @@ fn matches(card: ThingCard, search: Str) -> Bool {
 
 view Card(listing: Listing) {
   card = listing.thing
+
   <a class="card thing" href="/things/{card.id}">
     <KindPicture kind={card.kind}/>
     <hgroup><h2>{card.name}</h2><p>{card.description}</p></hgroup>

@@ -47,6 +47,7 @@ pub view WhereaboutsBadge(whereabouts: Whereabouts) {
     :at_home => <span class="badge success">"At home"</span>
     :away => <span class="badge primary">"Wandered"</span>
     :missing => <span class="badge danger">"Missing"</span>
+    :taken => <span class="badge warning">"Taken"</span>
   }
 }
 

@@ -1,0 +1,102 @@
+// A smaller school, for scenes in which three of the staff want the same ladder.
+import calls { Edit }
+import time
+import server/scenarios { TestClient, move_clock }
+import ./account { signed_in }
+import ./end_time { end_time }
+import ./hunt { Hunt }
+import ./main { play }
+import ./people { invited }
+import ./records { Outcome }
+import ./reports
+import ./rooms
+import ./school { room_id }
+import ./school_day
+import ./takings { Answer }
+import ./things { ThingDetails }
+
+// Scenes begin on this day, at 09:00 in UTC.
+pub const monday = "2027-03-01"
+
+pub data Hand { client: TestClient, id: Text }
+pub data Crew { custodian: TestClient, ann: Hand, bo: Hand, cy: Hand, ladder: Text }
+
+fn Hand.new(name: Str) -> Hand {
+  (client, id) = invited(name)
+  Hand { client, id }
+}
+
+// The ladder is kept in the Store.
+pub fn with_crew(scene: fn(Crew)) {
+  play(() => {
+    custodian = signed_in("admin")
+    custodian.send(Server.rooms.add(["Gym", "Hall", "Store"], ""))
+    details = ThingDetails { name: "Ladder", home_id: room_id(custodian, "Store") }
+    custodian.send(Server.things.add(details))
+    ladder = copy custodian.send(Server.things.list())[0].id
+    scene(Crew { custodian, ann: Hand("ann"), bo: Hand("bo"), cy: Hand("cy"), ladder })
+  })
+}
+
+pub fn set_clock(clock: Str, offset: Str = "Z") {
+  move_clock((time.parse("{monday}T{clock}:00{offset}") else never) - Clock.now())
+}
+
+pub fn Crew.set_zone(self, name: Text) {
+  change = Edit<Text?>.of(@custodian.send(Server.school_day.time_zone()), name)
+  _ = @custodian.send(Server.school_day.set_time_zone(change))
+}
+
+pub fn Crew.room(self, name: Str) -> Text { room_id(@custodian, name) }
+
+pub fn Crew.reports(self, person: Hand, outcome: Outcome, room: Str) -> Text {
+  person.client.send(Server.reports.add(@ladder, @room(room), outcome))
+}
+
+pub fn Crew.retracts(self, person: Hand, id: Text) {
+  person.client.send(Server.reports.retract(@ladder, id))
+}
+
+pub fn Crew.tries(
+  self,
+  person: Hand,
+  room: Str,
+  until: Str = "12:00",
+  ahead_of: Text? = none,
+) -> Answer {
+  person.client.send(
+    Server.takings.add(@ladder, @room(room), end_time(monday, until), "", ahead_of)
+  )
+}
+
+// Returns the report's id.
+pub fn Crew.takes(
+  self,
+  person: Hand,
+  room: Str,
+  until: Str = "12:00",
+  ahead_of: Text? = none,
+) -> Text {
+  :saved(id) =
+    @tries(person, room, until: until, ahead_of: ahead_of) else panic("they were asked to confirm")
+  id
+}
+
+pub fn asked_about(answer: Answer) -> Text? {
+  if answer is :confirm(first) { first.name } else { none }
+}
+
+pub fn Crew.plan(self) -> Hunt { @custodian.send(Server.hunt.plan(@ladder)) }
+
+// Who has the ladder, as in "ann Gym 12:00".
+pub fn Crew.holder(self) -> Text {
+  holder = copy (@plan().thing.holder else return "nobody")
+  "{holder.name} {holder.room} {holder.until.hour}:{holder.until.minute.zero_pad(2)}"
+}
+
+// Each room with its finds, as in "Gym 1, Store 0 dropped".
+pub fn Crew.list(self) -> Text {
+  @plan().stops
+    .map(stop => "{stop.name} {stop.finds}{if stop.is_ruled_out { " dropped" } else { "" }}")
+    .join(", ")
+}

@@ -1,0 +1,29 @@
+// When a taking ends, as the school's clocks show it.
+import time
+import zone { LocalTime, Zone }
+import ./school_day
+
+// 00:00 is the midnight that ends the day. The date keeps a taking that's confirmed just after
+// midnight from lasting through the next day.
+pub data EndTime { date: time.Date, time: time.TimeOfDay }
+
+const midnight = time.TimeOfDay.from_ms_since_midnight(0)
+
+// This drops the seconds. A day's end is 00:00, even where the clocks skip that.
+pub fn EndTime.new(until: Moment, school_zone: Zone) -> EndTime {
+  date = school_day.date_at(until - 1ms, school_zone)
+  if school_day.date_at(until, school_zone) != date { return EndTime { date, time: midnight } }
+  EndTime { date, time: time.TimeOfDay { ..school_zone.to_local(until).time, second: 0, ms: 0 } }
+}
+
+pub fn EndTime.moment(self, now: Moment, school_zone: Zone) -> Moment {
+  if @time == midnight and @date.plus_days(1) is some(next) {
+    return school_zone.start_of_day(next)
+  }
+
+  match school_zone.to_moment(LocalTime { date: @date, time: @time }) {
+    :unique(moment) => moment
+    :ambiguous(first, second) => if first > now { first } else { second }
+    :skipped(_, later) => later
+  }
+}

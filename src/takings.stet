@@ -1,0 +1,64 @@
+// Saying that one is taking a thing.
+import calls
+import server/backend { Now, Tx, User }
+import ./account
+import ./end_time { EndTime }
+import ./records { Note, Report }
+import ./school_day
+import ./state { State }
+
+// Someone with priority. They're confirmed by their id, since two people may have the same name.
+pub data Priority { person_id: Text, name: Text, has_it: Bool }
+
+// `saved` has the report's id, so that the page can offer to undo it.
+pub type Answer = saved(Text) | confirm(Priority)
+
+export query offered_end(_: User, db: State, now: Now) -> EndTime {
+  EndTime(min(now + 1h, school_day.today(db, now).end), school_day.present_zone(db))
+}
+
+// `ahead_of` is the id of the person whom the author has confirmed going ahead of.
+export mutation add(
+  user: User,
+  edit db: State,
+  edit tx: Tx,
+  thing_id: Text,
+  room_id: Text,
+  end: EndTime,
+  note: Note = "",
+  ahead_of: Text? = none,
+) -> Answer {
+  _ = db.thing_in_use(thing_id)
+  _ = db.open_room(room_id)
+  until = end.moment(tx.now, school_day.present_zone(db))
+  if until <= tx.now or until > school_day.today(db, tx.now).end {
+    fail calls.invalid("Choose a time after now, and no later than midnight.", field: "until")
+  }
+
+  if priority(db, user, thing_id, tx.now) is some(first)
+      and first.person_id != tx.user_id
+      and ahead_of != first.person_id {
+    return :confirm(first)
+  }
+
+  id = tx.new_id()
+  db.add_report((thing_id, id), Report {
+    room_id,
+    outcome: :seen,
+    note,
+    author_id: tx.user_id,
+    at: tx.now,
+    handling: some(:taken(until)),
+  })
+
+  :saved(id)
+}
+
+fn priority(db: State, user: User, thing_id: Str, now: Moment) -> Priority? {
+  (taking, _) = try db.holding(user, thing_id, now)
+  Priority {
+    person_id: taking.author_id,
+    name: account.name_of(db, taking.author_id),
+    has_it: true,
+  }
+}
