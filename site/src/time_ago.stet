@@ -8,11 +8,12 @@ pub view TimeAgo(at: Moment) {
   live is_fresh = @now < at + 1m
 
   task watch_the_clock {
-    run while @is_fresh
+    restart on at
 
-    loop {
-      @now = Clock.now()
+    @now = Clock.now()
+    while @is_fresh {
       await sleep(5s)
+      @now = Clock.now()
     }
   }
 
