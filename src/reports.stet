@@ -3,7 +3,7 @@ import calls
 import server/backend { Tx, User }
 import server/saved_state
 import ./account
-import ./records { Report, ReportKey }
+import ./records { Handling, Report, ReportKey }
 import ./state { State }
 
 pub type Note = records.Note
@@ -15,6 +15,7 @@ pub data ShownReport {
   thing: Text,
   room: Text,
   outcome: Outcome,
+  handling: Handling?,
   note: Text,
   author: Text,
   at: Moment,
@@ -29,6 +30,7 @@ pub fn ShownReport.new(db: State, user: User, key: ReportKey, report: Report) ->
     thing: db.thing(thing_id).name,
     room: db.room(report.room_id).name,
     outcome: report.outcome,
+    handling: report.handling,
     note: report.note,
     author: account.name_of(db, report.author_id),
     at: report.at,

@@ -1,4 +1,5 @@
-import server/scenarios
+import test_tabs { BrowserTab, css }
+import server/scenarios { becomes_true, move_clock, wait }
 import ./crew { asked_about, monday, set_clock, with_crew }
 import ./end_time { end_time }
 import ./first_screen
@@ -91,9 +92,152 @@ test "a taking ends after now, and by the school's midnight" {
     expect crew.holder() == "ann Gym 0:00"
 
     // Bo filled in the form before midnight, and confirms after it.
-    scenarios.move_clock(1m)
+    move_clock(1m)
     expect crew.holder() == "nobody"
     expect crew.tries(crew.bo, "Gym", until: "00:00", ahead_of: crew.ann.id) fails e
       and e.message == refusal
+  })
+}
+
+// ## On the page
+
+pub fn choose_room(tab: BrowserTab, room: Str) {
+  tab.type("Where is it going?", room)
+  tab.click(css("[role=option]", text: room))
+}
+
+const until_field = "[name=until]"
+
+test "every screen says who has a thing, where and until when, by the school's clocks"
+    with test_tabs {
+  with_crew(crew => {
+    crew.set_zone("America/New_York")
+    set_clock("09:00", offset: "-05:00")
+    ann = crew.ann.client.open_tab("/things/{crew.ladder}")
+    ann.click("Found it in Hall")
+    expect crew.list() == "Hall 1, Store 0, Gym 0"
+    ann.click(css(".toast button", text: "I'm taking it"))
+    expect ann.value(css(until_field)) == "10:00"
+    choose_room(ann, "Gym")
+    ann.type("A hint for the next person", "Hanging banners")
+    ann.click("Take it")
+    expect ann.texts(css(".reports :is(strong, q)"))
+      == ["Taken to Gym", "Hanging banners", "Seen in Hall"]
+
+    told: List<Text> = ["Taken", "ann has it in Gym until 10:00 AM"]
+    expect ann.texts(css(".heading :is(.badge, .holder)")) == told
+    overview = crew.custodian.open_tab("/homes")
+    expect overview.texts(css("tbody :is(.badge, small)")) == told
+    expect overview.texts(css(".stats dd")) == ["0", "0", "0"]
+    bo = crew.bo.client.open_tab("/rooms")
+    expect bo.texts(css(".occupied > *")) == ["Gym", "Ladder"]
+    bo.click(css(".occupied"))
+    expect bo.texts(css(".expected :is(.badge, small)")) == told
+    bo.visit("/")
+    expect bo.texts(css(".place :is(small, strong, .badge)"))
+      == ["ann has it until 10:00 AM", "Gym", "Taken"]
+
+    set_clock("10:00", offset: "-05:00")
+    expect becomes_true(
+      5s,
+      () => bo.texts(css(".place :is(strong, .badge)")) == ["Gym", "Wandered"],
+    )
+  })
+}
+
+test "taking it is offered after a sighting, until that's undone or followed by a search"
+    with test_tabs {
+  with_crew(crew => {
+    tab = crew.ann.client.open_tab("/rooms/{crew.room("Hall")}")
+    for next in ["Undo", "Ladder: Gone"] {
+      tab.click("Ladder: It's here")
+      expect tab.is_visible("I'm taking it")
+      tab.click(next)
+      expect not tab.is_visible("I'm taking it")
+    }
+
+    tab.click("Ladder: It's here")
+    tab.click("I'm taking it")
+    choose_room(tab, "Gym")
+    tab.click("Take it")
+    expect crew.holder() == "ann Gym 10:00"
+    tab.click("Undo")
+    expect crew.holder() == "nobody" and crew.list() == "Hall 1, Store 0, Gym 0"
+  })
+}
+
+test "late in the evening the form offers midnight, and refuses a time after that" with test_tabs {
+  with_crew(crew => {
+    crew.set_zone("America/New_York")
+    set_clock("23:30", offset: "-05:00")
+    tab = crew.ann.client.open_tab("/things/{crew.ladder}")
+    tab.click("I'm taking it")
+    expect tab.value(css(until_field)) == "00:00"
+    choose_room(tab, "Gym")
+    for refused in ["23:30", "00:01"] {
+      tab.type(css(until_field), refused)
+      tab.click("Take it")
+      expect tab.is_visible("Choose a time after now, and no later than midnight.")
+    }
+
+    tab.type(css(until_field), "00:00")
+    tab.click("Take it")
+    expect tab.texts(css(".holder")) == ["ann has it in Gym until midnight"]
+
+    // Whoever has it needn't choose the room again.
+    tab.click("I'm taking it")
+    tab.type(css(until_field), "23:45")
+    tab.click("Take it")
+    expect crew.holder() == "ann Gym 23:45" and crew.list() == "Gym 1, Store 0, Hall 0"
+  })
+}
+
+test "the page asks before going ahead of someone, and again if that's now a third" with test_tabs {
+  with_crew(crew => {
+    _ = crew.takes(crew.ann, "Gym")
+    tab = crew.bo.client.open_tab("/things/{crew.ladder}")
+    tab.click("I'm taking it")
+    choose_room(tab, "Hall")
+    tab.click("Take it")
+    tab.click(css(".confirm button", text: "Cancel"))
+    expect crew.holder() == "ann Gym 12:00" and tab.is_visible("You haven't taken Ladder.")
+
+    tab.click("I'm taking it")
+    choose_room(tab, "Hall")
+    tab.click("Take it")
+    expect tab.is_visible("Go ahead of ann?") and tab.is_visible("ann has Ladder now.")
+    _ = crew.takes(crew.cy, "Store", ahead_of: crew.ann.id)
+    wait(5s)
+    tab.click("Take it anyway")
+    expect tab.is_visible("Go ahead of cy?") and crew.holder() == "cy Store 12:00"
+    tab.click("Take it anyway")
+    expect crew.holder() == "bo Hall 10:00" and not tab.is_visible("Take it")
+  })
+}
+
+test "a taking whose time passes while it's being confirmed stays in the form" with test_tabs {
+  with_crew(crew => {
+    _ = crew.takes(crew.ann, "Gym")
+    tab = crew.bo.client.open_tab("/things/{crew.ladder}")
+    tab.click("I'm taking it")
+    choose_room(tab, "Hall")
+    tab.type(css(until_field), "09:05")
+    tab.click("Take it")
+    set_clock("09:05")
+    tab.click("Take it anyway")
+    expect tab.is_visible("Choose a time after now, and no later than midnight.")
+    expect tab.value("Where is it going?") == "Hall" and tab.value(css(until_field)) == "09:05"
+  })
+}
+
+test "a taking is saved once, whatever the network does" with test_tabs {
+  with_crew(crew => {
+    tab = crew.ann.client.open_tab("/things/{crew.ladder}")
+    tab.click("I'm taking it")
+    choose_room(tab, "Gym")
+    tab.set_network(each(:lost_request(1), :lost_reply(1), :repeat(5s)))
+    tab.click("Take it")
+    wait(45s)
+    expect tab.texts(css(".reports strong")) == ["Taken to Gym"]
   })
 }

@@ -5,7 +5,7 @@ import /src/finder { ThingCard }
 import /src/first_screen { Listing }
 import ./layout { Shell }
 import ./setup/next_step { NextStep }
-import ./thing_parts { KindPicture, WhereaboutsBadge }
+import ./thing_parts { KindPicture, WhereaboutsBadge, end_of }
 import ./time_ago { TimeAgo }
 import ./word_search { has_all_words }
 
@@ -58,7 +58,10 @@ view Card(listing: Listing) {
     <hgroup><h2>{card.name}</h2><p>{card.description}</p></hgroup>
     <div class="place">
       <p>
-        if listing.look_first is some(room) {
+        if card.holder is some(holder) {
+          <small>"{holder.name} has it until {end_of(holder)}"</small>
+          <strong>{holder.room}</strong>
+        } else if listing.look_first is some(room) {
           <small>"Look first in"</small>
           <strong>{room}</strong>
           <small>

@@ -8,3 +8,5 @@
 .shares > div { display: grid; grid-template-columns: 1fr auto; gap: 0.25rem 1rem }
 .shares :global(.bar) { grid-column: 1 / -1; height: 0.6rem }
 .best { --bar-color: var(--primary) }
+
+.holder { display: block; margin-top: 0.25rem; white-space: normal }

@@ -4,10 +4,10 @@ import fields
 import extra/data_table
 import widgets/toasts
 import /share/advice_limits { days_considered, least_finds }
-import /src/finder { Whereabouts }
+import /src/finder { Holder, Whereabouts }
 import /src/homes { HomeReview, Suggestion }
 import ./layout { Shell }
-import ./thing_parts { FindsBar, KindPicture, WhereaboutsBadge }
+import ./thing_parts { FindsBar, KindPicture, WhereaboutsBadge, WhoHasIt }
 
 view HomesScreen() at "/homes" in Shell {
   live reviews = await Server.homes.review()
@@ -90,6 +90,7 @@ data OverviewRow {
   home: Text,
   last_seen: Text,
   whereabouts: Whereabouts,
+  holder: Holder?,
   at_home: Int,
   elsewhere: Int,
 }
@@ -103,6 +104,7 @@ fn OverviewRow.new(review: HomeReview) -> OverviewRow {
     home: review.thing.home,
     last_seen: review.thing.last_seen?.room else "",
     whereabouts: review.thing.whereabouts,
+    holder: review.thing.holder,
     at_home: review.finds_at_home,
     elsewhere: review.finds - review.finds_at_home,
   }
@@ -124,7 +126,12 @@ view Overview(reviews: [HomeReview]) {
     view cell(row, field) {
       match field {
         "name" => <a class="row-link" href="/things/{row.id}">{row.name}</a>
-        "whereabouts" => <WhereaboutsBadge whereabouts={row.whereabouts}/>
+        "whereabouts" => {
+          <WhereaboutsBadge whereabouts={row.whereabouts}/>
+          if row.holder is some(holder) {
+            <small class="holder"><WhoHasIt holder={holder}/></small>
+          }
+        }
         else => "{@table.cell_text(row, field)}"
       }
     }

@@ -6,6 +6,7 @@ import widgets/dialog
 import widgets/toasts
 import ../../src/account
 import ./sign_in { SignInAgain }
+import ./taking { TakingDialog }
 
 // Goes around every screen.
 pub view Layout(children: view()) {
@@ -50,6 +51,7 @@ pub view Shell(children: view()) in Layout {
     </header>
     <main class="flow">children()</main>
   </div>
+  <TakingDialog/>
 }
 
 // Goes around what's shown outside the app, such as the sign-in form.

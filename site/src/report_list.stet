@@ -1,7 +1,8 @@
 // A list of reports, in which the reader can retract their own.
 import icons { Icon }
 import widgets/dialog
-import /src/reports { ShownReport }
+import /src/records { Handling }
+import /src/reports { Outcome, ShownReport }
 import ./time_ago { TimeAgo }
 
 // `byline` begins each report's small print, with whatever the screen doesn't already say.
@@ -10,7 +11,7 @@ pub view ReportList(reports: [ShownReport], byline: view(ShownReport)) {
     for report in reports {
       <li>
         <span class="outcome {report.outcome.name}">
-          <Icon name={if report.outcome is :seen { icons.eye } else { icons.x }}/>
+          <Icon name={picture(report.handling, report.outcome)}/>
         </span>
         <div>
           <strong>{summary(report)}</strong>
@@ -27,11 +28,18 @@ pub view ReportList(reports: [ShownReport], byline: view(ShownReport)) {
   </ul>
 }
 
-fn summary(report: ShownReport) -> Text {
-  match report.outcome {
-    :seen => "Seen in {report.room}"
-    :not_there => "Not in {report.room}"
-  }
+fn summary(report: ShownReport) -> Text { "{verb(report.handling, report.outcome)} {report.room}" }
+
+table verb(handling: Handling?, outcome: Outcome) -> Str {
+  some(:taken(_)) | _          => "Taken to"
+  none            | :seen      => "Seen in"
+  none            | :not_there => "Not in"
+}
+
+table picture(handling: Handling?, outcome: Outcome) -> icons.Drawing {
+  some(:taken(_)) | _          => icons.hand
+  none            | :seen      => icons.eye
+  none            | :not_there => icons.x
 }
 
 view RetractButton(report: ShownReport) {

@@ -1,7 +1,8 @@
 // How a thing is pictured, on whichever screen.
 import icons { Icon }
+import locale
 import /share/kinds { Kind }
-import /src/finder { ThingCard, Whereabouts }
+import /src/finder { Holder, ThingCard, Whereabouts }
 import ./time_ago { TimeAgo }
 
 pub view KindPicture(kind: Kind) {
@@ -39,6 +40,14 @@ pub view LastSeen(thing: ThingCard) {
   } else {
     "Kept in " <strong>{thing.home}</strong>
   }
+}
+
+pub view WhoHasIt(holder: Holder) {
+  "{holder.name} has it in " <strong>{holder.room}</strong> " until {end_of(holder)}"
+}
+
+pub fn end_of(holder: Holder) -> Text {
+  if holder.until.ms_since_midnight() == 0 { "midnight" } else { locale.time(holder.until) }
 }
 
 pub view WhereaboutsBadge(whereabouts: Whereabouts) {

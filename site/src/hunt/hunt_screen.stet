@@ -4,7 +4,8 @@ import /src/finder { ThingCard }
 import /src/hunt
 import ../layout { Shell }
 import ../report_list { ReportList }
-import ../thing_parts { KindPicture, LastSeen, WhereaboutsBadge }
+import ../taking
+import ../thing_parts { KindPicture, LastSeen, WhereaboutsBadge, WhoHasIt }
 import ./report_form { ReportForm }
 import ./route { Route }
 
@@ -17,9 +18,14 @@ view HuntScreen(id: Text) at "/things/{id}" in Shell {
   <header>
     <Heading thing={@thing}/>
     if @plan.is_in_use {
-      <button on.click={@is_reporting = true}>
-        <Icon name={icons.map_pin}/>"Report on any room"
-      </button>
+      <div class="row">
+        <button class="primary" on.click={taking.open_form(@thing)}>
+          <Icon name={icons.hand}/>"I'm taking it"
+        </button>
+        <button on.click={@is_reporting = true}>
+          <Icon name={icons.map_pin}/>"Report on any room"
+        </button>
+      </div>
     }
   </header>
   if @is_reporting {
@@ -53,6 +59,7 @@ view Heading(thing: ThingCard) {
         <h1>{thing.name}</h1><WhereaboutsBadge whereabouts={thing.whereabouts}/>
       </div>
       <p class="muted">{thing.description}</p>
+      if thing.holder is some(holder) { <p class="holder"><WhoHasIt holder={holder}/></p> }
       <p class="last-seen"><LastSeen thing={thing}/></p>
       if thing.last_seen is not none {
         <p class="muted">"It's meant to be kept in {thing.home}."</p>

@@ -4,7 +4,7 @@ import /src/reports { Outcome }
 import /src/rounds { OpenRoom }
 import ../layout { Shell }
 import ../reporting
-import ../thing_parts { KindPicture, LastSeen }
+import ../thing_parts { KindPicture, LastSeen, WhereaboutsBadge, WhoHasIt }
 import ./rooms_screen { should_be_in }
 
 view RoomScreen(id: Text) at "/rooms/{id}" in Shell {
@@ -46,7 +46,12 @@ view ThingRow(thing: ThingCard, children: view()) {
     <KindPicture kind={thing.kind}/>
     <div>
       <a href="/things/{thing.id}">{thing.name}</a>
-      <small><LastSeen thing={thing}/></small>
+      if thing.holder is some(holder) {
+        " " <WhereaboutsBadge whereabouts={thing.whereabouts}/>
+        <small><WhoHasIt holder={holder}/></small>
+      } else {
+        <small><LastSeen thing={thing}/></small>
+      }
     </div>
     <span class="row end">children()</span>
   </li>

@@ -1,0 +1,108 @@
+// "I'm taking it". Any screen may offer that, so the form is drawn once, in the Shell.
+import time
+import widgets/combobox { Option, SearchableSelect }
+import widgets/dialog
+import widgets/toasts
+import /src/end_time { EndTime }
+import /src/finder { ThingCard }
+import /src/reports { Note }
+import /src/rounds
+import /src/takings { Priority }
+import ./forms { FormButtons, FormDialog }
+import ./layout { Field }
+import ./reporting
+import ./word_search { has_all_words }
+
+var chosen: ThingCard? = none
+
+pub fn open_form(thing: ThingCard) { @chosen = thing }
+
+pub view TakingDialog() {
+  if @chosen is some(thing) {
+    <TakingForm key={thing.id} thing={thing} on.close={@chosen = none}/>
+  }
+}
+
+view TakingForm(thing: ThingCard, on.close) {
+  live rooms = Server.rounds.open_rooms()
+  live offered = Server.takings.offered_end()
+  var typed = ""
+  live options = @rooms.map(all => {
+    all
+      .filter(room => has_all_words(room.name, @typed))
+      .map(room => Option { value: room.id, label: room.name })
+  })
+
+  fn send(room_id: Text, until: time.TimeOfDay, note: Note) {
+    today = @offered else await Server.takings.offered_end()
+    end = EndTime { date: today.date, time: until }
+    var ahead_of: Text? = none
+    loop {
+      match await Server.takings.add(thing.id, room_id, end, note, ahead_of) {
+        :confirm(first) => {
+          if not await wants_to_go_ahead(first, thing.name) {
+            toasts.show("You haven't taken {thing.name}.")
+            return
+          }
+
+          ahead_of = first.person_id
+        }
+        :saved(id) => {
+          reporting.offer_undo("Everyone can now see that you have {thing.name}.", thing.id, id)
+          return
+        }
+      }
+    }
+  }
+
+  <FormDialog title="Taking {thing.name}" on.close={on.close()}>
+    <form
+      on.submit={
+        // allow(unchecked-edit): This adds a report, and replaces nothing.
+        await send(form)
+        on.close()
+      }
+    >
+      <label>
+        "Where is it going?"
+        <SearchableSelect
+          name="room_id"
+          options={@options}
+          initial={where_i_have(thing)}
+          placeholder="Type the room's name or number"
+          required
+          on.search={@typed = value}
+        />
+      </label>
+      <div>
+        <label>
+          "Until"
+          <input name="until" type="time" value={@offered?.time} required/>
+          <small>"By the school's clocks, and midnight at the latest."</small>
+        </label>
+      </div>
+      <Field
+        label="A hint for the next person"
+        name="note"
+        placeholder="Knock first"
+        autocomplete="off"
+      />
+      <FormButtons submit="Take it" on.cancel={on.close()}/>
+    </form>
+  </FormDialog>
+}
+
+fn where_i_have(thing: ThingCard) -> Option? {
+  holder = try thing.holder
+  if holder.is_me { Option { value: holder.room_id, label: holder.room } } else { none }
+}
+
+fn wants_to_go_ahead(first: Priority, thing: Str) -> Bool {
+  detail = if first.has_it {
+    "{first.name} has {thing} now."
+  } else {
+    "{first.name} is first in line for {thing}."
+  }
+
+  await dialog.confirm("Go ahead of {first.name}?", detail: detail, accept: "Take it anyway")
+}
