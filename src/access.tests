@@ -130,6 +130,7 @@ test "a report doesn't give away its author's email address" with scenarios {
       expect anns.author == "Ann"
       expect bo.send(Server.reports.retract(ladder, anns.id)) fails e and e.kind is :forbidden
       take_the_ladder(admin, bo)
+      put_the_ladder_back(admin, bo)
       expect bo.send(Server.school_day.set_time_zone(Edit<Text?>.of(none, "UTC"))) fails e
         and e.kind is :forbidden
     },
@@ -185,6 +186,8 @@ fn set_up_users(name: Str) -> Customer {
   expect signed_out.post("/_calls/sign_out", "").status() == 204
   (leaver, leaver_id) = invited("left-{name}", :custodian)
   report_a_sighting(admin, user, name)
+  put_the_ladder_back(admin, user)
+  take_the_ladder(admin, admin)
   take_the_ladder(admin, user)
   close_and_retire_something(admin, name)
   admin.send(Server.people.invite("Guest", "guest-{name}@example.com", :staff))  // for withdrawing
@@ -213,6 +216,11 @@ fn take_the_ladder(admin: TestClient, user: TestClient) {
   }
 }
 
+fn put_the_ladder_back(admin: TestClient, user: TestClient) {
+  ladder = copy admin.send(Server.things.list())[0].id
+  _ = user.send(Server.takings.add_return(ladder, room_id(admin, "Gym"), :put_back))
+}
+
 fn close_and_retire_something(admin: TestClient, name: Str) {
   admin.send(Server.rooms.add(["Attic {name}"], ""))
   attic = room_id(admin, "Attic {name}")
@@ -222,12 +230,9 @@ fn close_and_retire_something(admin: TestClient, name: Str) {
   admin.send(Server.rooms.set_open(attic, false))
 }
 
-// The custodian has it, so that each user who takes it is asked the same question.
 fn with_a_ladder(scene: fn()) {
   play(() => {
-    admin = signed_in("admin")
-    add_a_ladder(admin)
-    take_the_ladder(admin, admin)
+    add_a_ladder(signed_in("admin"))
     scene()
   })
 }

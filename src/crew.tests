@@ -7,7 +7,7 @@ import ./end_time { end_time }
 import ./hunt { Hunt }
 import ./main { play }
 import ./people { invited }
-import ./records { Outcome }
+import ./records { Outcome, Return }
 import ./reports
 import ./rooms
 import ./school { room_id }
@@ -80,6 +80,10 @@ pub fn Crew.takes(
   :saved(id) =
     @tries(person, room, until: until, ahead_of: ahead_of) else panic("they were asked to confirm")
   id
+}
+
+pub fn Crew.returns(self, person: Hand, way: Return, room: Str) {
+  _ = person.client.send(Server.takings.add_return(@ladder, @room(room), way))
 }
 
 pub fn asked_about(answer: Answer) -> Text? {

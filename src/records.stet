@@ -33,8 +33,10 @@ pub ThingIndexes is store.Indexes<Text, Thing> {
 
 pub type Outcome = seen | not_there
 
+pub type Return = put_back | left_here
+
 // What the author did with the thing. A report that has one of these is always a sighting.
-pub type Handling = taken(until: Moment)
+pub type Handling = taken(until: Moment) | returned(Return)
 
 pub data Report {
   room_id: Text,

@@ -1,6 +1,7 @@
 // Which sightings count as finds. A thing that stays in a corridor all day may be reported by
 // everyone who passes, but it has only turned up there once. Nothing of this is saved, since a
-// retraction or a new time zone can change it.
+// retraction or a new time zone can change it. A return is never a find, since tidying up would
+// drown the advice.
 import time
 import zone { Zone }
 import ./records { Report }
@@ -8,9 +9,9 @@ import ./school_day { date_at }
 
 // `earlier` is the same thing's reports before this one, oldest first.
 pub fn is_find(report: Report, earlier: [Report], school_zone: Zone) -> Bool {
-  claim result == (report.outcome is :seen and not is_repeat(report, earlier, school_zone))
+  claim result == counts(report, earlier, school_zone)
 
-  if report.outcome is :not_there { return false }
+  if report.outcome is :not_there or report.handling is some(:returned(_)) { return false }
   previous = earlier.last_where(it => it.outcome is :seen) else return true
   previous.room_id != report.room_id
     or date_at(previous.at, school_zone) != date_at(report.at, school_zone)
@@ -45,11 +46,18 @@ pub spec fn is_repeat(sighting: Report, earlier: [Report], school_zone: Zone) ->
   }
 }
 
-// Every sighting that isn't a repeat. All of the claims about counts and advice go by this.
+// It's a sighting, and neither a return nor a repeat.
+pub spec fn counts(report: Report, earlier: [Report], school_zone: Zone) -> Bool {
+  report.outcome is :seen and not is_return(report) and not is_repeat(report, earlier, school_zone)
+}
+
+pub spec fn is_return(report: Report) -> Bool { report.handling is some(:returned(_)) }
+
+// All of the claims about counts and advice go by this.
 pub spec fn all_finds(history: [Report], school_zone: Zone) -> [Report] {
   last = history.last() else return []
   earlier = history[..history.size - 1]
-  if last.outcome is :seen and not is_repeat(last, earlier, school_zone) {
+  if counts(last, earlier, school_zone) {
     all_finds(earlier, school_zone) + [last]
   } else {
     all_finds(earlier, school_zone)
@@ -76,7 +84,8 @@ pub proof fn a_repeat_changes_no_find(
   }
 }
 
-// However many people walk past a thing, a day in one room is one find.
+// However many people walk past a thing, a day in one room is one find, or none if it began
+// with a return.
 pub proof fn one_stay_counts_once(
   history: [Report],
   room_id: Text,
@@ -90,7 +99,11 @@ pub proof fn one_stay_counts_once(
   }
 
   claim all_finds(history, school_zone).size
-    == if history.any(it => it.outcome is :seen) { 1 } else { 0 }
+    == if history.first_where(it => it.outcome is :seen) is some(first) and not is_return(first) {
+      1
+    } else {
+      0
+    }
 
   if history.size > 0 {
     one_stay_counts_once(history[..history.size - 1], room_id, date, school_zone)

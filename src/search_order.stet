@@ -180,7 +180,7 @@ spec fn latest_find_in(history: [Report], room_id: Str, school_zone: Zone) -> In
 
   last = history.last() else return -1
   earlier = history[..history.size - 1]
-  is_find = last.outcome is :seen and not repeats.is_repeat(last, earlier, school_zone)
+  is_find = repeats.counts(last, earlier, school_zone)
   if is_find and last.room_id == room_id { return earlier.size }
   latest_find_in(earlier, room_id, school_zone)
 }

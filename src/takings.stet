@@ -1,9 +1,9 @@
-// Saying that one is taking a thing.
+// Saying that one is taking a thing, or has returned it.
 import calls
 import server/backend { Now, Tx, User }
 import ./account
 import ./end_time { EndTime }
-import ./records { Note, Report }
+import ./records { Note, Report, Return }
 import ./school_day
 import ./state { State }
 
@@ -52,6 +52,32 @@ export mutation add(
   })
 
   :saved(id)
+}
+
+// The room is the one that was shown, since that's where the thing now is, even if its home has
+// changed or the author's time has run out. This returns the report's id.
+export mutation add_return(
+  _: User,
+  edit db: State,
+  edit tx: Tx,
+  thing_id: Text,
+  room_id: Text,
+  way: Return,
+) -> Text {
+  _ = db.thing_in_use(thing_id)
+  _ = db.open_room(room_id)
+
+  id = tx.new_id()
+  db.add_report((thing_id, id), Report {
+    room_id,
+    outcome: :seen,
+    note: "",
+    author_id: tx.user_id,
+    at: tx.now,
+    handling: some(:returned(way)),
+  })
+
+  id
 }
 
 fn priority(db: State, user: User, thing_id: Str, now: Moment) -> Priority? {

@@ -1,3 +1,4 @@
+import tasks
 import test_tabs { BrowserTab, css }
 import server/scenarios { becomes_true, move_clock, wait }
 import ./crew { asked_about, monday, set_clock, with_crew }
@@ -63,6 +64,32 @@ test "going ahead of whoever has it needs confirming, and a retraction gives it 
 
     crew.retracts(crew.bo, taking)
     expect crew.holder() == "ann Gym 12:00" and crew.list() == "Gym 1, Store 0, Hall 0"
+  })
+}
+
+test "of two takings at the same moment, one is saved and the other is questioned" {
+  with_crew(crew => {
+    (pair, names) = ([copy crew.ann.client, copy crew.bo.client], ["ann", "bo"])
+    taking = Server.takings.add(crew.ladder, crew.room("Gym"), end_time(monday, "12:00"))
+    answers = simulate(only: [], () => tasks.map_index(2, i => pair[i].send(taking)))
+    winner = answers.find_where(answer => answer is :saved(_)) else panic("neither was saved")
+    expect asked_about(answers[1 - winner]) == names[winner]
+    expect crew.holder() == "{names[winner]} Gym 12:00" and crew.plan().latest.size == 1
+  })
+}
+
+test "a confirmation is for one person, and isn't needed once the thing is back" {
+  with_crew(crew => {
+    _ = crew.takes(crew.ann, "Gym")
+    expect asked_about(crew.tries(crew.bo, "Hall")) == "ann"
+    expect asked_about(crew.tries(crew.cy, "Gym")) == "ann"
+    _ = crew.takes(crew.cy, "Gym", ahead_of: crew.ann.id)
+    expect asked_about(crew.tries(crew.bo, "Hall", ahead_of: crew.ann.id)) == "cy"
+    expect crew.holder() == "cy Gym 12:00" and crew.plan().latest.size == 2
+
+    crew.returns(crew.cy, :put_back, "Store")
+    _ = crew.takes(crew.bo, "Hall", ahead_of: crew.cy.id)
+    expect crew.holder() == "bo Hall 12:00"
   })
 }
 

@@ -1,3 +1,8 @@
+.reminder { display: flex; flex-wrap: wrap; align-items: center; gap: 0.85rem; padding: 1rem; border-color: var(--signal) }
+.reminder p { flex: 1 1 12rem; margin: 0 }
+.reminder a { color: inherit; font-weight: 600 }
+.reminder small { display: block; color: var(--muted-foreground) }
+
 .kinds { display: flex; gap: 0.5rem; margin: -0.25rem -0.25rem 0.75rem; padding: 0.25rem; overflow-x: auto; scrollbar-width: none }
 .kinds button { flex: none; border-radius: 2rem }
 .kinds [aria-pressed=true] { border-color: transparent; background: var(--primary); color: var(--primary-foreground) }

@@ -4,6 +4,7 @@ import /src/account
 import /src/finder { ThingCard }
 import /src/first_screen { Listing }
 import ./layout { Shell }
+import ./return_buttons { ReturnButtons }
 import ./setup/next_step { NextStep }
 import ./thing_parts { KindPicture, WhereaboutsBadge, end_of }
 import ./time_ago { TimeAgo }
@@ -16,6 +17,17 @@ view Finder(edit search: Text = "", edit kind: Kind? = none) at "/" in Shell {
   live shown =
     @listings.filter(it => (@kind is none or @kind == it.thing.kind) and matches(it.thing, @search))
 
+  for card in @cards {
+    if card.holder is some(holder) and holder.is_me {
+      <Reminder
+        card={card}
+        title="You have {card.name}"
+        detail="In {holder.room} until {end_of(holder)}"
+      >
+        <ReturnButtons thing={card}/>
+      </Reminder>
+    }
+  }
   <header><h1>"What are you looking for?"</h1></header>
   if @is_custodian { <NextStep has_things={not @cards.is_empty()}/> }
   if @cards.is_empty() {
@@ -48,6 +60,14 @@ view Finder(edit search: Text = "", edit kind: Kind? = none) at "/" in Shell {
 
 fn matches(card: ThingCard, search: Str) -> Bool {
   has_all_words("{card.name} {card.kind.label} {card.description}", search)
+}
+
+view Reminder(card: ThingCard, title: Str, detail: Str, children: view()) {
+  <div class="card reminder" role="group" aria-label={title}>
+    <KindPicture kind={card.kind}/>
+    <p><a href="/things/{card.id}">{title}</a><small>{detail}</small></p>
+    <div class="row">children()</div>
+  </div>
 }
 
 view Card(listing: Listing) {

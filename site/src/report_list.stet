@@ -31,15 +31,18 @@ pub view ReportList(reports: [ShownReport], byline: view(ShownReport)) {
 fn summary(report: ShownReport) -> Text { "{verb(report.handling, report.outcome)} {report.room}" }
 
 table verb(handling: Handling?, outcome: Outcome) -> Str {
-  some(:taken(_)) | _          => "Taken to"
-  none            | :seen      => "Seen in"
-  none            | :not_there => "Not in"
+  some(:taken(_))             | _          => "Taken to"
+  some(:returned(:put_back))  | _          => "Put back in"
+  some(:returned(:left_here)) | _          => "Left in"
+  none                        | :seen      => "Seen in"
+  none                        | :not_there => "Not in"
 }
 
 table picture(handling: Handling?, outcome: Outcome) -> icons.Drawing {
-  some(:taken(_)) | _          => icons.hand
-  none            | :seen      => icons.eye
-  none            | :not_there => icons.x
+  some(:taken(_))    | _          => icons.hand
+  some(:returned(_)) | _          => icons.check
+  none               | :seen      => icons.eye
+  none               | :not_there => icons.x
 }
 
 view RetractButton(report: ShownReport) {

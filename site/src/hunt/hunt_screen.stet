@@ -4,6 +4,7 @@ import /src/finder { ThingCard }
 import /src/hunt
 import ../layout { Shell }
 import ../report_list { ReportList }
+import ../return_buttons { ReturnButtons }
 import ../taking
 import ../thing_parts { KindPicture, LastSeen, WhereaboutsBadge, WhoHasIt }
 import ./report_form { ReportForm }
@@ -22,6 +23,7 @@ view HuntScreen(id: Text) at "/things/{id}" in Shell {
         <button class="primary" on.click={taking.open_form(@thing)}>
           <Icon name={icons.hand}/>"I'm taking it"
         </button>
+        <ReturnButtons thing={@thing}/>
         <button on.click={@is_reporting = true}>
           <Icon name={icons.map_pin}/>"Report on any room"
         </button>

@@ -1,0 +1,21 @@
+// The ways in which the reader can return a thing, each by one tap.
+import /src/finder { ThingCard }
+import /src/records { Return }
+import /src/takings
+import ./reporting
+
+pub view ReturnButtons(thing: ThingCard) {
+  fn send(room_id: Text, room: Text, way: Return) {
+    id = await Server.takings.add_return(thing.id, room_id, way)
+    reporting.offer_undo("Everyone will now look in {room} first.", thing.id, id)
+  }
+
+  if thing.whereabouts is not :at_home | :unseen {
+    <button on.click={await send(thing.home_id, thing.home, :put_back)}>
+      "Put it back in {thing.home}"
+    </button>
+  }
+  if thing.holder is some(holder) and holder.is_me {
+    <button on.click={await send(holder.room_id, holder.room, :left_here)}>"Left it here"</button>
+  }
+}
