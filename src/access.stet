@@ -257,6 +257,54 @@ pub fn State.retract_report(edit self, user: User, key: ReportKey) {
   @reports.remove(key)
 }
 
+// ## Lines
+// Everyone who is signed in may read these.
+
+// The ids of those who are waiting for a thing, in order of joining. A retraction can leave someone
+// with two places, and then the earlier one counts.
+pub fn State.line(self, _user: User, thing_id: Str, today: Day) -> List<Text> {
+  var waiting = List<Text>(), listed = Set<Text>()
+  for (key, place) in @places.all().under(thing_id).to_list() {
+    if today.has(place.at)
+        and not listed.has(place.person_id)
+        and not @has_taken_since(place.person_id, key) {
+      waiting.push(place.person_id)
+      _ = listed.add(place.person_id)
+    }
+  }
+
+  waiting
+}
+
+fn State.has_taken_since(self, person_id: Text, key: PlaceKey) -> Bool {
+  for _ in @reports.all_with_key(it => it.taker, (key.0, person_id)).after(key) { return true }
+  false
+}
+
+// This also clears out its owner's places from other days, so that they don't pile up.
+pub fn State.add_place(edit self, key: PlaceKey, take place: Place, today: Day) {
+  for (old_key, old_place) in @places.all_with_key(it => it.person, place.person_id).to_list() {
+    if not today.has(old_place.at) { @places.remove(old_key) }
+  }
+
+  @places.insert(key, place)
+}
+
+// These three also remove the places that a taking has ended, so no retraction brings one back.
+pub fn State.leave_line(edit self, person_id: Str, thing_id: Str) {
+  for key in @places.all_with_key(it => it.person, person_id).keys() {
+    if key.0 == thing_id { @places.remove(key) }
+  }
+}
+
+pub fn State.remove_from_lines(edit self, _custodian: Custodian, person_id: Str) {
+  for key in @places.all_with_key(it => it.person, person_id).keys() { @places.remove(key) }
+}
+
+pub fn State.clear_line(edit self, _custodian: Custodian, thing_id: Str) {
+  for key in @places.all().under(thing_id).keys() { @places.remove(key) }
+}
+
 // ## Invitations
 // Only a custodian may know who invited whom, so each of these takes one.
 

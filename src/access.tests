@@ -19,6 +19,7 @@ import ./school_day
 import ./takings
 import ./things { ThingDetails }
 import ./reset
+import ./lines
 
 // This fails if a user can see or change what's another's, or use what's only for custodians. It
 // finds each export by itself, so list only what the app means to share.
@@ -131,6 +132,7 @@ test "a report doesn't give away its author's email address" with scenarios {
       expect bo.send(Server.reports.retract(ladder, anns.id)) fails e and e.kind is :forbidden
       take_the_ladder(admin, bo)
       put_the_ladder_back(admin, bo)
+      join_the_line(admin, bo)
       expect bo.send(Server.school_day.set_time_zone(Edit<Text?>.of(none, "UTC"))) fails e
         and e.kind is :forbidden
     },
@@ -157,6 +159,7 @@ test "no route tells a visitor anything of the rooms, the things or the reports"
       _ = worlds.secretly(owner: admin, outsiders: [anonymous()], () => {
         add_a_ladder(admin)
         report_a_sighting(admin, admin, "By the door")
+        join_the_line(admin, admin)
         admin.post_call(Server.finder.cards())
       })
 
@@ -186,9 +189,10 @@ fn set_up_users(name: Str) -> Customer {
   expect signed_out.post("/_calls/sign_out", "").status() == 204
   (leaver, leaver_id) = invited("left-{name}", :custodian)
   report_a_sighting(admin, user, name)
-  put_the_ladder_back(admin, user)
-  take_the_ladder(admin, admin)
+  join_the_line(admin, admin)
   take_the_ladder(admin, user)
+  put_the_ladder_back(admin, user)
+  join_the_line(admin, user)
   close_and_retire_something(admin, name)
   admin.send(Server.people.invite("Guest", "guest-{name}@example.com", :staff))  // for withdrawing
   Customer {
@@ -219,6 +223,10 @@ fn take_the_ladder(admin: TestClient, user: TestClient) {
 fn put_the_ladder_back(admin: TestClient, user: TestClient) {
   ladder = copy admin.send(Server.things.list())[0].id
   _ = user.send(Server.takings.add_return(ladder, room_id(admin, "Gym"), :put_back))
+}
+
+fn join_the_line(admin: TestClient, user: TestClient) {
+  user.send(Server.lines.join(admin.send(Server.things.list())[0].id))
 }
 
 fn close_and_retire_something(admin: TestClient, name: Str) {

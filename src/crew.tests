@@ -5,6 +5,7 @@ import server/scenarios { TestClient, move_clock }
 import ./account { signed_in }
 import ./end_time { end_time }
 import ./hunt { Hunt }
+import ./lines
 import ./main { play }
 import ./people { invited }
 import ./records { Outcome, Return }
@@ -86,11 +87,16 @@ pub fn Crew.returns(self, person: Hand, way: Return, room: Str) {
   _ = person.client.send(Server.takings.add_return(@ladder, @room(room), way))
 }
 
+pub fn Crew.joins(self, person: Hand) { person.client.send(Server.lines.join(@ladder)) }
+pub fn Crew.leaves(self, person: Hand) { person.client.send(Server.lines.leave(@ladder)) }
+
 pub fn asked_about(answer: Answer) -> Text? {
   if answer is :confirm(first) { first.name } else { none }
 }
 
 pub fn Crew.plan(self) -> Hunt { @custodian.send(Server.hunt.plan(@ladder)) }
+
+pub fn Crew.line(self) -> Text { @plan().line.map(waiter => waiter.name).join(" ") }
 
 // Who has the ladder, as in "ann Gym 12:00".
 pub fn Crew.holder(self) -> Text {

@@ -4,6 +4,7 @@ import server/backend { Now, User }
 import server/saved_state
 import ./account
 import ./finder { ThingCard }
+import ./lines { Waiter }
 import ./records { Report, Thing }
 import ./reports { ShownReport }
 import ./school_day { Day }
@@ -25,7 +26,13 @@ pub data Stop {
 }
 
 // A retired thing has no stops.
-pub data Hunt { thing: ThingCard, is_in_use: Bool, stops: List<Stop>, latest: List<ShownReport> }
+pub data Hunt {
+  thing: ThingCard,
+  is_in_use: Bool,
+  stops: List<Stop>,
+  line: List<Waiter>,
+  latest: List<ShownReport>,
+}
 
 const latest_count = 8
 
@@ -67,6 +74,7 @@ export query plan(user: User, db: State, now: Now, id: Text) -> Hunt {
     thing: ThingCard(db, user, now, id, thing),
     is_in_use: thing.is_in_use,
     stops: if thing.is_in_use { stops(db, user, now, id, thing) } else { [] },
+    line: lines.waiters(db, user, now, id),
     latest: latest.map(((key, report)) => ShownReport(db, user, key, report)),
   }
 }

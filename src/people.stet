@@ -95,7 +95,7 @@ export mutation set_role(custodian: Custodian, edit db: State, edit tx: Tx, id: 
   if role is not :custodian { withdraw_all_from(custodian, edit db, edit tx, id) }
 }
 
-// For someone who has left. They're signed out and can't sign in, and their rows stay.
+// For someone who has left. They're signed out and can't sign in, and their reports stay.
 export mutation set_disabled(
   custodian: Custodian,
   edit db: State,
@@ -106,6 +106,7 @@ export mutation set_disabled(
   if is_disabled {
     members.disable(edit tx, id, members.as_staff(custodian), database)
     withdraw_all_from(custodian, edit db, edit tx, id)
+    db.remove_from_lines(custodian, id)
   } else {
     members.enable(edit tx, id, members.as_staff(custodian), database)
   }

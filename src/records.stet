@@ -55,6 +55,7 @@ pub data ReportIndexes {
   author: store.Index<(Text, Text)>,      // the author's id, and the report's
   sighting: store.Index<(Text, Moment)>,  // the thing's id, and when it was seen
   taking: store.Index<Text>,              // the thing's id
+  taker: store.Index<(Text, Text)>,       // the thing's id, and that of a taking's author
 }
 
 pub ReportIndexes is store.Indexes<ReportKey, Report> {
@@ -62,8 +63,24 @@ pub ReportIndexes is store.Indexes<ReportKey, Report> {
     (thing_id, report_id) = key
     @author.add((report.author_id, report_id))
     if report.outcome is :seen { @sighting.add((thing_id, report.at)) }
-    if report.handling is some(:taken(_)) { @taking.add(thing_id) }
+    if report.handling is some(:taken(_)) {
+      @taking.add(thing_id)
+      @taker.add((thing_id, report.author_id))
+    }
   }
+}
+
+// A place in a thing's line. It stays saved when its owner takes the thing, since they may retract
+// that.
+pub data Place { person_id: Text, at: Moment }
+
+// The thing's id, and then the place's, which sorts among those of the reports.
+pub type PlaceKey = (Text, Text)
+
+pub data PlaceIndexes { person: store.Index<Text> }
+
+pub PlaceIndexes is store.Indexes<PlaceKey, Place> {
+  fn add_keys(edit self, _key: PlaceKey, place: Place) { @person.add(place.person_id) }
 }
 
 // It's kept once it has been accepted. The accounts say whether it has, and hold its link.

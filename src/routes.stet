@@ -7,6 +7,7 @@ import ./finder
 import ./first_screen
 import ./homes
 import ./hunt
+import ./lines
 import ./people
 import ./reports
 import ./reset
@@ -31,6 +32,7 @@ pub fn add(edit router: backend.Router) {
   first_screen.add_routes(edit router)
   homes.add_routes(edit router)
   hunt.add_routes(edit router)
+  lines.add_routes(edit router)
   people.add_routes(edit router)
   reports.add_routes(edit router)
   reset.add_routes(edit router)

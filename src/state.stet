@@ -9,11 +9,12 @@ import server/members
 import server/saved_state
 import server/store
 import ./records {
-  Invitation, InvitationIndexes, Report, ReportIndexes, ReportKey, Room, RoomIndexes, Thing,
-  ThingIndexes,
+  Invitation, InvitationIndexes, Place, PlaceIndexes, PlaceKey, Report, ReportIndexes, ReportKey,
+  Room, RoomIndexes, Thing, ThingIndexes,
 }
 import ./repeats
 import ./roles { Custodian, Role }
+import ./school_day { Day }
 import ./spelling
 
 // A form shows the message that follows each `where`.
@@ -32,6 +33,9 @@ pub type State {
 
   // By the invited person's id. Someone who was invited before senders were saved has no row.
   invitations: store.Table<Text, Invitation, store.InMemory, InvitationIndexes> = store.Table(),
+
+  // Some of these have ended. `State.line` says who is still waiting.
+  places: store.Table<PlaceKey, Place, store.InMemory, PlaceIndexes> = store.Table(),
 }
 
 pub State is store.Tables
@@ -57,7 +61,7 @@ pub State is saved_state.Stored {
   // nothing is saved. To add a rule, copy one of these, and test it in state.tests.
   fn rules(before: State, after: State, edit tx: saved_state.Tx) {
     // A new table won't compile until it's listed here. Give it a rule, or write `name: _`.
-    State { names, rooms, things, time_zone, reports, invitations } = after
+    State { names, rooms, things, time_zone, reports, invitations, places } = after
 
     is_custodian = tx.role >= Role.custodian.rank()
 
@@ -154,6 +158,27 @@ pub State is saved_state.Stored {
     )
     kept_senders = tx.keeps_rule("an invitation names the custodian who sent it", has_real_sender)
     proved require kept_senders
+
+    joins_in_person = places.all_changes(before.places, (key, old_place, added) => {
+      place = added else return true
+      old_place is none
+        and place.person_id == tx.user_id
+        and place.at == tx.now
+        and things.get(key.0)?.is_in_use == true
+    })
+
+    kept_joins =
+      tx.keeps_rule("a place is made once, by its owner, for a thing in use", joins_in_person)
+    proved require kept_joins
+
+    leaves_in_person = places.all_changes(before.places, (key, old_place, _) => {
+      place = old_place else return true
+      place.person_id == tx.user_id
+        or things.get(key.0)?.is_in_use == false
+        or tx.members.get(place.person_id)?.disabled == true
+    })
+
+    tx.guard_rule("only disabling or retiring removes someone else's place", leaves_in_person)
   }
 
   // These are also tested on the rows that a new release starts with.

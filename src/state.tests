@@ -11,7 +11,10 @@ fn sighting_by(author_id: Str) -> Report {
   Report { room_id: "gym", outcome: :seen, note: "", author_id, at: Moment.epoch() }
 }
 
-// The ladder is kept in the gym, where Ann has seen it. The attic is closed, and the stool retired.
+fn place_of(person_id: Str) -> Place { Place { person_id, at: Moment.epoch() } }
+
+// The ladder is kept in the gym, where Ann has seen it and is waiting for it.
+// The attic is closed, and the stool retired.
 pub fn sample_state() -> State {
   var sample = State {}
   sample.rooms.insert("gym", Room { name: "Gym", area: "" })
@@ -19,6 +22,7 @@ pub fn sample_state() -> State {
   sample.things.insert("ladder", ladder_in("gym"))
   sample.things.insert("stool", Thing { ..ladder_in("gym"), name: "Stool", is_in_use: false })
   sample.reports.insert(("ladder", "1"), sighting_by("ann"))
+  sample.places.insert(("ladder", "2"), place_of("ann"))
   sample
 }
 
@@ -137,4 +141,21 @@ test "an invitation names the custodian who sent it" {
   expect is_allowed("ann", custodian, current => current.invitations.put("cy", anns))
   expect not is_allowed("bo", custodian, current => current.invitations.put("cy", anns))
   expect not is_allowed("ann", current => current.invitations.put("cy", anns))
+}
+
+fn may_join(user_id: Str, key: PlaceKey, place: Place) -> Bool {
+  is_allowed(user_id, current => current.places.put(key, place))
+}
+
+test "a place is made once, by its owner, for a thing in use" {
+  expect may_join("bo", ("ladder", "3"), place_of("bo"))
+  expect not may_join("bo", ("ladder", "3"), place_of("cy"))
+  expect not may_join("bo", ("ladder", "2"), place_of("bo"))
+  expect not may_join("bo", ("stool", "3"), place_of("bo"))
+  expect not may_join("bo", ("ladder", "3"), Place { person_id: "bo", at: Moment.epoch() + 24h })
+}
+
+test "only disabling or retiring removes someone else's place" {
+  expect is_allowed("ann", current => current.places.remove(("ladder", "2")))
+  expect not is_allowed("bo", each(0, custodian), current => current.places.remove(("ladder", "2")))
 }

@@ -80,11 +80,16 @@ export mutation add_return(
   id
 }
 
+// Priority belongs to whoever has the thing, or else to the first in line.
 fn priority(db: State, user: User, thing_id: Str, now: Moment) -> Priority? {
-  (taking, _) = try db.holding(user, thing_id, now)
-  Priority {
-    person_id: taking.author_id,
-    name: account.name_of(db, taking.author_id),
-    has_it: true,
+  if db.holding(user, thing_id, now) is some((taking, _)) {
+    return Priority(db, taking.author_id, has_it: true)
   }
+
+  line = db.line(user, thing_id, school_day.today(db, now))
+  Priority(db, try line.first(), has_it: false)
+}
+
+fn Priority.new(db: State, person_id: Str, has_it: Bool) -> Priority {
+  Priority { person_id, name: account.name_of(db, person_id), has_it }
 }

@@ -55,7 +55,7 @@ export mutation update(
   details
 }
 
-export mutation set_in_use(_: Custodian, edit db: State, id: Text, is_in_use: Bool) {
+export mutation set_in_use(custodian: Custodian, edit db: State, id: Text, is_in_use: Bool) {
   claim if succeeds {
     (old db).things.row(id) is some(was)
       and db.things.row(id) == Thing { ..was, is_in_use }
@@ -64,6 +64,7 @@ export mutation set_in_use(_: Custodian, edit db: State, id: Text, is_in_use: Bo
 
   thing = Thing { ..db.thing(id), is_in_use }
   save(edit db, id, thing)
+  if not is_in_use { db.clear_line(custodian, id) }
 }
 
 pub fn save(edit db: State, id: Str, take thing: Thing) {
