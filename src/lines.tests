@@ -1,9 +1,11 @@
 import tasks
-import server/scenarios { kill, move_clock, start }
+import test_tabs { css }
+import server/scenarios { becomes_true, kill, move_clock, start }
 import ./crew { Crew, Hand, asked_about, set_clock, with_crew }
 import ./first_screen
 import ./people
 import ./reset
+import ./takings { choose_room }
 import ./things
 
 with scenarios
@@ -129,5 +131,49 @@ test "nobody is left in line who joins just as they're disabled, or as the thing
     statuses = simulate(only: [], () => tasks.map_index(3, i => requests[i].send().status()))
     expect statuses[2] == 200
     expect crew.line() == if is_retiring { "" } else { "cy" }
+  })
+}
+
+// ## On the page
+
+test "a thing's screen names those in line, and its card counts them" with test_tabs {
+  with_crew(crew => {
+    _ = crew.takes(crew.ann, "Gym")
+    ann = crew.ann.client.open_tab("/things/{crew.ladder}")
+    expect ann.is_visible("Nobody is waiting for it.") and not ann.is_visible("I need it next")
+
+    crew.joins(crew.cy)
+    bo = crew.bo.client.open_tab("/things/{crew.ladder}")
+    bo.click("I need it next")
+    expect bo.texts(css(".line :is(li, button)")) == ["cy", "bo", "Leave the line"]
+    ann.visit("/")
+    expect ann.texts(css(".things .badge")) == ["2 waiting", "Taken"]
+    bo.reload()
+    bo.click("Leave the line")
+    expect bo.texts(css(".line :is(li, button)")) == ["cy", "I need it next"]
+  })
+}
+
+test "the first in line is told once nobody has the thing, and others are asked about them"
+    with test_tabs {
+  with_crew(crew => {
+    _ = crew.takes(crew.ann, "Gym")
+    for person in [copy crew.bo, copy crew.cy] { crew.joins(person) }
+    (bo, cy) = (crew.bo.client.open_tab("/"), crew.cy.client.open_tab("/"))
+    expect bo.count(css(".reminder")) == 0
+    set_clock("12:00")
+    expect becomes_true(5s, () => bo.is_visible("Wandered") and cy.is_visible("Wandered"))
+    expect bo.texts(css(".reminder :is(a, small)"))
+      == ["Nobody has Ladder", "You're first in line."]
+    expect cy.count(css(".reminder")) == 0
+
+    cy.click(css(".thing"))
+    cy.click("I'm taking it")
+    choose_room(cy, "Hall")
+    cy.click("Take it")
+    expect cy.is_visible("Go ahead of bo?") and cy.is_visible("bo is first in line for Ladder.")
+    cy.click("Take it anyway")
+    expect cy.texts(css(".line li")) == ["bo"]
+    expect becomes_true(5s, () => bo.count(css(".reminder")) == 0)
   })
 }

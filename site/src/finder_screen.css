@@ -18,3 +18,4 @@ a.thing:hover { border-color: var(--primary); box-shadow: 0 0 0 1px var(--primar
 
 .place { display: flex; grid-column: 1 / -1; align-items: end; justify-content: space-between; gap: 0.5rem; padding-top: 0.75rem; border-top: 1px dashed var(--border) }
 .place small { display: block; color: var(--muted-foreground) }
+.badges { display: grid; flex: none; justify-items: end; gap: 0.25rem }

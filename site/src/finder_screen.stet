@@ -3,6 +3,7 @@ import /share/kinds { Kind }
 import /src/account
 import /src/finder { ThingCard }
 import /src/first_screen { Listing }
+import ./hunt/line { LeaveButton }
 import ./layout { Shell }
 import ./return_buttons { ReturnButtons }
 import ./setup/next_step { NextStep }
@@ -27,6 +28,15 @@ view Finder(edit search: Text = "", edit kind: Kind? = none) at "/" in Shell {
         <ReturnButtons thing={card}/>
       </Reminder>
     }
+  }
+  for listing in @listings if listing.is_my_turn {
+    <Reminder
+      card={listing.thing}
+      title="Nobody has {listing.thing.name}"
+      detail="You're first in line."
+    >
+      <LeaveButton thing_id={listing.id}/>
+    </Reminder>
   }
   <header><h1>"What are you looking for?"</h1></header>
   if @is_custodian { <NextStep has_things={not @cards.is_empty()}/> }
@@ -99,7 +109,10 @@ view Card(listing: Listing) {
           <strong>{card.home}</strong>
         }
       </p>
-      <WhereaboutsBadge whereabouts={card.whereabouts}/>
+      <div class="badges">
+        if listing.waiting > 0 { <span class="badge">"{listing.waiting} waiting"</span> }
+        <WhereaboutsBadge whereabouts={card.whereabouts}/>
+      </div>
     </div>
   </a>
 }

@@ -7,6 +7,7 @@ import ../report_list { ReportList }
 import ../return_buttons { ReturnButtons }
 import ../taking
 import ../thing_parts { KindPicture, LastSeen, WhereaboutsBadge, WhoHasIt }
+import ./line { Line }
 import ./report_form { ReportForm }
 import ./route { Route }
 
@@ -36,6 +37,7 @@ view HuntScreen(id: Text) at "/things/{id}" in Shell {
   <div class="hunt">
     <div class="stack">
       if @plan.is_in_use {
+        <Line thing={@thing} waiters={@plan.line}/>
         <Route thing={@thing} stops={@plan.stops}/>
       } else {
         <p class="empty">"The custodian has retired this, so there's no need to look for it."</p>
