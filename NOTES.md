@@ -54,7 +54,7 @@ Taking and returning:
 
 Lines and priority:
 - Anyone but the person who has a thing can join its line. Joining twice changes nothing.
-- A place ends when that person leaves the line, takes the thing or is disabled, when the thing is retired, and at midnight. As with a room's drop, its day goes by the school's present time zone.
+- A place ends when that person leaves the line, takes the thing or is disabled, when the thing is retired, and at midnight. As with a room's drop, its day goes by the school's present time zone. So a new zone can end a place, or bring back one whose owner has joined no line since.
 - Retracting a taking gives back the place that it ended, unless that would have ended anyway. Someone who had joined again then has just the earlier place.
 - Someone who is in line keeps their place if a retraction means that they have the thing again.
 - Priority belongs to whoever has the thing, or else to the first in line. Anyone else has to confirm that person to take it, and is asked again if priority has passed to a third. Nothing else needs confirming, and no mail is sent.

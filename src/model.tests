@@ -1,18 +1,24 @@
 // Plays generated days at the school on the real server and on a slow, plain model, and compares
-// every list, card and piece of advice after each step. The model is written from SPEC.md and
+// every list, card, line and piece of advice after each step. The model is written from SPEC.md and
 // NOTES.md, and calls none of the server's code.
 import calls { Edit }
+import time
 import server/scenarios { TestClient, kill, move_clock, start }
 import ./account { signed_in }
+import ./end_time { EndTime }
 import ./finder { ThingCard, Whereabouts }
+import ./first_screen { Listing }
 import ./homes { HomeReview }
 import ./hunt
-import ./records { Outcome }
+import ./lines
+import ./people { id_of }
+import ./records { Outcome, Return }
 import ./reports
 import ./rooms
 import ./rounds
 import ./school { School, at_school }
 import ./school_day
+import ./takings
 import ./things { ThingDetails }
 
 type Person = admin | ann | bo
@@ -34,6 +40,8 @@ table Region | zone: Str          | hours_ahead: Int {
   tokyo      | "Asia/Tokyo"       | 9
 }
 
+type Span = no_time | an_hour | six_hours | until_midnight | past_midnight
+
 // `haunt` is three trips to one room, without which a move would seldom be advised. Without
 // `still_here`, a sighting would seldom be repeated.
 type Step =
@@ -41,6 +49,11 @@ type Step =
   | haunt(Item, Place)
   | still_here(Person, Item)
   | search_first_room(Person, Item)
+  | carry(Person, Item, Place, Span, ahead_of: Person?)
+  | give_back(Person, Item, Place, Return)
+  | join(Person, Item)
+  | leave(Person, Item)
+  | suspend(Person)
   | retract(Person, u8)
   | set_open(Place, Bool)
   | set_in_use(Item, Bool)
@@ -51,12 +64,39 @@ type Step =
 
 type Steps = List<Step> where 12 <= it.size <= 30
 
+// Among all of those steps, people would seldom want the same thing on the same day.
+type BusyStep =
+  | grab(Person, Place, ahead_of: Person?)
+  | borrow(Person, Place)
+  | give_back(Person, Place)
+  | report(Person, Place, Outcome)
+  | queue_up(Person, Person)
+  | leave(Person)
+  | undo(Person)
+  | other(Step)
+
+type BusySteps = List<BusyStep> where 12 <= it.size <= 30
+
 // ## The model
 
-data Entry { id: Text, author: Person, item: Item, place: Place, outcome: Outcome, hour: Int }
+type Deed = looked | took(until_hour: Int) | returned
+
+data Entry {
+  id: Text,
+  author: Person,
+  item: Item,
+  place: Place,
+  outcome: Outcome,
+  hour: Int,
+  deed: Deed = :looked,
+}
+
+// `takings` has the ids of those that its owner has made since joining.
+data Ticket { person: Person, item: Item, hour: Int, takings: List<Text> = [] }
 
 data Model {
   entries: List<Entry> = [],
+  tickets: List<Ticket> = [],
   closed: Set<Place> = Set(),
   retired: Set<Item> = Set(),
   homes: List<Place> = [:store, :library],  // by Item
@@ -76,11 +116,11 @@ fn Model.last_seen(self, item: Item) -> Place? { @sightings(item).last()?.place 
 
 fn Model.day(self, hour: Int) -> Int { (hour + @region.hours_ahead).floor_div(24) }
 
-// Of each run of sightings that share a room and a day, only the first is a find.
+// Of each run of sightings that share a room and a day, only the first can be a find.
 fn Model.all_finds(self, item: Item) -> List<Entry> {
   var firsts = List<Entry>(), run: (Place, Int)? = none
   for entry in @sightings(item) {
-    if run != (entry.place, @day(entry.hour)) { firsts.push(entry) }
+    if run != (entry.place, @day(entry.hour)) and entry.deed is not :returned { firsts.push(entry) }
     run = (entry.place, @day(entry.hour))
   }
 
@@ -121,7 +161,57 @@ fn move_to_front(edit places: List<Place>, chosen: Place) {
   places = places.filter(place => place == chosen) + places.filter(place => place != chosen)
 }
 
+// The taking by which someone has it, and the hour at which that ends.
+fn Model.holding(self, item: Item) -> (Entry, Int)? {
+  var held: (Entry, Int)? = none
+  for entry in @entries.filter(it => it.item == item) {
+    is_there = held is some((taking, _)) and taking.place == entry.place
+    match entry.deed {
+      :took(until_hour) => held = if @hour < until_hour { (entry, until_hour) } else { none }
+      :returned => held = none
+      :looked if entry.outcome is :seen => if not is_there { held = none }
+      :looked => if is_there { held = none }
+    }
+  }
+
+  held
+}
+
+fn Model.holder(self, item: Item) -> Person? { @holding(item).map(held => held.0.author) }
+
+fn Model.line(self, item: Item) -> List<Person> {
+  var waiting = List<Person>()
+  for ticket in @tickets.filter(it => it.item == item and @day(it.hour) == @day(@hour)) {
+    is_used = @entries.any(entry => ticket.takings.has(entry.id))
+    if not is_used and not waiting.has(ticket.person) { waiting.push(ticket.person) }
+  }
+
+  waiting
+}
+
+fn Model.priority(self, item: Item) -> Person? { @holder(item) else @line(item).first() }
+
+fn Model.midnight(self) -> Int { 24 * (@day(@hour) + 1) - @region.hours_ahead }
+
+fn Model.end_hour(self, span: Span) -> Int {
+  match span {
+    :no_time => @hour
+    :an_hour => @hour + 1
+    :six_hours => @hour + 6
+    :until_midnight => @midnight()
+    :past_midnight => @midnight() + 1
+  }
+}
+
+fn Model.on_the_clocks(self, hour: Int) -> EndTime {
+  EndTime {
+    date: (time.Date.parse("2027-03-01") else never).plus_days(@day(hour - 1)) else never,
+    time: time.TimeOfDay.of((hour + @region.hours_ahead).floor_mod(24), 0, 0) else never,
+  }
+}
+
 fn Model.whereabouts(self, item: Item) -> Whereabouts {
+  if @holder(item) is not none { return :taken }
   var expected = @home(item), answer = Whereabouts.unseen
   for entry in @entries.filter(it => it.item == item) {
     if entry.outcome is :seen {
@@ -138,22 +228,33 @@ fn Model.whereabouts(self, item: Item) -> Whereabouts {
 // ## Taking a step on both
 
 // Each list is in the order of its variant.
-data Cast { people: List<TestClient>, thing_ids: List<Text>, room_ids: List<Text> }
+data Cast {
+  people: List<TestClient>,
+  person_ids: List<Text>,
+  thing_ids: List<Text>,
+  room_ids: List<Text>,
+}
 
 fn Cast.new(school: School) -> Cast {
   Cast {
     people: [school.custodian, school.ann, school.bo],
+    person_ids: Person.all.map(person => id_of(school.custodian, person.name)),
     thing_ids: [school.ladder, school.projector],
     room_ids: ["Art", "Gym", "Hall", "Library", "Store"].map(name => school.room(name)),
   }
 }
 
 fn Cast.client(self, person: Person) -> TestClient { @people[Int(person)] }
+fn Cast.id(self, person: Person) -> Text { @person_ids[Int(person)] }
 fn Cast.thing(self, item: Item) -> Text { @thing_ids[Int(item)] }
 fn Cast.room(self, place: Place) -> Text { @room_ids[Int(place)] }
 
 fn Cast.place(self, room_id: Str) -> Place {
   Place.all.first_where(place => @room(place) == room_id) else panic("there's no such room")
+}
+
+fn shown_name(person: Person) -> Text {
+  if person is :admin { "Custodian" } else { person.name }
 }
 
 fn is_accepted<E>(call: fn() fails E) -> Bool {
@@ -178,6 +279,31 @@ fn take_step(edit model: Model, edit cast: Cast, step: Step) {
     :search_first_room(author, item) => if copy model.order(item).first() is some(place) {
       report(edit model, cast, author, item, place, :not_there)
     }
+    :carry(author, item, place, span, ahead_of) =>
+      carry(edit model, cast, author, item, place, span, ahead_of)
+    :give_back(author, item, place, way) => give_back(edit model, cast, author, item, place, way)
+    :join(person, item) => {
+      is_done = is_accepted(() => cast.client(person).send(Server.lines.join(cast.thing(item))))
+      expect is_done == (not model.retired.has(item) and model.holder(item) != person)
+      if is_done and not model.line(item).has(person) {
+        model.tickets = model.tickets.filter(
+          it => it.person != person or model.day(it.hour) == model.day(model.hour)
+        )
+        model.tickets.push(Ticket { person, item, hour: model.hour })
+      }
+    }
+    :leave(person, item) => {
+      cast.client(person).send(Server.lines.leave(cast.thing(item)))
+      model.tickets.retain(ticket => (ticket.person, ticket.item) != (person, item))
+    }
+    :suspend(person) => if person is not :admin {
+      for is_disabled in [true, false] {
+        custodian.send(Server.people.set_disabled(cast.id(person), is_disabled))
+      }
+
+      cast.people[Int(person)] = signed_in(person.name)
+      model.tickets.retain(ticket => ticket.person != person)
+    }
     :retract(person, age) => retract(edit model, cast, person, age)
     :set_open(place, is_open) => {
       is_a_home = Item.all.any(item => model.home(item) == place and not model.retired.has(item))
@@ -195,6 +321,7 @@ fn take_step(edit model: Model, edit cast: Cast, step: Step) {
       expect is_done == not (is_in_use and model.closed.has(model.home(item)))
       if not is_in_use {
         _ = model.retired.add(item)
+        model.tickets.retain(ticket => ticket.item != item)
       } else if is_done {
         _ = model.retired.swap_remove(item)
       }
@@ -247,6 +374,91 @@ fn report(
   model.entries.push(Entry { id, author, item, place, outcome, hour: model.hour })
 }
 
+fn carry(
+  edit model: Model,
+  cast: Cast,
+  author: Person,
+  item: Item,
+  place: Place,
+  span: Span,
+  ahead_of: Person?,
+) {
+  until_hour = model.end_hour(span)
+  is_valid = not model.retired.has(item)
+    and not model.closed.has(place)
+    and model.hour < until_hour <= model.midnight()
+  (end, confirmed) = (model.on_the_clocks(until_hour), ahead_of.map(person => cast.id(person)))
+  adding = Server.takings.add(cast.thing(item), cast.room(place), end, "", confirmed)
+  answer = cast.client(author).send(adding) catch refusal {
+    expect not is_valid and refusal.kind is :invalid
+    return
+  }
+
+  expect is_valid
+  if model.priority(item) is some(first) and first != author and ahead_of != first {
+    expect answer is :confirm(asked)
+      and asked.person_id == cast.id(first)
+      and asked.name == shown_name(first)
+      and asked.has_it == (model.holder(item) == first)
+    return
+  }
+
+  :saved(id) = answer else panic("nobody else had priority, or they were confirmed")
+  model.entries.push(Entry {
+    id,
+    author,
+    item,
+    place,
+    outcome: :seen,
+    hour: model.hour,
+    deed: :took(until_hour),
+  })
+
+  for edit ticket in model.tickets {
+    if ticket.person == author and ticket.item == item { ticket.takings.push(id) }
+  }
+}
+
+fn give_back(edit model: Model, cast: Cast, author: Person, item: Item, place: Place, way: Return) {
+  is_valid = not model.retired.has(item) and not model.closed.has(place)
+  adding = Server.takings.add_return(cast.thing(item), cast.room(place), way)
+  id = cast.client(author).send(adding) catch refusal {
+    expect not is_valid and refusal.kind is :invalid
+    return
+  }
+
+  expect is_valid
+  model.entries.push(Entry {
+    id,
+    author,
+    item,
+    place,
+    outcome: :seen,
+    hour: model.hour,
+    deed: :returned,
+  })
+}
+
+fn Model.steps_for(self, busy: BusyStep) -> List<Step> {
+  match busy {
+    :grab(person, place, ahead_of) => [:carry(person, :ladder, place, :until_midnight, ahead_of)]
+    :borrow(person, place) => [:carry(person, :ladder, place, :an_hour, @priority(:ladder))]
+    :give_back(person, place) => [:give_back(person, :ladder, place, :left_here)]
+    :report(person, place, outcome) => [:report(person, :ladder, place, outcome)]
+    :queue_up(first, second) => [
+      :join(first, :ladder),
+      :join(second, :ladder),
+      :join(second, :projector),
+    ]
+    :leave(person) => [:leave(person, :ladder)]
+    :undo(person) => {
+      age = @entries.reversed().find_where(entry => entry.author == person) else return []
+      [:retract(person, u8(age))]
+    }
+    :other(step) => [step]
+  }
+}
+
 fn retract(edit model: Model, cast: Cast, person: Person, age: u8) {
   if model.entries.is_empty() { return }
   position = model.entries.size - 1 - age % model.entries.size
@@ -267,10 +479,12 @@ fn check_everything(model: Model, cast: Cast, reader: Person) {
   in_use = Item.all.filter(item => not model.retired.has(item))
   cards = client.send(Server.finder.cards())
   reviews = cast.client(:admin).send(Server.homes.review())
-  expect cards.size == in_use.size and reviews.size == in_use.size
+  listings = client.send(Server.first_screen.listings())
+  expect cards.size == in_use.size and reviews.size == in_use.size and listings.size == in_use.size
   for i, item in in_use {
     check_card(model, cast, item, cards[i])
     check_review(model, cast, item, reviews[i])
+    check_listing(model, cast, reader, item, listings[i])
   }
 
   own = model.entries.filter(entry => entry.author == reader).reversed()
@@ -290,6 +504,9 @@ fn check_hunt(model: Model, cast: Cast, reader: Person, item: Item) {
     expect stop.is_ruled_out == model.dropped(item).has(order[i])
   }
 
+  expect plan.line.map(waiter => (waiter.name, waiter.is_me))
+    == model.line(item).map(person => (shown_name(person), person == reader))
+
   latest = model.entries.filter(entry => entry.item == item).reversed()
   expect plan.latest.map(shown => (shown.id, shown.outcome, shown.may_retract))
     == latest[..min(latest.size, 8)].map(it => (it.id, it.outcome, it.author == reader))
@@ -299,6 +516,19 @@ fn check_card(model: Model, cast: Cast, item: Item, card: ThingCard) {
   expect card.id == cast.thing(item) and card.home.lower_ascii() == model.home(item).name
   expect card.last_seen.map(sighting => cast.place(sighting.room_id)) == model.last_seen(item)
   expect card.whereabouts == model.whereabouts(item)
+  expect card.holder.map(holder => (holder.name, cast.place(holder.room_id), holder.until))
+    == model.holding(item).map(((taking, until_hour)) => {
+      (shown_name(taking.author), taking.place, model.on_the_clocks(until_hour).time)
+    })
+}
+
+fn check_listing(model: Model, cast: Cast, reader: Person, item: Item, listing: Listing) {
+  check_card(model, cast, item, listing.thing)
+  expect listing.thing.holder?.is_me == model.holder(item).map(person => person == reader)
+  expect listing.waiting == model.line(item).size
+  expect listing.is_my_turn == (model.holder(item) is none and model.priority(item) == reader)
+  expect (listing.look_first is not none) == (model.whereabouts(item) is :missing)
+  if listing.look_first is some(room) { expect room.lower_ascii() == model.order(item)[0].name }
 }
 
 fn check_review(model: Model, cast: Cast, item: Item, review: HomeReview) {
@@ -322,6 +552,17 @@ test "the server agrees with a plain model of the school" (steps: Steps) with sc
     var model = Model {}, cast = Cast(school)
     for i, step in steps {
       take_step(edit model, edit cast, step)
+      check_everything(model, cast, reader: Person.all[i % Person.all.size])
+    }
+  })
+}
+
+test "they also agree while everyone wants the ladder" (steps: BusySteps) with scenarios {
+  set_time_limit(5m)
+  at_school(school => {
+    var model = Model {}, cast = Cast(school)
+    for i, busy in steps {
+      for step in model.steps_for(busy) { take_step(edit model, edit cast, step) }
       check_everything(model, cast, reader: Person.all[i % Person.all.size])
     }
   })
