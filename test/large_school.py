@@ -1,7 +1,8 @@
 #!/usr/bin/env python3
 """Fills the built server with a large school, from several connections at once, and compares the
 order of rooms with one that's worked out here. It also checks that a list takes about as long
-whatever the reports say. Set REPORTS to try a longer history."""
+whatever the reports say, and tries the first screen on a very busy day.
+Set REPORTS to try a longer history."""
 import json
 import os
 import random
@@ -76,6 +77,28 @@ def check_order(rooms, ladder):
     assert timed_call("homes/review")[0]["finds"] == sum(finds.values()) + 1
 
 
+def check_a_busy_day(rooms):
+    cart, *others = call("things/list")[1:]
+    midnight = {**call("takings/offered_end"), "time": "00:00"}
+
+    def borrow(room):
+        call("lines/join", thing_id=cart["id"])
+        return call("takings/add", thing_id=cart["id"], room_id=room, end=midnight)["saved"]
+
+    for room in random.Random(1).choices(rooms, k=REPORTS // 4):
+        borrow(room)
+        call("takings/add_return", thing_id=cart["id"], room_id=room, way="left_here")
+    latest = borrow(rooms[7])
+    for thing in others:
+        call("reports/add", thing_id=thing["id"], room_id=thing["details"]["home_id"], outcome="not_there")
+
+    taken, *missing = timed_call("first_screen/listings")[1:]
+    assert (taken["thing"]["holder"]["room"], taken["waiting"]) == ("Room 7", 0)
+    assert [listing["look_first"] for listing in missing] == ["Room 0"] * len(others)
+    call("reports/retract", thing_id=cart["id"], id=latest)
+    assert timed_call("hunt/plan", id=cart["id"])["line"] == [{"name": "Custodian", "is_me": True}]
+
+
 def thing_with_history(name, outcome, rooms):
     call("things/add", details={"name": name, "home_id": rooms[0]})
     [thing] = [listed["id"] for listed in call("things/list") if listed["details"]["name"] == name]
@@ -111,6 +134,7 @@ with open("server.log", "w") as log:
         wait_for_server()
         rooms, ladder = set_up_school()
         check_order(rooms, ladder)
+        check_a_busy_day(rooms)
         check_that_no_history_is_slow(rooms)
     finally:
         server.terminate()
