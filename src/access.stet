@@ -206,20 +206,61 @@ fn State.keys_of_sightings(self, thing_id: Str, since: Moment) -> List<ReportKey
 
 // The taking by which someone has the thing now, and its end time.
 pub fn State.holding(self, _user: User, thing_id: Str, now: Moment) -> (Report, Moment)? {
+  spec history = @saved_history(thing_id)
+  claim if result is some((held_by, end)) {
+    held_by.handling == some(:taken(end)) and any i in 0..history.size {
+      possession.is_held_by(history, i, now) and history[i] == held_by
+    }
+  } else {
+    not possession.is_held(history, now)
+  }
+
   key = try @latest_taking(thing_id)
+  spec saved = @saved_rows(thing_id)
+  prove any i in 0..saved.size { saved[i].0 == key }
+  prove every i in 0..saved.size {
+    if possession.is_held_by(history, i, now) { saved[i].0 == key }
+  }
+
   taking = try @reports.get(key)
   some(:taken(until)) = taking.handling else return none
   if until <= now { return none }
   for row in @reports.all().under(thing_id).after(key) {
+    invariant every other: ReportKey {
+      if other.0 == thing_id and other > key and @reports.row(other) is some(report) {
+        _rest.rows_left().has(other) or not possession.ends(report, taking)
+      }
+    }
+
     later = row.value()
     is_there = later.room_id == taking.room_id
-    if later.handling is not none or is_there != (later.outcome is :seen) { return none }
+    if later.handling is not none or is_there != (later.outcome is :seen) {
+      prove row.key() > key and possession.ends(later, taking)
+      prove any j in 0..saved.size { saved[j].0 == row.key() }
+      prove every j in 0..saved.size {
+        if saved[j].0 == row.key() { history[j] == later }
+      }
+
+      return none
+    }
+  }
+
+  prove every j in 0..saved.size { saved[j].0 <= key or not possession.ends(history[j], taking) }
+  prove every i in 0..saved.size {
+    if saved[i].0 == key {
+      history[i] == taking and possession.is_held_by(history, i, now)
+    }
   }
 
   (taking, until)
 }
 
 fn State.latest_taking(self, thing_id: Str) -> ReportKey? {
+  claim if result is some(latest) { latest.0 == thing_id and @is_taking(latest) }
+  claim every key: ReportKey {
+    if key.0 == thing_id and @is_taking(key) { result is some(latest) and key <= latest }
+  }
+
   for row in @reports.all_with_key(it => it.taking, thing_id).reversed() { return row.key() }
   none
 }
@@ -263,31 +304,94 @@ pub fn State.retract_report(edit self, user: User, key: ReportKey) {
 // The ids of those who are waiting for a thing, in order of joining. A retraction can leave someone
 // with two places, and then the earlier one counts.
 pub fn State.line(self, _user: User, thing_id: Str, today: Day) -> List<Text> {
-  var waiting = List<Text>(), listed = Set<Text>()
-  for (key, place) in @places.all().under(thing_id).to_list() {
-    if today.has(place.at)
-        and not listed.has(place.person_id)
-        and not @has_taken_since(place.person_id, key) {
-      waiting.push(place.person_id)
-      _ = listed.add(place.person_id)
+  claim result.all_distinct(id => id)
+  claim every id: Text { result.has(id) == @is_in_line(thing_id, id, today) }
+  claim every id: Text {
+    (result.first() == id) == @is_first_in_line(thing_id, id, today)
+  }
+
+  open = @open_places(thing_id, today)
+  ids = open.map(((_, place)) => place.person_id)
+  prove every i in 0..open.size {
+    open[i].0.0 == thing_id and @waits_by(open[i].0, ids[i], today)
+  }
+
+  first_of_each(ids)
+}
+
+fn State.open_places(self, thing_id: Str, today: Day) -> List<(PlaceKey, Place)> {
+  claim every (key, place) in result {
+    key.0 == thing_id and @places.row(key) == place and @is_open_place(key, today)
+  }
+
+  claim every key: PlaceKey {
+    if key.0 == thing_id and @is_open_place(key, today) {
+      any row in result { row.0 == key }
     }
   }
 
-  waiting
+  claim every j in 0..result.size {
+    every i in 0..j { result[i].0 < result[j].0 }
+  }
+
+  rows = @places.all().under(thing_id).to_list()
+  rows.filter(((key, place)) => today.has(place.at) and not @has_taken_since(place.person_id, key))
+}
+
+fn first_of_each(ids: [Text]) -> List<Text> {
+  claim result.all_distinct(id => id) and result.first() == ids.first()
+  claim every id: Text { result.has(id) == ids.has(id) }
+
+  var firsts = List<Text>(), met = Set<Text>()
+  for done, id in ids {
+    invariant firsts.all_distinct(it => it) and firsts.first() == ids[..done].first()
+    invariant every other: Text {
+      met.has(other) == firsts.has(other) and met.has(other) == ids[..done].has(other)
+    }
+
+    if met.add(id) { firsts.push(id) }
+  }
+
+  firsts
 }
 
 fn State.has_taken_since(self, person_id: Text, key: PlaceKey) -> Bool {
-  for _ in @reports.all_with_key(it => it.taker, (key.0, person_id)).after(key) { return true }
-  false
+  claim result == @has_later_taking(person_id, key)
+
+  @latest_taking_by(person_id, key.0) is some(latest) and latest > key
+}
+
+fn State.latest_taking_by(self, person_id: Text, thing_id: Text) -> ReportKey? {
+  claim if result is some(latest) { latest.0 == thing_id and @is_taking_by(latest, person_id) }
+  claim every key: ReportKey {
+    if key.0 == thing_id and @is_taking_by(key, person_id) {
+      result is some(latest) and key <= latest
+    }
+  }
+
+  for row in @reports.all_with_key(it => it.taker, (thing_id, person_id)).reversed() {
+    return row.key()
+  }
+
+  none
 }
 
 // This also clears out its owner's places from other days, so that they don't pile up.
 pub fn State.add_place(edit self, key: PlaceKey, take place: Place, today: Day) {
-  for (old_key, old_place) in @places.all_with_key(it => it.person, place.person_id).to_list() {
-    if not today.has(old_place.at) { @places.remove(old_key) }
+  claim @differs_only_in_places_of(old self, place.person_id)
+  claim (old self).places.row(key) is none
+  claim every other: PlaceKey {
+    @places.row(other) is none
+      or @places.row(other) == if other == key { some(place) } else { (old self).places.row(other) }
   }
 
+  old_keys = @places.all_with_key(it => it.person, place.person_id).keys()
   @places.insert(key, place)
+  for old_key in old_keys {
+    if @places.get(old_key) is some(old_place) and not today.has(old_place.at) {
+      @places.remove(old_key)
+    }
+  }
 }
 
 // These three also remove the places that a taking has ended, so no retraction brings one back.

@@ -5,6 +5,7 @@ import server/saved_state
 import ../share/kinds { Kind }
 import ./account
 import ./end_time { EndTime }
+import ./possession { is_held, is_held_by }
 import ./records { Report, Thing }
 import ./school_day { Day }
 import ./search_order { is_last_known, is_ruled_out }
@@ -31,7 +32,10 @@ pub data ThingCard {
 }
 
 pub fn ThingCard.new(db: State, user: User, now: Moment, id: Str, thing: Thing) -> ThingCard {
-  claim if succeeds { result.id == id and is_true_card(result, db, thing.home_id) }
+  claim if succeeds {
+    result.id == id and is_true_card(result, db, thing.home_id, now)
+  }
+
   claim if succeeds { describes(result, thing, db) }
 
   (sighting, searches) = db.trail(user, id)
@@ -87,7 +91,7 @@ export query cards(user: User, db: State, now: Now) -> List<ThingCard> {
     every card in result {
       db.things.row(card.id) is some(thing)
         and thing.is_in_use
-        and is_true_card(card, db, thing.home_id)
+        and is_true_card(card, db, thing.home_id, now)
         and describes(card, thing, db)
     }
   }
@@ -106,13 +110,24 @@ export query cards(user: User, db: State, now: Now) -> List<ThingCard> {
 // ## The spec's words
 // The claims on the order of rooms use the same `is_last_known`, so a card agrees with that.
 
-pub spec fn is_true_card(card: ThingCard, db: State, home_id: Str) -> Bool {
+pub spec fn is_true_card(card: ThingCard, db: State, home_id: Str, now: Moment) -> Bool {
   history = db.saved_history(card.id)
   (every room_id: Text {
     (card.last_seen?.room_id == room_id) == is_last_known(history, room_id)
   })
     and (if card.last_seen is some(seen) { db.rooms.row(seen.room_id)?.name == seen.room })
-    and card.whereabouts == true_whereabouts(history, home_id)
+    and card.whereabouts == true_whereabouts(history, home_id, now)
+    and is_true_holder(card.holder, db, history, now)
+}
+
+spec fn is_true_holder(shown: Holder?, db: State, history: [Report], now: Moment) -> Bool {
+  holder = shown else return not is_held(history, now)
+  any i in 0..history.size {
+    is_held_by(history, i, now)
+      and holder.name == (db.names.row(history[i].author_id) else "")
+      and holder.room_id == history[i].room_id
+      and db.rooms.row(holder.room_id)?.name == holder.room
+  }
 }
 
 pub spec fn describes(card: ThingCard, thing: Thing, db: State) -> Bool {
@@ -123,9 +138,10 @@ pub spec fn describes(card: ThingCard, thing: Thing, db: State) -> Bool {
     and db.rooms.row(thing.home_id)?.name == card.home
 }
 
-spec fn true_whereabouts(history: [Report], home_id: Str) -> Whereabouts {
+spec fn true_whereabouts(history: [Report], home_id: Str, now: Moment) -> Whereabouts {
   if is_missing(history, home_id) { return :missing }
   if was_never_seen(history) { return :unseen }
+  if is_held(history, now) { return :taken }
   if is_last_known(history, home_id) { :at_home } else { :away }
 }
 
@@ -145,4 +161,11 @@ spec fn was_never_seen(history: [Report]) -> Bool {
 pub proof fn is_missing_once_dropped(history: [Report], room_id: Str, home_id: Str, today: Day) {
   require is_last_known(history, room_id), is_ruled_out(history, room_id, today)
   claim is_missing(history, home_id)
+}
+
+// Nobody is sent to one room by "Taken" and to another by the list.
+pub proof fn is_where_it_was_taken(history: [Report], position: Int, home_id: Str, now: Moment) {
+  require is_held_by(history, position, now)
+  claim is_last_known(history, history[position].room_id)
+  claim true_whereabouts(history, home_id, now) is :taken
 }

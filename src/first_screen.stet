@@ -20,6 +20,32 @@ pub data Listing {
 export query listings(user: User, db: State, now: Now) -> List<Listing> {
   claim never uses saved_state.Store  // It reads only `db`, which has no email addresses.
 
+  claim if succeeds {
+    every listing in result {
+      db.things.row(listing.thing.id) is some(thing)
+        and thing.is_in_use
+        and finder.is_true_card(listing.thing, db, thing.home_id, now)
+        and finder.describes(listing.thing, thing, db)
+        and if listing.thing.whereabouts is :missing {
+          heads_the_list(
+            listing.look_first,
+            db,
+            school_day.today(db, now),
+            listing.thing,
+            db.open_room_ids(),
+          )
+        }
+    }
+  }
+
+  claim if succeeds {
+    every id: Text {
+      if db.things.row(id)?.is_in_use == true {
+        any listing in result { listing.thing.id == id }
+      }
+    }
+  }
+
   cards = db.things_in_use().map(((id, thing)) => ThingCard(db, user, now, id, thing))
 
   // Sorting the rooms is slow, so it's done once at most.
@@ -30,6 +56,11 @@ export query listings(user: User, db: State, now: Now) -> List<Listing> {
 }
 
 fn Listing.new(db: State, user: User, today: Day, card: ThingCard, room_ids: [Text]) -> Listing {
+  claim if succeeds { identical(result.thing, card) }
+  claim if succeeds and card.whereabouts is :missing {
+    heads_the_list(result.look_first, db, today, card, room_ids)
+  }
+
   is_missing = card.whereabouts is :missing
   line = db.line(user, card.id, today)
   Listing {
@@ -42,7 +73,32 @@ fn Listing.new(db: State, user: User, today: Day, card: ThingCard, room_ids: [Te
 }
 
 fn first_room(db: State, user: User, today: Day, card: ThingCard, room_ids: [Text]) -> Text? {
+  claim if succeeds { heads_the_list(result, db, today, card, room_ids) }
+
   history = db.history(user, card.id)
   leads = search_order.leads(room_ids, card.home_id, history, today, school_day.present_zone(db))
+  prove every room_id in room_ids {
+    any lead in leads { lead.room_id == room_id }
+  }
+
   db.room((try leads.first()).room_id).name
+}
+
+// This goes by the same `comes_before` as the claims on the list itself.
+spec fn heads_the_list(
+  name: Text?,
+  db: State,
+  today: Day,
+  card: ThingCard,
+  room_ids: [Text],
+) -> Bool {
+  (history, school_zone) = (db.saved_history(card.id), school_day.present_zone(db))
+  room_ids.is_empty() or any head in room_ids {
+    db.rooms.row(head) is some(room) and name == room.name and every other in room_ids {
+      other == head
+        or search_order.comes_before(
+          head, other, room_ids, card.home_id, history, today, school_zone,
+        )
+    }
+  }
 }

@@ -31,7 +31,7 @@ export query review(custodian: Custodian, db: State, now: Now) -> List<HomeRevie
       db.things.row(shown.id) is some(thing)
         and thing.is_in_use
         and finder.describes(shown.thing, thing, db)
-        and is_true_review(shown, db, thing.home_id, saved_finds(db, shown.id, now))
+        and is_true_review(shown, db, thing.home_id, saved_finds(db, shown.id, now), now)
     }
   }
 
@@ -60,7 +60,7 @@ fn HomeReview.new(
   claim if succeeds {
     result.id == id
       and finder.describes(result.thing, thing, db)
-      and is_true_review(result, db, thing.home_id, saved_finds(db, id, now))
+      and is_true_review(result, db, thing.home_id, saved_finds(db, id, now), now)
   }
 
   finds = recent_finds(db, user, id, now)
@@ -140,8 +140,14 @@ spec fn has_grounds(move: Move, db: State, now: Moment) -> Bool {
     and is_clearly_better(move.to_id, thing.home_id, saved_finds(db, move.thing_id, now))
 }
 
-spec fn is_true_review(shown: HomeReview, db: State, home_id: Str, finds: [Text]) -> Bool {
-  finder.is_true_card(shown.thing, db, home_id)
+spec fn is_true_review(
+  shown: HomeReview,
+  db: State,
+  home_id: Str,
+  finds: [Text],
+  now: Moment,
+) -> Bool {
+  finder.is_true_card(shown.thing, db, home_id, now)
     and shown.thing.id == shown.id
     and shown.finds == finds.size
     and shown.finds_at_home == finds_in(home_id, finds)

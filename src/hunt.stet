@@ -60,7 +60,7 @@ export query plan(user: User, db: State, now: Now, id: Text) -> Hunt {
   claim if succeeds {
     db.things.row(id) is some(saved)
       and result.thing.id == id
-      and finder.is_true_card(result.thing, db, saved.home_id)
+      and finder.is_true_card(result.thing, db, saved.home_id, now)
       and finder.describes(result.thing, saved, db)
   }
 
@@ -194,13 +194,14 @@ proof fn true_answers_agree(
   db: State,
   room_ids: [Text],
   home_id: Str,
+  now: Moment,
   today: Day,
   school_zone: Zone,
 ) {
-  about finder.is_true_card(card, db, home_id),
+  about finder.is_true_card(card, db, home_id, now),
     follows_the_reports(listed, room_ids, home_id, db.saved_history(card.id), today, school_zone)
 
-  require finder.is_true_card(card, db, home_id), has_each_open_room_once(listed, db)
+  require finder.is_true_card(card, db, home_id, now), has_each_open_room_once(listed, db)
   require follows_the_reports(
     listed,
     room_ids,

@@ -2,6 +2,7 @@
 import calls
 import server/backend { Tx, User }
 import ./account
+import ./possession
 import ./records { Place }
 import ./school_day
 import ./state { State }
@@ -14,6 +15,11 @@ pub fn waiters(db: State, user: User, now: Moment, thing_id: Str) -> List<Waiter
 }
 
 export mutation join(user: User, edit db: State, edit tx: Tx, thing_id: Text) {
+  claim succeeds
+    == ((old db).things.row(thing_id)?.is_in_use == true
+      and not possession.has_it((old db).saved_history(thing_id), old tx.user_id, old tx.now))
+  claim db.differs_only_in_places_of(old db, old tx.user_id)
+
   thing = db.thing_in_use(thing_id)
   if db.holding(user, thing_id, tx.now) is some((taking, _)) and taking.author_id == tx.user_id {
     fail calls.invalid("You already have {thing.name}.")
@@ -27,5 +33,8 @@ export mutation join(user: User, edit db: State, edit tx: Tx, thing_id: Text) {
 
 // It's no mistake to leave a line that one isn't in.
 export mutation leave(user: User, edit db: State, thing_id: Text) {
+  claim every day: school_day.Day { not db.is_in_line(thing_id, user.id, day) }
+  claim db.differs_only_in_places_of(old db, user.id)
+
   db.leave_line(user.id, thing_id)
 }

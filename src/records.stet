@@ -35,7 +35,7 @@ pub type Outcome = seen | not_there
 
 pub type Return = put_back | left_here
 
-// What the author did with the thing. A report that has one of these is always a sighting.
+// What the author did with the thing.
 pub type Handling = taken(until: Moment) | returned(Return)
 
 pub data Report {
@@ -45,7 +45,7 @@ pub data Report {
   author_id: Text,
   at: Moment,
   handling: Handling? = none,
-}
+} where handling is none or outcome is :seen
 
 // The thing's id, and then the report's. Ids sort in the order that they were made, so a thing's
 // reports stay in order even if the clock is set back.

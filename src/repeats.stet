@@ -98,12 +98,13 @@ pub proof fn one_stay_counts_once(
     }
   }
 
-  claim all_finds(history, school_zone).size
-    == if history.first_where(it => it.outcome is :seen) is some(first) and not is_return(first) {
-      1
-    } else {
-      0
-    }
+  spec begins_with_a_find = any i in 0..history.size {
+    history[i].outcome is :seen
+      and not is_return(history[i])
+      and every j in 0..i { history[j].outcome is :not_there }
+  }
+
+  claim all_finds(history, school_zone).size == if begins_with_a_find { 1 } else { 0 }
 
   if history.size > 0 {
     one_stay_counts_once(history[..history.size - 1], room_id, date, school_zone)

@@ -32,6 +32,10 @@ spec fn State.saved_rows(self, thing_id: Str) -> [(ReportKey, Report)] {
   @reports.entries().filter(row => row.0.0 == thing_id)
 }
 
+spec fn State.is_taking(self, key: ReportKey) -> Bool {
+  @reports.row(key) is some(report) and report.handling is some(:taken(_))
+}
+
 // The history ends with that sighting and then those searches. With no sighting, they're all of it.
 pub spec fn is_trail(sighting: Report?, searches: [Report], history: [Report]) -> Bool {
   earlier = history.size - searches.size

@@ -1,6 +1,7 @@
 // What the server saves, and the rules that it follows. Rows are held in memory, and each change is
 // synced to a log on disk before the reply is sent.
 part access
+part saved_places
 part saved_reports
 
 import calls
@@ -8,6 +9,7 @@ import server/backend { User }
 import server/members
 import server/saved_state
 import server/store
+import ./possession
 import ./records {
   Invitation, InvitationIndexes, Place, PlaceIndexes, PlaceKey, Report, ReportIndexes, ReportKey,
   Room, RoomIndexes, Thing, ThingIndexes,
@@ -142,14 +144,6 @@ pub State is saved_state.Stored {
     kept_subjects =
       tx.keeps_rule("a new report is about a thing in use and an open room", has_subject)
     proved require kept_subjects
-
-    is_a_sighting = reports.all_changes(before.reports, (_, _, added) => {
-      report = added else return true
-      report.handling is none or report.outcome is :seen
-    })
-
-    kept_sightings = tx.keeps_rule("whoever handles a thing has seen it", is_a_sighting)
-    proved require kept_sightings
 
     has_real_sender = invitations.all_new_values(
       before.invitations,

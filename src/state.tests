@@ -130,12 +130,6 @@ test "a new report is about a thing in use and an open room" {
   })
 }
 
-test "whoever handles a thing has seen it" {
-  taking = Report { ..sighting_by("bo"), handling: some(:taken(Moment.epoch() + 1h)) }
-  expect may_save("bo", ("ladder", "2"), taking)
-  expect not may_save("bo", ("ladder", "2"), Report { ..taking, outcome: :not_there })
-}
-
 test "an invitation names the custodian who sent it" {
   anns = Invitation { sender_id: "ann" }
   expect is_allowed("ann", custodian, current => current.invitations.put("cy", anns))

@@ -3,7 +3,8 @@ import calls
 import server/backend { Now, Tx, User }
 import ./account
 import ./end_time { EndTime }
-import ./records { Note, Report, Return }
+import ./possession
+import ./records { Note, Report, ReportKey, Return }
 import ./school_day
 import ./state { State }
 
@@ -28,6 +29,42 @@ export mutation add(
   note: Note = "",
   ahead_of: Text? = none,
 ) -> Answer {
+  spec author_id = (old tx).user_id
+  spec at = (old tx).now
+  spec ends_at = end.moment(at, school_day.present_zone(old db))
+  claim succeeds
+    == (is_open_to_reports(old db, thing_id, room_id)
+      and at < ends_at <= school_day.today(old db, at).end)
+
+  // Nobody with priority is passed over, unless the author confirmed that very person.
+  claim if succeeds and result is :saved(_) {
+    every person_id: Text {
+      if has_priority(old db, thing_id, person_id, at) {
+        person_id == author_id or ahead_of == person_id
+      }
+    }
+  }
+
+  // That would hold if everyone were always asked, so this claims when they are.
+  claim if succeeds and result is :confirm(asked) {
+    has_priority(old db, thing_id, asked.person_id, at)
+      and asked.person_id != author_id
+      and ahead_of != asked.person_id
+      and asked.name == (db.names.row(asked.person_id) else "")
+      and identical(db, old db)
+  }
+
+  claim if succeeds and result is :saved(saved_id) {
+    has_only_gained(db, old db, (thing_id, saved_id), Report {
+      room_id,
+      outcome: :seen,
+      note,
+      author_id,
+      at,
+      handling: some(:taken(ends_at)),
+    })
+  }
+
   _ = db.thing_in_use(thing_id)
   _ = db.open_room(room_id)
   until = end.moment(tx.now, school_day.present_zone(db))
@@ -64,6 +101,18 @@ export mutation add_return(
   room_id: Text,
   way: Return,
 ) -> Text {
+  claim succeeds == is_open_to_reports(old db, thing_id, room_id)
+  claim if succeeds {
+    has_only_gained(db, old db, (thing_id, result), Report {
+      room_id,
+      outcome: :seen,
+      note: "",
+      author_id: old tx.user_id,
+      at: old tx.now,
+      handling: some(:returned(way)),
+    })
+  }
+
   _ = db.thing_in_use(thing_id)
   _ = db.open_room(room_id)
 
@@ -82,6 +131,12 @@ export mutation add_return(
 
 // Priority belongs to whoever has the thing, or else to the first in line.
 fn priority(db: State, user: User, thing_id: Str, now: Moment) -> Priority? {
+  claim every id: Text {
+    (result?.person_id == id) == has_priority(db, thing_id, id, now)
+  }
+
+  claim if result is some(first) { first.name == (db.names.row(first.person_id) else "") }
+
   if db.holding(user, thing_id, now) is some((taking, _)) {
     return Priority(db, taking.author_id, has_it: true)
   }
@@ -92,4 +147,25 @@ fn priority(db: State, user: User, thing_id: Str, now: Moment) -> Priority? {
 
 fn Priority.new(db: State, person_id: Str, has_it: Bool) -> Priority {
   Priority { person_id, name: account.name_of(db, person_id), has_it }
+}
+
+// ## The spec's words
+
+spec fn has_priority(db: State, thing_id: Str, person_id: Str, now: Moment) -> Bool {
+  history = db.saved_history(thing_id)
+  if possession.is_held(history, now) {
+    possession.has_it(history, person_id, now)
+  } else {
+    db.is_first_in_line(thing_id, person_id, school_day.today(db, now))
+  }
+}
+
+spec fn is_open_to_reports(db: State, thing_id: Str, room_id: Str) -> Bool {
+  db.things.row(thing_id)?.is_in_use == true and db.rooms.row(room_id)?.is_open == true
+}
+
+spec fn has_only_gained(db: State, was: State, key: ReportKey, report: Report) -> Bool {
+  db.saved_report(key) == report
+    and was.saved_report(key) is none
+    and db.differs_only_at_report(was, key)
 }
