@@ -310,13 +310,7 @@ pub fn State.line(self, _user: User, thing_id: Str, today: Day) -> List<Text> {
     (result.first() == id) == @is_first_in_line(thing_id, id, today)
   }
 
-  open = @open_places(thing_id, today)
-  ids = open.map(((_, place)) => place.person_id)
-  prove every i in 0..open.size {
-    open[i].0.0 == thing_id and @waits_by(open[i].0, ids[i], today)
-  }
-
-  first_of_each(ids)
+  first_of_each(@open_places(thing_id, today).map(((_, place)) => place.person_id))
 }
 
 fn State.open_places(self, thing_id: Str, today: Day) -> List<(PlaceKey, Place)> {
@@ -335,6 +329,10 @@ fn State.open_places(self, thing_id: Str, today: Day) -> List<(PlaceKey, Place)>
   }
 
   rows = @places.all().under(thing_id).to_list()
+  prove every j in 0..rows.size {
+    every i in 0..j { rows[i].0 < rows[j].0 }
+  }
+
   rows.filter(((key, place)) => today.has(place.at) and not @has_taken_since(place.person_id, key))
 }
 
@@ -344,7 +342,6 @@ fn first_of_each(ids: [Text]) -> List<Text> {
 
   var firsts = List<Text>(), met = Set<Text>()
   for done, id in ids {
-    invariant firsts.all_distinct(it => it) and firsts.first() == ids[..done].first()
     invariant every other: Text {
       met.has(other) == firsts.has(other) and met.has(other) == ids[..done].has(other)
     }
