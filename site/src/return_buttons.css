@@ -1,0 +1,1 @@
+button { flex-shrink: 1; white-space: normal; overflow-wrap: anywhere }
