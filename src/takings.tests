@@ -126,6 +126,15 @@ test "a taking ends after now, and by the school's midnight" {
   })
 }
 
+test "a taking until the first or the last of all dates is refused in words" {
+  end = end_time(each("0000-01-01", "9999-12-31"), each("00:00", "23:59"))
+  with_crew(crew => {
+    crew.set_zone("America/New_York")
+    expect crew.ann.client.send(Server.takings.add(crew.ladder, crew.room("Gym"), end)) fails e
+      and e.message == "Choose a time after now, and no later than midnight."
+  })
+}
+
 // ## On the page
 
 pub fn choose_room(tab: BrowserTab, room: Str) {
