@@ -1,7 +1,8 @@
 # Notes
 
 ## Open questions about the spec
-None.
+- Should "Another hour" be one tap even when the time has run out and someone else is first in line? That person has priority by then, and no taking is saved ahead of them unconfirmed. So in just that case it asks "Go ahead of …?", as any taking does.
+- Should "Another hour" work in a room that has since been closed? It's a new report, which needs an open room. So it's refused with the reason, as "Left it here" is.
 
 ## Rules that must always hold
 Who may see and do what:
@@ -21,6 +22,8 @@ Reports:
 Having a thing, and waiting for it:
 - At most one person has a thing at any moment, and only by their own taking.
 - No taking is saved ahead of someone with priority, unless its author confirmed that very person.
+- "Another hour" never runs past the school's midnight.
+- A reminder that time has run out is shown only to the person whose time it was, and doesn't mean that they still have the thing.
 - Nobody removes another's place in a line, except by disabling them or retiring the thing.
 - Waiting never changes the order of rooms, a count of finds or the advice.
 
@@ -49,8 +52,16 @@ Taking and returning:
 - The end time is after now and no later than the school's midnight. The form offers an hour ahead, or midnight if that's sooner.
 - Times are in the school's zone, and 00:00 is the midnight that ends the day. A time that the clocks show twice is the first that's still to come, and one that they skip moves forward with them. A taking that's only confirmed after midnight is refused.
 - "I'm taking it" is on a thing's screen. It's also offered for as long as Undo is, after a sighting that isn't itself a taking or a return.
-- "Put it back" is offered to everyone while a thing isn't "At home" or "Not seen yet", and reports the home that was shown. "Left it here" is offered to whoever has it, and reports the room that they took it to. Like any sighting, each is accepted from a screen that's out of date.
-- The first screen begins with the things that the reader has, and then those that nobody has and that they're first in line for.
+- "Put it back" is offered to everyone while a thing isn't "At home" or "Not seen yet", and reports the home that was shown. "Left it here" is offered to whoever has it or is reminded of it, and reports the room that they took it to. Like any sighting, each is accepted from a screen that's out of date.
+- The first screen begins with the things that the reader has. Next come those whose time has run out, and then those that nobody has and that they're first in line for.
+
+Another hour, and reminders:
+- Whoever has a thing is offered "Another hour", on the first screen and on the thing's own. It's a new taking, with the room and hint of their last one, and has Undo.
+- It ends an hour after their end time, or an hour after the present minute if that has run out, and at midnight if that's sooner. The hour is 60 real minutes, also when the clocks change.
+- It isn't offered if their end time is midnight already, or is after it because the time zone has changed.
+- The author of a thing's latest taking is reminded from its end time until the school's midnight, unless someone has returned it, seen it in another room or searched that room in vain since it was taken. That goes by the reports that stand and the present time zone. A taking that lasts until midnight leaves no reminder.
+- The reminder is on the first screen and on the thing's own, with "Another hour" and the ways to return it. A retired thing has none, unless it's put back in use that day.
+- From a screen that's out of date, "Another hour" adds to the taking that the person has by then. It's refused if they neither have the thing nor are reminded of it.
 
 Lines and priority:
 - Anyone but the person who has a thing can join its line. Joining twice changes nothing.
