@@ -218,6 +218,8 @@ fn take_the_ladder(admin: TestClient, user: TestClient) {
   if user.send(Server.takings.add(ladder, gym, end)) is :confirm(first) {
     expect user.send(Server.takings.add(ladder, gym, end, "", first.person_id)) is :saved(_)
   }
+
+  expect user.send(Server.takings.extend(ladder)) is :saved(_)
 }
 
 fn put_the_ladder_back(admin: TestClient, user: TestClient) {

@@ -83,6 +83,16 @@ pub fn Crew.takes(
   id
 }
 
+pub fn Crew.tries_to_extend(self, person: Hand, ahead_of: Text? = none) -> Answer {
+  person.client.send(Server.takings.extend(@ladder, ahead_of))
+}
+
+// Returns the report's id.
+pub fn Crew.extends(self, person: Hand) -> Text {
+  :saved(id) = @tries_to_extend(person) else panic("they were asked to confirm")
+  id
+}
+
 pub fn Crew.returns(self, person: Hand, way: Return, room: Str) {
   _ = person.client.send(Server.takings.add_return(@ladder, @room(room), way))
 }

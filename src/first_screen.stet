@@ -3,6 +3,7 @@
 import server/backend { Now, User }
 import server/saved_state
 import ./finder { ThingCard }
+import ./own_taking { OwnTaking }
 import ./school_day { Day }
 import ./search_order
 import ./state { State }
@@ -12,6 +13,7 @@ import ./state { State }
 pub data Listing {
   key id: Text,
   thing: ThingCard,
+  own: OwnTaking?,
   look_first: Text?,
   waiting: Int,
   is_my_turn: Bool,
@@ -52,10 +54,10 @@ export query listings(user: User, db: State, now: Now) -> List<Listing> {
   is_any_missing = cards.any(card => card.whereabouts is :missing)
   room_ids = if is_any_missing { db.open_room_ids() } else { List<Text>() }
   today = school_day.today(db, now)
-  cards.map(card => Listing(db, user, today, card, room_ids))
+  cards.map(card => Listing(db, user, now, today, card, room_ids))
 }
 
-fn Listing.new(db: State, user: User, today: Day, card: ThingCard, room_ids: [Text]) -> Listing {
+fn Listing.new(db: State, user: User, now: Moment, today: Day, card: ThingCard, room_ids: [Text]) -> Listing {
   claim if succeeds { identical(result.thing, card) }
   claim if succeeds and card.whereabouts is :missing {
     heads_the_list(result.look_first, db, today, card, room_ids)
@@ -66,6 +68,7 @@ fn Listing.new(db: State, user: User, today: Day, card: ThingCard, room_ids: [Te
   Listing {
     id: card.id,
     thing: card,
+    own: own_taking.shown(db, user, now, today, card.id),
     look_first: if is_missing { first_room(db, user, today, card, room_ids) } else { none },
     waiting: line.size,
     is_my_turn: card.holder is none and line.first() == user.id,

@@ -5,6 +5,7 @@ import server/saved_state
 import ./account
 import ./finder { ThingCard }
 import ./lines { Waiter }
+import ./own_taking { OwnTaking }
 import ./records { Report, Thing }
 import ./reports { ShownReport }
 import ./school_day { Day }
@@ -25,10 +26,11 @@ pub data Stop {
   search: Search?,
 }
 
-// A retired thing has no stops.
+// A retired thing has no stops, and no `own`.
 pub data Hunt {
   thing: ThingCard,
   is_in_use: Bool,
+  own: OwnTaking?,
   stops: List<Stop>,
   line: List<Waiter>,
   latest: List<ShownReport>,
@@ -70,9 +72,11 @@ export query plan(user: User, db: State, now: Now, id: Text) -> Hunt {
 
   thing = db.thing(id)
   latest = db.latest_reports(user, id, latest_count)
+  today = school_day.today(db, now)
   Hunt {
     thing: ThingCard(db, user, now, id, thing),
     is_in_use: thing.is_in_use,
+    own: if thing.is_in_use { own_taking.shown(db, user, now, today, id) } else { none },
     stops: if thing.is_in_use { stops(db, user, now, id, thing) } else { [] },
     line: lines.waiters(db, user, now, id),
     latest: latest.map(((key, report)) => ShownReport(db, user, key, report)),

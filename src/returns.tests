@@ -73,8 +73,13 @@ test "the first screen begins with what I have, and a return there can be undone
     _ = crew.takes(crew.ann, "Gym")
     expect crew.bo.client.open_tab("/").count(css(".reminder")) == 0
     tab = crew.ann.client.open_tab("/")
-    expect tab.texts(css("main > :first-child :is(a, small, button)"))
-      == ["You have Ladder", "In Gym until 12:00 PM", "Put it back in Store", "Left it here"]
+    expect tab.texts(css("main > :first-child :is(a, small, button)")) == [
+      "You have Ladder",
+      "In Gym until 12:00 PM",
+      "Another hour",
+      "Put it back in Store",
+      "Left it here",
+    ]
     tab.click(button)
     expect tab.count(css(".reminder")) == 0 and tab.texts(css(".things .badge")) == [badge]
     tab.click("Undo")

@@ -1,8 +1,9 @@
-// Saying that one is taking a thing, or has returned it.
+// Saying that one is taking a thing, is keeping it longer, or has returned it.
 import calls
 import server/backend { Now, Tx, User }
 import ./account
 import ./end_time { EndTime }
+import ./own_taking
 import ./possession
 import ./records { Note, Report, ReportKey, Return }
 import ./school_day
@@ -72,6 +73,38 @@ export mutation add(
     fail calls.invalid("Choose a time after now, and no later than midnight.", field: "until")
   }
 
+  save_or_ask(edit db, edit tx, user, thing_id, room_id, until, note, ahead_of)
+}
+
+// "Another hour", which is a new taking with the room and hint of the author's last one.
+export mutation extend(
+  user: User,
+  edit db: State,
+  edit tx: Tx,
+  thing_id: Text,
+  ahead_of: Text? = none,
+) -> Answer {
+  thing = db.thing_in_use(thing_id)
+  today = school_day.today(db, tx.now)
+  (taking, old_end) = own_taking.find(db, user, tx.now, thing_id)
+    else fail calls.invalid("You no longer have {thing.name}.")
+  _ = db.open_room(taking.room_id)
+  until = own_taking.later_end(old_end, today)
+    else fail calls.invalid("You can't keep {thing.name} past midnight.")
+
+  save_or_ask(edit db, edit tx, user, thing_id, taking.room_id, until, taking.note, ahead_of)
+}
+
+fn save_or_ask(
+  edit db: State,
+  edit tx: Tx,
+  user: User,
+  thing_id: Text,
+  room_id: Text,
+  until: Moment,
+  note: Note,
+  ahead_of: Text?,
+) -> Answer {
   if priority(db, user, thing_id, tx.now) is some(first)
       and first.person_id != tx.user_id
       and ahead_of != first.person_id {

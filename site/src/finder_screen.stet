@@ -7,6 +7,7 @@ import ./hunt/line { LeaveButton }
 import ./layout { Shell }
 import ./return_buttons { ReturnButtons }
 import ./setup/next_step { NextStep }
+import ./taking { AnotherHour }
 import ./thing_parts { KindPicture, WhereaboutsBadge, end_of }
 import ./time_ago { TimeAgo }
 import ./word_search { has_all_words }
@@ -18,13 +19,15 @@ view Finder(edit search: Text = "", edit kind: Kind? = none) at "/" in Shell {
   live shown =
     @listings.filter(it => (@kind is none or @kind == it.thing.kind) and matches(it.thing, @search))
 
-  for card in @cards {
+  for listing in @listings {
+    card = listing.thing
     if card.holder is some(holder) and holder.is_me {
       <Reminder
         card={card}
         title="You have {card.name}"
         detail="In {holder.room} until {end_of(holder)}"
       >
+        <AnotherHour thing={card} own={listing.own}/>
         <ReturnButtons thing={card}/>
       </Reminder>
     }

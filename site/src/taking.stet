@@ -1,13 +1,15 @@
-// "I'm taking it". Any screen may offer that, so the form is drawn once, in the Shell.
+// "I'm taking it" and "Another hour". Any screen may offer the first, so its form is drawn once, in
+// the Shell.
 import time
 import widgets/combobox { Option, SearchableSelect }
 import widgets/dialog
 import widgets/toasts
 import /src/end_time { EndTime }
 import /src/finder { ThingCard }
+import /src/own_taking { OwnTaking }
 import /src/reports { Note }
 import /src/rounds
-import /src/takings { Priority }
+import /src/takings { Answer, Priority }
 import ./forms { FormButtons, FormDialog }
 import ./layout { Field }
 import ./reporting
@@ -36,23 +38,8 @@ view TakingForm(thing: ThingCard, on.close) {
   fn send(room_id: Text, until: time.TimeOfDay, note: Note) {
     today = @offered else await Server.takings.offered_end()
     end = EndTime { date: today.date, time: until }
-    var ahead_of: Text? = none
-    loop {
-      match await Server.takings.add(thing.id, room_id, end, note, ahead_of) {
-        :confirm(first) => {
-          if not await wants_to_go_ahead(first, thing.name) {
-            toasts.show("You haven't taken {thing.name}.")
-            return
-          }
-
-          ahead_of = first.person_id
-        }
-        :saved(id) => {
-          reporting.offer_undo("Everyone can now see that you have {thing.name}.", thing.id, id)
-          return
-        }
-      }
-    }
+    thanks = "Everyone can now see that you have {thing.name}."
+    await send_taking(thing, thanks, ahead_of => await Server.takings.add(thing.id, room_id, end, note, ahead_of))
   }
 
   <FormDialog title="Taking {thing.name}" on.close={on.close()}>
@@ -95,6 +82,36 @@ view TakingForm(thing: ThingCard, on.close) {
 fn where_i_have(thing: ThingCard) -> Option? {
   holder = try thing.holder
   if holder.is_me { Option { value: holder.room_id, label: holder.room } } else { none }
+}
+
+pub view AnotherHour(thing: ThingCard, own: OwnTaking?) {
+  fn send() {
+    thanks = "Everyone can now see that you're keeping {thing.name}."
+    await send_taking(thing, thanks, ahead_of => await Server.takings.extend(thing.id, ahead_of))
+  }
+
+  if own?.may_extend == true { <button on.click={await send()}>"Another hour"</button> }
+}
+
+// `attempt` is given the id of whomever the reader has confirmed going ahead of.
+fn send_taking<E>(thing: ThingCard, thanks: Text, attempt: fn(Text?) -> Answer fails E) {
+  var ahead_of: Text? = none
+  loop {
+    match await attempt(ahead_of) {
+      :confirm(first) => {
+        if not await wants_to_go_ahead(first, thing.name) {
+          toasts.show("You haven't taken {thing.name}.")
+          return
+        }
+
+        ahead_of = first.person_id
+      }
+      :saved(id) => {
+        reporting.offer_undo(thanks, thing.id, id)
+        return
+      }
+    }
+  }
 }
 
 fn wants_to_go_ahead(first: Priority, thing: Str) -> Bool {

@@ -5,7 +5,7 @@ import /src/hunt
 import ../layout { Shell }
 import ../report_list { ReportList }
 import ../return_buttons { ReturnButtons }
-import ../taking
+import ../taking { AnotherHour }
 import ../thing_parts { KindPicture, LastSeen, WhereaboutsBadge, WhoHasIt }
 import ./line { Line }
 import ./report_form { ReportForm }
@@ -24,6 +24,7 @@ view HuntScreen(id: Text) at "/things/{id}" in Shell {
         <button class="primary" on.click={taking.open_form(@thing)}>
           <Icon name={icons.hand}/>"I'm taking it"
         </button>
+        <AnotherHour thing={@thing} own={@plan.own}/>
         <ReturnButtons thing={@thing}/>
         <button on.click={@is_reporting = true}>
           <Icon name={icons.map_pin}/>"Report on any room"
