@@ -1,25 +1,42 @@
-// A person's own taking of a thing, which they may keep for another hour.
+// A person's own taking of a thing, which they may keep for another hour, and are reminded of once
+// its time has run out.
+import time
 import server/backend { User }
+import ./end_time { EndTime }
 import ./records { Report }
 import ./school_day { Day }
 import ./state { State }
 
-// What the reader's screens say of it. Nobody else is sent this.
-pub data OwnTaking { may_extend: Bool }
-
-pub fn shown(db: State, user: User, now: Moment, today: Day, thing_id: Str) -> OwnTaking? {
-  (_, until) = try find(db, user, now, thing_id)
-  OwnTaking { may_extend: later_end(until, today) is not none }
+// What the reader's screens say of it. Nobody else is sent this. `until` is by the school's clocks.
+pub data OwnTaking {
+  room_id: Text,
+  room: Text,
+  until: time.TimeOfDay,
+  has_run_out: Bool,
+  may_extend: Bool,
 }
 
-// The taking by which the user has the thing, and its end time.
-pub fn find(db: State, user: User, now: Moment, thing_id: Str) -> (Report, Moment)? {
-  (taking, until) = try db.holding(user, thing_id, now)
+pub fn shown(db: State, user: User, now: Moment, today: Day, thing_id: Str) -> OwnTaking? {
+  (taking, until) = try find(db, user, today, thing_id)
+  OwnTaking {
+    room_id: taking.room_id,
+    room: db.room(taking.room_id).name,
+    until: EndTime(until, school_day.present_zone(db)).time,
+    has_run_out: until <= now,
+    may_extend: later_end(until, now, today) is not none,
+  }
+}
+
+// The user's taking and its end time, if no report has ended it and its time didn't run out before
+// today.
+pub fn find(db: State, user: User, today: Day, thing_id: Str) -> (Report, Moment)? {
+  (taking, until) = try db.holding(user, thing_id, today.start)
   if taking.author_id == user.id { (taking, until) } else { none }
 }
 
 // When another hour would end. A new time zone can leave `until` after midnight.
-pub fn later_end(until: Moment, today: Day) -> Moment? {
+pub fn later_end(until: Moment, now: Moment, today: Day) -> Moment? {
   if until >= today.end { return none }
-  min(until + 1h, today.end)
+  start = if now < until { until } else { now.round_down(1m) }
+  min(start + 1h, today.end)
 }

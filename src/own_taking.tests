@@ -1,13 +1,16 @@
 import tasks
-import test_tabs { css }
+import test_tabs { BrowserTab, css }
 import time
-import server/scenarios { move_clock, wait }
+import server/scenarios { becomes_true, kill, move_clock, start, wait }
 import ./account
-import ./crew { Crew, asked_about, monday, set_clock, with_crew }
+import ./crew { Crew, Hand, asked_about, monday, set_clock, with_crew }
 import ./end_time { end_time }
+import ./first_screen
+import ./hunt
+import ./lines
 import ./rooms
 import ./takings
-import ./things
+import ./things { ThingDetails }
 
 with scenarios
 
@@ -127,5 +130,183 @@ test "one tap adds one hour, whatever the network does" with test_tabs {
     tab.click("Another hour")
     wait(45s)
     expect crew.holder() == "ann Gym 11:00"
+  })
+}
+
+// ## When the time has run out
+
+// The time in that person's reminder, as in "10:00", on which both screens have to agree.
+fn reminder(crew: Crew, person: Hand) -> Text? {
+  own = copy person.client.send(Server.hunt.plan(crew.ladder)).own
+  expect person.client.send(Server.first_screen.listings()).first()?.own == own
+  taken = try own
+  if not taken.has_run_out { return none }
+  "{taken.until.hour}:{taken.until.minute.zero_pad(2)}"
+}
+
+const ran_out = "Your time with Ladder ran out at 10:00 AM"
+
+fn reminders(tab: BrowserTab) -> List<Text> { tab.texts(css(".reminder :is(a, button)")) }
+
+test "only I am told that my time ran out, and another hour runs from the present minute"
+    with test_tabs {
+  is_on_first_screen = each(true, false)
+  with_ann_up_the_ladder(crew => {
+    set_clock("10:20")
+    kill()
+    start([])
+    path = if is_on_first_screen { "/" } else { "/things/{crew.ladder}" }
+    (ann, bo) = (crew.ann.client.open_tab(path), crew.bo.client.open_tab(path))
+    expect ann.is_visible("Wandered") and ann.is_visible(ran_out)
+    expect bo.is_visible("Wandered") and not bo.screen().contains("ran out")
+    expect not bo.is_visible("Another hour") and not bo.is_visible("Left it here")
+
+    move_clock(40s)
+    ann.click("Another hour")
+    expect crew.holder() == "ann Gym 11:20" and not ann.is_visible(ran_out)
+    plan = crew.plan()
+    expect plan.thing.last_seen?.note == "Knock first"
+    expect plan.latest[0].handling == some(:taken(time.parse("{monday}T11:20:00Z") else never))
+
+    ann.click("Undo")
+    expect crew.holder() == "nobody" and ann.is_visible(ran_out)
+  })
+}
+
+test "a reminder goes once the thing is seen elsewhere, or its room is searched in vain" {
+  with_ann_up_the_ladder(crew => {
+    set_clock("10:20")
+    _ = crew.reports(crew.bo, :seen, "Gym")
+    expect reminder(crew, crew.ann) == "10:00" and reminder(crew, crew.bo) is none
+    sighting = crew.reports(crew.bo, :seen, "Hall")
+    expect reminder(crew, crew.ann) is none
+    expect crew.extends(crew.ann) fails e and e.message == "You no longer have Ladder."
+    crew.retracts(crew.bo, sighting)
+    expect reminder(crew, crew.ann) == "10:00"
+    _ = crew.reports(crew.bo, :not_there, "Store")
+    expect reminder(crew, crew.ann) == "10:00"
+    _ = crew.reports(crew.bo, :not_there, "Gym")
+    expect reminder(crew, crew.ann) is none
+  })
+}
+
+test "a thing that was returned in time leaves no reminder" {
+  with_ann_up_the_ladder(crew => {
+    crew.returns(crew.bo, :put_back, "Store")
+    set_clock("10:20")
+    expect reminder(crew, crew.ann) is none
+  })
+}
+
+test "from the reminder I can leave the thing or put it back" with test_tabs {
+  with_ann_up_the_ladder(crew => {
+    set_clock("10:20")
+    tab = crew.ann.client.open_tab("/")
+    expect reminders(tab) == [ran_out, "Another hour", "Put it back in Store", "Left it here"]
+    tab.click("Left it here")
+    expect reminders(tab).is_empty() and crew.list() == "Gym 1, Store 0, Hall 0"
+    tab.click("Undo")
+    expect tab.is_visible(ran_out)
+    tab.click("Put it back in Store")
+    expect reminders(tab).is_empty() and tab.is_visible("At home")
+  })
+}
+
+test "a reminder passes to the next taker, and goes at midnight" {
+  with_ann_up_the_ladder(crew => {
+    set_clock("10:20")
+    _ = crew.takes(crew.bo, "Hall", until: "10:30")
+    expect reminder(crew, crew.ann) is none and reminder(crew, crew.bo) is none
+    for clock in ["10:30", "10:40", "23:59"] {
+      set_clock(clock)
+      expect reminder(crew, crew.ann) is none and reminder(crew, crew.bo) == "10:30"
+    }
+
+    move_clock(1m)
+    expect reminder(crew, crew.bo) is none
+    expect crew.extends(crew.bo) fails e and e.message == "You no longer have Ladder."
+  })
+}
+
+test "a reminder and its hour go by the school's midnight" {
+  with_crew(crew => {
+    crew.set_zone("America/New_York")
+    _ = crew.takes(crew.ann, "Gym", until: "10:00")
+    set_clock("23:59", offset: "-05:00")
+    expect reminder(crew, crew.ann) == "10:00"
+    _ = crew.extends(crew.ann)
+    expect crew.holder() == "ann Gym 0:00"
+    move_clock(1m)
+    expect crew.holder() == "nobody" and reminder(crew, crew.ann) is none
+  })
+}
+
+test "a retired thing has no reminder" {
+  with_ann_up_the_ladder(crew => {
+    set_clock("10:20")
+    crew.custodian.send(Server.things.set_in_use(crew.ladder, false))
+    expect reminder(crew, crew.ann) is none
+    crew.custodian.send(Server.things.set_in_use(crew.ladder, true))
+    expect reminder(crew, crew.ann) == "10:00"
+  })
+}
+
+test "reminders come below what I have, and none offers to put back what's at home" with test_tabs {
+  with_crew(crew => {
+    store = crew.room("Store")
+    for name in ["Cart", "Trolley"] {
+      crew.custodian.send(Server.things.add(ThingDetails { name, home_id: store }))
+    }
+
+    [cart, _, trolley] = crew.custodian.send(Server.things.list()) else never
+    crew.ann.client.send(Server.lines.join(cart.id))
+    _ = crew.takes(crew.ann, "Store", until: "10:00")
+    _ = crew.ann.client.send(Server.takings.add(trolley.id, store, end_time(monday, "12:00")))
+    tab = crew.ann.client.open_tab("/")
+    set_clock("10:00")
+    expect becomes_true(5s, () => tab.is_visible(ran_out))
+    expect reminders(tab) == [
+      "You have Trolley", "Another hour", "Put it back in Store", "Left it here",
+      ran_out, "Another hour", "Left it here",
+      "Nobody has Cart", "Leave the line",
+    ]
+  })
+}
+
+test "once my time has run out, I'm asked before going ahead of the first in line" with test_tabs {
+  with_ann_up_the_ladder(crew => {
+    crew.joins(crew.bo)
+    set_clock("09:59")
+    tab = crew.ann.client.open_tab("/")
+
+    // This tap is made in time, but arrives too late.
+    tab.set_network(:late_request(2s))
+    tab.click("Another hour")
+    set_clock("10:00")
+    tab.set_network(:ok)
+    expect becomes_true(10s, () => tab.screen().contains("Go ahead of bo?"))
+    wait(10s)
+    tab.click("Take it anyway")
+    expect crew.holder() == "ann Gym 11:00" and crew.line() == "bo"
+    tab.click("Undo")
+
+    tab.click("Another hour")
+    expect tab.is_visible("bo is first in line for Ladder.")
+    tab.click(css(".confirm button", text: "Cancel"))
+    expect crew.holder() == "nobody" and tab.is_visible(ran_out)
+  })
+}
+
+test "if I keep a thing just as someone else takes it, only one of us has it" {
+  with_ann_up_the_ladder(crew => {
+    set_clock("10:20")
+    taking = Server.takings.add(crew.ladder, crew.room("Hall"), end_time(monday, "12:00"))
+    requests = [
+      crew.ann.client.new_call(Server.takings.extend(crew.ladder)),
+      crew.bo.client.new_call(taking),
+    ]
+    statuses = simulate(only: [], () => tasks.map_index(2, i => requests[i].send().status()))
+    expect statuses[1] == 200 and crew.plan().latest.size == 2
+    expect crew.holder() == if statuses[0] == 200 { "ann Gym 11:20" } else { "bo Hall 12:00" }
   })
 }

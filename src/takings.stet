@@ -76,7 +76,8 @@ export mutation add(
   save_or_ask(edit db, edit tx, user, thing_id, room_id, until, note, ahead_of)
 }
 
-// "Another hour", which is a new taking with the room and hint of the author's last one.
+// "Another hour", which is a new taking with the room and hint of the author's last one. Once their
+// time has run out, the first in line has priority, so this may ask too.
 export mutation extend(
   user: User,
   edit db: State,
@@ -86,10 +87,10 @@ export mutation extend(
 ) -> Answer {
   thing = db.thing_in_use(thing_id)
   today = school_day.today(db, tx.now)
-  (taking, old_end) = own_taking.find(db, user, tx.now, thing_id)
+  (taking, old_end) = own_taking.find(db, user, today, thing_id)
     else fail calls.invalid("You no longer have {thing.name}.")
   _ = db.open_room(taking.room_id)
-  until = own_taking.later_end(old_end, today)
+  until = own_taking.later_end(old_end, tx.now, today)
     else fail calls.invalid("You can't keep {thing.name} past midnight.")
 
   save_or_ask(edit db, edit tx, user, thing_id, taking.room_id, until, taking.note, ahead_of)

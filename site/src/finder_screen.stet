@@ -8,7 +8,7 @@ import ./layout { Shell }
 import ./return_buttons { ReturnButtons }
 import ./setup/next_step { NextStep }
 import ./taking { AnotherHour }
-import ./thing_parts { KindPicture, WhereaboutsBadge, end_of }
+import ./thing_parts { KindPicture, WhereaboutsBadge, end_of, time_ran_out }
 import ./time_ago { TimeAgo }
 import ./word_search { has_all_words }
 
@@ -28,7 +28,16 @@ view Finder(edit search: Text = "", edit kind: Kind? = none) at "/" in Shell {
         detail="In {holder.room} until {end_of(holder)}"
       >
         <AnotherHour thing={card} own={listing.own}/>
-        <ReturnButtons thing={card}/>
+        <ReturnButtons thing={card} own={listing.own}/>
+      </Reminder>
+    }
+  }
+  for listing in @listings {
+    card = listing.thing
+    if listing.own is some(own) and own.has_run_out {
+      <Reminder card={card} title={time_ran_out(card, own)} detail="You took it to {own.room}.">
+        <AnotherHour thing={card} own={own}/>
+        <ReturnButtons thing={card} own={own}/>
       </Reminder>
     }
   }

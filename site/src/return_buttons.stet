@@ -1,10 +1,11 @@
 // The ways in which the reader can return a thing, each by one tap.
 import /src/finder { ThingCard }
+import /src/own_taking { OwnTaking }
 import /src/records { Return }
 import /src/takings
 import ./reporting
 
-pub view ReturnButtons(thing: ThingCard) {
+pub view ReturnButtons(thing: ThingCard, own: OwnTaking?) {
   fn send(room_id: Text, room: Text, way: Return) {
     id = await Server.takings.add_return(thing.id, room_id, way)
     reporting.offer_undo("Everyone will now look in {room} first.", thing.id, id)
@@ -15,7 +16,7 @@ pub view ReturnButtons(thing: ThingCard) {
       "Put it back in {thing.home}"
     </button>
   }
-  if thing.holder is some(holder) and holder.is_me {
-    <button on.click={await send(holder.room_id, holder.room, :left_here)}>"Left it here"</button>
+  if own is some(taken) {
+    <button on.click={await send(taken.room_id, taken.room, :left_here)}>"Left it here"</button>
   }
 }

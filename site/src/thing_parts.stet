@@ -3,6 +3,7 @@ import icons { Icon }
 import locale
 import /share/kinds { Kind }
 import /src/finder { Holder, ThingCard, Whereabouts }
+import /src/own_taking { OwnTaking }
 import ./time_ago { TimeAgo }
 
 pub view KindPicture(kind: Kind) {
@@ -48,6 +49,10 @@ pub view WhoHasIt(holder: Holder) {
 
 pub fn end_of(holder: Holder) -> Text {
   if holder.until.ms_since_midnight() == 0 { "midnight" } else { locale.time(holder.until) }
+}
+
+pub fn time_ran_out(thing: ThingCard, own: OwnTaking) -> Text {
+  "Your time with {thing.name} ran out at {locale.time(own.until)}"
 }
 
 pub view WhereaboutsBadge(whereabouts: Whereabouts) {

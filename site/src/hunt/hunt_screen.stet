@@ -2,11 +2,12 @@
 import icons { Icon }
 import /src/finder { ThingCard }
 import /src/hunt
+import /src/own_taking { OwnTaking }
 import ../layout { Shell }
 import ../report_list { ReportList }
 import ../return_buttons { ReturnButtons }
 import ../taking { AnotherHour }
-import ../thing_parts { KindPicture, LastSeen, WhereaboutsBadge, WhoHasIt }
+import ../thing_parts { KindPicture, LastSeen, WhereaboutsBadge, WhoHasIt, time_ran_out }
 import ./line { Line }
 import ./report_form { ReportForm }
 import ./route { Route }
@@ -18,14 +19,14 @@ view HuntScreen(id: Text) at "/things/{id}" in Shell {
 
   <title>{@thing.name}</title>
   <header>
-    <Heading thing={@thing}/>
+    <Heading thing={@thing} own={@plan.own}/>
     if @plan.is_in_use {
       <div class="row">
         <button class="primary" on.click={taking.open_form(@thing)}>
           <Icon name={icons.hand}/>"I'm taking it"
         </button>
         <AnotherHour thing={@thing} own={@plan.own}/>
-        <ReturnButtons thing={@thing}/>
+        <ReturnButtons thing={@thing} own={@plan.own}/>
         <button on.click={@is_reporting = true}>
           <Icon name={icons.map_pin}/>"Report on any room"
         </button>
@@ -56,7 +57,7 @@ view HuntScreen(id: Text) at "/things/{id}" in Shell {
   </div>
 }
 
-view Heading(thing: ThingCard) {
+view Heading(thing: ThingCard, own: OwnTaking?) {
   <div class="heading">
     <KindPicture kind={thing.kind}/>
     <div>
@@ -65,6 +66,9 @@ view Heading(thing: ThingCard) {
       </div>
       <p class="muted">{thing.description}</p>
       if thing.holder is some(holder) { <p class="holder"><WhoHasIt holder={holder}/></p> }
+      if own is some(taken) and taken.has_run_out {
+        <p class="ran-out">{time_ran_out(thing, taken)}</p>
+      }
       <p class="last-seen"><LastSeen thing={thing}/></p>
       if thing.last_seen is not none {
         <p class="muted">"It's meant to be kept in {thing.home}."</p>
