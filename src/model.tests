@@ -1,6 +1,6 @@
 // Plays generated days at the school on the real server and on a slow, plain model, and compares
-// every list, card, line and piece of advice after each step. The model is written from SPEC.md and
-// NOTES.md, and calls none of the server's code.
+// every list, card, line, reminder and piece of advice after each step. The model is written from
+// SPEC.md and NOTES.md, and calls none of the server's code.
 import calls { Edit }
 import time
 import server/scenarios { TestClient, kill, move_clock, start }
@@ -11,6 +11,7 @@ import ./first_screen { Listing }
 import ./homes { HomeReview }
 import ./hunt
 import ./lines
+import ./own_taking { OwnTaking }
 import ./people { id_of }
 import ./records { Outcome, Return }
 import ./reports
@@ -18,7 +19,7 @@ import ./rooms
 import ./rounds
 import ./school { School, at_school }
 import ./school_day
-import ./takings
+import ./takings { Answer }
 import ./things { ThingDetails }
 
 type Person = admin | ann | bo
@@ -50,6 +51,7 @@ type Step =
   | still_here(Person, Item)
   | search_first_room(Person, Item)
   | carry(Person, Item, Place, Span, ahead_of: Person?)
+  | keep(Person, Item, ahead_of: Person?)
   | give_back(Person, Item, Place, Return)
   | join(Person, Item)
   | leave(Person, Item)
@@ -68,6 +70,8 @@ type Steps = List<Step> where 12 <= it.size <= 30
 type BusyStep =
   | grab(Person, Place, ahead_of: Person?)
   | borrow(Person, Place)
+  | overrun(Person, Place)
+  | keep(ahead_of: Person?)
   | give_back(Person, Place)
   | report(Person, Place, Outcome)
   | queue_up(Person, Person)
@@ -161,13 +165,13 @@ fn move_to_front(edit places: List<Place>, chosen: Place) {
   places = places.filter(place => place == chosen) + places.filter(place => place != chosen)
 }
 
-// The taking by which someone has it, and the hour at which that ends.
-fn Model.holding(self, item: Item) -> (Entry, Int)? {
+// The taking that no report has ended, and the hour at which its time runs out.
+fn Model.open_taking(self, item: Item) -> (Entry, Int)? {
   var held: (Entry, Int)? = none
   for entry in @entries.filter(it => it.item == item) {
     is_there = held is some((taking, _)) and taking.place == entry.place
     match entry.deed {
-      :took(until_hour) => held = if @hour < until_hour { (entry, until_hour) } else { none }
+      :took(until_hour) => held = (entry, until_hour)
       :returned => held = none
       :looked if entry.outcome is :seen => if not is_there { held = none }
       :looked => if is_there { held = none }
@@ -175,6 +179,23 @@ fn Model.holding(self, item: Item) -> (Entry, Int)? {
   }
 
   held
+}
+
+// The taking by which someone has it, and the hour at which that ends.
+fn Model.holding(self, item: Item) -> (Entry, Int)? {
+  (entry, until_hour) = try @open_taking(item)
+  if @hour < until_hour { (entry, until_hour) } else { none }
+}
+
+// The taking by which that person has it, or whose last hour was today.
+fn Model.own_taking(self, person: Person, item: Item) -> (Entry, Int)? {
+  (entry, until_hour) = try @open_taking(item)
+  if entry.author != person or @retired.has(item) { return none }
+  if @holder(item) == person or @day(until_hour - 1) == @day(@hour) {
+    (entry, until_hour)
+  } else {
+    none
+  }
 }
 
 fn Model.holder(self, item: Item) -> Person? { @holding(item).map(held => held.0.author) }
@@ -281,6 +302,7 @@ fn take_step(edit model: Model, edit cast: Cast, step: Step) {
     }
     :carry(author, item, place, span, ahead_of) =>
       carry(edit model, cast, author, item, place, span, ahead_of)
+    :keep(author, item, ahead_of) => keep(edit model, cast, author, item, ahead_of)
     :give_back(author, item, place, way) => give_back(edit model, cast, author, item, place, way)
     :join(person, item) => {
       is_done = is_accepted(() => cast.client(person).send(Server.lines.join(cast.thing(item))))
@@ -395,6 +417,37 @@ fn carry(
   }
 
   expect is_valid
+  follow_answer(edit model, cast, answer, author, item, place, until_hour, ahead_of)
+}
+
+fn keep(edit model: Model, cast: Cast, author: Person, item: Item, ahead_of: Person?) {
+  own = model.own_taking(author, item)
+  is_valid =
+    own is some((entry, end)) and not model.closed.has(entry.place) and end < model.midnight()
+  extending = Server.takings.extend(cast.thing(item), ahead_of.map(person => cast.id(person)))
+  answer = cast.client(author).send(extending) catch refusal {
+    expect not is_valid and refusal.kind is :invalid
+    return
+  }
+
+  expect is_valid
+
+  // The model's times are whole hours, so midnight never cuts this one short.
+  (taking, old_end) = own else never
+  until_hour = max(old_end, model.hour) + 1
+  follow_answer(edit model, cast, answer, author, item, taking.place, until_hour, ahead_of)
+}
+
+fn follow_answer(
+  edit model: Model,
+  cast: Cast,
+  answer: Answer,
+  author: Person,
+  item: Item,
+  place: Place,
+  until_hour: Int,
+  ahead_of: Person?,
+) {
   if model.priority(item) is some(first) and first != author and ahead_of != first {
     expect answer is :confirm(asked)
       and asked.person_id == cast.id(first)
@@ -443,6 +496,11 @@ fn Model.steps_for(self, busy: BusyStep) -> List<Step> {
   match busy {
     :grab(person, place, ahead_of) => [:carry(person, :ladder, place, :until_midnight, ahead_of)]
     :borrow(person, place) => [:carry(person, :ladder, place, :an_hour, @priority(:ladder))]
+    :overrun(person, place) => @steps_for(:borrow(person, place)) + [Step.pass(:afternoon)]
+    :keep(ahead_of) => {
+      taker = @entries.last_where(entry => entry.deed is :took(_))?.author else return []
+      [:keep(taker, :ladder, ahead_of)]
+    }
     :give_back(person, place) => [:give_back(person, :ladder, place, :left_here)]
     :report(person, place, outcome) => [:report(person, :ladder, place, outcome)]
     :queue_up(first, second) => [
@@ -495,6 +553,7 @@ fn check_everything(model: Model, cast: Cast, reader: Person) {
 fn check_hunt(model: Model, cast: Cast, reader: Person, item: Item) {
   plan = cast.client(reader).send(Server.hunt.plan(cast.thing(item)))
   check_card(model, cast, item, plan.thing)
+  check_own(model, cast, reader, item, plan.own)
 
   order = if model.retired.has(item) { List<Place>() } else { model.order(item) }
   expect plan.stops.map(stop => cast.place(stop.room_id)) == order
@@ -522,8 +581,21 @@ fn check_card(model: Model, cast: Cast, item: Item, card: ThingCard) {
     })
 }
 
+fn check_own(model: Model, cast: Cast, reader: Person, item: Item, shown: OwnTaking?) {
+  expect shown.map(own => (cast.place(own.room_id), own.until, own.has_run_out, own.may_extend))
+    == model.own_taking(reader, item).map(((taking, until_hour)) => {
+      (
+        taking.place,
+        model.on_the_clocks(until_hour).time,
+        model.holder(item) is none,
+        until_hour < model.midnight(),
+      )
+    })
+}
+
 fn check_listing(model: Model, cast: Cast, reader: Person, item: Item, listing: Listing) {
   check_card(model, cast, item, listing.thing)
+  check_own(model, cast, reader, item, listing.own)
   expect listing.thing.holder?.is_me == model.holder(item).map(person => person == reader)
   expect listing.waiting == model.line(item).size
   expect listing.is_my_turn == (model.holder(item) is none and model.priority(item) == reader)
