@@ -99,6 +99,18 @@ def check_a_busy_day(rooms):
     assert timed_call("hunt/plan", id=cart["id"])["line"] == [{"name": "Custodian", "is_me": True}]
 
 
+def check_keeping_everything(rooms):
+    things = call("things/list")
+    end = {**call("takings/offered_end"), "time": "22:30"}
+    for thing, room in zip(things, rooms):
+        call("takings/add", thing_id=thing["id"], room_id=room, end=end)
+        call("takings/extend", thing_id=thing["id"])
+    timed_call("takings/extend", thing_id=things[0]["id"])
+
+    offers = [listing["own"]["may_extend"] for listing in timed_call("first_screen/listings")]
+    assert offers == [False] + [True] * (len(things) - 1)
+
+
 def thing_with_history(name, outcome, rooms):
     call("things/add", details={"name": name, "home_id": rooms[0]})
     [thing] = [listed["id"] for listed in call("things/list") if listed["details"]["name"] == name]
@@ -135,6 +147,7 @@ with open("server.log", "w") as log:
         rooms, ladder = set_up_school()
         check_order(rooms, ladder)
         check_a_busy_day(rooms)
+        check_keeping_everything(rooms)
         check_that_no_history_is_slow(rooms)
     finally:
         server.terminate()
