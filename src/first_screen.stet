@@ -48,6 +48,12 @@ export query listings(user: User, db: State, now: Now) -> List<Listing> {
     }
   }
 
+  claim if succeeds {
+    every listing in result {
+      own_taking.is_true(listing.own, db, listing.thing.id, user.id, now, school_day.today(db, now))
+    }
+  }
+
   cards = db.things_in_use().map(((id, thing)) => ThingCard(db, user, now, id, thing))
 
   // Sorting the rooms is slow, so it's done once at most.
@@ -57,8 +63,19 @@ export query listings(user: User, db: State, now: Now) -> List<Listing> {
   cards.map(card => Listing(db, user, now, today, card, room_ids))
 }
 
-fn Listing.new(db: State, user: User, now: Moment, today: Day, card: ThingCard, room_ids: [Text]) -> Listing {
+fn Listing.new(
+  db: State,
+  user: User,
+  now: Moment,
+  today: Day,
+  card: ThingCard,
+  room_ids: [Text],
+) -> Listing {
   claim if succeeds { identical(result.thing, card) }
+  claim if succeeds {
+    own_taking.is_true(result.own, db, card.id, user.id, now, today)
+  }
+
   claim if succeeds and card.whereabouts is :missing {
     heads_the_list(result.look_first, db, today, card, room_ids)
   }

@@ -70,6 +70,14 @@ export query plan(user: User, db: State, now: Now, id: Text) -> Hunt {
   // or else it has dropped and the thing is called missing.
   claim if succeeds { card_agrees_with_list(result.thing, result.stops) }
 
+  claim if succeeds {
+    if db.things.row(id)?.is_in_use == true {
+      own_taking.is_true(result.own, db, id, user.id, now, school_day.today(db, now))
+    } else {
+      result.own is none
+    }
+  }
+
   thing = db.thing(id)
   latest = db.latest_reports(user, id, latest_count)
   today = school_day.today(db, now)

@@ -19,7 +19,13 @@ import ./takings
 
 // `State.rules` would let any mutation add or remove its caller's own reports, as closing a room
 // might. Only these do.
-claim never uses state.State.add_report except [reports.add, takings.add, takings.extend, takings.add_return]
+claim never uses state.State.add_report except [
+  reports.add,
+  takings.add,
+  takings.extend,
+  takings.add_return,
+]
+
 claim never uses state.State.retract_report except [reports.retract]
 
 fn main() {

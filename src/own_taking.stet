@@ -3,6 +3,7 @@
 import time
 import server/backend { User }
 import ./end_time { EndTime }
+import ./possession { has_it, has_run_out, is_own }
 import ./records { Report }
 import ./school_day { Day }
 import ./state { State }
@@ -17,6 +18,8 @@ pub data OwnTaking {
 }
 
 pub fn shown(db: State, user: User, now: Moment, today: Day, thing_id: Str) -> OwnTaking? {
+  claim if succeeds { is_true(result, db, thing_id, user.id, now, today) }
+
   (taking, until) = try find(db, user, today, thing_id)
   OwnTaking {
     room_id: taking.room_id,
@@ -30,6 +33,14 @@ pub fn shown(db: State, user: User, now: Moment, today: Day, thing_id: Str) -> O
 // The user's taking and its end time, if no report has ended it and its time didn't run out before
 // today.
 pub fn find(db: State, user: User, today: Day, thing_id: Str) -> (Report, Moment)? {
+  spec history = db.saved_history(thing_id)
+  claim if result is some((own, end)) {
+    own.handling == some(:taken(end))
+      and any i in 0..history.size { is_own(history, i, user.id, today) and history[i] == own }
+  } else {
+    every i in 0..history.size { not is_own(history, i, user.id, today) }
+  }
+
   (taking, until) = try db.holding(user, thing_id, today.start)
   if taking.author_id == user.id { (taking, until) } else { none }
 }
@@ -39,4 +50,30 @@ pub fn later_end(until: Moment, now: Moment, today: Day) -> Moment? {
   if until >= today.end { return none }
   start = if now < until { until } else { now.round_down(1m) }
   min(start + 1h, today.end)
+}
+
+// ## The spec's words
+
+pub spec fn is_true(
+  sent: OwnTaking?,
+  db: State,
+  thing_id: Str,
+  reader_id: Str,
+  now: Moment,
+  today: Day,
+) -> Bool {
+  history = db.saved_history(thing_id)
+  (sent?.has_run_out == true) == has_run_out(history, reader_id, now, today)
+    and (if today.start <= now {
+      (sent?.has_run_out == false) == has_it(history, reader_id, now)
+    })
+    and if sent is some(own) {
+      any i in 0..history.size {
+        is_own(history, i, reader_id, today)
+          and own.room_id == history[i].room_id
+          and db.rooms.row(own.room_id)?.name == own.room
+          and history[i].handling is some(:taken(until))
+          and own.may_extend == (until < today.end)
+      }
+    }
 }

@@ -1,6 +1,7 @@
 // What claims mean by having a thing. No code can call these. A `history` is one thing's reports,
 // oldest first.
 import ./records { Report }
+import ./school_day { Day }
 
 // Someone has the thing by the report at that position.
 pub spec fn is_held_by(history: [Report], position: Int, now: Moment) -> Bool {
@@ -29,4 +30,35 @@ pub spec fn has_it(history: [Report], person_id: Str, now: Moment) -> Bool {
 
 pub proof fn at_most_one_has_it(history: [Report], one: Text, other: Text, now: Moment) {
   claim if has_it(history, one, now) and has_it(history, other, now) { one == other }
+}
+
+// The report at that position is that person's taking, and no other report has ended it. Either its
+// time is still to come, or it ran out today.
+pub spec fn is_own(history: [Report], position: Int, person_id: Str, today: Day) -> Bool {
+  is_held_by(history, position, today.start) and history[position].author_id == person_id
+}
+
+pub spec fn has_run_out(history: [Report], person_id: Str, now: Moment, today: Day) -> Bool {
+  any i in 0..history.size {
+    is_own(history, i, person_id, today)
+      and history[i].handling is some(:taken(until))
+      and until <= now
+  }
+}
+
+// Being reminded of a thing isn't having it.
+pub proof fn nobody_has_what_ran_out(history: [Report], person_id: Text, now: Moment, today: Day) {
+  require has_run_out(history, person_id, now, today)
+  claim not is_held(history, now)
+}
+
+pub proof fn at_most_one_ran_out(
+  history: [Report],
+  one: Text,
+  other: Text,
+  now: Moment,
+  today: Day,
+) {
+  require has_run_out(history, one, now, today), has_run_out(history, other, now, today)
+  claim one == other
 }

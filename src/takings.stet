@@ -6,7 +6,7 @@ import ./end_time { EndTime }
 import ./own_taking
 import ./possession
 import ./records { Note, Report, ReportKey, Return }
-import ./school_day
+import ./school_day { Day }
 import ./state { State }
 
 // Someone with priority. They're confirmed by their id, since two people may have the same name.
@@ -85,6 +85,51 @@ export mutation extend(
   thing_id: Text,
   ahead_of: Text? = none,
 ) -> Answer {
+  spec author_id = (old tx).user_id
+  spec at = (old tx).now
+  spec day = school_day.today(old db, at)
+  spec history = (old db).saved_history(thing_id)
+  claim succeeds == any i in 0..history.size {
+    possession.is_own(history, i, user.id, day)
+      and is_open_to_reports(old db, thing_id, history[i].room_id)
+      and history[i].handling is some(:taken(end))
+      and end < day.end
+  }
+
+  claim if succeeds and result is :saved(saved_id) {
+    any i in 0..history.size {
+      possession.is_own(history, i, user.id, day)
+        and db.saved_report((thing_id, saved_id)) is some(saved)
+        and has_only_gained(db, old db, (thing_id, saved_id), saved)
+        and (saved.author_id, saved.at) == (author_id, at)
+        and is_another_hour(saved, history[i], day)
+    }
+  }
+
+  // It never runs past midnight, and hasn't run out by the time that it's saved.
+  claim if succeeds and result is :saved(saved_id) {
+    db.saved_report((thing_id, saved_id))?.handling is some(:taken(end))
+      and end <= day.end
+      and if at < day.end { at < end }
+  }
+
+  // Priority counts just as it does for any other taking.
+  claim if succeeds and result is :saved(_) {
+    every person_id: Text {
+      if has_priority(old db, thing_id, person_id, at) {
+        person_id == author_id or ahead_of == person_id
+      }
+    }
+  }
+
+  claim if succeeds and result is :confirm(asked) {
+    has_priority(old db, thing_id, asked.person_id, at)
+      and asked.person_id != author_id
+      and ahead_of != asked.person_id
+      and asked.name == (db.names.row(asked.person_id) else "")
+      and identical(db, old db)
+  }
+
   thing = db.thing_in_use(thing_id)
   today = school_day.today(db, tx.now)
   (taking, old_end) = own_taking.find(db, user, today, thing_id)
@@ -192,6 +237,16 @@ spec fn has_priority(db: State, thing_id: Str, person_id: Str, now: Moment) -> B
   } else {
     db.is_first_in_line(thing_id, person_id, school_day.today(db, now))
   }
+}
+
+spec fn is_another_hour(report: Report, taking: Report, today: Day) -> Bool {
+  (report.room_id, report.note) == (taking.room_id, taking.note)
+    and taking.handling is some(:taken(old_end))
+    and report.handling is some(:taken(end))
+    and end == min(
+      today.end,
+      (if old_end <= report.at { report.at.round_down(1m) } else { old_end }) + 1h,
+    )
 }
 
 spec fn is_open_to_reports(db: State, thing_id: Str, room_id: Str) -> Bool {

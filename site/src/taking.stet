@@ -39,7 +39,11 @@ view TakingForm(thing: ThingCard, on.close) {
     today = @offered else await Server.takings.offered_end()
     end = EndTime { date: today.date, time: until }
     thanks = "Everyone can now see that you have {thing.name}."
-    await send_taking(thing, thanks, ahead_of => await Server.takings.add(thing.id, room_id, end, note, ahead_of))
+    await send_taking(
+      thing,
+      thanks,
+      ahead_of => await Server.takings.add(thing.id, room_id, end, note, ahead_of),
+    )
   }
 
   <FormDialog title="Taking {thing.name}" on.close={on.close()}>
