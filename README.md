@@ -1,6 +1,6 @@
 # Where to Look First
 
-A finder for a school's wandering ladders, carts and projectors. Pick a thing, and get an order of rooms: where it was last seen, and then where it most often turns up. One tap says "Found it" or "Not here", and everyone's list follows at once. Someone who is passing through a room can say what's in it. Whoever carries a thing off says where to and until when, others can join its line, and one tap returns it. The custodian lists the things and the rooms, invites the staff, and sees which things would be better kept somewhere else.
+A finder for a school's wandering ladders, carts and projectors. Pick a thing, and get an order of rooms: where it was last seen, and then where it most often turns up. One tap says "Found it" or "Not here", and everyone's list follows at once. Someone who is passing through a room can say what's in it. Whoever carries a thing off says where to and until when, others can join its line, and one tap returns it or keeps it for another hour. If their time runs out, their first screen reminds them. The custodian lists the things and the rooms, invites the staff, and sees which things would be better kept somewhere else.
 
     ADMIN_EMAIL=you@example.com ADMIN_PASSWORD=… stet run --watch
 
@@ -24,6 +24,7 @@ Proved of every change that the server can save:
 Proved of what people send:
 - A sighting, a search or a return is accepted exactly when its thing is in use and its room is open. It's saved as it was sent, and nothing else changes.
 - A taking also needs an end that's after now and no later than the school's midnight. It's then saved in the same way, unless someone else has priority and isn't the very person who was confirmed. In that case nothing is saved, and the answer names them.
+- "Another hour" is accepted exactly when the thing is in use, and that person has it or is reminded of it, in a room that's open and with an end time before midnight. It's saved as a taking with the same room and hint, until an hour after that end time, or after the present minute if it has run out. It never runs past the school's midnight. Priority counts as it does for any taking, and nothing else changes.
 - Priority belongs to whoever has the thing. Failing that, it belongs to the owner of the earliest saved place that was made today and that no taking of theirs has followed.
 - Joining a line is accepted exactly when the thing is in use and that person doesn't have it. Whoever leaves is then out of that line. Neither changes anything but that person's own places, so waiting never changes a list, a count or the advice.
 - A retraction is refused only if the report is someone else's. It removes that report and no other.
@@ -36,6 +37,7 @@ Proved of the server's answers. Each is tied to the reports that are saved at th
 - "Today" runs from one midnight to the next in the school's time zone, and has the present moment in it, if the clock is in the years 1970 to 8999.
 - Every thing in use has a card, with its own name, description and home. "Last seen in" names the room of its latest sighting. It's "Missing" exactly when that room has since been searched in vain, or its home has if it has never been seen.
 - A card says "Taken" exactly when the time of the thing's latest taking hasn't come, and nobody has since returned it, seen it elsewhere or searched its room in vain. It then names that taking's author and room, which is the last known one. So at most one person has a thing, and only by their own taking.
+- The first screen and a thing's own are sent a reminder exactly when the thing is in use, its latest taking is the reader's, that taking's time ran out today, and nobody has since returned it, seen it elsewhere or searched its room in vain. It names that room. Nobody has the thing then, and nobody else is reminded of it. "Another hour" is offered only to whoever has the thing or is reminded of it, and to them exactly when their end time is before midnight.
 - The card and the list agree. If the room where it was last seen is open, either that heads the list, or it has dropped and the card says "Missing". The first screen is then sent the room that does head the list.
 - A move is advised exactly when some open room has had at least three finds in the last 60 days, and twice as many as home. The room that's advised has the most of any that's open, and the counts beside it are right.
 
@@ -48,14 +50,14 @@ Where the proofs stop:
 - "The last 60 days" has no end, so if the server's clock was once ahead, the sightings from that time count for longer.
 - Rows that another release saved are only checked for their homes, as the server starts.
 
-The compiler checks that the table of reports is private to src/state.stet and its parts, whose functions for adding and retracting are used only by the three mutations that add a report and the one that retracts it. It also checks that the four queries which show reports to staff can't reach the accounts, where the email addresses are. Three rules are checked at run time, on every save: no room or thing is given another's name, a new name can be seen, and only disabling or retiring removes someone else's place.
+The compiler checks that the table of reports is private to src/state.stet and its parts, whose functions for adding and retracting are used only by the four mutations that add a report and the one that retracts it. It also checks that the four queries which show reports to staff can't reach the accounts, where the email addresses are. Three rules are checked at run time, on every save: no room or thing is given another's name, a new name can be seen, and only disabling or retiring removes someone else's place.
 
-Only tested: who may read what; accounts, including that a removed custodian's invitations end and whom People shows as a sender; which room expects a thing; that joining gives someone a place, and that disabling or retiring ends it; the line that's shown, its count and who is told that it's their turn; whether the reader is the one who has a thing, and the end time that's shown or offered; that a new or edited room or thing is saved as it was typed; which search is shown beside a room; the author, time and hint that are shown with a report; the lists of reports; which of two equally good homes is advised; all that the page shows; and lost replies, crashes and people acting at once. The races run in only some of their possible orders.
-- src/model.tests compares the whole server with a plain model, through generated reports, takings, returns, lines, retractions, changes to the setup and the time zone, moves of the clock and restarts.
+Only tested: who may read what; accounts, including that a removed custodian's invitations end and whom People shows as a sender; which room expects a thing; that joining gives someone a place, and that disabling or retiring ends it; the line that's shown, its count and who is told that it's their turn; whether the reader is the one who has a thing, and the end time that's shown, offered or given in a reminder; that a new or edited room or thing is saved as it was typed; which search is shown beside a room; the author, time and hint that are shown with a report; the lists of reports; which of two equally good homes is advised; all that the page shows; and lost replies, crashes and people acting at once. The races run in only some of their possible orders.
+- src/model.tests compares the whole server with a plain model, through generated reports, takings, further hours, returns, lines, retractions, changes to the setup and the time zone, moves of the clock and restarts.
 - src/access.tests looks for a reply that tells a visitor anything of the school, or tells staff an email address or who sent an invitation, and for a request that gets a 500.
 - src/invitations.tests tries every link that was mailed, through generated invitations, removals and restarts.
 - src/names.tests adds and renames rooms and things in generated spellings, and src/searching.tests tries each search field.
-- test/large_school.py tries the built server with 400 rooms and 150 things, most of which go missing, and then checks that no kind of history makes a list much slower than another.
+- test/large_school.py tries the built server with 400 rooms and 150 things, most of which go missing and all of which are kept for another hour, and then checks that no kind of history makes a list much slower than another.
 
 ## Stet's parts
 The page uses the starter's look, data_table, dialog, toasts, tabs, menus, combobox, relative_time, avatar and icons. It leaves out tooltips and shortcuts, since people hunt with a phone in one hand. The order of rooms is a numbered list and not a data_table, since nobody should be able to sort it another way. The ladder's icon is drawn here, since Lucide's is a swimming pool's.
