@@ -13,6 +13,8 @@ One person's reports aren't limited, so a script with a member's password could 
 ## What's proved and what's tested
 Run `stet prove --thorough` and `stet test --thorough --scripts`. The tests need Node 22.15 or later, Chromium and Python 3.
 
+A *report* is a sighting, a search in vain, a taking or a return. Takings and returns count as sightings too. A *find* is a sighting that's neither a return nor a repeat, and a *repeat* is one in the same room and on the same day as the sighting before it.
+
 Proved of every change that the server can save:
 - Only its author can retract a report, and nobody can rewrite one.
 - A new report has its real author and time, and is about a thing in use and an open room.
@@ -23,36 +25,53 @@ Proved of every change that the server can save:
 
 Proved of what people send:
 - A sighting, a search or a return is accepted exactly when its thing is in use and its room is open. It's saved as it was sent, and nothing else changes.
-- A taking also needs an end that's after now and no later than the school's midnight. It's then saved in the same way, unless someone else has priority and isn't the very person who was confirmed. In that case nothing is saved, and the answer names them.
-- "Another hour" is accepted exactly when the thing is in use, and that person has it or is reminded of it, in a room that's open and with an end time before midnight. It's saved as a taking with the same room and hint, until an hour after that end time, or after the present minute if it has run out. It never runs past the school's midnight. Priority counts as it does for any taking, and nothing else changes.
-- Priority belongs to whoever has the thing. Failing that, it belongs to the owner of the earliest saved place that was made today and that no taking of theirs has followed.
-- Joining a line is accepted exactly when the thing is in use and that person doesn't have it. Whoever leaves is then out of that line. Neither changes anything but that person's own places, so waiting never changes a list, a count or the advice.
+- The same goes for a taking, which also has to end after now, and by the school's midnight.
+- "Another hour" is accepted exactly when that person has the thing or is reminded of it, their end time is before midnight, the thing is in use and the room is open. It's saved as a new taking with the same room and hint, and nothing else changes.
+- That hour runs from their end time, or from the present minute if their time has run out. It stops at the school's midnight.
+- Whoever has a thing has priority. If nobody has it, the first in line does: the earliest to join today who hasn't since left the line or taken the thing.
+- If someone else has priority, a taking or another hour is saved only once its author has confirmed going ahead of that very person. Until then nothing is saved, and the answer names them. Nobody is asked in any other case.
+- Joining a line is accepted exactly when the thing is in use and that person doesn't have it. Whoever leaves is then out of that line. Both change only that person's own places, so waiting never changes a list, a count or the advice.
 - A retraction is refused only if the report is someone else's. It removes that report and no other.
-- Editing a room or a thing saves the details that the reply shows, and doesn't reopen, close or retire it. Closing or retiring one, or undoing that, changes none of its details. No other row of that list changes.
-- A move is accepted only if the thing is still in use, and the room still has three finds and twice as many as home. The thing then gets the home that was shown, and nothing else about any thing changes.
+- Editing a room or a thing changes only its details, and the reply shows them as they're saved. Closing or retiring one, or undoing that, leaves its details alone. No other room or thing in that list changes.
+- A move to a better home is accepted only if the thing is still in use, and the room still has at least three finds and twice as many as home. The thing then gets the home that was shown, and nothing else about any thing changes.
 
-Proved of the server's answers. Each is tied to the reports that are saved at that moment, so a retracted one counts for nothing in any of them:
-- A thing in use has a list with every open room once, under its own name and area, and no other. Those that were searched in vain today, with no sighting there since, come after all the rest, with the latest search at the very bottom. Of the rest, the last known room is first, and the others follow by their finds. Ties go to the later find, then to home, and then by area and name. None of that depends on who asks.
-- Every count of finds leaves out just the returns and the repeats, which are the sightings in the same room and on the same day as the one before. That also goes for the advice, and for the check when a move is accepted. With or without a repeat, the same other reports give the same finds.
-- "Today" runs from one midnight to the next in the school's time zone, and has the present moment in it, if the clock is in the years 1970 to 8999.
+Proved of the server's answers. Each goes by the reports that are saved at that moment, so a retracted one counts for nothing:
+- A thing in use has a list with every open room once, under its own name and area, and no other room. Everyone gets the same list.
+- Rooms that were searched in vain today, with no sighting there since, drop below all the rest. The latest search is at the very bottom.
+- Of the rest, the last known room is first, and the others follow by their finds. Ties go to the later find, then to home, and then by area and name.
+- Every count of finds is right, in the lists, the advice and the check on a move. A repeat never changes one.
+- "Today" is the day that has the present moment in it, from midnight to midnight in the school's time zone.
 - Every thing in use has a card, with its own name, description and home. "Last seen in" names the room of its latest sighting. It's "Missing" exactly when that room has since been searched in vain, or its home has if it has never been seen.
-- A card says "Taken" exactly when the time of the thing's latest taking hasn't come, and nobody has since returned it, seen it elsewhere or searched its room in vain. It then names that taking's author and room, which is the last known one. So at most one person has a thing, and only by their own taking.
-- The first screen and a thing's own are sent a reminder exactly when the thing is in use, its latest taking is the reader's, that taking's time ran out today, and nobody has since returned it, seen it elsewhere or searched its room in vain. It names that room. Nobody has the thing then, and nobody else is reminded of it. "Another hour" is offered only to whoever has the thing or is reminded of it, and to them exactly when their end time is before midnight.
-- The card and the list agree. If the room where it was last seen is open, either that heads the list, or it has dropped and the card says "Missing". The first screen is then sent the room that does head the list.
+- A card says "Taken" exactly when the thing's latest taking hasn't run out, and nobody has since returned it, seen it elsewhere or searched that room in vain. It names who took it and to which room, and that's the last known room. So at most one person has a thing, and only by their own taking.
+- If that taking ran out today, and nobody has since done any of those three, its author gets a reminder that names the room. It's sent to the first screen and the thing's own, unless the thing is retired. There's no reminder for anyone else or in any other case, and nobody has the thing meanwhile.
+- "Another hour" is offered exactly when the thing is in use, the reader has it or is reminded of it, and their end time is before midnight.
+- The card and the list agree. If the room where it was last seen is open, either that heads the list, or it has dropped and the card says "Missing". For a missing thing, the first screen is sent the room that does head the list.
 - A move is advised exactly when some open room has had at least three finds in the last 60 days, and twice as many as home. The room that's advised has the most of any that's open, and the counts beside it are right.
 
 Where the proofs stop:
-- They trust Stet's libraries: the store, who is signed in, and the time zones. How names compare and sort, and which characters are invisible, is only tested.
-- They cover what the server saves and sends, and not what the page makes of it.
-- They say what's in an answer. That a query does answer, or that a move is accepted, is only tested. The store may also refuse any change, as when its disk is full.
-- "Latest" and "earliest" go by the ids of reports and places. That a new one gets the highest is only tested.
-- Turning a time on the school's clocks into a moment, and back, is only tested.
-- "The last 60 days" has no end, so if the server's clock was once ahead, the sightings from that time count for longer.
+- They cover what the server saves and sends. What the page shows, and that it sends what was typed, is only tested.
+- They trust Stet's libraries: the store, who is signed in, and the time zones. The store may refuse any change, as when its disk is full.
+- A taking or another hour ends by midnight in the time zone that's set when it's saved. A new zone can leave it running past midnight.
+- They assume a clock in the years 1970 to 8999. If it was once set ahead, the sightings from that time stay in "the last 60 days" for longer, and a taking from then can last for days.
 - Rows that another release saved are only checked for their homes, as the server starts.
 
-The compiler checks that the table of reports is private to src/state.stet and its parts, whose functions for adding and retracting are used only by the four mutations that add a report and the one that retracts it. It also checks that the four queries which show reports to staff can't reach the accounts, where the email addresses are. Three rules are checked at run time, on every save: no room or thing is given another's name, a new name can be seen, and only disabling or retiring removes someone else's place.
+The compiler also checks that only four requests can add a report, and only one can retract it. The four queries that show reports to staff can't reach the accounts, where the email addresses are.
 
-Only tested: who may read what; accounts, including that a removed custodian's invitations end and whom People shows as a sender; which room expects a thing; that joining gives someone a place, and that disabling or retiring ends it; the line that's shown, its count and who is told that it's their turn; whether the reader is the one who has a thing, and the end time that's shown, offered or given in a reminder; that a new or edited room or thing is saved as it was typed; which search is shown beside a room; the author, time and hint that are shown with a report; the lists of reports; which of two equally good homes is advised; all that the page shows; and lost replies, crashes and people acting at once. The races run in only some of their possible orders.
+Three rules are checked on every save, and not proved: no room or thing is given another's name, a new name can be seen, and only disabling or retiring removes someone else's place.
+
+Only tested:
+- Who may read what, and accounts. That includes whom People shows as a sender, and that a removed custodian's invitations end.
+- That a query answers at all, and that the server accepts a good change to the setup or a move.
+- That a room, a thing or a time zone is saved as it was typed or chosen. Also how names compare and sort, and which characters are invisible.
+- That a new report or place counts as the latest. The proofs order them by their ids.
+- Turning a time on the school's clocks into a moment, and back. That covers the end time that's typed, offered, shown or given in a reminder.
+- Whether a card says "You have" to the right reader, and whether "Go ahead of …?" says that the other person has the thing or is first in line.
+- That joining gives someone a place, that joining or leaving one line keeps their places in the others, and that disabling or retiring ends them. Also the line that's shown, its count and who is told that it's their turn.
+- The lists of reports, the author, time and hint that are shown with one, and which search is shown beside a room.
+- Which room expects a thing, and which of two equally good homes is advised.
+- Lost replies, crashes and people acting at once. The races run in only some of their possible orders.
+
+The larger tests:
 - src/model.tests compares the whole server with a plain model, through generated reports, takings, further hours, returns, lines, retractions, changes to the setup and the time zone, moves of the clock and restarts.
 - src/access.tests looks for a reply that tells a visitor anything of the school, or tells staff an email address or who sent an invitation, and for a request that gets a 500.
 - src/invitations.tests tries every link that was mailed, through generated invitations, removals and restarts.
