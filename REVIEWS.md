@@ -35,3 +35,39 @@ I saw each of these. NOTES.md allows them, but they could hurt someone.
 - A taking in each of the 598 time zones. In 13 the time offered differs by an hour from Node's, whose zone data is older (2026a against 2026f). I couldn't check those against anything newer.
 - 400 rooms, 150 things and 100,000 reports, with the things missing. The first screen, a thing's list and the advice each took under 30 ms, and a restart under half a second. After about 100,000 changes in a day, the server library refuses that one person with 429.
 - The page: double taps, lost and late replies, Undo while offline or behind a slow report, a confirmation whose card goes, a second person signing in on the same tab, a screen left open over the end time and midnight, and a browser in another time zone.
+
+## 2027-01-08, at 1e3e9c6 (a second look, at the same code)
+This one looked at the setup, accounts, mail, upgrades and the other screens on a phone. It found three more bugs, all small, and no lost data or wrong order of rooms. The three above are still open. Each new one was seen in Chromium against the built server.
+
+### Bugs, worst first
+**1. An invisible character can still make a second room or thing with the same name.**
+- Input: the school has a Gym. Under "Add rooms", the custodian enters "Gym" followed by U+2800, Braille's blank.
+- Right: "There's already a room called Gym.", as it says for U+200B. NOTES.md says that names which differ only in invisible characters are the same, and that those "include control codes and Braille's blank".
+- What it did: it added a second room that reads "Gym". After "Not here" in the first, the ladder's screen had a Gym under "Searched in vain today" and a Gym as the second place to look. "Ladder" with U+2800 makes a second Ladder too.
+- Sent straight to the server, "Gym" with U+0001, U+001F, U+007F or U+FFF9 was also accepted. So were "IŞIK" beside "Işık" and "ingilizce" beside "İngilizce", which in Turkish differ only in case.
+
+**2. The search fields in Setup don't find a row by the status that it shows.**
+- Input: close the Hall, and type "closed" in the search field of Setup, Rooms.
+- Right: the Hall, whose row says "Closed". NOTES.md says that a search field finds whatever has all of the words, and the other columns are searched.
+- What it did: "No results". "open" finds no room either, "retired" and "in use" find no thing, and "invited" and "disabled" find nobody in People. So a custodian who searches for open invitations is told that there are none.
+
+**3. On a phone, a room whose name has a long word breaks the Rooms screen.** It's like the third bug above, but on another screen, and it lasts as long as the name does.
+- Input: an area with the rooms "Chemievorbereitungsraum" and "Naturwissenschaftsvorbereitungsraum". Open Rooms, 390 pixels wide, with Chromium emulating a phone.
+- Right: each name wraps inside its tile, as it does in a thing's list, and the navigation stays at the foot of the screen.
+- What it did: the end of the first name was hidden under the next tile, and the second ran off the screen. That made the page 492 pixels wide, and the navigation began 1,007 pixels down a screen of 844. Homes also overflows with the second name, at 320 pixels.
+
+### For the owner to decide
+I saw each of these. Nothing rules them out, but they could hurt someone.
+- **Should a report that was held up overrule a newer one?** A taps "Not here" for the Gym with no signal. Fifteen seconds later B takes the ladder to the Gym, and then A's signal comes back. The ladder is "Missing", the Gym has dropped, and B no longer has it.
+- **Should a colleague's "Found it" hide the hint of whoever has the thing?** A has it in the Hall, with "Knock first". B taps "Found it" there. A still has it, but the hint leaves the list of rooms, and is only under "Latest reports".
+- **Should People say that an invitation couldn't be delivered?** The relay refused an address with 550. The form had succeeded, and People went on saying "Invited". The log said only that two jobs were given up, and not for whom. The other was for jörg@example.com, which the server accepts but didn't send through my plain relay.
+- **Should a wrong clock make an old sighting look fresh?** A took the ladder until 10:00 while the server's clock was three days ahead. Thirty hours after it was put right, at 15:00, the screen said that A has it "until 10:00 AM" and that it was seen "just now". README.md names the long taking, but not the "just now". A device whose own clock is an hour slow also went on saying "just now" after the first minute.
+- **Should areas be compared as names are?** "Ground floor", "ground floor" and "Ground  floor" with two spaces give three headings on the Rooms screen. A trailing space gives a fourth choice in Setup's Area filter.
+
+### What I tried, and found right
+- Setup: pasting 400 names, with repeats, blank lines, quotes and one that's too long. Two custodians editing one thing, a home that's closed during the edit, and time zones that are typed, cleared or suggested under an old name.
+- Accounts: odd addresses, withdrawing someone who has joined, a link after disabling and enabling, and a password that's too short. Also changing a password with a second session open, being demoted or disabled with a screen open, signing in again over a half-filled form, and Back after signing out.
+- Mail, through a relay of my own: good addresses among refused and slow ones, a kill while it was down, and an invitation that was withdrawn meanwhile. Each link that arrived worked, and the withdrawn one wasn't sent.
+- Data: an upgrade from 04de8c2, with an old page and an invitation still open, kept everything. The server refused to start on going back after a taking, on a folder that was in use, and on a journal that was cut in half. Reports and places kept their order when the clock was set back over a restart.
+- The page: picking between "Büro" and "Buro", a room that's renamed or moves in the list while it's being picked, and searching with curly quotes or wide spaces. Also nine tabs at once, bad addresses, two taps that an outage held up, and 20 minutes offline. "My reports" lost no row when reports were retracted between its pages.
+- 400 rooms, 150 things and 10,000 reports, with the browser slowed four times. The first screen, Rooms, a room and a thing's whole list never froze for as long as a second.
