@@ -142,7 +142,7 @@ pub fn choose_room(tab: BrowserTab, room: Str) {
   tab.click(css("[role=option]", text: room))
 }
 
-const until_field = "[name=until]"
+pub const until_field = "[name=until]"
 
 test "every screen says who has a thing, where and until when, by the school's clocks"
     with test_tabs {
