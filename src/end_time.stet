@@ -17,6 +17,11 @@ pub fn EndTime.new(until: Moment, school_zone: Zone) -> EndTime {
 }
 
 pub fn EndTime.moment(self, now: Moment, school_zone: Zone) -> Moment {
+  // It's a moment when the school's clocks show that very time, on that date.
+  claim if 0 < @date.year < 9999 and @time != midnight {
+    school_zone.to_local(result) == LocalTime { date: @date, time: @time }
+  }
+
   if @time == midnight and @date.plus_days(1) is some(next) {
     return school_zone.start_of_day(next)
   }

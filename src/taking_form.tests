@@ -1,5 +1,6 @@
 // The end time in the form for taking a thing, while the clock moves on.
 import test_tabs { BrowserTab, css }
+import time
 import server/scenarios { move_clock, wait }
 import ./crew { Crew, set_clock, with_crew }
 import ./takings { choose_room, until_field }
@@ -69,5 +70,59 @@ test "a time that the clocks skip is refused, and not turned into another" {
     tab.click("Take it")
     expect crew.holder() == "nobody"
       and tab.is_visible("The clocks skip that time. Choose another.")
+  })
+}
+
+// Times to type, from the present minute. Those near an hour meet the time that's offered.
+table Choice | ahead: Duration {
+  now        | 0m
+  soon       | 2m
+  offered    | 60m
+  next       | 61m
+  later      | 62m
+}
+
+type Pause = Int where 0 <= it <= 3  // in minutes
+data Step { typed: Choice?, pause: Pause }
+type Steps = List<Step> where 1 <= it.size <= 3
+
+// The school is in UTC.
+fn on_the_clocks(moment: Moment) -> Text { "{moment}"[11..16] }
+
+fn on_the_same_day(clock: Str, now: Moment) -> Moment {
+  moment = time.parse("{time.date(now)}T{clock}:00Z") else never
+  if clock == "00:00" { moment + 24h } else { moment }
+}
+
+test "a taking ends at the time last typed, on the day it was typed, or isn't saved" (
+  steps: Steps,
+) {
+  set_time_limit(120s)
+  start = each("09:00", "22:58", "23:58")
+  with_crew(crew => {
+    set_clock(start)
+    tab = form_for_the_gym(crew)
+    var now = Clock.now().round_down(1m), typed_end: Moment? = none
+    for Step { typed, pause } in steps {
+      if typed is some(choice) {
+        clock = on_the_clocks(now + choice.ahead)
+        tab.type(css(until_field), clock)
+        tab.focus("A hint for the next person")
+        typed_end = on_the_same_day(clock, now)
+      }
+
+      for _ in 0..pause {
+        now += 1m
+        move_clock(now - Clock.now())
+        wait(3s)
+      }
+    }
+
+    end = typed_end else min(now + 1h, on_the_same_day("00:00", now))
+    expect tab.value(css(until_field)) == on_the_clocks(end)
+    tab.click("Take it")
+    expect crew.plan().latest.map(report => report.handling)
+      == if end > now { [some(:taken(end))] } else { [] }
+    expect tab.is_visible(refusal) == (end <= now)
   })
 }
