@@ -22,6 +22,7 @@ Reports:
 Having a thing, and waiting for it:
 - At most one person has a thing at any moment, and only by their own taking.
 - No taking is saved ahead of someone with priority, unless its author confirmed that very person.
+- A taking ends at the time that its author typed, or isn't saved.
 - "Another hour" never runs past the school's midnight.
 - A reminder that time has run out is shown only to the person whose time it was, and doesn't mean that they still have the thing.
 - Nobody removes another's place in a line, except by disabling them or retiring the thing.
@@ -49,8 +50,10 @@ The owner has decided these:
 Taking and returning:
 - The author of a thing's latest taking has it until its end time, unless someone has since returned it, seen it in another room or searched that room in vain. That goes by the reports that stand. Meanwhile it's "Taken", and not "At home" or "Wandered".
 - Nothing else ends that, not even disabling that person, closing the room, retiring the thing or changing the time zone.
-- The end time is after now and no later than the school's midnight. The form offers an hour ahead, or midnight if that's sooner.
-- Times are in the school's zone, and 00:00 is the midnight that ends the day. A time that the clocks show twice is the first that's still to come, and one that they skip moves forward with them. A taking that's only confirmed after midnight is refused.
+- The end time is after now and no later than the school's midnight. The form offers an hour ahead, or midnight if that's sooner, and that follows the clock until a time is typed.
+- A typed time stays as it is, and belongs to the school's day on which it was typed. If it has passed when it's sent, it's refused, and the form stays open for another.
+- The page gets that day from the server, so a time can't be typed until the offer has come. A page that has been cut off since before midnight still has the old day, and a time that's typed there has to be typed again.
+- Times are in the school's zone, and 00:00 is the midnight that ends the day. A time that the clocks show twice is the first that's still to come, and one that they skip is refused. A taking that's only confirmed after midnight is refused.
 - "I'm taking it" is on a thing's screen. It's also offered for as long as Undo is, after a sighting that isn't itself a taking or a return.
 - "Put it back" is offered to everyone while a thing isn't "At home" or "Not seen yet", and reports the home that was shown. "Left it here" is offered to whoever has it or is reminded of it, and reports the room that they took it to. Like any sighting, each is accepted from a screen that's out of date.
 - The first screen begins with the things that the reader has. Next come those whose time has run out, and then those that nobody has and that they're first in line for.

@@ -3,8 +3,8 @@ import time
 import zone { LocalTime, Zone }
 import ./school_day
 
-// 00:00 is the midnight that ends the day. The date keeps a taking that's confirmed just after
-// midnight from lasting through the next day.
+// 00:00 is the midnight that ends the day. The date keeps a time that's typed before midnight, and
+// sent or confirmed after it, from lasting through the next day.
 pub data EndTime { date: time.Date, time: time.TimeOfDay }
 
 const midnight = time.TimeOfDay.from_ms_since_midnight(0)
@@ -16,10 +16,11 @@ pub fn EndTime.new(until: Moment, school_zone: Zone) -> EndTime {
   EndTime { date, time: time.TimeOfDay { ..school_zone.to_local(until).time, second: 0, ms: 0 } }
 }
 
-pub fn EndTime.moment(self, now: Moment, school_zone: Zone) -> Moment {
+// It's none if the clocks skip that time.
+pub fn EndTime.moment(self, now: Moment, school_zone: Zone) -> Moment? {
   // It's a moment when the school's clocks show that very time, on that date.
-  claim if 0 < @date.year < 9999 and @time != midnight {
-    school_zone.to_local(result) == LocalTime { date: @date, time: @time }
+  claim if result is some(until) and 0 < @date.year < 9999 and @time != midnight {
+    school_zone.to_local(until) == LocalTime { date: @date, time: @time }
   }
 
   if @time == midnight and @date.plus_days(1) is some(next) {
@@ -29,6 +30,6 @@ pub fn EndTime.moment(self, now: Moment, school_zone: Zone) -> Moment {
   match school_zone.to_moment(LocalTime { date: @date, time: @time }) {
     :unique(moment) => moment
     :ambiguous(first, second) => if first > now { first } else { second }
-    :skipped(_, later) => later
+    :skipped(..) => none
   }
 }

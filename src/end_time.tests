@@ -12,9 +12,9 @@ test "a time that the clocks show twice is the first that's still to come" {
   expect end.moment(at("2027-11-07T01:30:00-04:00"), new_york) == at("2027-11-07T01:30:00-05:00")
 }
 
-test "a time that the clocks skip moves forward with them" {
+test "a time that the clocks skip is no moment" {
   (new_york, end) = (tzdata.load("America/New_York") else never, end_time("2027-03-14", "02:30"))
-  expect end.moment(at("2027-03-14T01:00:00-05:00"), new_york) == at("2027-03-14T03:30:00-04:00")
+  expect end.moment(at("2027-03-14T01:00:00-05:00"), new_york) is none
 }
 
 // Chile's clocks change at midnight.

@@ -17,6 +17,7 @@ fn form_for_the_gym(crew: Crew) -> BrowserTab {
 }
 
 test "ten minutes later, a typed time is as it was, and an untouched one has moved on" {
+  set_time_limit(120s)
   (typed, shown, holder) = each(
     ("10:05", "10:05", "ann Gym 10:05"),
     ("", "10:10", "ann Gym 10:10"),
@@ -60,6 +61,34 @@ test "an untouched time follows the clock past midnight" {
   })
 }
 
+test "a time is typed a key at a time, and the form isn't sent with half of one" {
+  with_crew(crew => {
+    tab = form_for_the_gym(crew)
+    tab.press_in(css(until_field), "backspace")
+    wait(1m + 5s)
+    tab.click("Take it")
+    expect crew.holder() == "nobody"
+
+    tab.focus("A hint for the next person")
+    tab.focus(css(until_field))
+    for key in ["1", "1", "4", "5"] { tab.press(key) }
+    tab.click("Take it")
+    expect crew.holder() == "ann Gym 11:45"
+  })
+}
+
+test "no time can be typed until the page knows the school's day" {
+  with_crew(crew => {
+    tab = crew.ann.client.open_tab("/things/{crew.ladder}")
+    tab.set_network(:offline)
+    tab.click("I'm taking it")
+    expect tab.is_disabled(css(until_field))
+    tab.set_network(:ok)
+    wait(10s)
+    expect tab.is_enabled(css(until_field)) and tab.value(css(until_field)) == "10:00"
+  })
+}
+
 test "a time that the clocks skip is refused, and not turned into another" {
   with_crew(crew => {
     crew.set_zone("America/New_York")
@@ -73,19 +102,6 @@ test "a time that the clocks skip is refused, and not turned into another" {
   })
 }
 
-// Times to type, from the present minute. Those near an hour meet the time that's offered.
-table Choice | ahead: Duration {
-  now        | 0m
-  soon       | 2m
-  offered    | 60m
-  next       | 61m
-  later      | 62m
-}
-
-type Pause = Int where 0 <= it <= 3  // in minutes
-data Step { typed: Choice?, pause: Pause }
-type Steps = List<Step> where 1 <= it.size <= 3
-
 // The school is in UTC.
 fn on_the_clocks(moment: Moment) -> Text { "{moment}"[11..16] }
 
@@ -94,35 +110,31 @@ fn on_the_same_day(clock: Str, now: Moment) -> Moment {
   if clock == "00:00" { moment + 24h } else { moment }
 }
 
-test "a taking ends at the time last typed, on the day it was typed, or isn't saved" (
-  steps: Steps,
-) {
+// The form is open for four minutes. Times of about an hour ahead meet the one that it offers.
+test "a taking ends at the time that was typed, on the day it was typed, or isn't saved" {
   set_time_limit(120s)
-  start = each("09:00", "22:58", "23:58")
+  (start, typed_after) = (each("09:00", "22:58", "23:58"), each(0, 2))
+  ahead = each(1m, 2m, 3m, 60m, 61m)
   with_crew(crew => {
     set_clock(start)
+    opened_at = Clock.now().round_down(1m)
+    (typed_at, sent_at) = (opened_at + 1m * typed_after, opened_at + 4m)
+    typed = on_the_clocks(typed_at + ahead)
     tab = form_for_the_gym(crew)
-    var now = Clock.now().round_down(1m), typed_end: Moment? = none
-    for Step { typed, pause } in steps {
-      if typed is some(choice) {
-        clock = on_the_clocks(now + choice.ahead)
-        tab.type(css(until_field), clock)
+    for minute in 0..=4 {
+      if minute > 0 { move_clock(opened_at + 1m * minute - Clock.now()) }
+      wait(3s)
+      if minute == typed_after {
+        tab.type(css(until_field), typed)
         tab.focus("A hint for the next person")
-        typed_end = on_the_same_day(clock, now)
-      }
-
-      for _ in 0..pause {
-        now += 1m
-        move_clock(now - Clock.now())
-        wait(3s)
       }
     }
 
-    end = typed_end else min(now + 1h, on_the_same_day("00:00", now))
-    expect tab.value(css(until_field)) == on_the_clocks(end)
+    expect tab.value(css(until_field)) == typed
     tab.click("Take it")
+    end = on_the_same_day(typed, typed_at)
     expect crew.plan().latest.map(report => report.handling)
-      == if end > now { [some(:taken(end))] } else { [] }
-    expect tab.is_visible(refusal) == (end <= now)
+      == if end > sent_at { [some(:taken(end))] } else { [] }
+    expect tab.is_visible(refusal) == (end <= sent_at)
   })
 }

@@ -35,7 +35,8 @@ export mutation add(
   spec ends_at = end.moment(at, school_day.present_zone(old db))
   claim succeeds
     == (is_open_to_reports(old db, thing_id, room_id)
-      and at < ends_at <= school_day.today(old db, at).end)
+      and ends_at is some(moment)
+      and at < moment <= school_day.today(old db, at).end)
 
   // Nobody with priority is passed over, unless the author confirmed that very person.
   claim if succeeds and result is :saved(_) {
@@ -56,19 +57,20 @@ export mutation add(
   }
 
   claim if succeeds and result is :saved(saved_id) {
-    has_only_gained(db, old db, (thing_id, saved_id), Report {
+    ends_at is some(moment) and has_only_gained(db, old db, (thing_id, saved_id), Report {
       room_id,
       outcome: :seen,
       note,
       author_id,
       at,
-      handling: some(:taken(ends_at)),
+      handling: some(:taken(moment)),
     })
   }
 
   _ = db.thing_in_use(thing_id)
   _ = db.open_room(room_id)
   until = end.moment(tx.now, school_day.present_zone(db))
+    else fail calls.invalid("The clocks skip that time. Choose another.", field: "until")
   if until <= tx.now or until > school_day.today(db, tx.now).end {
     fail calls.invalid("Choose a time after now, and no later than midnight.", field: "until")
   }

@@ -28,6 +28,8 @@ pub view TakingDialog() {
 view TakingForm(thing: ThingCard, on.close) {
   live rooms = Server.rounds.open_rooms()
   live offered = Server.takings.offered_end()
+  var typed_end: EndTime? = none
+  live shown_end = @typed_end else @offered
   var typed = ""
   live options = @rooms.map(all => {
     all
@@ -35,9 +37,15 @@ view TakingForm(thing: ThingCard, on.close) {
       .map(room => Option { value: room.id, label: room.name })
   })
 
-  fn send(room_id: Text, until: time.TimeOfDay, note: Note) {
-    today = @offered else await Server.takings.offered_end()
-    end = EndTime { date: today.date, time: until }
+  // A time belongs to the school's day on which it's typed, and only the offer says which that is.
+  fn keep_end(until: time.TimeOfDay?) {
+    if @offered is some(today) and until is some(clock) {
+      @typed_end = EndTime { date: today.date, time: clock }
+    }
+  }
+
+  fn send(room_id: Text, note: Note) {
+    end = @shown_end else await Server.takings.offered_end()
     thanks = "Everyone can now see that you have {thing.name}."
     await send_taking(
       thing,
@@ -68,7 +76,14 @@ view TakingForm(thing: ThingCard, on.close) {
       <div>
         <label>
           "Until"
-          <input name="until" type="time" value={@offered?.time} required/>
+          <input
+            name="until"
+            type="time"
+            value={@shown_end?.time}
+            required
+            disabled={@offered is none}
+            on.input={keep_end(value)}
+          />
           <small>"By the school's clocks, and midnight at the latest."</small>
         </label>
       </div>
