@@ -2,6 +2,7 @@
 import test_tabs { BrowserTab, css }
 import server/scenarios { becomes_true, wait }
 import ./crew { Crew, with_crew }
+import ./takings { choose_room }
 
 with scenarios, test_tabs
 
@@ -56,5 +57,93 @@ test "Undo retracts a report three seconds later, and keeps its warning until it
     tab.reload()
     expect tab.browser_messages().is_empty() == is_answered
     expect tab.is_visible(warning) != is_answered
+  })
+}
+
+// Each button that sends a report, and each offer or question that one can leave on the screen.
+type Way =
+  | found_it
+  | not_here
+  | another_hour
+  | left_it_here
+  | put_it_back
+  | any_room
+  | in_the_room
+  | taking
+  | offered_taking
+  | undone
+  | retracted
+
+fn report_by(way: Way, crew: Crew, tab: BrowserTab) {
+  match way {
+    :found_it => tab.click("Found it in Hall")
+    :not_here => tab.click("Not here in Gym")
+    :another_hour => tab.click("Another hour")
+    :left_it_here => tab.click("Left it here")
+    :put_it_back => tab.click("Put it back in Store")
+    :any_room => {
+      tab.click("Report on any room")
+      tab.type("Room", "Hall")
+      tab.click(css("[role=option]", text: "Hall"))
+      tab.click("Send")
+    }
+    :in_the_room => {
+      tab.visit("/rooms/{crew.room("Gym")}")
+      tab.click("Ladder: Still here")
+    }
+    :taking => {
+      tab.click("I'm taking it")
+      tab.click("Take it")
+    }
+    :offered_taking => {
+      tab.click("Found it in Hall")
+      tab.click(css(".toast button", text: "I'm taking it"))
+      choose_room(tab, "Store")
+      tab.click("Take it")
+    }
+    :undone => {
+      tab.click("Found it in Hall")
+      tab.click("Undo")
+    }
+    :retracted => {
+      tab.click("Another hour")
+      tab.click(css(".reports li:last-child button"))
+      tab.click("Retract it")
+    }
+  }
+}
+
+test "once any report is answered, nothing holds up leaving or signing out, and it stands" {
+  set_time_limit(120s)
+  (way, signs_out) = (each(Way.all), each(false, true))
+  with_crew(crew => {
+    tab = has_ladder_until_ten(crew)
+    report_by(way, crew, tab)
+    wait(3s)
+    expect tab.is_visible("Undo") == (way != :undone)
+    saved = crew.plan().latest
+
+    if signs_out {
+      tab.click("Sign out")
+      expect becomes_true(1s, () => tab.is_visible("Sign in"))
+    } else {
+      tab.reload()
+    }
+
+    expect tab.browser_messages().is_empty() and not tab.is_visible(warning)
+    expect crew.plan().latest == saved
+  })
+}
+
+test "a taking that's answered with a question brings no warning either" {
+  with_crew(crew => {
+    _ = crew.takes(crew.bo, "Gym")
+    tab = crew.ann.client.open_tab("/things/{crew.ladder}")
+    tab.click("I'm taking it")
+    choose_room(tab, "Hall")
+    tab.click("Take it")
+    expect tab.is_visible("Go ahead of bo?")
+    tab.reload()
+    expect tab.browser_messages().is_empty() and not tab.is_visible(warning)
   })
 }
