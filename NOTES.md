@@ -17,6 +17,7 @@ Reports:
 - A new report is about a thing that's in use and a room that's open.
 - After a retraction, every list and all advice are as if that report had never been made.
 - A repeated sighting never changes a count of finds or the advice.
+- Nobody is warned of an unsaved change, or kept from signing out, unless the server has yet to answer it. That goes for an Undo too, and whatever offers are showing.
 - Takings and returns are reports, and each is a sighting in its room. A return is never a find.
 
 Having a thing, and waiting for it:

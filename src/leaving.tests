@@ -147,3 +147,15 @@ test "a taking that's answered with a question brings no warning either" {
     expect tab.browser_messages().is_empty() and not tab.is_visible(warning)
   })
 }
+
+test "a sighting has both of its offers, and an Undo that can't be sent says so" {
+  with_crew(crew => {
+    tab = has_ladder_until_ten(crew)
+    tab.click("Found it in Hall")
+    expect tab.texts(css(".toast button")) == ["I'm taking it", "×", "Undo", "×"]
+    tab.set_network(:offline)
+    tab.click("Undo")
+    wait(40s)
+    expect tab.is_visible("The server can't be reached. Please try again.")
+  })
+}

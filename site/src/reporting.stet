@@ -11,25 +11,39 @@ pub fn send(thing: ThingCard, room_id: Text, room: Text, outcome: Outcome, note:
     :not_there => "{room} has dropped to the bottom for today."
   }
 
-  offer_undo(thanks, thing.id, id)
-  if outcome is :seen { offer_taking(thing) }
+  offer_undo(thanks, thing.id, id, sighted: if outcome is :seen { thing } else { none })
 }
 
-// Only the latest report has a toast, so there's no doubt about what Undo takes back.
-pub action offer_undo(message: Text, thing_id: Text, report_id: Text) {
-  restart if running
+data SavedReport { thanks: Text, thing_id: Text, id: Text, sighted: ThingCard? }
 
-  offer_taking.stop()
-  if await toasts.show_with_button(message, "Undo", kind: :success) {
-    offer_taking.stop()
-    await Server.reports.retract(thing_id, report_id)
-  }
+// Only the latest report has toasts, so there's no doubt about what Undo takes back.
+var latest: SavedReport? = none
+
+// A thing that's been `sighted` is offered for taking too.
+pub fn offer_undo(thanks: Text, thing_id: Text, id: Text, sighted: ThingCard? = none) {
+  @latest = SavedReport { thanks, thing_id, id, sighted }
+}
+
+// If an action waited for the button, the page would count that as a change that isn't saved yet.
+task wait_for_undo {
+  restart on @latest
+
+  report = @latest else return
+  if await toasts.show_with_button(report.thanks, "Undo", kind: :success) { undo(report) }
+}
+
+action undo(report: SavedReport) {
+  overlap if running
+
+  @latest = none
+  await Server.reports.retract(report.thing_id, report.id)
 }
 
 // A toast has room for one button, so this has its own.
-action offer_taking(thing: ThingCard) {
-  restart if running
+task offer_taking {
+  restart on @latest
 
+  thing = @latest?.sighted else return
   if await toasts.show_with_button("Carrying {thing.name} off?", "I'm taking it") {
     taking.open_form(thing)
   }
