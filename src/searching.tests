@@ -1,6 +1,8 @@
 // The fields in which people type part of a name to find it.
 import test_tabs { BrowserTab, css }
-import server/scenarios
+import server/scenarios { wait }
+import ./crew { Crew, with_crew }
+import ./people
 import ./records { Name }
 import ./rooms
 import ./school { at_school }
@@ -82,5 +84,43 @@ test "every search field finds just what has all of the words, however they're s
     for typed in ways_to_type("small", "gym") {
       expect offered(hunt, "Room", typed) == ["Small gym"]
     }
+  })
+}
+
+// ## The tables in Setup
+
+// The Hall is closed, the cart is retired, Bo is disabled, and Di hasn't joined.
+fn give_statuses(crew: Crew) {
+  custodian = crew.custodian
+  custodian.send(Server.rooms.set_open(crew.room("Hall"), false))
+  cart = ThingDetails { name: "Cart", kind: :cart, home_id: crew.room("Store") }
+  custodian.send(Server.things.add(cart))
+  custodian.send(Server.things.set_in_use(custodian.send(Server.things.list())[0].id, false))
+  custodian.send(Server.people.set_disabled(crew.bo.id, true))
+  custodian.send(Server.people.invite("di", "di@example.com", :staff))
+}
+
+// Returns the names of the rows that are left.
+fn found(tab: BrowserTab, typed: Str) -> List<Text> {
+  tab.type(css("[type=search]"), typed)
+  wait(1s)
+  tab.texts(css("tbody tr > :first-child:not(:only-child)"))
+}
+
+test "the setup's tables find a row by its status" with test_tabs {
+  with_crew(crew => {
+    give_statuses(crew)
+    tab = crew.custodian.open_tab("/setup/things")
+    expect found(tab, "retired") == ["Cart"] and found(tab, "in use") == ["Ladder"]
+
+    tab.visit("/setup/people")
+    expect found(tab, "invited") == ["di"] and found(tab, "disabled") == ["bo"]
+
+    tab.visit("/setup/rooms")
+    expect found(tab, "open") == ["Gym", "Store"] and found(tab, "closed gym").is_empty()
+    expect found(tab, "closed") == ["Hall"] and found(tab, "hall closed") == ["Hall"]
+    tab.click("Change Hall")
+    tab.click("Reopen the room")
+    expect found(tab, "closed").is_empty()
   })
 }
