@@ -2,7 +2,7 @@
 import test_tabs { BrowserTab, css }
 import server/scenarios { wait }
 import ./crew { Crew, with_crew }
-import ./people
+import ./people { id_of }
 import ./records { Name }
 import ./rooms
 import ./school { at_school }
@@ -122,5 +122,32 @@ test "the setup's tables find a row by its status" with test_tabs {
     tab.click("Change Hall")
     tab.click("Reopen the room")
     expect found(tab, "closed").is_empty()
+  })
+}
+
+test "each word that a row shows finds just the rows that show it, alone or beside a name"
+    with test_tabs {
+  set_time_limit(120s)
+  list = each("rooms", "things", "people")
+  with_crew(crew => {
+    give_statuses(crew)
+    crew.custodian.send(Server.rooms.add(["Lab"], "Annex"))
+    crew.custodian.send(Server.people.invite("ed", "ed@example.com", :custodian))
+    crew.custodian.send(Server.people.set_disabled(id_of(crew.custodian, "ed"), true))
+    tab = crew.custodian.open_tab("/setup/{list}")
+    names = found(tab, "")
+    rows = tab.texts(css("tbody tr")).map(row => row.lower_ascii())
+    expect names.size == rows.size and rows.size >= 2
+
+    for word in Set.of(rows.flat_map(row => row.split(' ').list().map(it => Text(it)))) {
+      for typed in [copy word, "{names[0].lower_ascii()} {word}"] {
+        var showing = List<Text>()
+        for i, row in rows {
+          if typed.split(' ').all(it => row.contains(it)) { showing.push(names[i]) }
+        }
+
+        expect (typed, found(tab, typed)) == (typed, showing)
+      }
+    }
   })
 }
