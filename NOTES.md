@@ -94,4 +94,4 @@ The rest:
 - Disabling or demoting a custodian withdraws every invitation of theirs that nobody has accepted, whatever its role. Enabling or promoting them brings none back, and people who have joined stay.
 - An invitation belongs to the custodian who sent it last. Changing its role, or asking for its link by "Forgot your password?", doesn't change that. People shows that sender's name and address, also after the person has joined.
 - An invitation or account from before senders were saved shows none. Such an invitation lasts out its week, whoever is removed.
-- A search field finds whatever has all of the words that are typed, in any order.
+- A search field finds whatever has all of the words that are typed, in any order. In Setup's tables that includes the status that a row shows.

@@ -1,4 +1,5 @@
 // The custodian's list of accounts.
+import fields
 import icons { Icon }
 import extra/data_table { DataTable }
 import widgets/menus { Menu, MenuItem }
@@ -8,16 +9,30 @@ import ../forms { FormButtons, FormDialog }
 import ../layout { Field }
 import ./frame { Setup }
 
+// The table searches a row's fields, and not what's drawn from them.
+data PersonRow { person: Person, invited: Text?, disabled: Text? }
+
+PersonRow is fields.Fields
+
+fn PersonRow.new(person: Person) -> PersonRow {
+  PersonRow {
+    person,
+    invited: if person.is_invited { "Invited" } else { none },
+    disabled: if person.is_disabled { "Disabled" } else { none },
+  }
+}
+
 view PeopleTab() at "/setup/people" in Setup {
   live everyone = await Server.people.list()
   live columns = [
-    data_table.column("name", "Name"),
-    data_table.column("email", "Email"),
-    data_table.column("role", "Role", cell_class: "card-top"),
-    data_table.column("inviter", "Invited by", also_shows: ["inviter_email"]),
+    data_table.column("person.name", "Name"),
+    data_table.column("person.email", "Email"),
+    data_table.column("person.role", "Role", cell_class: "card-top", also_shows: ["invited", "disabled"]),
+    data_table.column("person.inviter", "Invited by", also_shows: ["person.inviter_email"]),
     data_table.actions_column("Actions"),
   ]
-  live table = data_table.table(@everyone, person => person.id, @columns, default_sort: "name")
+  live rows = @everyone.map(person => PersonRow(person))
+  live table = data_table.table(@rows, row => row.person.id, @columns, default_sort: "person.name")
   var is_inviting = false
 
   <title>"People"</title>
@@ -27,23 +42,24 @@ view PeopleTab() at "/setup/people" in Setup {
         <Icon name={icons.plus}/>"Invite someone"
       </button>
     }
-    view cell(person, field) {
+    view cell(row, field) {
+      person = row.person
       match field {
-        "role" => <Standing person={person}/>
-        "inviter" => <Inviter person={person}/>
+        "person.role" => <Standing row={row}/>
+        "person.inviter" => <Inviter person={person}/>
         "actions" => if person.may_change { <PersonMenu person={person}/> }
-        else => "{@table.cell_text(person, field)}"
+        else => "{@table.cell_text(row, field)}"
       }
     }
   </DataTable>
   if @is_inviting { <InvitationForm on.close={@is_inviting = false}/> }
 }
 
-view Standing(person: Person) {
+view Standing(row: PersonRow) {
   <span class="row">
-    {person.role.name}
-    if person.is_invited { <span class="badge">"Invited"</span> }
-    if person.is_disabled { <span class="badge danger">"Disabled"</span> }
+    {row.person.role.name}
+    if row.invited is some(status) { <span class="badge">{status}</span> }
+    if row.disabled is some(status) { <span class="badge danger">{status}</span> }
   </span>
 }
 

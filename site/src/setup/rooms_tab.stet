@@ -1,5 +1,6 @@
 // Where the custodian adds, renames and closes rooms.
 import editing { Draft }
+import fields
 import icons { Icon }
 import extra/data_table { DataTable }
 import widgets/combobox
@@ -9,15 +10,25 @@ import ../forms { FormButtons, FormDialog }
 import ../layout { Field }
 import ./frame { Setup }
 
+// The table searches a row's fields, and not what's drawn from them.
+data RoomRow { room: ListedRoom, status: Text }
+
+RoomRow is fields.Fields
+
+fn RoomRow.new(room: ListedRoom) -> RoomRow {
+  RoomRow { room, status: if room.is_open { "Open" } else { "Closed" } }
+}
+
 view RoomsTab() at "/setup/rooms" in Setup {
   live all_rooms = await Server.rooms.list()
   live columns = [
-    data_table.column("details.name", "Room"),
-    data_table.column("details.area", "Area", filter: true),
-    data_table.column("is_open", "Status"),
+    data_table.column("room.details.name", "Room"),
+    data_table.column("room.details.area", "Area", filter: true),
+    data_table.column("room.is_open", "Status", also_shows: ["status"]),
     data_table.actions_column("Actions"),
   ]
-  live table = data_table.table(@all_rooms, room => room.id, @columns)
+  live rows = @all_rooms.map(room => RoomRow(room))
+  live table = data_table.table(@rows, row => row.room.id, @columns)
   var is_adding = false
   var edited_id: Text? = none
 
@@ -32,11 +43,12 @@ view RoomsTab() at "/setup/rooms" in Setup {
         <Icon name={icons.plus}/>"Add rooms"
       </button>
     }
-    view cell(room, field) {
+    view cell(row, field) {
+      room = row.room
       match field {
-        "is_open" => if room.is_open { "Open" } else { <span class="badge">"Closed"</span> }
+        "room.is_open" => <span class.badge={not room.is_open}>{row.status}</span>
         "actions" => <RoomMenu room={room} on.change={@edited_id = room.id}/>
-        else => "{@table.cell_text(room, field)}"
+        else => "{@table.cell_text(row, field)}"
       }
     }
   </DataTable>

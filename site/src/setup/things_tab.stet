@@ -1,5 +1,6 @@
 // Where the custodian adds, edits and retires things.
 import editing { Draft }
+import fields
 import icons { Icon }
 import extra/data_table { DataTable }
 import widgets/menus { Menu, MenuItem }
@@ -10,17 +11,27 @@ import ../forms { FormButtons, FormDialog }
 import ../layout { Field }
 import ./frame { Setup }
 
+// The table searches a row's fields, and not what's drawn from them.
+data ThingRow { thing: ListedThing, status: Text }
+
+ThingRow is fields.Fields
+
+fn ThingRow.new(thing: ListedThing) -> ThingRow {
+  ThingRow { thing, status: if thing.is_in_use { "In use" } else { "Retired" } }
+}
+
 view ThingsTab() at "/setup/things" in Setup {
   live all_things = await Server.things.list()
   live all_rooms = await Server.rooms.list()
   live columns = [
-    data_table.column("details.name", "Thing"),
-    data_table.column("details.kind", "Kind", filter: true),
-    data_table.column("home", "Home"),
-    data_table.column("is_in_use", "Status"),
+    data_table.column("thing.details.name", "Thing"),
+    data_table.column("thing.details.kind", "Kind", filter: true),
+    data_table.column("thing.home", "Home"),
+    data_table.column("thing.is_in_use", "Status", also_shows: ["status"]),
     data_table.actions_column("Actions"),
   ]
-  live table = data_table.table(@all_things, thing => thing.id, @columns)
+  live rows = @all_things.map(thing => ThingRow(thing))
+  live table = data_table.table(@rows, row => row.thing.id, @columns)
   live has_rooms = @all_rooms.any(room => room.is_open)
   var is_adding = false
   var edited_id: Text? = none
@@ -43,12 +54,13 @@ view ThingsTab() at "/setup/things" in Setup {
         <Icon name={icons.plus}/>"Add a thing"
       </button>
     }
-    view cell(thing, field) {
+    view cell(row, field) {
+      thing = row.thing
       match field {
-        "details.kind" => "{thing.details.kind.label}"
-        "is_in_use" => if thing.is_in_use { "In use" } else { <span class="badge">"Retired"</span> }
+        "thing.details.kind" => "{thing.details.kind.label}"
+        "thing.is_in_use" => <span class.badge={not thing.is_in_use}>{row.status}</span>
         "actions" => <ThingMenu thing={thing} on.change={@edited_id = thing.id}/>
-        else => "{@table.cell_text(thing, field)}"
+        else => "{@table.cell_text(row, field)}"
       }
     }
   </DataTable>
