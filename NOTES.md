@@ -95,3 +95,4 @@ The rest:
 - An invitation belongs to the custodian who sent it last. Changing its role, or asking for its link by "Forgot your password?", doesn't change that. People shows that sender's name and address, also after the person has joined.
 - An invitation or account from before senders were saved shows none. Such an invitation lasts out its week, whoever is removed.
 - A search field finds whatever has all of the words that are typed, in any order. In Setup's tables that includes the status that a row shows.
+- Every name, area, description and hint wraps within its place, in the middle of a word if it has to, on any screen from 320 pixels up. Only a field that's being typed in keeps it on one line.

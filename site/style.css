@@ -10,9 +10,11 @@
   --ink: #14233a;
 }
 
-h1, h2, h3, p, li { overflow-wrap: anywhere }
+/* A name can be one long word. Everything inherits this, even a toast or a dialog. */
+body { overflow-wrap: anywhere }
 
 /* The frame */
+.shell > header { overflow-wrap: normal }  /* Or its links would shrink under each other. */
 .mark { display: grid; place-items: center; width: 2rem; height: 2rem; border-radius: 0.5rem; background: var(--signal) }
 .mark svg { color: var(--ink) }
 .account { flex-wrap: nowrap; --gap: 0.25rem }
@@ -27,6 +29,8 @@ h1, h2, h3, p, li { overflow-wrap: anywhere }
 .list small { white-space: normal }
 time { white-space: nowrap }
 label [role=combobox] { width: 100% }
+[role=option], select { white-space: normal }
+td.wrap { min-width: 5rem }
 .field { display: grid; gap: 0.375rem }
 .big-search { width: 100%; min-height: 3rem; font-size: 1.1rem }
 .short { max-width: 30rem }

@@ -9,4 +9,4 @@
 .shares :global(.bar) { grid-column: 1 / -1; height: 0.6rem }
 .best { --bar-color: var(--primary) }
 
-.holder { display: block; min-width: 12rem; margin-top: 0.25rem; white-space: normal }
+.holder { display: block; min-width: 8rem; margin-top: 0.25rem; white-space: normal }

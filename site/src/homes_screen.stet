@@ -113,10 +113,10 @@ fn OverviewRow.new(review: HomeReview) -> OverviewRow {
 view Overview(reviews: [HomeReview]) {
   live rows = reviews.map(review => OverviewRow(review))
   live columns = [
-    data_table.column("name", "Thing"),
+    data_table.column("name", "Thing", cell_class: "wrap"),
     data_table.column("whereabouts", "Now", cell_class: "card-top"),
-    data_table.column("last_seen", "Last seen in"),
-    data_table.column("home", "Home"),
+    data_table.column("last_seen", "Last seen in", cell_class: "wrap"),
+    data_table.column("home", "Home", cell_class: "wrap"),
     data_table.column("at_home", "Finds at home"),
     data_table.column("elsewhere", "Finds elsewhere"),
   ]

@@ -25,10 +25,14 @@ fn PersonRow.new(person: Person) -> PersonRow {
 view PeopleTab() at "/setup/people" in Setup {
   live everyone = await Server.people.list()
   live columns = [
-    data_table.column("person.name", "Name"),
-    data_table.column("person.email", "Email"),
-    data_table.column("person.role", "Role", cell_class: "card-top", also_shows: ["invited", "disabled"]),
-    data_table.column("person.inviter", "Invited by", also_shows: ["person.inviter_email"]),
+    data_table.column("person.name", "Name", cell_class: "wrap"),
+    data_table.column("person.email", "Email", cell_class: "wrap"),
+    data_table.column("person.role", "Role", cell_class: "card-top", also_shows: [
+      "invited", "disabled",
+    ]),
+    data_table.column("person.inviter", "Invited by", cell_class: "wrap", also_shows: [
+      "person.inviter_email",
+    ]),
     data_table.actions_column("Actions"),
   ]
   live rows = @everyone.map(person => PersonRow(person))

@@ -22,8 +22,8 @@ fn RoomRow.new(room: ListedRoom) -> RoomRow {
 view RoomsTab() at "/setup/rooms" in Setup {
   live all_rooms = await Server.rooms.list()
   live columns = [
-    data_table.column("room.details.name", "Room"),
-    data_table.column("room.details.area", "Area", filter: true),
+    data_table.column("room.details.name", "Room", cell_class: "wrap"),
+    data_table.column("room.details.area", "Area", filter: true, cell_class: "wrap"),
     data_table.column("room.is_open", "Status", also_shows: ["status"]),
     data_table.actions_column("Actions"),
   ]

@@ -24,9 +24,9 @@ view ThingsTab() at "/setup/things" in Setup {
   live all_things = await Server.things.list()
   live all_rooms = await Server.rooms.list()
   live columns = [
-    data_table.column("thing.details.name", "Thing"),
+    data_table.column("thing.details.name", "Thing", cell_class: "wrap"),
     data_table.column("thing.details.kind", "Kind", filter: true),
-    data_table.column("thing.home", "Home"),
+    data_table.column("thing.home", "Home", cell_class: "wrap"),
     data_table.column("thing.is_in_use", "Status", also_shows: ["status"]),
     data_table.actions_column("Actions"),
   ]
