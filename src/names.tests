@@ -148,3 +148,31 @@ test "wherever a name is given, it needs one character that can be seen" (picks:
     }
   })
 }
+
+test "an invisible character doesn't make another room or thing" with scenarios {
+  at_school(school => {
+    custodian = school.custodian
+    custodian.send(Server.rooms.add(["Room 1"], ""))
+    hall = RoomDetails { name: "Hall", area: "" }
+    twins: List<(Name, Text)> = [
+      ("Gym\u{2800}", "Gym"),
+      ("Gym\u{1}", "Gym"),
+      ("Gym\u{1f}", "Gym"),
+      ("Gym\u{7f}", "Gym"),
+      ("Gym\u{fff9}", "Gym"),
+      ("Room\u{2800}1", "Room 1"),
+    ]
+    for (name, taken) in twins {
+      refusal = "There's already a room called {taken}."
+      expect custodian.send(Server.rooms.add([name], "")) fails e and e.message == refusal
+      renaming =
+        Server.rooms.update(school.room("Hall"), Edit.of(hall, RoomDetails { ..hall, name }))
+      expect custodian.send(renaming) fails e and e.message == refusal
+    }
+
+    ladder = ThingDetails { name: "Ladder\u{2800}", home_id: school.room("Store") }
+    expect custodian.send(Server.things.add(ladder)) fails e
+      and e.message == "There's already a thing called Ladder."
+    custodian.send(Server.rooms.add(["Room1", "IŞIK", "Işık"], ""))
+  })
+}
