@@ -16,6 +16,9 @@ table Padding | text: Str {
   space       | " "
   zero_width  | "\u{200b}"
   direction   | "\u{200e}"
+  control     | "\u{1f}"
+  annotation  | "\u{fff9}"
+  braille     | "\u{2800}"
 }
 
 table Gap  | text: Str {
@@ -23,6 +26,7 @@ table Gap  | text: Str {
   no_break | "\u{a0}"
   tab      | "\t"
   new_line | "\n"
+  braille  | "\u{2800}"
 }
 
 type Number = Int where 8 <= it <= 10
@@ -123,6 +127,7 @@ table Invisible      | text: Str {
   emoji_selector     | "\u{fe0f}"
   byte_order         | "\u{feff}"
   annotation         | "\u{fff9}"
+  lost_picture       | "\u{fffc}"
   tag                | "\u{e0041}"
 }
 
