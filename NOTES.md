@@ -38,7 +38,7 @@ Where to look:
 Things and rooms:
 - Every thing in use has a home, which is an open room.
 - Things are retired and rooms are closed, but neither is deleted, so no report is lost with them.
-- No thing is given another thing's name, and no room another room's.
+- No thing is given another thing's name, and no room another room's, nor one that differs from it only in invisible characters.
 - The custodian is never advised to move a thing to a room where it has lately turned up less than at home.
 
 ## Other rules that a user would notice
@@ -89,7 +89,8 @@ The rest:
 - The advice on better homes counts the last 60 days. Of rooms with as many finds, it picks the one where the thing turned up first in that time. Accepting it changes a thing's home, and not where it was last seen. That's refused if the thing has since been retired, or the room no longer has enough finds against home, but not just because another room has drawn ahead.
 - A closed room is in nobody's list, though a thing still says that it was last seen there. Reopening a room, or putting a thing back in use, brings its finds back.
 - A report can be retracted at any age.
-- Names that differ only in case, in spare spaces, in the kind of space or in invisible characters count as the same. If another release saved such a pair, both stay until a custodian renames one. If one of several new rooms has a name that's taken, none is added.
+- Names that differ only in case, in spare spaces, in the kind of space or in invisible characters count as the same. Tabs, line breaks and Braille's blank count as a space, and the other invisible characters as nothing. If another release saved such a pair, both stay and can be edited.
+- If one of several new rooms has a name that's taken, none is added.
 - A new name for a room, a thing or a person is refused if it has only spaces and invisible characters, which include control codes and Braille's blank. A room or thing that already has one keeps it until it's renamed, and can be edited, closed or retired.
 - Disabling or demoting a custodian withdraws every invitation of theirs that nobody has accepted, whatever its role. Enabling or promoting them brings none back, and people who have joined stay.
 - An invitation belongs to the custodian who sent it last. Changing its role, or asking for its link by "Forgot your password?", doesn't change that. People shows that sender's name and address, also after the person has joined.

@@ -1,8 +1,10 @@
 import tasks
 import test_tabs { css }
+import server/saved_state
 import server/scenarios
 import ./account { joined, signed_in }
 import ./main { play }
+import ./roles { Role }
 
 test "rooms are listed area by area, with their numbers in order" with scenarios, test_tabs {
   play(() => {
@@ -36,6 +38,23 @@ test "a second space in a room's name doesn't make it another room" with scenari
     expect custodian.send(Server.rooms.add(["Room  12"], "")) fails e
       and e.message == "There's already a room called Room 12."
   })
+}
+
+test "either of two rooms that an earlier release saved as twins can be edited, closed or renamed" {
+  var before = state.sample_state()
+  before.rooms.insert("twin", Room { name: "Gym\u{2800}", area: "" })
+  (id, changed) = each(
+    ("gym", Room { name: "Gym", area: "Annex" }),
+    ("twin", Room { name: "Gym\u{2800}", area: "Annex" }),
+    ("twin", Room { name: "Gym\u{2800}", area: "", is_open: false }),
+    ("twin", Room { name: "Small gym", area: "" }),
+  )
+
+  var after = copy before, tx = saved_state.fake_tx("cus", Moment.epoch(), Role.custodian.rank())
+  check_name(before, id, changed.name)
+  after.rooms.put(id, changed)
+  saved_state.run_rules(before, after, edit tx)
+  expect tx.broken_rule is none
 }
 
 test "a stray space doesn't take a room out of its place in the list" with scenarios {

@@ -10,7 +10,7 @@ pub fn key(name: Str) -> Text { unicode.name_key(as_read(name)) }
 pub fn sort_key(name: Str) -> Text { text_order.sort_key(as_read(name)) }
 
 // The types of names can't require this, since an earlier release may have saved one without it.
-pub fn is_visible(name: Str) -> Bool { not as_read(name).chars.all(draws_nothing) }
+pub fn is_visible(name: Str) -> Bool { not as_read(name).is_empty() }
 
 // This refuses a name in the words that its type has for an empty one.
 pub fn check_is_visible(name: Str, longest: Int = 60, field: Str = "name") {
@@ -19,13 +19,17 @@ pub fn check_is_visible(name: Str, longest: Int = 60, field: Str = "name") {
   }
 }
 
-// Unicode doesn't class control codes, Braille's blank or annotation marks as ignorable.
-fn draws_nothing(character: Char) -> Bool {
-  unicode.category(character) is :control or character is ' ' | '\u{2800}' | '\u{fff9}'..='\u{fffb}'
+// Pasted text often has spare spaces, no-break spaces or invisible marks. Braille's blank reads as
+// a space.
+fn as_read(name: Str) -> Text {
+  drawn = unicode.split_where(name, draws_nothing).join("")
+  unicode.words(drawn.replace("\u{2800}", " ")).join(" ")
 }
 
-// Pasted text often has spare spaces, no-break spaces or invisible marks.
-fn as_read(name: Str) -> Text {
-  visible = unicode.split_where(name, unicode.is_default_ignorable).join("")
-  unicode.words(visible).join(" ")
+// Unicode doesn't class control codes, annotation marks or the stand-in for a lost picture as
+// ignorable. Tabs and line breaks are control codes too, but they leave a gap.
+fn draws_nothing(character: Char) -> Bool {
+  if character is '\t'..='\r' | '\u{85}' { return false }
+  unicode.is_default_ignorable(character)
+    or character is '\u{0}'..='\u{1f}' | '\u{7f}'..='\u{9f}' | '\u{fff9}'..='\u{fffc}'
 }
