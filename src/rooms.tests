@@ -31,6 +31,18 @@ test "if one name is taken, none of the rooms is added" with scenarios {
   })
 }
 
+test "a name that's in the list twice is refused as that" with scenarios, test_tabs {
+  play(() => {
+    custodian = signed_in("admin")
+    tab = custodian.open_tab("/setup/rooms")
+    tab.click("Add rooms")
+    tab.paste("Names", "Lab\nlab\n")
+    tab.click("Add")
+    expect tab.is_visible("Lab is in the list twice.")
+    expect custodian.send(Server.rooms.list()).is_empty()
+  })
+}
+
 test "a second space in a room's name doesn't make it another room" with scenarios {
   play(() => {
     custodian = signed_in("admin")
