@@ -92,6 +92,34 @@ test "names clash and sort by how they read, and not by how they're typed" (step
   })
 }
 
+type Batch = List<Spelling> where 1 <= it.size <= 3
+
+test "a list of new rooms is added whole, or refused for a reason that's true" (batch: Batch)
+    with scenarios {
+  play(() => {
+    custodian = signed_in("admin")
+    custodian.send(Server.rooms.add(["No 8"], ""))
+
+    var reasons = List<Text>()
+    for spelling in batch {
+      if spelling.number == 8 { reasons.push("There's already a room called No 8.") }
+      if batch.count(other => other.number == spelling.number) > 1 {
+        reasons.push("{spelling.name()} is in the list twice.")
+      }
+    }
+
+    adding = Server.rooms.add(batch.map(spelling => spelling.name()), "")
+    if reasons.is_empty() {
+      custodian.send(adding)
+    } else {
+      expect custodian.send(adding) fails e and reasons.has(e.message)
+    }
+
+    expect listed_names(custodian, :rooms).size
+      == 1 + if reasons.is_empty() { batch.size } else { 0 }
+  })
+}
+
 const no_name = "Enter a name of up to 60 characters."
 
 test "a name that can't be seen is refused, as an empty one is" with scenarios, test_tabs {
