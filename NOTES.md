@@ -90,7 +90,7 @@ The rest:
 - A closed room is in nobody's list, though a thing still says that it was last seen there. Reopening a room, or putting a thing back in use, brings its finds back.
 - A report can be retracted at any age.
 - Names that differ only in case, in spare spaces, in the kind of space or in invisible characters count as the same. Tabs, line breaks and Braille's blank count as a space, and the other invisible characters as nothing. If another release saved such a pair, both stay and can be edited.
-- If one of several new rooms has a name that's taken, none is added.
+- If one of several new rooms has a name that's taken, or that's in the list twice, none is added, and the refusal says which.
 - A new name for a room, a thing or a person is refused if it has only spaces and invisible characters, which include control codes and Braille's blank. A room or thing that already has one keeps it until it's renamed, and can be edited, closed or retired.
 - Disabling or demoting a custodian withdraws every invitation of theirs that nobody has accepted, whatever its role. Enabling or promoting them brings none back, and people who have joined stay.
 - An invitation belongs to the custodian who sent it last. Changing its role, or asking for its link by "Forgot your password?", doesn't change that. People shows that sender's name and address, also after the person has joined.

@@ -26,7 +26,14 @@ export mutation add(_: Custodian, edit db: State, edit tx: Tx, names: List<Name>
     fail calls.invalid("Enter at least one room.", field: "names")
   }
 
+  var earlier = Map<Text, Text>()  // the names so far, by their keys
   for name in names {
+    key = spelling.key(name)
+    if earlier.get(key) is some(twin) {
+      fail calls.invalid("{twin} is in the list twice.", field: "names")
+    }
+
+    earlier[key] = name
     id = tx.new_id()
     check_name(db, id, name, field: "names")
     db.rooms.insert(id, Room { name, area })
