@@ -23,6 +23,13 @@ pub fn EndTime.moment(self, now: Moment, school_zone: Zone) -> Moment? {
     school_zone.to_local(until) == LocalTime { date: @date, time: @time }
   }
 
+  // That would hold if every time were refused, so this claims that only a skipped one is.
+  claim if result is none and 0 < @date.year < 9999 {
+    every shown_at: Moment {
+      not school_zone.shows(shown_at, LocalTime { date: @date, time: @time })
+    }
+  }
+
   if @time == midnight and @date.plus_days(1) is some(next) {
     return school_zone.start_of_day(next)
   }
