@@ -1,8 +1,7 @@
 # Notes
 
 ## Open questions about the spec
-- Should "Another hour" be one tap even when the time has run out and someone else is first in line? That person has priority by then, and no taking is saved ahead of them unconfirmed. So in just that case it asks "Go ahead of …?", as any taking does.
-- Should "Another hour" work in a room that has since been closed? It's a new report, which needs an open room. So it's refused with the reason, as "Left it here" is.
+- Should a typed time that the clocks skip be refused? 02:30 on the night when they go forward could be taken as 03:30, but a taking has to end at the time that was typed. So it's refused with the reason.
 
 ## Rules that must always hold
 Who may see and do what:
@@ -45,6 +44,7 @@ Things and rooms:
 The owner has decided these:
 - A drop ends at the next sighting in that room, or at the school's midnight.
 - Nobody retracts another's report, not even a custodian for a leaver.
+- "Another hour" asks "Go ahead of …?" when the time has run out and someone else is first in line. It's refused in a room that has since been closed.
 - One person's reports aren't limited. The remedy is to disable the account.
 - "Missing" depends on the one room. So a thing that has never been seen goes back to "Not seen yet" if it gets a home that nobody has searched, and one that was last seen in a room that's now closed stays "Wandered".
 

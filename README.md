@@ -8,6 +8,10 @@ Then sign in at http://127.0.0.1:8081 as that first custodian, and the page lead
 
 One person's reports aren't limited, so a script with a member's password could slow the lists and in the end fill the server. The remedy is to disable that account. Its reports stay.
 
+A report counts from when it arrives, even if a weak signal held it up or its screen was out of date. It can then overrule a newer one, as when a late "Not here" ends a colleague's taking. Its author can retract it.
+
+Names that differ only in case count as the same, and case is compared alike for every language. So the Turkish "IŞIK" and "Işık" are two names.
+
 [NOTES.md](NOTES.md) has the rules. To read the code, begin with src/search_order.stet, src/repeats.stet and src/takings.stet, and then src/state.stet and src/access.stet. The other files in src/ serve the screens in site/src/.
 
 ## What's proved and what's tested
@@ -25,7 +29,7 @@ Proved of every change that the server can save:
 
 Proved of what people send:
 - A sighting, a search or a return is accepted exactly when its thing is in use and its room is open. It's saved as it was sent, and nothing else changes.
-- The same goes for a taking, which also has to end after now, and by the school's midnight.
+- The same goes for a taking, which also has to end after now, by the school's midnight, and at a time that the clocks don't skip. Unless that time is 00:00, the taking ends when the school's clocks show the very date and time that were sent.
 - "Another hour" is accepted exactly when that person has the thing or is reminded of it, their end time is before midnight, the thing is in use and the room is open. It's saved as a new taking with the same room and hint, and nothing else changes.
 - That hour runs from their end time, or from the present minute if their time has run out. It stops at the school's midnight.
 - Whoever has a thing has priority. If nobody has it, the first in line does: the earliest to join today who hasn't since left the line or taken the thing.
@@ -64,7 +68,8 @@ Only tested:
 - That a query answers at all, and that the server accepts a good change to the setup or a move.
 - That a room, a thing or a time zone is saved as it was typed or chosen. Also how names compare and sort, and which characters are invisible.
 - That a new report or place counts as the latest. The proofs order them by their ids.
-- Turning a time on the school's clocks into a moment, and back. That covers the end time that's typed, offered, shown or given in a reminder.
+- That a typed end time stays in the form and keeps its day, that 00:00 is the day's end, and which is meant of a time that the clocks show twice. Also the end time that's offered, shown or given in a reminder.
+- When leaving the page brings a warning, what a search finds, and that long words fit the screen.
 - Whether a card says "You have" to the right reader, and whether "Go ahead of …?" says that the other person has the thing or is first in line.
 - That joining gives someone a place, that joining or leaving one line keeps their places in the others, and that disabling or retiring ends them. Also the line that's shown, its count and who is told that it's their turn.
 - The lists of reports, the author, time and hint that are shown with one, and which search is shown beside a room.
@@ -75,7 +80,10 @@ The larger tests:
 - src/model.tests compares the whole server with a plain model, through generated reports, takings, further hours, returns, lines, retractions, changes to the setup and the time zone, moves of the clock and restarts.
 - src/access.tests looks for a reply that tells a visitor anything of the school, or tells staff an email address or who sent an invitation, and for a request that gets a 500.
 - src/invitations.tests tries every link that was mailed, through generated invitations, removals and restarts.
-- src/names.tests adds and renames rooms and things in generated spellings, and src/searching.tests tries each search field.
+- src/names.tests adds and renames rooms and things in generated spellings, and src/spelling.tests tries every character in a name.
+- src/searching.tests tries each search field, and each word that Setup's tables show.
+- src/taking_form.tests types end times while the clock moves on, and src/leaving.tests reloads and signs out after each way of reporting.
+- src/long_words.tests measures the screens, dialogs and toasts of a school whose every text is one long word, at five widths from 320 pixels up.
 - test/large_school.py tries the built server with 400 rooms and 150 things, most of which go missing and all of which are kept for another hour, and then checks that no kind of history makes a list much slower than another.
 
 ## Stet's parts
