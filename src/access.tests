@@ -1,25 +1,25 @@
 import calls { Edit, Seen }
 import server/access_test { Customer }
 import server/request_search
-import server/scenarios { Reply, TestClient, anonymous, checkpoint }
+import server/scenarios { Reply, TestClient, anonymous }
 import server/two_worlds
-import ./account { joined, mailed_code, signed_in }
 import ./finder
 import ./first_screen
+import ./helpers { joined, person_id, room_id, set_zone, signed_in }
 import ./homes { Move }
 import ./hunt
 import ./main { play }
-import ./people { invited }
+import ./people
 import ./records { Note }
 import ./reports
 import ./rooms
 import ./rounds
-import ./school { at_school, room_id }
+import ./school { at_school }
 import ./school_day
 import ./takings
 import ./things { ThingDetails }
-import ./reset
 import ./lines
+import ./account
 
 // This fails if a user can see or change what's another's, or use what's only for custodians. It
 // finds each export by itself, so list only what the app means to share.
@@ -64,12 +64,9 @@ fn set_up_for_search(name: Str) -> Customer {
   moved = ThingDetails { ..ladder.details, home_id: to_id }
   _ = admin.send(Server.things.update(ladder.id, Edit.of(moved, ladder.details)))
 
-  for chosen in ["Asia/Tokyo", "UTC", "Asia/Tokyo"] {
-    time_zone = admin.send(Server.school_day.time_zone())
-    _ = admin.send(Server.school_day.set_time_zone(Edit<Text?>.of(time_zone, Text(chosen))))
-  }
-
-  admin.send(Server.people.set_role(invited("deputy-{name}").1, :custodian))
+  for chosen in ["Asia/Tokyo", "UTC", "Asia/Tokyo"] { set_zone(admin, chosen) }
+  _ = joined("deputy-{name}")
+  admin.send(Server.people.set_role(person_id(admin, "deputy-{name}"), :custodian))
   set_up_users(name)
 }
 
@@ -79,7 +76,7 @@ fn set_up_for_search(name: Str) -> Customer {
 test "only a custodian can tell what someone's email address is" with scenarios {
   set_time_limit(5m)
   two_worlds.run(play, worlds => {
-    (admin, (bo, _)) = (signed_in("admin"), invited("bo"))
+    (admin, bo) = (signed_in("admin"), joined("bo"))
     _ = worlds.secretly_either(
       owner: admin,
       outsiders: [bo, anonymous()],
@@ -94,7 +91,7 @@ test "only a custodian can tell what someone's email address is" with scenarios 
 test "only a custodian can tell who sent an invitation" with scenarios {
   set_time_limit(5m)
   two_worlds.run(play, worlds => {
-    (admin, (bo, _), (deputy, _)) = (signed_in("admin"), invited("bo"), invited("di", :custodian))
+    (admin, bo, deputy) = (signed_in("admin"), joined("bo"), joined("di", :custodian))
     _ = worlds.secretly_either(
       owner: admin,
       outsiders: [bo, anonymous()],
@@ -119,7 +116,7 @@ test "a report doesn't give away its author's email address" with scenarios {
   two_worlds.run(
     with_a_ladder,
     worlds => {
-      (admin, (bo, _)) = (signed_in("admin"), invited("bo"))
+      (admin, bo) = (signed_in("admin"), joined("bo"))
       _ = worlds.secretly_either(
         owner: admin,
         outsiders: [bo, anonymous()],
@@ -141,11 +138,9 @@ test "a report doesn't give away its author's email address" with scenarios {
 }
 
 fn ann_joins_and_reports(admin: TestClient, mailbox: Str) -> Reply {
-  since = checkpoint()
-  admin.send(Server.people.invite("Ann", "{mailbox}@example.com", :staff))
-  anonymous().send(Server.reset.set_password(mailed_code(mailbox, since), "a-password"))
-  report_a_sighting(admin, signed_in(mailbox), "By the door")
-  take_the_ladder(admin, signed_in(mailbox))
+  ann = joined("Ann", mailbox: mailbox, sender: admin)
+  report_a_sighting(admin, ann, "By the door")
+  take_the_ladder(admin, ann)
   admin.post_call(Server.people.list())
 }
 
@@ -164,7 +159,7 @@ test "no route tells a visitor anything of the rooms, the things or the reports"
       })
 
       expect anonymous().send(Server.finder.cards()) fails e and e.kind is :signed_out
-      _ = invited("bo")  // This has a visitor choose a password.
+      _ = joined("bo")  // This has a visitor choose a password.
     },
     except: [signing_in],
   )
@@ -187,7 +182,8 @@ test "a visitor can't see where anything is, or let themselves in" with scenario
 fn set_up_users(name: Str) -> Customer {
   (user, signed_out, admin) = (joined(name), joined("old-{name}"), signed_in("admin"))
   expect signed_out.post("/_calls/sign_out", "").status() == 204
-  (leaver, leaver_id) = invited("left-{name}", :custodian)
+  leaver = joined("left-{name}", :custodian)
+  leaver_id = person_id(admin, "left-{name}")
   report_a_sighting(admin, user, name)
   join_the_line(admin, admin)
   take_the_ladder(admin, user)

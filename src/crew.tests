@@ -1,30 +1,20 @@
 // A smaller school, for scenes in which three of the staff want the same ladder.
-import calls { Edit }
-import time
-import server/scenarios { TestClient, move_clock }
-import ./account { signed_in }
-import ./end_time { end_time }
+import server/scenarios { TestClient }
+import ./helpers { end_time, joined, monday, person_id, room_id, signed_in }
 import ./hunt { Hunt }
 import ./lines
 import ./main { play }
-import ./people { invited }
 import ./records { Outcome, Return }
 import ./reports
 import ./rooms
-import ./school { room_id }
-import ./school_day
 import ./takings { Answer }
 import ./things { ThingDetails }
-
-// Scenes begin on this day, at 09:00 in UTC.
-pub const monday = "2027-03-01"
 
 pub data Hand { client: TestClient, id: Text }
 pub data Crew { custodian: TestClient, ann: Hand, bo: Hand, cy: Hand, ladder: Text }
 
 fn Hand.new(name: Str) -> Hand {
-  (client, id) = invited(name)
-  Hand { client, id }
+  Hand { client: joined(name), id: person_id(signed_in("admin"), name) }
 }
 
 // The ladder is kept in the Store.
@@ -37,15 +27,6 @@ pub fn with_crew(scene: fn(Crew)) {
     ladder = copy custodian.send(Server.things.list())[0].id
     scene(Crew { custodian, ann: Hand("ann"), bo: Hand("bo"), cy: Hand("cy"), ladder })
   })
-}
-
-pub fn set_clock(clock: Str, offset: Str = "Z") {
-  move_clock((time.parse("{monday}T{clock}:00{offset}") else never) - Clock.now())
-}
-
-pub fn Crew.set_zone(self, name: Text) {
-  change = Edit<Text?>.of(@custodian.send(Server.school_day.time_zone()), name)
-  _ = @custodian.send(Server.school_day.set_time_zone(change))
 }
 
 pub fn Crew.room(self, name: Str) -> Text { room_id(@custodian, name) }

@@ -1,10 +1,5 @@
 import tzdata
-
-fn at(text: Str) -> Moment { time.parse(text) else panic("that isn't a time") }
-
-pub fn end_time(date: Str, clock: Str) -> EndTime {
-  EndTime { date: time.Date.parse(date) else never, time: time.TimeOfDay.parse(clock) else never }
-}
+import ./helpers { at, end_time }
 
 test "a time that the clocks show twice is the first that's still to come" {
   (new_york, end) = (tzdata.load("America/New_York") else never, end_time("2027-11-07", "01:30"))

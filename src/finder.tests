@@ -1,11 +1,9 @@
-import calls { Edit }
 import test_tabs { BrowserTab, css }
 import server/scenarios { wait }
-import ./account { signed_in }
+import ./helpers { room_id, set_zone, signed_in }
 import ./main { play }
 import ./rooms
-import ./school { at_school, room_id }
-import ./school_day
+import ./school { at_school }
 import ./things { ThingDetails }
 import ./reports
 
@@ -78,7 +76,7 @@ test "a new school's custodian is led through the setup" with test_tabs {
     }))
 
     expect custodian.open_tab("/").is_visible("Set the time zone")
-    _ = custodian.send(Server.school_day.set_time_zone(Edit<Text?>.of(none, "UTC")))
+    set_zone(custodian, "UTC")
     expect not custodian.open_tab("/").has_text(css("main"), "Step")
   })
 }

@@ -1,7 +1,7 @@
 import calls { Edit }
 import test_tabs { css }
 import server/scenarios { move_clock, wait }
-import ./account { signed_in }
+import ./helpers { signed_in }
 import ./reports
 import ./rooms
 import ./school { School, at_school }

@@ -1,6 +1,6 @@
-import calls { Edit }
 import test_tabs { BrowserTab, css }
 import server/scenarios { becomes_true, wait }
+import ./helpers { set_zone }
 import ./records { Name }
 import ./reports
 import ./rooms
@@ -73,9 +73,7 @@ test "at the school's midnight, a screen that's open lifts the room, with a warn
     with test_tabs {
   at_school(school => {
     // A scene starts at 09:00 in UTC, which is an hour before midnight in Honolulu.
-    _ = school.custodian.send(
-      Server.school_day.set_time_zone(Edit<Text?>.of(none, "Pacific/Honolulu"))
-    )
+    set_zone(school.custodian, "Pacific/Honolulu")
     wait(58m)
     tab = bo_hunts(school)
     tab.click("Not here in Hall")

@@ -2,23 +2,17 @@
 import tasks
 import test_tabs { css }
 import server/scenarios { TestClient, anonymous, checkpoint, kill, start, wait }
-import ./account { mailed_code, signed_in }
+import ./helpers { choose_password, invite, joined, mailed_code, person_id, signed_in }
 import ./main { play }
-import ./people { id_of, invited }
 import ./reset
 import ./roles { Role }
+import ./people
+import ./account
 
 with scenarios
 
-// Returns the code in their link.
-fn invite(sender: TestClient, name: Str, role: Role) -> Text {
-  since = checkpoint()
-  sender.send(Server.people.invite(name, "{name}@example.com", role))
-  mailed_code(name, since)
-}
-
 fn joins_by(code: Text) -> Bool {
-  anonymous().send(Server.reset.set_password(code, "a-password")) catch refusal {
+  choose_password(code) catch refusal {
     expect refusal.code == "bad-link"
     return false
   }
@@ -43,7 +37,8 @@ fn set_removed(custodian: TestClient, id: Text, removal: Removal, is_removed: Bo
 test "a removed custodian's invitations end for good, and whoever has joined stays" {
   removal = each(Removal.disable, Removal.demote)
   play(() => {
-    (admin, (bea, bea_id)) = (signed_in("admin"), invited("bea", :custodian))
+    (admin, bea) = (signed_in("admin"), joined("bea", :custodian))
+    bea_id = person_id(admin, "bea")
     codes = [invite(bea, "xan", :custodian), invite(bea, "yu", :staff)]
     expect joins_by(invite(bea, "zoe", :staff))
     for is_removed in [true, false] {
@@ -59,7 +54,8 @@ test "a removed custodian's invitations end for good, and whoever has joined sta
 test "People shows who sent each invitation last, and nobody for the first custodian"
     with test_tabs {
   play(() => {
-    (admin, (bea, bea_id)) = (signed_in("admin"), invited("bea", :custodian))
+    (admin, bea) = (signed_in("admin"), joined("bea", :custodian))
+    bea_id = person_id(admin, "bea")
     (first, second) = (invite(bea, "xan", :custodian), invite(admin, "xan", :custodian))
     expect joins_by(invite(bea, "zoe", :staff))
     set_removed(admin, bea_id, :disable, true)
@@ -74,7 +70,8 @@ test "People shows who sent each invitation last, and nobody for the first custo
 
 test "a link that's asked for by \"Forgot your password?\" ends with its invitation" {
   play(() => {
-    (admin, (bea, bea_id)) = (signed_in("admin"), invited("bea", :custodian))
+    (admin, bea) = (signed_in("admin"), joined("bea", :custodian))
+    bea_id = person_id(admin, "bea")
     _ = invite(bea, "xan", :custodian)
     wait(11m)
     since = checkpoint()
@@ -87,9 +84,10 @@ test "a link that's asked for by \"Forgot your password?\" ends with its invitat
 
 test "an invitation can't be saved by disabling its account for a while" {
   play(() => {
-    (admin, (bea, bea_id)) = (signed_in("admin"), invited("bea", :custodian))
+    (admin, bea) = (signed_in("admin"), joined("bea", :custodian))
+    bea_id = person_id(admin, "bea")
     _ = invite(bea, "xan", :custodian)
-    bea.send(Server.people.set_disabled(id_of(bea, "xan"), true))
+    bea.send(Server.people.set_disabled(person_id(bea, "xan"), true))
     set_removed(admin, bea_id, :demote, true)
     expect listed_names(admin) == ["Custodian", "bea"]
   })
@@ -98,7 +96,8 @@ test "an invitation can't be saved by disabling its account for a while" {
 test "an invitation that's sent or accepted just as its sender is removed is never left open" {
   removal = each(Removal.disable, Removal.demote)
   play(() => {
-    (admin, (bea, bea_id)) = (signed_in("admin"), invited("bea", :custodian))
+    (admin, bea) = (signed_in("admin"), joined("bea", :custodian))
+    bea_id = person_id(admin, "bea")
     requests = [
       match removal {
         :disable => admin.new_call(Server.people.set_disabled(bea_id, true))
@@ -156,11 +155,11 @@ fn take_step(edit model: Model, admin: TestClient, step: Step) {
       }
     }
     :withdraw(guest) => if model.standing.get(guest)?.is_accepted == false {
-      admin.send(Server.people.withdraw(id_of(admin, guest.name)))
+      admin.send(Server.people.withdraw(person_id(admin, guest.name)))
       _ = model.standing.swap_remove(guest)
     }
     :set_removed(sender, removal, is_removed) => {
-      set_removed(admin, id_of(admin, sender.name), removal, is_removed)
+      set_removed(admin, person_id(admin, sender.name), removal, is_removed)
       if is_removed {
         model.removals.push((sender, removal))
         model.standing.retain((_, sent) => sent.sender != sender or sent.is_accepted)
@@ -190,7 +189,7 @@ test "a link works until it's used, replaced or withdrawn, or its sender is remo
   set_time_limit(2m)
   play(() => {
     admin = signed_in("admin")
-    for sender in Sender.all { _ = invited(sender.name, :custodian) }
+    for sender in Sender.all { _ = joined(sender.name, :custodian) }
     var model = Model {}
     for step in steps + Guest.all.map(guest => Step.try_links(guest)) {
       take_step(edit model, admin, step)

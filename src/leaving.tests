@@ -2,7 +2,7 @@
 import test_tabs { BrowserTab, css }
 import server/scenarios { becomes_true, wait }
 import ./crew { Crew, with_crew }
-import ./takings { choose_room }
+import ./helpers { choose_room }
 
 with scenarios, test_tabs
 

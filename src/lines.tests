@@ -1,11 +1,10 @@
 import tasks
 import test_tabs { css }
 import server/scenarios { becomes_true, kill, move_clock, start }
-import ./crew { Crew, Hand, asked_about, set_clock, with_crew }
+import ./crew { Crew, Hand, asked_about, with_crew }
 import ./first_screen
+import ./helpers { choose_room, joined, set_clock, signed_in }
 import ./people
-import ./reset
-import ./takings { choose_room }
 import ./things
 
 with scenarios
@@ -88,7 +87,7 @@ test "a retraction gives back no place that would have ended anyway" {
       :midnight => move_clock(15h)
     }
 
-    crew.retracts(Hand { ..crew.bo, client: account.signed_in("bo") }, taking)
+    crew.retracts(Hand { ..crew.bo, client: signed_in("bo") }, taking)
     expect crew.line() == ""
   })
 }
@@ -107,11 +106,7 @@ test "someone who has joined again gets back just their earlier place" {
 
 test "confirming one person is no leave to go ahead of their namesake" {
   with_crew(crew => {
-    since = scenarios.checkpoint()
-    crew.custodian.send(Server.people.invite("ann", "ann2@example.com", :staff))
-    scenarios.anonymous()
-      .send(Server.reset.set_password(account.mailed_code("ann2", since), "a-password"))
-    account.signed_in("ann2").send(Server.lines.join(crew.ladder))
+    joined("ann", mailbox: "ann2").send(Server.lines.join(crew.ladder))
     expect asked_about(crew.tries(crew.bo, "Gym", ahead_of: crew.ann.id)) == "ann"
   })
 }

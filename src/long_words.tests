@@ -1,19 +1,15 @@
 // Names and other texts that have no spaces to wrap at, on narrow screens.
 import test_tabs { BrowserTab, css }
-import server/scenarios { TestClient, anonymous, checkpoint, wait }
-import ./account { mailed_code, signed_in }
-import ./crew { monday, set_clock, with_crew }
-import ./end_time { end_time }
+import server/scenarios { TestClient, wait }
+import ./crew { with_crew }
+import ./helpers { choose_room, end_time, joined, monday, room_id, set_clock, signed_in }
 import ./lines
 import ./main { play }
-import ./people
 import ./records { Name }
 import ./reports
-import ./reset
 import ./rooms
-import ./school { room_id }
-import ./takings { choose_room }
 import ./things { ThingDetails }
+import ./takings
 
 with scenarios, test_tabs
 
@@ -66,10 +62,8 @@ fn check_fit(tab: BrowserTab, place: Str) {
 }
 
 fn custodian_called(initial: Str, sender: TestClient) -> TestClient {
-  (mailbox, since) = (widest(initial, size: 64).lower_ascii(), checkpoint())
-  sender.send(Server.people.invite(widest(initial, size: 100), "{mailbox}@example.com", :custodian))
-  anonymous().send(Server.reset.set_password(mailed_code(mailbox, since), "a-password"))
-  signed_in(mailbox)
+  mailbox = widest(initial, size: 64).lower_ascii()
+  joined(widest(initial, size: 100), :custodian, mailbox: mailbox, sender: sender)
 }
 
 data WideSchool { ann: TestClient, bo: TestClient, ladder: Text, gym: Text }

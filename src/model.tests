@@ -4,23 +4,22 @@
 import calls { Edit }
 import time
 import server/scenarios { TestClient, kill, move_clock, start }
-import ./account { signed_in }
 import ./end_time { EndTime }
 import ./finder { ThingCard, Whereabouts }
 import ./first_screen { Listing }
+import ./helpers { person_id, set_zone, signed_in }
 import ./homes { HomeReview }
 import ./hunt
 import ./lines
 import ./own_taking { OwnTaking }
-import ./people { id_of }
 import ./records { Outcome, Return }
 import ./reports
 import ./rooms
 import ./rounds
 import ./school { School, at_school }
-import ./school_day
 import ./takings { Answer }
 import ./things { ThingDetails }
+import ./people
 
 type Person = admin | ann | bo
 type Item = ladder | projector
@@ -259,7 +258,7 @@ data Cast {
 fn Cast.new(school: School) -> Cast {
   Cast {
     people: [school.custodian, school.ann, school.bo],
-    person_ids: Person.all.map(person => id_of(school.custodian, person.name)),
+    person_ids: Person.all.map(person => person_id(school.custodian, person.name)),
     thing_ids: [school.ladder, school.projector],
     room_ids: ["Art", "Gym", "Hall", "Library", "Store"].map(name => school.room(name)),
   }
@@ -359,8 +358,7 @@ fn take_step(edit model: Model, edit cast: Cast, step: Step) {
       if is_done { model.homes[Int(item)] = place }
     }
     :set_zone(region) => {
-      change = Edit<Text?>.of(custodian.send(Server.school_day.time_zone()), Text(region.zone))
-      _ = custodian.send(Server.school_day.set_time_zone(change))
+      set_zone(custodian, region.zone)
       model.region = region
     }
     :pass(gap) => {

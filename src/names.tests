@@ -3,11 +3,11 @@
 import calls { Edit }
 import test_tabs
 import server/scenarios { TestClient }
-import ./account { signed_in }
+import ./helpers { room_id, signed_in }
 import ./main { play }
 import ./records { Name }
 import ./rooms { RoomDetails }
-import ./school { at_school, room_id }
+import ./school { at_school }
 import ./things { ThingDetails }
 import ./people
 

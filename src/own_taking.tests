@@ -1,11 +1,9 @@
 import tasks
 import test_tabs { BrowserTab, css }
-import time
 import server/scenarios { becomes_true, kill, move_clock, start, wait }
-import ./account
-import ./crew { Crew, Hand, asked_about, monday, set_clock, with_crew }
-import ./end_time { end_time }
+import ./crew { Crew, Hand, asked_about, with_crew }
 import ./first_screen
+import ./helpers { at, end_time, monday, set_clock, set_zone, signed_in }
 import ./hunt
 import ./lines
 import ./rooms
@@ -67,7 +65,7 @@ test "the hint is that of my taking, and not of a later sighting" {
 
 test "another hour stops at the school's midnight" with test_tabs {
   with_crew(crew => {
-    crew.set_zone("America/New_York")
+    set_zone(crew.custodian, "America/New_York")
     set_clock("22:00", offset: "-05:00")
     _ = crew.takes(crew.ann, "Gym", until: "23:30")
     tab = crew.ann.client.open_tab("/")
@@ -87,7 +85,7 @@ test "another hour stops at the school's midnight" with test_tabs {
 test "it doesn't cut short a taking that a new time zone has left past midnight" with test_tabs {
   with_crew(crew => {
     _ = crew.takes(crew.ann, "Gym", until: "17:00")
-    crew.set_zone("Asia/Tokyo")
+    set_zone(crew.custodian, "Asia/Tokyo")
     tab = crew.ann.client.open_tab("/")
     expect tab.is_visible("In Gym until 2:00 AM") and not tab.is_visible("Another hour")
     expect crew.extends(crew.ann) fails e and e.message == "You can't keep Ladder past midnight."
@@ -98,12 +96,12 @@ test "the hour is 60 minutes when the clocks go forward or back" {
   (date, offset, first, second) =
     each(("2027-03-14", "-05:00", "3:30", "4:30"), ("2027-11-07", "-04:00", "1:30", "2:30"))
   with_crew(crew => {
-    crew.set_zone("America/New_York")
+    set_zone(crew.custodian, "America/New_York")
     gym = crew.room("Gym")
-    move_clock((time.parse("{date}T00:45:00{offset}") else never) - Clock.now())
-    ann = account.signed_in("ann")
+    set_clock("00:45", offset: offset, date: date)
+    ann = signed_in("ann")
     _ = ann.send(Server.takings.add(crew.ladder, gym, end_time(date, "01:30")))
-    later = Crew { ..crew, custodian: account.signed_in("admin") }
+    later = Crew { ..crew, custodian: signed_in("admin") }
     for shown in [first, second] {
       _ = ann.send(Server.takings.extend(crew.ladder))
       expect later.holder() == "ann Gym {shown}"
@@ -166,7 +164,7 @@ test "only I am told that my time ran out, and another hour runs from the presen
     expect crew.holder() == "ann Gym 11:20" and not ann.is_visible(ran_out)
     plan = crew.plan()
     expect plan.thing.last_seen?.note == "Knock first"
-    expect plan.latest[0].handling == some(:taken(time.parse("{monday}T11:20:00Z") else never))
+    expect plan.latest[0].handling == some(:taken(at("{monday}T11:20:00Z")))
 
     ann.click("Undo")
     expect crew.holder() == "nobody" and ann.is_visible(ran_out)
@@ -230,7 +228,7 @@ test "a reminder passes to the next taker, and goes at midnight" {
 
 test "a reminder and its hour go by the school's midnight" {
   with_crew(crew => {
-    crew.set_zone("America/New_York")
+    set_zone(crew.custodian, "America/New_York")
     _ = crew.takes(crew.ann, "Gym", until: "10:00")
     set_clock("23:59", offset: "-05:00")
     expect reminder(crew, crew.ann) == "10:00"

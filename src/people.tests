@@ -1,23 +1,8 @@
 import test_tabs { open_tab }
-import server/scenarios { TestClient, anonymous, checkpoint }
-import ./account { mailed_code, signed_in }
+import server/scenarios { checkpoint }
+import ./helpers { choose_password, invite, joined, mailed_code, person_id, signed_in }
 import ./main { play }
 import ./people
-import ./reset
-import ./roles { Role }
-
-// Returns someone whom the first custodian has invited, and their account's id.
-pub fn invited(name: Str, role: Role = :staff) -> (TestClient, Text) {
-  (admin, since) = (signed_in("admin"), checkpoint())
-  admin.send(Server.people.invite(name, "{name}@example.com", role))
-  anonymous().send(Server.reset.set_password(mailed_code(name, since), "a-password"))
-  (signed_in(name), id_of(admin, name))
-}
-
-pub fn id_of(custodian: TestClient, name: Str) -> Text {
-  everyone = custodian.send(Server.people.list())
-  copy (everyone.first_where(it => it.email == "{name}@example.com") else panic("not listed")).id
-}
 
 test "a custodian invites another, demotes them, and disables them" with scenarios, test_tabs {
   play(() => {
@@ -27,7 +12,7 @@ test "a custodian invites another, demotes them, and disables them" with scenari
     office.type("Their email", "ann@example.com")
     office.type("Their role", "custodian")
     office.click("Invite")
-    anonymous().send(Server.reset.set_password(mailed_code("ann", since), "a-password"))
+    choose_password(mailed_code("ann", since))
 
     ann = signed_in("ann")
     expect ann.send(Server.people.list()).size == 2
@@ -42,19 +27,17 @@ test "a custodian invites another, demotes them, and disables them" with scenari
 
 test "an invitation that's withdrawn lets nobody in" with scenarios {
   play(() => {
-    (admin, since) = (signed_in("admin"), checkpoint())
-    admin.send(Server.people.invite("ann", "ann@example.com", :staff))
-    code = mailed_code("ann", since)
-    admin.send(Server.people.withdraw(id_of(admin, "ann")))
-    expect anonymous().send(Server.reset.set_password(code, "a-password")) fails e
-      and e.kind is :invalid
+    admin = signed_in("admin")
+    code = invite(admin, "ann")
+    admin.send(Server.people.withdraw(person_id(admin, "ann")))
+    expect choose_password(code) fails e and e.kind is :invalid
     expect admin.send(Server.people.list()).size == 1
   })
 }
 
 test "staff can't invite anyone, give a role or disable an account" with scenarios {
   play(() => {
-    ((ann, _), _) = (invited("ann"), invited("bo"))
+    (ann, _) = (joined("ann"), joined("bo"))
     inviting = Server.people.invite("cy", "cy@example.com", :staff)
     expect ann.send(inviting) fails e and e.kind is :forbidden
     for person in signed_in("admin").send(Server.people.list()) {
@@ -67,8 +50,9 @@ test "staff can't invite anyone, give a role or disable an account" with scenari
 
 test "a custodian can disable another, even the first, but not themselves" with scenarios {
   play(() => {
-    ((ann, ann_id), first) = (invited("ann", :custodian), signed_in("admin"))
-    ann.send(Server.people.set_disabled(id_of(ann, "admin"), true))
+    (ann, first) = (joined("ann", :custodian), signed_in("admin"))
+    ann_id = person_id(first, "ann")
+    ann.send(Server.people.set_disabled(person_id(ann, "admin"), true))
     expect first.send(Server.people.list()) fails e and e.kind is :signed_out
     expect ann.send(Server.people.set_disabled(ann_id, true)) fails e and e.kind is :forbidden
   })

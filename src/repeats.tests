@@ -1,14 +1,12 @@
 // A sighting in the same room and on the same day as the one before it is a repeat, and not a find.
-import calls { Edit, Seen }
+import calls { Seen }
 import test_tabs { css }
-import time
 import server/scenarios { move_clock, wait }
-import ./account { signed_in }
+import ./helpers { set_clock, set_zone, signed_in }
 import ./homes { HomeReview, Move }
 import ./hunt
 import ./reports
 import ./school { School, at_school }
-import ./school_day
 
 with scenarios
 
@@ -23,14 +21,6 @@ fn ladder_review() -> HomeReview { signed_in("admin").send(Server.homes.review()
 fn ann_sees(school: School, room: Str) -> Text {
   school.ann.send(Server.reports.add(school.ladder, school.room(room), :seen))
 }
-
-fn set_zone(name: Text) {
-  admin = signed_in("admin")
-  change = Edit<Text?>.of(admin.send(Server.school_day.time_zone()), name)
-  _ = admin.send(Server.school_day.set_time_zone(change))
-}
-
-fn set_clock(to: Str) { move_clock((time.parse(to) else never) - Clock.now()) }
 
 test "three sightings in a row are three reports, and one find" with test_tabs {
   at_school(school => {
@@ -89,20 +79,20 @@ test "a retraction can make a repeat, and a repeat lifts its room and ends \"Mis
 test "days go by the school's present time zone" {
   at_school(school => {
     sighting = Server.reports.add(school.ladder, school.room("Hall"), :seen)
-    set_zone("America/New_York")
-    for monday in ["2028-01-03T18:00:00-05:00", "2028-01-03T20:00:00-05:00"] {
-      set_clock(monday)
+    set_zone(signed_in("admin"), "America/New_York")
+    for clock in ["18:00", "20:00"] {
+      set_clock(clock, offset: "-05:00", date: "2028-01-03")
       _ = signed_in("ann").send(sighting)
     }
 
     expect counts(school) == "Hall 1"
-    set_zone("UTC")
+    set_zone(signed_in("admin"), "UTC")
     expect counts(school) == "Hall 2" and ladder_review().finds == 2
-    set_zone("America/New_York")
+    set_zone(signed_in("admin"), "America/New_York")
     expect counts(school) == "Hall 1" and ladder_review().finds == 1
 
-    for later in ["2028-01-04T00:01:00-05:00", "2028-01-05T09:00:00-05:00"] {
-      set_clock(later)
+    for (date, clock) in [("2028-01-04", "00:01"), ("2028-01-05", "09:00")] {
+      set_clock(clock, offset: "-05:00", date: date)
       _ = signed_in("ann").send(sighting)
     }
 

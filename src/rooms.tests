@@ -2,7 +2,7 @@ import tasks
 import test_tabs { css }
 import server/saved_state
 import server/scenarios
-import ./account { joined, signed_in }
+import ./helpers { joined, signed_in }
 import ./main { play }
 import ./roles { Role }
 

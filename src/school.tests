@@ -1,8 +1,7 @@
 // The small school in which most scenes are set. Its helpers go by names, and look up the ids.
 import server/scenarios { TestClient }
-import ./account { signed_in }
+import ./helpers { joined, room_id, signed_in }
 import ./main { play }
-import ./people { invited }
 import ./records { Outcome }
 import ./reports
 import ./rooms
@@ -36,14 +35,9 @@ pub fn at_school(scene: fn(School)) {
     }))
 
     listed = custodian.send(Server.things.list())
-    (ann, bo) = (invited("ann").0, invited("bo").0)
+    (ann, bo) = (joined("ann"), joined("bo"))
     scene(School { custodian, ann, bo, ladder: listed[0].id, projector: listed[1].id })
   })
-}
-
-pub fn room_id(custodian: TestClient, name: Str) -> Text {
-  listed = custodian.send(Server.rooms.list())
-  listed.first_where(room => room.details.name == name)?.id else panic("there's no such room")
 }
 
 pub fn School.room(self, name: Str) -> Text { room_id(@custodian, name) }

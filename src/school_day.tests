@@ -1,10 +1,7 @@
 import test_tabs { open_blank_tab }
-import time
 import server/scenarios
-import ./account { sign_in_by_form, signed_in }
+import ./helpers { at, sign_in_by_form, signed_in }
 import ./main { play }
-
-fn at(text: Str) -> Moment { time.parse(text) else panic("that isn't a time") }
 
 test "a day runs from midnight to midnight at the school, even when the clocks change" {
   chicago = tzdata.load("America/Chicago") else never

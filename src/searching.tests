@@ -2,12 +2,13 @@
 import test_tabs { BrowserTab, css }
 import server/scenarios { wait }
 import ./crew { Crew, with_crew }
-import ./people { id_of }
+import ./helpers { person_id }
 import ./records { Name }
 import ./rooms
 import ./school { at_school }
 import ./school_day
 import ./things { ThingDetails }
+import ./people
 
 with scenarios
 
@@ -133,7 +134,7 @@ test "each word that a row shows finds just the rows that show it, alone or besi
     give_statuses(crew)
     crew.custodian.send(Server.rooms.add(["Lab"], "Annex"))
     crew.custodian.send(Server.people.invite("ed", "ed@example.com", :custodian))
-    crew.custodian.send(Server.people.set_disabled(id_of(crew.custodian, "ed"), true))
+    crew.custodian.send(Server.people.set_disabled(person_id(crew.custodian, "ed"), true))
     tab = crew.custodian.open_tab("/setup/{list}")
     names = found(tab, "")
     rows = tab.texts(css("tbody tr")).map(row => row.lower_ascii())

@@ -2,8 +2,8 @@
 import test_tabs { BrowserTab, css }
 import time
 import server/scenarios { move_clock, wait }
-import ./crew { Crew, set_clock, with_crew }
-import ./takings { choose_room, until_field }
+import ./crew { Crew, with_crew }
+import ./helpers { at, choose_room, set_clock, set_zone, until_field }
 
 with scenarios, test_tabs
 
@@ -91,7 +91,7 @@ test "no time can be typed until the page knows the school's day" {
 
 test "a time that the clocks skip is refused, and not turned into another" {
   with_crew(crew => {
-    crew.set_zone("America/New_York")
+    set_zone(crew.custodian, "America/New_York")
     set_clock("01:00", offset: "-05:00")
     move_clock(24h * 13)  // That night they go from 02:00 to 03:00.
     tab = form_for_the_gym(crew)
@@ -106,7 +106,7 @@ test "a time that the clocks skip is refused, and not turned into another" {
 fn on_the_clocks(moment: Moment) -> Text { "{moment}"[11..16] }
 
 fn on_the_same_day(clock: Str, now: Moment) -> Moment {
-  moment = time.parse("{time.date(now)}T{clock}:00Z") else never
+  moment = at("{time.date(now)}T{clock}:00Z")
   if clock == "00:00" { moment + 24h } else { moment }
 }
 

@@ -1,9 +1,9 @@
 import tasks
 import test_tabs { BrowserTab, css }
 import server/scenarios { becomes_true, move_clock, wait }
-import ./crew { asked_about, monday, set_clock, with_crew }
-import ./end_time { end_time }
+import ./crew { asked_about, with_crew }
 import ./first_screen
+import ./helpers { choose_room, end_time, monday, set_clock, set_zone, until_field }
 import ./reports
 import ./rooms
 
@@ -95,7 +95,7 @@ test "a confirmation is for one person, and isn't needed once the thing is back"
 
 test "a taking ends after now, and by the school's midnight" {
   with_crew(crew => {
-    crew.set_zone("America/New_York")
+    set_zone(crew.custodian, "America/New_York")
     set_clock("22:30", offset: "-05:00")
     expect crew.ann.client.send(Server.takings.offered_end()) == end_time(monday, "23:30")
     set_clock("23:30", offset: "-05:00")
@@ -129,7 +129,7 @@ test "a taking ends after now, and by the school's midnight" {
 test "a taking until the first or the last of all dates is refused in words" {
   end = end_time(each("0000-01-01", "9999-12-31"), each("00:00", "23:59"))
   with_crew(crew => {
-    crew.set_zone("America/New_York")
+    set_zone(crew.custodian, "America/New_York")
     expect crew.ann.client.send(Server.takings.add(crew.ladder, crew.room("Gym"), end)) fails e
       and e.message == "Choose a time after now, and no later than midnight."
   })
@@ -137,17 +137,10 @@ test "a taking until the first or the last of all dates is refused in words" {
 
 // ## On the page
 
-pub fn choose_room(tab: BrowserTab, room: Str) {
-  tab.type("Where is it going?", room)
-  tab.click(css("[role=option]", text: room))
-}
-
-pub const until_field = "[name=until]"
-
 test "every screen says who has a thing, where and until when, by the school's clocks"
     with test_tabs {
   with_crew(crew => {
-    crew.set_zone("America/New_York")
+    set_zone(crew.custodian, "America/New_York")
     set_clock("09:00", offset: "-05:00")
     ann = crew.ann.client.open_tab("/things/{crew.ladder}")
     ann.click("Found it in Hall")
@@ -204,7 +197,7 @@ test "taking it is offered after a sighting, until that's undone or followed by 
 
 test "late in the evening the form offers midnight, and refuses a time after that" with test_tabs {
   with_crew(crew => {
-    crew.set_zone("America/New_York")
+    set_zone(crew.custodian, "America/New_York")
     set_clock("23:30", offset: "-05:00")
     tab = crew.ann.client.open_tab("/things/{crew.ladder}")
     tab.click("I'm taking it")

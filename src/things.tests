@@ -2,11 +2,11 @@ import tasks
 import test_tabs { css }
 import server/saved_state
 import server/scenarios
-import ./account { signed_in }
+import ./helpers { room_id, signed_in }
 import ./main { play }
 import ./roles { Role }
 import ./rooms
-import ./school { at_school, room_id }
+import ./school { at_school }
 
 with scenarios
 
