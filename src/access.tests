@@ -3,11 +3,13 @@ import server/access_test { Customer }
 import server/request_search
 import server/scenarios { Reply, TestClient, anonymous }
 import server/two_worlds
+import ./account
 import ./finder
 import ./first_screen
 import ./helpers { joined, person_id, room_id, set_zone, signed_in }
 import ./homes { Move }
 import ./hunt
+import ./lines
 import ./main { play }
 import ./people
 import ./records { Note }
@@ -18,8 +20,6 @@ import ./school { at_school }
 import ./school_day
 import ./takings
 import ./things { ThingDetails }
-import ./lines
-import ./account
 
 // This fails if a user can see or change what's another's, or use what's only for custodians. It
 // finds each export by itself, so list only what the app means to share.

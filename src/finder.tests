@@ -5,7 +5,6 @@ import ./main { play }
 import ./rooms
 import ./school { at_school }
 import ./things { ThingDetails }
-import ./reports
 
 with scenarios
 
@@ -19,15 +18,15 @@ test "a thing's card says where it was last seen, and whether it has gone from t
   at_school(school => {
     tab = school.bo.open_tab("/")
     expect ladder_card(tab) == ["Kept in", "Store", "Not seen yet"]
-    school.report(school.ann, :not_there, ["Store"])
+    _ = school.reports(school.ann, :not_there, "Store")
     expect ladder_card(tab) == ["Look first in", "Art", "Kept in Store", "Missing"]
-    school.report(school.ann, :seen, ["Store"])
+    _ = school.reports(school.ann, :seen, "Store")
     expect ladder_card(tab) == ["Last seen just now", "Store", "At home"]
-    school.report(school.ann, :seen, ["Gym"])
+    _ = school.reports(school.ann, :seen, "Gym")
     wait(5m)
-    school.report(school.ann, :not_there, ["Store"])
+    _ = school.reports(school.ann, :not_there, "Store")
     expect ladder_card(tab) == ["Last seen 5 minutes ago", "Gym", "Wandered"]
-    school.report(school.ann, :not_there, ["Gym", "Hall"])
+    school.reports_each(school.ann, :not_there, ["Gym", "Hall"])
     expect ladder_card(tab)
       == ["Look first in", "Art", "Last seen in Gym, 5 minutes ago", "Missing"]
     expect tab.texts(css(".things .badge")) == ["Missing", "Not seen yet"]
@@ -36,14 +35,14 @@ test "a thing's card says where it was last seen, and whether it has gone from t
 
 test "a card goes back to what it said before each report that's retracted" with test_tabs {
   at_school(school => {
-    school.report(school.bo, :seen, ["Store"])
-    sighting = school.ann.send(Server.reports.add(school.ladder, school.room("Gym"), :seen))
-    search = school.ann.send(Server.reports.add(school.ladder, school.room("Gym"), :not_there))
+    _ = school.reports(school.bo, :seen, "Store")
+    sighting = school.reports(school.ann, :seen, "Gym")
+    search = school.reports(school.ann, :not_there, "Gym")
     tab = school.bo.open_tab("/")
     expect ladder_card(tab) == ["Look first in", "Store", "Last seen in Gym, just now", "Missing"]
-    school.ann.send(Server.reports.retract(school.ladder, search))
+    school.retracts(school.ann, search)
     expect ladder_card(tab) == ["Last seen just now", "Gym", "Wandered"]
-    school.ann.send(Server.reports.retract(school.ladder, sighting))
+    school.retracts(school.ann, sighting)
     expect ladder_card(tab) == ["Last seen just now", "Store", "At home"]
   })
 }
@@ -85,7 +84,7 @@ test "a sighting is \"just now\" for its first minute, on a screen that stays op
   at_school(school => {
     tab = school.bo.open_tab("/")
     for room in ["Gym", "Hall"] {
-      school.report(school.ann, :seen, [room])
+      _ = school.reports(school.ann, :seen, room)
       var readings = List<Text>()
       for _ in 0..25 {
         wait(3s)

@@ -14,12 +14,12 @@ fn ladder_suggestion() -> Suggestion? {
 }
 
 fn ladder_haunts_the_gym(school: School) {
-  school.report(school.ann, :seen, ["Gym", "Store", "Gym"])
+  school.reports_each(school.ann, :seen, ["Gym", "Store", "Gym"])
   move_clock(24h)
-  school.report(school.ann, :seen, ["Gym", "Art", "Gym"])
+  school.reports_each(school.ann, :seen, ["Gym", "Art", "Gym"])
   move_clock(24h)
-  school.report(school.ann, :seen, ["Gym", "Hall"])
-  school.report(school.bo, :not_there, ["Store", "Store", "Gym"])
+  school.reports_each(school.ann, :seen, ["Gym", "Hall"])
+  school.reports_each(school.bo, :not_there, ["Store", "Store", "Gym"])
   _ = school.bo.send(Server.reports.add(school.projector, school.room("Library"), :seen))
 }
 
@@ -35,7 +35,7 @@ test "the custodian sees the case for a better home, and accepts it" with test_t
     expect tab.texts(css("tbody tr:first-child > *"))
       == ["Ladder", "Wandered", "Hall", "Store", "1", "7"]
 
-    school.report(school.bo, :not_there, ["Hall"])
+    _ = school.reports(school.bo, :not_there, "Hall")
     tab.reload()
     tab.click("Keep Ladder in Gym")
     expect tab.texts(css(".stats dd")) == ["0", "0", "1"]
@@ -59,15 +59,15 @@ test "finds stop counting toward a move after 60 days" {
 
 test "a retracted sighting counts for nothing in the advice, for a move or against one" {
   at_school(school => {
-    school.report(school.bo, :seen, ["Gym", "Store", "Gym"])
+    school.reports_each(school.bo, :seen, ["Gym", "Store", "Gym"])
     move_clock(24h)
-    in_gym = school.ann.send(Server.reports.add(school.ladder, school.room("Gym"), :seen))
-    at_home = school.ann.send(Server.reports.add(school.ladder, school.room("Store"), :seen))
+    in_gym = school.reports(school.ann, :seen, "Gym")
+    at_home = school.reports(school.ann, :seen, "Store")
     expect ladder_suggestion() is none
 
-    school.ann.send(Server.reports.retract(school.ladder, at_home))
+    school.retracts(school.ann, at_home)
     expect ladder_suggestion() is some(suggestion) and suggestion.room == "Gym"
-    school.ann.send(Server.reports.retract(school.ladder, in_gym))
+    school.retracts(school.ann, in_gym)
     ladder = copy school.custodian.send(Server.homes.review())[0]
     expect ladder.finds == 3 and ladder.finds_at_home == 1 and ladder.suggestion is none
   })
@@ -90,7 +90,7 @@ test "advice that's out of date can't be accepted" {
 
 test "a move isn't made if its sightings are retracted while it's on its way" with test_tabs {
   at_school(school => {
-    school.report(school.bo, :seen, ["Store"])
+    _ = school.reports(school.bo, :seen, "Store")
     sighting = Server.reports.add(school.ladder, school.room("Gym"), :seen)
     mistakes = List.filled_by(3, _ => {
       move_clock(24h)
@@ -100,7 +100,7 @@ test "a move isn't made if its sightings are retracted while it's on its way" wi
     tab = school.custodian.open_tab("/homes")
     tab.set_network(:late_request(1s))
     tab.click("Keep Ladder in Gym")
-    for id in mistakes { school.ann.send(Server.reports.retract(school.ladder, id)) }
+    for id in mistakes { school.retracts(school.ann, id) }
     wait(3s)
     expect school.custodian.send(Server.things.list())[0].home == "Store"
     expect tab.is_visible("The finds no longer favor moving Ladder to Gym.")
@@ -111,8 +111,8 @@ test "a move is still made after more finds, if its room has twice as many as ho
   at_school(school => {
     ladder_haunts_the_gym(school)
     accepting = Server.homes.accept(Seen.of((ladder_suggestion() else never).move))
-    school.report(school.bo, :seen, ["Store"])
-    for _ in 0..5 { school.report(school.bo, :seen, ["Art", "Library"]) }
+    _ = school.reports(school.bo, :seen, "Store")
+    for _ in 0..5 { school.reports_each(school.bo, :seen, ["Art", "Library"]) }
     expect ladder_suggestion()?.room == "Art"
     school.custodian.send(accepting)
     expect school.custodian.send(Server.things.list())[0].home == "Gym"

@@ -13,7 +13,7 @@ fn route(tab: BrowserTab) -> Text { tab.texts(css(".stop strong")).join(" ") }
 
 // The ladder has turned up three times in the Library, twice in the Gym, and last in the Hall.
 fn bo_hunts(school: School) -> BrowserTab {
-  school.report(school.ann, :seen, ["Library", "Gym", "Library", "Gym", "Library", "Hall"])
+  school.reports_each(school.ann, :seen, ["Library", "Gym", "Library", "Gym", "Library", "Hall"])
   _ = school.ann.send(Server.reports.add(school.projector, school.room("Art"), :seen))
   school.bo.open_tab("/things/{school.ladder}")
 }
@@ -58,13 +58,12 @@ test "a retracted report counts for nothing, and a colleague's still stands" wit
     tab.click("Undo")
     expect route(tab) == "Library Gym Store Art Hall"
 
-    anns_search =
-      school.ann.send(Server.reports.add(school.ladder, school.room("Hall"), :not_there))
+    anns_search = school.reports(school.ann, :not_there, "Hall")
     wait(5s)
     tab.click("Retract Ladder: Not in Hall")
     tab.click("Retract it")
     expect route(tab) == "Library Gym Store Art Hall"
-    school.ann.send(Server.reports.retract(school.ladder, anns_search))
+    school.retracts(school.ann, anns_search)
     expect becomes_true(5s, () => route(tab) == "Hall Library Gym Store Art")
   })
 }
@@ -77,7 +76,7 @@ test "at the school's midnight, a screen that's open lifts the room, with a warn
     wait(58m)
     tab = bo_hunts(school)
     tab.click("Not here in Hall")
-    school.report(school.ann, :not_there, ["Hall"])
+    _ = school.reports(school.ann, :not_there, "Hall")
     expect route(tab) == "Library Gym Store Art Hall"
     wait(210s)
     expect route(tab) == "Hall Library Gym Store Art"
@@ -122,7 +121,7 @@ test "unlikely rooms are folded away, above those that have been searched" with 
 
 test "the screen says when there's nowhere left to look, or nothing to look for" with test_tabs {
   at_school(school => {
-    school.report(school.ann, :not_there, ["Store", "Art", "Hall", "Gym", "Library"])
+    school.reports_each(school.ann, :not_there, ["Store", "Art", "Hall", "Gym", "Library"])
     tab = school.bo.open_tab("/things/{school.ladder}")
     expect tab.has_text(css(".alert"), "Every room has been searched")
       and not tab.is_visible("Look first")

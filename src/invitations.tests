@@ -2,12 +2,12 @@
 import tasks
 import test_tabs { css }
 import server/scenarios { TestClient, anonymous, checkpoint, kill, start, wait }
+import ./account
 import ./helpers { choose_password, invite, joined, mailed_code, person_id, signed_in }
 import ./main { play }
+import ./people
 import ./reset
 import ./roles { Role }
-import ./people
-import ./account
 
 with scenarios
 

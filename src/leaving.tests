@@ -1,21 +1,21 @@
 // Reloading and signing out, just after a report.
 import test_tabs { BrowserTab, css }
 import server/scenarios { becomes_true, wait }
-import ./crew { Crew, with_crew }
 import ./helpers { choose_room }
+import ./school { School, at_school }
 
 with scenarios, test_tabs
 
 const warning = "Your last change may not have been saved before you left. Please check."
 
-fn has_ladder_until_ten(crew: Crew) -> BrowserTab {
-  _ = crew.takes(crew.ann, "Gym", until: "10:00")
-  crew.ann.client.open_tab("/things/{crew.ladder}")
+fn has_ladder_until_ten(school: School) -> BrowserTab {
+  _ = school.takes(school.ann, "Gym", until: "10:00")
+  school.ann.open_tab("/things/{school.ladder}")
 }
 
 test "a reload after another hour brings no question and no warning" {
-  with_crew(crew => {
-    tab = has_ladder_until_ten(crew)
+  at_school(school => {
+    tab = has_ladder_until_ten(school)
     tab.click("Another hour")
     wait(3s)
     tab.reload()
@@ -25,19 +25,19 @@ test "a reload after another hour brings no question and no warning" {
 }
 
 test "signing out doesn't wait for Undo to go" {
-  with_crew(crew => {
-    tab = has_ladder_until_ten(crew)
+  at_school(school => {
+    tab = has_ladder_until_ten(school)
     tab.click("Another hour")
     wait(3s)
     tab.click("Sign out")
     expect becomes_true(1s, () => tab.is_visible("Sign in"))
-    expect crew.holder() == "ann Gym 11:00"
+    expect school.holder() == "ann Gym 11:00"
   })
 }
 
 test "a report whose reply is lost keeps its warning" {
-  with_crew(crew => {
-    tab = has_ladder_until_ten(crew)
+  at_school(school => {
+    tab = has_ladder_until_ten(school)
     tab.set_network(:lost_reply(1))
     tab.click("Not here in Gym")
     tab.reload()
@@ -47,13 +47,13 @@ test "a report whose reply is lost keeps its warning" {
 
 test "Undo retracts a report three seconds later, and keeps its warning until it's answered" {
   is_answered = each(true, false)
-  with_crew(crew => {
-    tab = has_ladder_until_ten(crew)
+  at_school(school => {
+    tab = has_ladder_until_ten(school)
     tab.click("Not here in Gym")
     wait(3s)
     if not is_answered { tab.set_network(:lost_reply(1)) }
     tab.click("Undo")
-    expect crew.holder() == "ann Gym 10:00"
+    expect school.holder() == "ann Gym 10:00"
     tab.reload()
     expect tab.browser_messages().is_empty() == is_answered
     expect tab.is_visible(warning) != is_answered
@@ -74,7 +74,7 @@ type Way =
   | undone
   | retracted
 
-fn report_by(way: Way, crew: Crew, tab: BrowserTab) {
+fn report_by(way: Way, school: School, tab: BrowserTab) {
   match way {
     :found_it => tab.click("Found it in Hall")
     :not_here => tab.click("Not here in Gym")
@@ -88,7 +88,7 @@ fn report_by(way: Way, crew: Crew, tab: BrowserTab) {
       tab.click("Send")
     }
     :in_the_room => {
-      tab.visit("/rooms/{crew.room("Gym")}")
+      tab.visit("/rooms/{school.room("Gym")}")
       tab.click("Ladder: Still here")
     }
     :taking => {
@@ -116,12 +116,12 @@ fn report_by(way: Way, crew: Crew, tab: BrowserTab) {
 test "once any report is answered, nothing holds up leaving or signing out, and it stands" {
   set_time_limit(120s)
   (way, signs_out) = (each(Way.all), each(false, true))
-  with_crew(crew => {
-    tab = has_ladder_until_ten(crew)
-    report_by(way, crew, tab)
+  at_school(school => {
+    tab = has_ladder_until_ten(school)
+    report_by(way, school, tab)
     wait(3s)
     expect tab.is_visible("Undo") == (way != :undone)
-    saved = crew.plan().latest
+    saved = school.plan().latest
 
     if signs_out {
       tab.click("Sign out")
@@ -131,14 +131,14 @@ test "once any report is answered, nothing holds up leaving or signing out, and 
     }
 
     expect tab.browser_messages().is_empty() and not tab.is_visible(warning)
-    expect crew.plan().latest == saved
+    expect school.plan().latest == saved
   })
 }
 
 test "a taking that's answered with a question brings no warning either" {
-  with_crew(crew => {
-    _ = crew.takes(crew.bo, "Gym")
-    tab = crew.ann.client.open_tab("/things/{crew.ladder}")
+  at_school(school => {
+    _ = school.takes(school.bo, "Gym")
+    tab = school.ann.open_tab("/things/{school.ladder}")
     tab.click("I'm taking it")
     choose_room(tab, "Hall")
     tab.click("Take it")
@@ -149,8 +149,8 @@ test "a taking that's answered with a question brings no warning either" {
 }
 
 test "a sighting has both of its offers, and an Undo that can't be sent says so" {
-  with_crew(crew => {
-    tab = has_ladder_until_ten(crew)
+  at_school(school => {
+    tab = has_ladder_until_ten(school)
     tab.click("Found it in Hall")
     expect tab.texts(css(".toast button")) == ["I'm taking it", "×", "Undo", "×"]
     tab.set_network(:offline)

@@ -1,15 +1,15 @@
 // Names and other texts that have no spaces to wrap at, on narrow screens.
 import test_tabs { BrowserTab, css }
 import server/scenarios { TestClient, wait }
-import ./crew { with_crew }
 import ./helpers { choose_room, end_time, joined, monday, room_id, set_clock, signed_in }
 import ./lines
 import ./main { play }
 import ./records { Name }
 import ./reports
 import ./rooms
-import ./things { ThingDetails }
+import ./school { at_school }
 import ./takings
+import ./things { ThingDetails }
 
 with scenarios, test_tabs
 
@@ -20,22 +20,22 @@ fn is_on_screen(tab: BrowserTab, target: Str, width: Int) -> Bool {
 test "a long word stays in its room's tile, and leaves Undo within reach" {
   width = each(320, 390)
   longest = Name(widest("W"))
-  with_crew(crew => {
+  at_school(school => {
     names: List<Name> = ["Chemievorbereitungsraum", "Naturwissenschaftsvorbereitungsraum", longest]
-    crew.custodian.send(Server.rooms.add(names, "Labs"))
-    tab = crew.ann.client.open_tab("/rooms")
+    school.custodian.send(Server.rooms.add(names, "Labs"))
+    tab = school.ann.open_tab("/rooms")
     tab.resize(width, 844)
     expect not tab.overflows_horizontally(css("html, .tile"))
 
-    _ = crew.takes(crew.ann, longest)
+    _ = school.takes(school.ann, longest)
     tab.visit("/")
     tab.click("Left it here")
     expect is_on_screen(tab, css(".toast button"), width)
     wait(1s)
     tab.click("Undo")
-    expect crew.holder() == "ann {longest} 12:00"
+    expect school.holder() == "ann {longest} 12:00"
 
-    overview = crew.custodian.open_tab("/homes")
+    overview = school.custodian.open_tab("/homes")
     overview.resize(width, 844)
     expect not overview.overflows_horizontally(css("html"))
   })

@@ -7,11 +7,12 @@ import server/scenarios { TestClient, kill, move_clock, start }
 import ./end_time { EndTime }
 import ./finder { ThingCard, Whereabouts }
 import ./first_screen { Listing }
-import ./helpers { person_id, set_zone, signed_in }
+import ./helpers { set_zone, signed_in }
 import ./homes { HomeReview }
 import ./hunt
 import ./lines
 import ./own_taking { OwnTaking }
+import ./people
 import ./records { Outcome, Return }
 import ./reports
 import ./rooms
@@ -19,7 +20,6 @@ import ./rounds
 import ./school { School, at_school }
 import ./takings { Answer }
 import ./things { ThingDetails }
-import ./people
 
 type Person = admin | ann | bo
 type Item = ladder | projector
@@ -258,7 +258,7 @@ data Cast {
 fn Cast.new(school: School) -> Cast {
   Cast {
     people: [school.custodian, school.ann, school.bo],
-    person_ids: Person.all.map(person => person_id(school.custodian, person.name)),
+    person_ids: Person.all.map(person => school.person(person.name)),
     thing_ids: [school.ladder, school.projector],
     room_ids: ["Art", "Gym", "Hall", "Library", "Store"].map(name => school.room(name)),
   }

@@ -5,11 +5,11 @@ import test_tabs
 import server/scenarios { TestClient }
 import ./helpers { room_id, signed_in }
 import ./main { play }
+import ./people
 import ./records { Name }
 import ./rooms { RoomDetails }
 import ./school { at_school }
 import ./things { ThingDetails }
-import ./people
 
 table Padding | text: Str {
   nothing     | ""

@@ -18,15 +18,12 @@ fn counts(school: School) -> Text {
 
 fn ladder_review() -> HomeReview { signed_in("admin").send(Server.homes.review())[0] }
 
-fn ann_sees(school: School, room: Str) -> Text {
-  school.ann.send(Server.reports.add(school.ladder, school.room(room), :seen))
-}
-
 test "three sightings in a row are three reports, and one find" with test_tabs {
   at_school(school => {
-    (first, _) = (ann_sees(school, "Hall"), ann_sees(school, "Hall"))
+    (first, _) =
+      (school.reports(school.ann, :seen, "Hall"), school.reports(school.ann, :seen, "Hall"))
     wait(5m)
-    _ = school.bo.send(Server.reports.add(school.ladder, school.room("Hall"), :seen, "On stage"))
+    _ = school.reports(school.bo, :seen, "Hall", note: "On stage")
     expect counts(school) == "Hall 1"
     expect ladder_review().finds == 1 and ladder_review().suggestion is none
 
@@ -35,14 +32,14 @@ test "three sightings in a row are three reports, and one find" with test_tabs {
     expect tab.texts(css(".last-seen")) == ["Last seen in Hall by bo, just now"]
     expect tab.texts(css(".first :is(q, .finds)")) == ["On stage", "1 find"]
 
-    school.ann.send(Server.reports.retract(school.ladder, first))
+    school.retracts(school.ann, first)
     expect counts(school) == "Hall 1"
   })
 }
 
 test "repeats are no grounds for accepting a move" {
   at_school(school => {
-    school.report(school.ann, :seen, ["Hall", "Hall", "Hall"])
+    school.reports_each(school.ann, :seen, ["Hall", "Hall", "Hall"])
     (from_id, to_id) = (school.room("Store"), school.room("Hall"))
     accepting = Server.homes.accept(Seen.of(Move { thing_id: school.ladder, from_id, to_id }))
     expect school.custodian.send(accepting) fails e
@@ -52,9 +49,9 @@ test "repeats are no grounds for accepting a move" {
 
 test "four trips outrank one stay that's reported ten times" {
   at_school(school => {
-    for _ in 0..4 { school.report(school.ann, :seen, ["Gym", "Store"]) }
-    for _ in 0..10 { school.report(school.ann, :seen, ["Hall"]) }
-    school.report(school.ann, :seen, ["Store"])
+    for _ in 0..4 { school.reports_each(school.ann, :seen, ["Gym", "Store"]) }
+    for _ in 0..10 { _ = school.reports(school.ann, :seen, "Hall") }
+    _ = school.reports(school.ann, :seen, "Store")
     expect counts(school) == "Store 5, Gym 4, Hall 1"
     expect ladder_review().suggestion is none
   })
@@ -62,14 +59,14 @@ test "four trips outrank one stay that's reported ten times" {
 
 test "a retraction can make a repeat, and a repeat lifts its room and ends \"Missing\"" {
   at_school(school => {
-    ids = ["Hall", "Gym", "Hall"].map(room => ann_sees(school, room))
+    ids = ["Hall", "Gym", "Hall"].map(room => school.reports(school.ann, :seen, room))
     expect counts(school) == "Hall 2, Gym 1"
-    school.ann.send(Server.reports.retract(school.ladder, ids[1]))
+    school.retracts(school.ann, ids[1])
     expect counts(school) == "Hall 1"
 
-    school.report(school.bo, :not_there, ["Hall"])
+    _ = school.reports(school.bo, :not_there, "Hall")
     expect ladder_review().thing.whereabouts is :missing
-    school.report(school.bo, :seen, ["Hall"])
+    _ = school.reports(school.bo, :seen, "Hall")
     plan = school.ann.send(Server.hunt.plan(school.ladder))
     expect plan.stops[0].name == "Hall" and plan.stops[0].finds == 1
     expect plan.thing.whereabouts is :away
@@ -102,10 +99,10 @@ test "days go by the school's present time zone" {
 
 test "a repeat stays one when the find before it falls out of the 60 days" {
   at_school(school => {
-    school.report(school.ann, :seen, ["Hall"])
-    school.report(school.ann, :not_there, ["Gym"])
+    _ = school.reports(school.ann, :seen, "Hall")
+    _ = school.reports(school.ann, :not_there, "Gym")
     move_clock(2h)
-    school.report(school.bo, :seen, ["Hall", "Gym"])
+    school.reports_each(school.bo, :seen, ["Hall", "Gym"])
     move_clock(24h * 60 - 3h)
     expect ladder_review().finds == 2
     move_clock(2h)
@@ -115,9 +112,9 @@ test "a repeat stays one when the find before it falls out of the 60 days" {
 
 test "a recent find counts even if the clock was then set back past the 60 days" {
   at_school(school => {
-    school.report(school.ann, :seen, ["Hall"])
+    _ = school.reports(school.ann, :seen, "Hall")
     move_clock(-10h)
-    school.report(school.ann, :seen, ["Gym", "Art"])
+    school.reports_each(school.ann, :seen, ["Gym", "Art"])
     move_clock(24h * 60 + 5h)
     expect ladder_review().finds == 1
   })

@@ -13,9 +13,9 @@ fn own_rooms(person: TestClient) -> List<Text> {
 
 test "someone sees just their own reports, newest first, and retracts one" with test_tabs {
   at_school(school => {
-    school.report(school.ann, :seen, ["Gym"])
-    school.report(school.bo, :seen, ["Art"])
-    school.report(school.ann, :not_there, ["Hall"])
+    _ = school.reports(school.ann, :seen, "Gym")
+    _ = school.reports(school.bo, :seen, "Art")
+    _ = school.reports(school.ann, :not_there, "Hall")
     tab = school.ann.open_tab("/reports")
     expect tab.texts(css(".reports strong")) == ["Not in Hall", "Seen in Gym"]
     tab.click("Retract Ladder: Seen in Gym")
@@ -57,8 +57,8 @@ test "a report about a closed room or a retired thing is refused, with the reaso
 
 test "older reports are on the next page" with test_tabs {
   at_school(school => {
-    school.report(school.ann, :seen, ["Art", "Hall"])
-    for _ in 0..30 { school.report(school.ann, :seen, ["Gym"]) }
+    school.reports_each(school.ann, :seen, ["Art", "Hall"])
+    for _ in 0..30 { _ = school.reports(school.ann, :seen, "Gym") }
     tab = school.ann.open_tab("/reports")
     tab.click("Older reports")
     expect tab.texts(css(".reports strong")) == ["Seen in Hall", "Seen in Art"]

@@ -11,7 +11,7 @@ test "the rooms are shown by area, each with what should be in it" with test_tab
   at_school(school => {
     school.custodian.send(Server.rooms.add(["Attic"], "Upstairs"))
     school.custodian.send(Server.rooms.set_open(school.room("Art"), false))
-    school.report(school.ann, :seen, ["Hall", "Gym"])
+    school.reports_each(school.ann, :seen, ["Hall", "Gym"])
     tab = school.bo.open_tab("/rooms")
     expect tab.texts(css("section :is(h2, strong)"))
       == ["Gym", "Hall", "Library", "Store", "Upstairs", "Attic"]
@@ -25,7 +25,7 @@ test "the rooms are shown by area, each with what should be in it" with test_tab
 
 test "someone in a room says what has come and what has gone" with test_tabs {
   at_school(school => {
-    school.report(school.ann, :seen, ["Gym"])
+    _ = school.reports(school.ann, :seen, "Gym")
     tab = school.bo.open_tab("/rooms/{school.room("Gym")}")
     expect tab.texts(css(".expected a")) == ["Ladder"]
     tab.click("Ladder: Still here")
@@ -70,7 +70,7 @@ test "a thing is expected in just the room that its card names, unless it's miss
   }
 
   at_school(school => {
-    for (place, outcome) in reports { school.report(school.ann, outcome, [place.label]) }
+    for (place, outcome) in reports { _ = school.reports(school.ann, outcome, place.label) }
     tab = school.bo.open_tab("/")
     [named, badge] = tab.texts(css(".things li:first-child .place :is(strong, .badge)")) else never
     for place in Place.all {

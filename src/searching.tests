@@ -1,14 +1,12 @@
 // The fields in which people type part of a name to find it.
 import test_tabs { BrowserTab, css }
 import server/scenarios { wait }
-import ./crew { Crew, with_crew }
-import ./helpers { person_id }
+import ./people
 import ./records { Name }
 import ./rooms
-import ./school { at_school }
+import ./school { School, at_school }
 import ./school_day
 import ./things { ThingDetails }
-import ./people
 
 with scenarios
 
@@ -91,13 +89,13 @@ test "every search field finds just what has all of the words, however they're s
 // ## The tables in Setup
 
 // The Hall is closed, the cart is retired, Bo is disabled, and Di hasn't joined.
-fn give_statuses(crew: Crew) {
-  custodian = crew.custodian
-  custodian.send(Server.rooms.set_open(crew.room("Hall"), false))
-  cart = ThingDetails { name: "Cart", kind: :cart, home_id: crew.room("Store") }
+fn give_statuses(school: School) {
+  custodian = school.custodian
+  custodian.send(Server.rooms.set_open(school.room("Hall"), false))
+  cart = ThingDetails { name: "Cart", kind: :cart, home_id: school.room("Store") }
   custodian.send(Server.things.add(cart))
   custodian.send(Server.things.set_in_use(custodian.send(Server.things.list())[0].id, false))
-  custodian.send(Server.people.set_disabled(crew.bo.id, true))
+  custodian.send(Server.people.set_disabled(school.person("bo"), true))
   custodian.send(Server.people.invite("di", "di@example.com", :staff))
 }
 
@@ -109,16 +107,17 @@ fn found(tab: BrowserTab, typed: Str) -> List<Text> {
 }
 
 test "the setup's tables find a row by its status" with test_tabs {
-  with_crew(crew => {
-    give_statuses(crew)
-    tab = crew.custodian.open_tab("/setup/things")
-    expect found(tab, "retired") == ["Cart"] and found(tab, "in use") == ["Ladder"]
+  at_school(school => {
+    give_statuses(school)
+    tab = school.custodian.open_tab("/setup/things")
+    expect found(tab, "retired") == ["Cart"] and found(tab, "in use") == ["Ladder", "Projector"]
 
     tab.visit("/setup/people")
     expect found(tab, "invited") == ["di"] and found(tab, "disabled") == ["bo"]
 
     tab.visit("/setup/rooms")
-    expect found(tab, "open") == ["Gym", "Store"] and found(tab, "closed gym").is_empty()
+    expect found(tab, "open") == ["Art", "Gym", "Library", "Store"]
+      and found(tab, "closed gym").is_empty()
     expect found(tab, "closed") == ["Hall"] and found(tab, "hall closed") == ["Hall"]
     tab.click("Change Hall")
     tab.click("Reopen the room")
@@ -130,12 +129,12 @@ test "each word that a row shows finds just the rows that show it, alone or besi
     with test_tabs {
   set_time_limit(120s)
   list = each("rooms", "things", "people")
-  with_crew(crew => {
-    give_statuses(crew)
-    crew.custodian.send(Server.rooms.add(["Lab"], "Annex"))
-    crew.custodian.send(Server.people.invite("ed", "ed@example.com", :custodian))
-    crew.custodian.send(Server.people.set_disabled(person_id(crew.custodian, "ed"), true))
-    tab = crew.custodian.open_tab("/setup/{list}")
+  at_school(school => {
+    give_statuses(school)
+    school.custodian.send(Server.rooms.add(["Lab"], "Annex"))
+    school.custodian.send(Server.people.invite("ed", "ed@example.com", :custodian))
+    school.custodian.send(Server.people.set_disabled(school.person("ed"), true))
+    tab = school.custodian.open_tab("/setup/{list}")
     names = found(tab, "")
     rows = tab.texts(css("tbody tr")).map(row => row.lower_ascii())
     expect names.size == rows.size and rows.size >= 2

@@ -1,105 +1,106 @@
 import tasks
 import test_tabs { BrowserTab, css }
 import server/scenarios { becomes_true, move_clock, wait }
-import ./crew { asked_about, with_crew }
 import ./first_screen
 import ./helpers { choose_room, end_time, monday, set_clock, set_zone, until_field }
-import ./reports
 import ./rooms
+import ./school { asked_about, at_school }
 
 with scenarios
 
 test "a taking is a find, and its author has the thing until its time comes" {
-  with_crew(crew => {
-    _ = crew.reports(crew.ann, :seen, "Hall")
-    _ = crew.takes(crew.ann, "Gym", until: "10:00")
+  at_school(school => {
+    _ = school.reports(school.ann, :seen, "Hall")
+    _ = school.takes(school.ann, "Gym", until: "10:00")
     set_clock("09:59")
-    expect crew.holder() == "ann Gym 10:00" and crew.plan().thing.whereabouts is :taken
-    expect crew.list() == "Gym 1, Hall 1, Store 0"
+    expect school.holder() == "ann Gym 10:00" and school.plan().thing.whereabouts is :taken
+    expect school.list() == "Gym 1, Hall 1, Store 0, Art 0, Library 0"
 
     set_clock("10:00")
-    expect crew.holder() == "nobody" and crew.plan().thing.whereabouts is :away
-    expect crew.list() == "Gym 1, Hall 1, Store 0"
+    expect school.holder() == "nobody" and school.plan().thing.whereabouts is :away
+    expect school.list() == "Gym 1, Hall 1, Store 0, Art 0, Library 0"
   })
 }
 
 test "nobody has a thing once it's gone from its room, or is seen in another" {
-  with_crew(crew => {
-    for room in ["Store", "Gym"] { _ = crew.reports(crew.bo, :not_there, room) }
-    _ = crew.takes(crew.ann, "Gym")
-    expect crew.plan().thing.whereabouts is :taken
-    expect crew.list() == "Gym 1, Hall 0, Store 0 dropped"
-    _ = crew.reports(crew.bo, :seen, "Gym")
-    _ = crew.reports(crew.bo, :not_there, "Store")
-    expect crew.holder() == "ann Gym 12:00" and crew.list() == "Gym 1, Hall 0, Store 0 dropped"
+  at_school(school => {
+    school.reports_each(school.bo, :not_there, ["Store", "Gym"])
+    _ = school.takes(school.ann, "Gym")
+    expect school.plan().thing.whereabouts is :taken
+    expect school.list() == "Gym 1, Art 0, Hall 0, Library 0, Store 0 dropped"
+    _ = school.reports(school.bo, :seen, "Gym")
+    _ = school.reports(school.bo, :not_there, "Store")
+    expect school.holder() == "ann Gym 12:00"
+      and school.list() == "Gym 1, Art 0, Hall 0, Library 0, Store 0 dropped"
 
-    search = crew.reports(crew.cy, :not_there, "Gym")
-    expect crew.holder() == "nobody" and crew.list() == "Hall 0, Store 0 dropped, Gym 1 dropped"
-    [listing] = crew.bo.client.send(Server.first_screen.listings()) else never
-    expect listing.thing.whereabouts is :missing and listing.look_first == "Hall"
+    search = school.reports(school.cy, :not_there, "Gym")
+    expect school.holder() == "nobody"
+      and school.list() == "Art 0, Hall 0, Library 0, Store 0 dropped, Gym 1 dropped"
+    [listing, _] = school.bo.send(Server.first_screen.listings()) else never
+    expect listing.thing.whereabouts is :missing and listing.look_first == "Art"
 
-    crew.retracts(crew.cy, search)
-    expect crew.holder() == "ann Gym 12:00"
-    _ = crew.reports(crew.bo, :seen, "Hall")
-    expect crew.holder() == "nobody"
-    _ = crew.reports(crew.bo, :seen, "Gym")
-    expect crew.holder() == "nobody"
+    school.retracts(school.cy, search)
+    expect school.holder() == "ann Gym 12:00"
+    _ = school.reports(school.bo, :seen, "Hall")
+    expect school.holder() == "nobody"
+    _ = school.reports(school.bo, :seen, "Gym")
+    expect school.holder() == "nobody"
   })
 }
 
 test "going ahead of whoever has it needs confirming, and a retraction gives it back" {
-  with_crew(crew => {
-    _ = crew.takes(crew.ann, "Gym")
-    expect asked_about(crew.tries(crew.bo, "Hall", until: "10:00")) == "ann"
-    expect crew.holder() == "ann Gym 12:00" and crew.plan().latest.size == 1
-    taking = crew.takes(crew.bo, "Hall", until: "10:00", ahead_of: crew.ann.id)
-    expect crew.holder() == "bo Hall 10:00"
+  at_school(school => {
+    _ = school.takes(school.ann, "Gym")
+    expect asked_about(school.tries_to_take(school.bo, "Hall", until: "10:00")) == "ann"
+    expect school.holder() == "ann Gym 12:00" and school.plan().latest.size == 1
+    taking = school.takes(school.bo, "Hall", until: "10:00", ahead_of: "ann")
+    expect school.holder() == "bo Hall 10:00"
     set_clock("10:30")
-    expect crew.holder() == "nobody"
+    expect school.holder() == "nobody"
 
-    for other in [copy crew.ann.client, copy crew.custodian] {
-      expect other.send(Server.reports.retract(crew.ladder, taking)) fails e
-        and e.kind is :forbidden
+    for other in [copy school.ann, copy school.custodian] {
+      expect school.retracts(other, taking) fails e and e.kind is :forbidden
     }
 
-    crew.retracts(crew.bo, taking)
-    expect crew.holder() == "ann Gym 12:00" and crew.list() == "Gym 1, Store 0, Hall 0"
+    school.retracts(school.bo, taking)
+    expect school.holder() == "ann Gym 12:00"
+      and school.list() == "Gym 1, Store 0, Art 0, Hall 0, Library 0"
   })
 }
 
 test "of two takings at the same moment, one is saved and the other is questioned" {
-  with_crew(crew => {
-    (pair, names) = ([copy crew.ann.client, copy crew.bo.client], ["ann", "bo"])
-    taking = Server.takings.add(crew.ladder, crew.room("Gym"), end_time(monday, "12:00"))
+  at_school(school => {
+    (pair, names) = ([copy school.ann, copy school.bo], ["ann", "bo"])
+    taking = Server.takings.add(school.ladder, school.room("Gym"), end_time(monday, "12:00"))
     answers = simulate(only: [], () => tasks.map_index(2, i => pair[i].send(taking)))
     winner = answers.find_where(answer => answer is :saved(_)) else panic("neither was saved")
     expect asked_about(answers[1 - winner]) == names[winner]
-    expect crew.holder() == "{names[winner]} Gym 12:00" and crew.plan().latest.size == 1
+    expect school.holder() == "{names[winner]} Gym 12:00" and school.plan().latest.size == 1
   })
 }
 
 test "a confirmation is for one person, and isn't needed once the thing is back" {
-  with_crew(crew => {
-    _ = crew.takes(crew.ann, "Gym")
-    expect asked_about(crew.tries(crew.bo, "Hall")) == "ann"
-    expect asked_about(crew.tries(crew.cy, "Gym")) == "ann"
-    _ = crew.takes(crew.cy, "Gym", ahead_of: crew.ann.id)
-    expect asked_about(crew.tries(crew.bo, "Hall", ahead_of: crew.ann.id)) == "cy"
-    expect crew.holder() == "cy Gym 12:00" and crew.plan().latest.size == 2
+  at_school(school => {
+    _ = school.takes(school.ann, "Gym")
+    expect asked_about(school.tries_to_take(school.bo, "Hall")) == "ann"
+    expect asked_about(school.tries_to_take(school.cy, "Gym")) == "ann"
+    _ = school.takes(school.cy, "Gym", ahead_of: "ann")
+    expect asked_about(school.tries_to_take(school.bo, "Hall", ahead_of: "ann")) == "cy"
+    expect school.holder() == "cy Gym 12:00" and school.plan().latest.size == 2
 
-    crew.returns(crew.cy, :put_back, "Store")
-    _ = crew.takes(crew.bo, "Hall", ahead_of: crew.cy.id)
-    expect crew.holder() == "bo Hall 12:00"
+    school.returns(school.cy, :put_back, "Store")
+    _ = school.takes(school.bo, "Hall", ahead_of: "cy")
+    expect school.holder() == "bo Hall 12:00"
   })
 }
 
 test "a taking ends after now, and by the school's midnight" {
-  with_crew(crew => {
-    set_zone(crew.custodian, "America/New_York")
+  at_school(school => {
+    set_zone(school.custodian, "America/New_York")
     set_clock("22:30", offset: "-05:00")
-    expect crew.ann.client.send(Server.takings.offered_end()) == end_time(monday, "23:30")
+    expect school.ann.send(Server.takings.offered_end()) == end_time(monday, "23:30")
     set_clock("23:30", offset: "-05:00")
-    expect crew.ann.client.send(Server.takings.offered_end()) == end_time(monday, "00:00")
+    expect school.ann.send(Server.takings.offered_end()) == end_time(monday, "00:00")
 
     refusal = "Choose a time after now, and no later than midnight."
     for end in [
@@ -107,30 +108,30 @@ test "a taking ends after now, and by the school's midnight" {
       end_time(monday, "00:01"),
       end_time("2027-03-02", "00:01"),
     ] {
-      expect crew.ann.client.send(Server.takings.add(crew.ladder, crew.room("Gym"), end)) fails e
+      expect school.ann.send(Server.takings.add(school.ladder, school.room("Gym"), end)) fails e
         and e.message == refusal
     }
 
-    crew.custodian.send(Server.rooms.set_open(crew.room("Hall"), false))
-    expect crew.tries(crew.ann, "Hall", until: "00:00") fails e
+    school.custodian.send(Server.rooms.set_open(school.room("Hall"), false))
+    expect school.tries_to_take(school.ann, "Hall", until: "00:00") fails e
       and e.message == "The custodian has closed Hall."
-    _ = crew.takes(crew.ann, "Gym", until: "00:00")
+    _ = school.takes(school.ann, "Gym", until: "00:00")
     set_clock("23:59", offset: "-05:00")
-    expect crew.holder() == "ann Gym 0:00"
+    expect school.holder() == "ann Gym 0:00"
 
     // Bo filled in the form before midnight, and confirms after it.
     move_clock(1m)
-    expect crew.holder() == "nobody"
-    expect crew.tries(crew.bo, "Gym", until: "00:00", ahead_of: crew.ann.id) fails e
+    expect school.holder() == "nobody"
+    expect school.tries_to_take(school.bo, "Gym", until: "00:00", ahead_of: "ann") fails e
       and e.message == refusal
   })
 }
 
 test "a taking until the first or the last of all dates is refused in words" {
   end = end_time(each("0000-01-01", "9999-12-31"), each("00:00", "23:59"))
-  with_crew(crew => {
-    set_zone(crew.custodian, "America/New_York")
-    expect crew.ann.client.send(Server.takings.add(crew.ladder, crew.room("Gym"), end)) fails e
+  at_school(school => {
+    set_zone(school.custodian, "America/New_York")
+    expect school.ann.send(Server.takings.add(school.ladder, school.room("Gym"), end)) fails e
       and e.message == "Choose a time after now, and no later than midnight."
   })
 }
@@ -139,12 +140,12 @@ test "a taking until the first or the last of all dates is refused in words" {
 
 test "every screen says who has a thing, where and until when, by the school's clocks"
     with test_tabs {
-  with_crew(crew => {
-    set_zone(crew.custodian, "America/New_York")
+  at_school(school => {
+    set_zone(school.custodian, "America/New_York")
     set_clock("09:00", offset: "-05:00")
-    ann = crew.ann.client.open_tab("/things/{crew.ladder}")
+    ann = school.ann.open_tab("/things/{school.ladder}")
     ann.click("Found it in Hall")
-    expect crew.list() == "Hall 1, Store 0, Gym 0"
+    expect school.list() == "Hall 1, Store 0, Art 0, Gym 0, Library 0"
     ann.click(css(".toast button", text: "I'm taking it"))
     expect ann.value(css(until_field)) == "10:00"
     choose_room(ann, "Gym")
@@ -155,29 +156,30 @@ test "every screen says who has a thing, where and until when, by the school's c
 
     told: List<Text> = ["Taken", "ann has it in Gym until 10:00 AM"]
     expect ann.texts(css(".heading :is(.badge, .holder)")) == told
-    overview = crew.custodian.open_tab("/homes")
-    expect overview.texts(css("tbody :is(.badge, small)")) == told
+    overview = school.custodian.open_tab("/homes")
+    expect overview.texts(css("tbody :is(.badge, small)")) == told + ["Not seen yet"]
     expect overview.texts(css(".stats dd")) == ["0", "0", "0"]
-    bo = crew.bo.client.open_tab("/rooms")
-    expect bo.texts(css(".occupied > *")) == ["Gym", "Ladder"]
-    bo.click(css(".occupied"))
+    bo = school.bo.open_tab("/rooms")
+    expect bo.texts(css(".occupied > *")) == ["Gym", "Ladder", "Library", "Projector"]
+    bo.click(css(".occupied strong", text: "Gym"))
     expect bo.texts(css(".expected :is(.badge, small)")) == told
     bo.visit("/")
-    expect bo.texts(css(".place :is(small, strong, .badge)"))
+    expect bo.texts(css(".things li:first-child .place :is(small, strong, .badge)"))
       == ["ann has it until 10:00 AM", "Gym", "Taken"]
 
     set_clock("10:00", offset: "-05:00")
     expect becomes_true(
       5s,
-      () => bo.texts(css(".place :is(strong, .badge)")) == ["Gym", "Wandered"],
+      () => bo.texts(css(".things li:first-child .place :is(strong, .badge)"))
+        == ["Gym", "Wandered"],
     )
   })
 }
 
 test "taking it is offered after a sighting, until that's undone or followed by a search"
     with test_tabs {
-  with_crew(crew => {
-    tab = crew.ann.client.open_tab("/rooms/{crew.room("Hall")}")
+  at_school(school => {
+    tab = school.ann.open_tab("/rooms/{school.room("Hall")}")
     for next in ["Undo", "Ladder: Gone"] {
       tab.click("Ladder: It's here")
       expect tab.is_visible("I'm taking it")
@@ -189,17 +191,18 @@ test "taking it is offered after a sighting, until that's undone or followed by 
     tab.click("I'm taking it")
     choose_room(tab, "Gym")
     tab.click("Take it")
-    expect crew.holder() == "ann Gym 10:00"
+    expect school.holder() == "ann Gym 10:00"
     tab.click("Undo")
-    expect crew.holder() == "nobody" and crew.list() == "Hall 1, Store 0, Gym 0"
+    expect school.holder() == "nobody"
+      and school.list() == "Hall 1, Store 0, Art 0, Gym 0, Library 0"
   })
 }
 
 test "late in the evening the form offers midnight, and refuses a time after that" with test_tabs {
-  with_crew(crew => {
-    set_zone(crew.custodian, "America/New_York")
+  at_school(school => {
+    set_zone(school.custodian, "America/New_York")
     set_clock("23:30", offset: "-05:00")
-    tab = crew.ann.client.open_tab("/things/{crew.ladder}")
+    tab = school.ann.open_tab("/things/{school.ladder}")
     tab.click("I'm taking it")
     expect tab.value(css(until_field)) == "00:00"
     choose_room(tab, "Gym")
@@ -217,37 +220,38 @@ test "late in the evening the form offers midnight, and refuses a time after tha
     tab.click("I'm taking it")
     tab.type(css(until_field), "23:45")
     tab.click("Take it")
-    expect crew.holder() == "ann Gym 23:45" and crew.list() == "Gym 1, Store 0, Hall 0"
+    expect school.holder() == "ann Gym 23:45"
+      and school.list() == "Gym 1, Store 0, Art 0, Hall 0, Library 0"
   })
 }
 
 test "the page asks before going ahead of someone, and again if that's now a third" with test_tabs {
-  with_crew(crew => {
-    _ = crew.takes(crew.ann, "Gym")
-    tab = crew.bo.client.open_tab("/things/{crew.ladder}")
+  at_school(school => {
+    _ = school.takes(school.ann, "Gym")
+    tab = school.bo.open_tab("/things/{school.ladder}")
     tab.click("I'm taking it")
     choose_room(tab, "Hall")
     tab.click("Take it")
     tab.click(css(".confirm button", text: "Cancel"))
-    expect crew.holder() == "ann Gym 12:00" and tab.is_visible("You haven't taken Ladder.")
+    expect school.holder() == "ann Gym 12:00" and tab.is_visible("You haven't taken Ladder.")
 
     tab.click("I'm taking it")
     choose_room(tab, "Hall")
     tab.click("Take it")
     expect tab.is_visible("Go ahead of ann?") and tab.is_visible("ann has Ladder now.")
-    _ = crew.takes(crew.cy, "Store", ahead_of: crew.ann.id)
+    _ = school.takes(school.cy, "Store", ahead_of: "ann")
     wait(5s)
     tab.click("Take it anyway")
-    expect tab.is_visible("Go ahead of cy?") and crew.holder() == "cy Store 12:00"
+    expect tab.is_visible("Go ahead of cy?") and school.holder() == "cy Store 12:00"
     tab.click("Take it anyway")
-    expect crew.holder() == "bo Hall 10:00" and not tab.is_visible("Take it")
+    expect school.holder() == "bo Hall 10:00" and not tab.is_visible("Take it")
   })
 }
 
 test "a taking whose time passes while it's being confirmed stays in the form" with test_tabs {
-  with_crew(crew => {
-    _ = crew.takes(crew.ann, "Gym")
-    tab = crew.bo.client.open_tab("/things/{crew.ladder}")
+  at_school(school => {
+    _ = school.takes(school.ann, "Gym")
+    tab = school.bo.open_tab("/things/{school.ladder}")
     tab.click("I'm taking it")
     choose_room(tab, "Hall")
     tab.type(css(until_field), "09:05")
@@ -260,8 +264,8 @@ test "a taking whose time passes while it's being confirmed stays in the form" w
 }
 
 test "a taking is saved once, whatever the network does" with test_tabs {
-  with_crew(crew => {
-    tab = crew.ann.client.open_tab("/things/{crew.ladder}")
+  at_school(school => {
+    tab = school.ann.open_tab("/things/{school.ladder}")
     tab.click("I'm taking it")
     choose_room(tab, "Gym")
     tab.set_network(each(:lost_request(1), :lost_reply(1), :repeat(5s)))
