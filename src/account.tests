@@ -1,7 +1,9 @@
-import test_tabs { open_tab }
-import server/scenarios { Reply, anonymous, checkpoint }
+import test_tabs { css, open_tab }
+import server/scenarios { Reply, anonymous, becomes_true, checkpoint }
 import ./helpers { joined, mailed_code, sign_in_by_form }
 import ./main { play }
+import ./people
+import ./school { at_school }
 
 fn post_join(name: Str, code: Text?) -> Reply {
   anonymous().post_call(Server.account.join(name, "{name}@example.com", "a-password", code))
@@ -18,6 +20,18 @@ test "signing in takes the right password, which its owner can change" with scen
     tab.type("New password", "another-password")
     tab.click("Change password")
     expect tab.is_visible("Your password has been changed.")
+  })
+}
+
+test "someone who is disabled is asked to sign in, and can't create an account"
+    with scenarios, test_tabs {
+  at_school(school => {
+    tab = school.ann.open_tab("/things/{school.ladder}")
+    school.custodian.send(Server.people.set_disabled(school.person("ann"), true))
+    expect becomes_true(10s, () => tab.is_visible("Your session has ended."))
+    expect tab.is_visible("New here? Ask your custodian for an invitation.")
+    expect tab.texts(css(".sign-in :is(a, button)")) == ["Sign in", "Forgot your password?"]
+    expect not tab.is_visible("Ladder")
   })
 }
 

@@ -4,7 +4,7 @@ import test_tabs { css }
 import server/scenarios { TestClient, anonymous, checkpoint, kill, start, wait }
 import ./account
 import ./helpers { choose_password, invite, joined, mailed_code, person_id, signed_in }
-import ./main { play }
+import ./main { forget_senders, play }
 import ./people
 import ./reset
 import ./roles { Role }
@@ -65,6 +65,21 @@ test "People shows who sent each invitation last, and nobody for the first custo
     expect tab.texts(css("tbody tr > :first-child")) == ["bea", "Custodian", "xan", "zoe"]
     expect tab.texts(css("tbody tr > :nth-child(4)"))
       == ["Custodian admin@example.com", "", "Custodian admin@example.com", "bea bea@example.com"]
+  })
+}
+
+test "an invitation from before senders were saved shows none, and outlasts its sender"
+    with test_tabs {
+  play(() => {
+    (admin, bea) = (signed_in("admin"), joined("bea", :custodian))
+    code = invite(bea, "xan")
+    forget_senders()
+    set_removed(admin, person_id(admin, "bea"), :disable, true)
+
+    tab = admin.open_tab("/setup/people")
+    expect tab.texts(css("tbody tr:last-child > *"))
+      == ["xan", "xan@example.com", "staff Invited", "", ""]
+    expect joins_by(code)
   })
 }
 

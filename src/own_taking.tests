@@ -122,6 +122,30 @@ test "it's refused to anyone else, in a closed room and for a retired thing" {
   })
 }
 
+test "I still have a thing that's retired, but am offered nothing for it" with test_tabs {
+  with_ann_up_the_ladder(school => {
+    school.custodian.send(Server.things.set_in_use(school.ladder, false))
+    tab = school.ann.open_tab("/things/{school.ladder}")
+    expect tab.texts(css(".heading :is(.badge, .holder)"))
+      == ["Taken", "ann has it in Gym until 10:00 AM"]
+    expect tab.texts(css("main button")) == ["Retract"]
+    tab.visit("/")
+    expect not tab.is_visible("You have Ladder")
+  })
+}
+
+test "from a screen that's out of date, it adds to the taking that I have by then" with test_tabs {
+  with_ann_up_the_ladder(school => {
+    tab = school.ann.open_tab("/things/{school.ladder}")
+    tab.set_network(:offline)
+    _ = school.takes(signed_in("ann"), "Hall", until: "15:00")
+    expect tab.texts(css(".holder")) == ["ann has it in Gym until 10:00 AM"]
+    tab.click("Another hour")
+    tab.set_network(:ok)
+    expect becomes_true(30s, () => school.holder() == "ann Hall 16:00")
+  })
+}
+
 test "one tap adds one hour, whatever the network does" with test_tabs {
   with_ann_up_the_ladder(school => {
     tab = school.ann.open_tab("/")
@@ -207,6 +231,60 @@ test "from the reminder I can leave the thing or put it back" with test_tabs {
     expect reminders(tab).is_empty() and school.list() == "Gym 1, Store 0, Art 0, Hall 0, Library 0"
     tab.click("Undo")
     expect tab.is_visible(ran_out)
+    tab.click("Put it back in Store")
+    expect reminders(tab).is_empty() and tab.is_visible("At home")
+  })
+}
+
+test "once my time has run out, the form has no room chosen for me, and I can join the line"
+    with test_tabs {
+  with_ann_up_the_ladder(school => {
+    expect offers(school, school.ann) == ("Gym", false)
+    expect offers(school, school.bo) == ("", true)
+    set_clock("10:20")
+    expect offers(school, school.ann) == ("", true)
+  })
+}
+
+// The room that's chosen under "I'm taking it", and whether there's an "I need it next".
+fn offers(school: School, person: TestClient) -> (Text, Bool) {
+  tab = person.open_tab("/things/{school.ladder}")
+  may_join = tab.is_visible("I need it next")
+  tab.click("I'm taking it")
+  (tab.value("Where is it going?"), may_join)
+}
+
+test "the form that a room's screen offers also has my room chosen, until my time runs out"
+    with test_tabs {
+  (clock, chosen) = each(("09:30", "Gym"), ("10:20", ""))
+  with_ann_up_the_ladder(school => {
+    set_clock(clock)
+    tab = school.ann.open_tab("/rooms/{school.room("Gym")}")
+    tab.click("Ladder: Still here")
+    tab.click("I'm taking it")
+    expect tab.value("Where is it going?") == chosen
+  })
+}
+
+test "I can be reminded of a thing and be first in line for it" with test_tabs {
+  with_ann_up_the_ladder(school => {
+    set_clock("10:20")
+    school.joins(school.ann)
+    expect reminders(school.ann.open_tab("/")) == [
+      ran_out, "Another hour", "Put it back in Store", "Left it here",
+      "Nobody has Ladder", "Leave the line",
+    ]
+  })
+}
+
+test "from the reminder I can't leave a thing in a closed room, but can put it back"
+    with test_tabs {
+  with_ann_up_the_ladder(school => {
+    school.custodian.send(Server.rooms.set_open(school.room("Gym"), false))
+    set_clock("10:20")
+    tab = school.ann.open_tab("/")
+    tab.click("Left it here")
+    expect tab.is_visible("The custodian has closed Gym.") and school.plan().latest.size == 1
     tab.click("Put it back in Store")
     expect reminders(tab).is_empty() and tab.is_visible("At home")
   })

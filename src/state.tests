@@ -26,6 +26,11 @@ pub fn sample_state() -> State {
   sample
 }
 
+// For `forget_senders` in main.tests, which can't reach the table.
+pub fn remove_senders(edit db: State) {
+  for id in db.invitations.all().keys() { db.invitations.remove(id) }
+}
+
 fn is_allowed(user_id: Str, role: Int = 0, make_edit: fn(edit State)) -> Bool {
   before = sample_state()
   var after = copy before, tx = saved_state.fake_tx(user_id, Moment.epoch(), role)

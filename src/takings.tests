@@ -263,6 +263,24 @@ test "a taking whose time passes while it's being confirmed stays in the form" w
   })
 }
 
+test "a search that a weak signal held up ends a newer taking, until it's retracted"
+    with test_tabs {
+  at_school(school => {
+    tab = school.ann.open_tab("/things/{school.ladder}")
+    tab.set_network(:offline)
+    tab.click("Not here in Gym")
+    wait(15s)
+    _ = school.takes(school.bo, "Gym")
+    tab.set_network(:ok)
+    expect becomes_true(15s, () => tab.is_visible("Missing"))
+    expect school.holder() == "nobody"
+
+    tab.click("Retract Ladder: Not in Gym")
+    tab.click("Retract it")
+    expect school.holder() == "bo Gym 12:00"
+  })
+}
+
 test "a taking is saved once, whatever the network does" with test_tabs {
   at_school(school => {
     tab = school.ann.open_tab("/things/{school.ladder}")
