@@ -81,6 +81,11 @@ pub fn State.thing_in_use(self, id: Str) -> Thing {
   thing
 }
 
+pub fn State.check_open_to_reports(self, thing_id: Str, room_id: Str) {
+  _ = @thing_in_use(thing_id)
+  _ = @open_room(room_id)
+}
+
 // ## Reports
 // Everyone who is signed in may read these. Each function that gives one out takes a User, which
 // only a sign-in can supply, so no export can show one to a visitor.
@@ -276,8 +281,22 @@ pub fn State.own_reports(
   newest_first.page(cursor, size, (key, report) => some((copy key, copy report)))
 }
 
-pub fn State.add_report(edit self, key: ReportKey, take report: Report) {
-  @reports.insert(key, report)
+// This signs and saves any kind of report, and returns its id.
+pub fn State.add_report(
+  edit self,
+  edit tx: Tx,
+  thing_id: Text,
+  room_id: Text,
+  outcome: Outcome,
+  note: Note = "",
+  handling: Handling? = none,
+) -> Text {
+  proved require handling is none or outcome is :seen
+
+  id = tx.new_id()
+  report = Report { room_id, outcome, note, author_id: tx.user_id, at: tx.now, handling }
+  @reports.insert((thing_id, id), report)
+  id
 }
 
 // The page is told this too, so it offers only what the server would allow.

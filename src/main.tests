@@ -23,7 +23,10 @@ pub fn forget_senders() {
 }
 
 fn prepare_and_serve() -> u8 {
-  if settings.has("FORGET_SENDERS") { remove_saved_senders() catch e { panic("{e}") } }
+  if settings.has("FORGET_SENDERS") {
+    remove_saved_senders() catch e { panic("{e}") }
+  }
+
   main()
 }
 

@@ -62,31 +62,14 @@ export mutation add(
   note: Note = "",
 ) -> Text {
   // The rules would hold if every report were refused, so this claims exactly when one is accepted.
-  claim succeeds
-    == ((old db).things.row(thing_id)?.is_in_use == true
-      and (old db).rooms.row(room_id)?.is_open == true)
-
-  // It's saved as it was sent, under the id that's returned, and takes no other's place.
+  claim succeeds == (old db).is_open_to_reports(thing_id, room_id)
   claim if succeeds {
-    db.saved_report((thing_id, result))
-        == Report { room_id, outcome, note, author_id: old tx.user_id, at: old tx.now }
-      and (old db).saved_report((thing_id, result)) is none
-      and db.differs_only_at_report(old db, (thing_id, result))
+    sent = Report { room_id, outcome, note, author_id: old tx.user_id, at: old tx.now }
+    db.has_only_gained(old db, (thing_id, result), sent)
   }
 
-  _ = db.thing_in_use(thing_id)
-  _ = db.open_room(room_id)
-
-  id = tx.new_id()
-  db.add_report((thing_id, id), Report {
-    room_id,
-    outcome,
-    note,
-    author_id: tx.user_id,
-    at: tx.now,
-  })
-
-  id
+  db.check_open_to_reports(thing_id, room_id)
+  db.add_report(edit tx, thing_id, room_id, outcome, note)
 }
 
 // A report is never edited, so its id is enough to say what the person saw.

@@ -5,14 +5,14 @@ part saved_places
 part saved_reports
 
 import calls
-import server/backend { User }
+import server/backend { Tx, User }
 import server/members
 import server/saved_state
 import server/store
 import ./possession
 import ./records {
-  Invitation, InvitationIndexes, Place, PlaceIndexes, PlaceKey, Report, ReportIndexes, ReportKey,
-  Room, RoomIndexes, Thing, ThingIndexes,
+  Handling, Invitation, InvitationIndexes, Note, Outcome, Place, PlaceIndexes, PlaceKey, Report,
+  ReportIndexes, ReportKey, Room, RoomIndexes, Thing, ThingIndexes,
 }
 import ./repeats
 import ./roles { Custodian, Role }

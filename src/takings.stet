@@ -5,7 +5,7 @@ import ./account
 import ./end_time { EndTime }
 import ./own_taking
 import ./possession
-import ./records { Note, Report, ReportKey, Return }
+import ./records { Note, Report, Return }
 import ./school_day { Day }
 import ./state { State }
 
@@ -34,30 +34,15 @@ export mutation add(
   spec at = (old tx).now
   spec ends_at = end.moment(at, school_day.present_zone(old db))
   claim succeeds
-    == (is_open_to_reports(old db, thing_id, room_id)
+    == ((old db).is_open_to_reports(thing_id, room_id)
       and ends_at is some(moment)
       and at < moment <= school_day.today(old db, at).end)
-
-  // Nobody with priority is passed over, unless the author confirmed that very person.
-  claim if succeeds and result is :saved(_) {
-    every person_id: Text {
-      if has_priority(old db, thing_id, person_id, at) {
-        person_id == author_id or ahead_of == person_id
-      }
-    }
-  }
-
-  // That would hold if everyone were always asked, so this claims when they are.
-  claim if succeeds and result is :confirm(asked) {
-    has_priority(old db, thing_id, asked.person_id, at)
-      and asked.person_id != author_id
-      and ahead_of != asked.person_id
-      and asked.name == (db.names.row(asked.person_id) else "")
-      and identical(db, old db)
+  claim if succeeds {
+    respects_priority(result, db, old db, thing_id, author_id, at, ahead_of)
   }
 
   claim if succeeds and result is :saved(saved_id) {
-    ends_at is some(moment) and has_only_gained(db, old db, (thing_id, saved_id), Report {
+    ends_at is some(moment) and db.has_only_gained(old db, (thing_id, saved_id), Report {
       room_id,
       outcome: :seen,
       note,
@@ -67,8 +52,7 @@ export mutation add(
     })
   }
 
-  _ = db.thing_in_use(thing_id)
-  _ = db.open_room(room_id)
+  db.check_open_to_reports(thing_id, room_id)
   until = end.moment(tx.now, school_day.present_zone(db))
     else fail calls.invalid("The clocks skip that time. Choose another.", field: "until")
   if until <= tx.now or until > school_day.today(db, tx.now).end {
@@ -93,7 +77,7 @@ export mutation extend(
   spec history = (old db).saved_history(thing_id)
   claim succeeds == any i in 0..history.size {
     possession.is_own(history, i, user.id, day)
-      and is_open_to_reports(old db, thing_id, history[i].room_id)
+      and (old db).is_open_to_reports(thing_id, history[i].room_id)
       and history[i].handling is some(:taken(end))
       and end < day.end
   }
@@ -102,7 +86,7 @@ export mutation extend(
     any i in 0..history.size {
       possession.is_own(history, i, user.id, day)
         and db.saved_report((thing_id, saved_id)) is some(saved)
-        and has_only_gained(db, old db, (thing_id, saved_id), saved)
+        and db.has_only_gained(old db, (thing_id, saved_id), saved)
         and (saved.author_id, saved.at) == (author_id, at)
         and is_another_hour(saved, history[i], day)
     }
@@ -115,21 +99,8 @@ export mutation extend(
       and if at < day.end { at < end }
   }
 
-  // Priority counts just as it does for any other taking.
-  claim if succeeds and result is :saved(_) {
-    every person_id: Text {
-      if has_priority(old db, thing_id, person_id, at) {
-        person_id == author_id or ahead_of == person_id
-      }
-    }
-  }
-
-  claim if succeeds and result is :confirm(asked) {
-    has_priority(old db, thing_id, asked.person_id, at)
-      and asked.person_id != author_id
-      and ahead_of != asked.person_id
-      and asked.name == (db.names.row(asked.person_id) else "")
-      and identical(db, old db)
+  claim if succeeds {
+    respects_priority(result, db, old db, thing_id, author_id, at, ahead_of)
   }
 
   thing = db.thing_in_use(thing_id)
@@ -159,17 +130,7 @@ fn save_or_ask(
     return :confirm(first)
   }
 
-  id = tx.new_id()
-  db.add_report((thing_id, id), Report {
-    room_id,
-    outcome: :seen,
-    note,
-    author_id: tx.user_id,
-    at: tx.now,
-    handling: some(:taken(until)),
-  })
-
-  :saved(id)
+  :saved(db.add_report(edit tx, thing_id, room_id, :seen, note, handling: some(:taken(until))))
 }
 
 // The room is the one that was shown, since that's where the thing now is, even if its home has
@@ -182,9 +143,9 @@ export mutation add_return(
   room_id: Text,
   way: Return,
 ) -> Text {
-  claim succeeds == is_open_to_reports(old db, thing_id, room_id)
+  claim succeeds == (old db).is_open_to_reports(thing_id, room_id)
   claim if succeeds {
-    has_only_gained(db, old db, (thing_id, result), Report {
+    db.has_only_gained(old db, (thing_id, result), Report {
       room_id,
       outcome: :seen,
       note: "",
@@ -194,20 +155,8 @@ export mutation add_return(
     })
   }
 
-  _ = db.thing_in_use(thing_id)
-  _ = db.open_room(room_id)
-
-  id = tx.new_id()
-  db.add_report((thing_id, id), Report {
-    room_id,
-    outcome: :seen,
-    note: "",
-    author_id: tx.user_id,
-    at: tx.now,
-    handling: some(:returned(way)),
-  })
-
-  id
+  db.check_open_to_reports(thing_id, room_id)
+  db.add_report(edit tx, thing_id, room_id, :seen, handling: some(:returned(way)))
 }
 
 // Priority belongs to whoever has the thing, or else to the first in line.
@@ -232,6 +181,32 @@ fn Priority.new(db: State, person_id: Str, has_it: Bool) -> Priority {
 
 // ## The spec's words
 
+// `answer` is to a taking or another hour, which has changed `was` into `db`.
+spec fn respects_priority(
+  answer: Answer,
+  db: State,
+  was: State,
+  thing_id: Str,
+  author_id: Str,
+  at: Moment,
+  ahead_of: Text?,
+) -> Bool {
+  match answer {
+    // Nobody with priority is passed over, unless the author confirmed that very person.
+    :saved(_) => every person_id: Text {
+      if has_priority(was, thing_id, person_id, at) {
+        person_id == author_id or ahead_of == person_id
+      }
+    }
+    // That would hold if everyone were always asked, so this says when they are.
+    :confirm(asked) => has_priority(was, thing_id, asked.person_id, at)
+      and asked.person_id != author_id
+      and ahead_of != asked.person_id
+      and asked.name == (db.names.row(asked.person_id) else "")
+      and identical(db, was)
+  }
+}
+
 spec fn has_priority(db: State, thing_id: Str, person_id: Str, now: Moment) -> Bool {
   history = db.saved_history(thing_id)
   if possession.is_held(history, now) {
@@ -249,14 +224,4 @@ spec fn is_another_hour(report: Report, taking: Report, today: Day) -> Bool {
       today.end,
       (if old_end <= report.at { report.at.round_down(1m) } else { old_end }) + 1h,
     )
-}
-
-spec fn is_open_to_reports(db: State, thing_id: Str, room_id: Str) -> Bool {
-  db.things.row(thing_id)?.is_in_use == true and db.rooms.row(room_id)?.is_open == true
-}
-
-spec fn has_only_gained(db: State, was: State, key: ReportKey, report: Report) -> Bool {
-  db.saved_report(key) == report
-    and was.saved_report(key) is none
-    and db.differs_only_at_report(was, key)
 }
