@@ -1,23 +1,19 @@
 // Where each thing was last seen, and who has it.
-import time
 import server/backend { Now, User }
 import server/saved_state
 import ../share/kinds { Kind }
 import ./account
-import ./end_time { EndTime }
 import ./possession { is_held, is_held_by }
 import ./records { Report, Thing }
 import ./school_day { Day }
 import ./search_order { is_last_known, is_ruled_out }
+import ./shown_taking { ShownTaking, is_true_holder, is_true_to_reader }
 import ./state { State }
 
 // A thing is missing if it wasn't where it was last seen, or at home if it's never been seen.
 pub type Whereabouts = unseen | at_home | away | missing | taken
 
 pub data Sighting { room_id: Text, room: Text, note: Text, author: Text, at: Moment }
-
-// Whoever has a thing. `until` is by the school's clocks.
-pub data Holder { name: Text, is_me: Bool, room_id: Text, room: Text, until: time.TimeOfDay }
 
 pub data ThingCard {
   key id: Text,
@@ -27,19 +23,29 @@ pub data ThingCard {
   home_id: Text,
   home: Text,
   last_seen: Sighting?,
-  holder: Holder?,
+  holder: ShownTaking?,
   whereabouts: Whereabouts,
 }
 
-pub fn ThingCard.new(db: State, user: User, now: Moment, id: Str, thing: Thing) -> ThingCard {
+pub fn ThingCard.new(
+  db: State,
+  user: User,
+  now: Moment,
+  today: Day,
+  id: Str,
+  thing: Thing,
+) -> ThingCard {
   claim if succeeds {
     result.id == id and is_true_card(result, db, thing.home_id, now)
   }
 
   claim if succeeds { describes(result, thing, db) }
+  claim if succeeds {
+    is_true_to_reader(result.holder, db, id, user.id, now, today)
+  }
 
   (sighting, searches) = db.trail(user, id)
-  holding = db.holding(user, id, now)
+  holder = shown_taking.holder(db, user, now, today, id)
   ThingCard {
     id,
     name: thing.name,
@@ -48,12 +54,12 @@ pub fn ThingCard.new(db: State, user: User, now: Moment, id: Str, thing: Thing) 
     home_id: thing.home_id,
     home: db.room(thing.home_id).name,
     last_seen: sighting.map(report => Sighting(db, report)),
-    holder: holding.map(((taking, until)) => Holder(db, user, taking, until)),
-    whereabouts: if holding is none {
+    whereabouts: if holder is none {
       whereabouts(thing.home_id, sighting?.room_id, searches)
     } else {
       :taken
     },
+    holder,
   }
 }
 
@@ -65,16 +71,6 @@ fn Sighting.new(db: State, report: Report) -> Sighting {
     note,
     author: account.name_of(db, author_id),
     at,
-  }
-}
-
-fn Holder.new(db: State, user: User, taking: Report, until: Moment) -> Holder {
-  Holder {
-    name: account.name_of(db, taking.author_id),
-    is_me: taking.author_id == user.id,
-    room_id: taking.room_id,
-    room: db.room(taking.room_id).name,
-    until: EndTime(until, school_day.present_zone(db)).time,
   }
 }
 
@@ -104,7 +100,8 @@ export query cards(user: User, db: State, now: Now) -> List<ThingCard> {
     }
   }
 
-  db.things_in_use().map(((id, thing)) => ThingCard(db, user, now, id, thing))
+  today = school_day.today(db, now)
+  db.things_in_use().map(((id, thing)) => ThingCard(db, user, now, today, id, thing))
 }
 
 // ## The spec's words
@@ -118,16 +115,6 @@ pub spec fn is_true_card(card: ThingCard, db: State, home_id: Str, now: Moment) 
     and (if card.last_seen is some(seen) { db.rooms.row(seen.room_id)?.name == seen.room })
     and card.whereabouts == true_whereabouts(history, home_id, now)
     and is_true_holder(card.holder, db, history, now)
-}
-
-spec fn is_true_holder(shown: Holder?, db: State, history: [Report], now: Moment) -> Bool {
-  holder = shown else return not is_held(history, now)
-  any i in 0..history.size {
-    is_held_by(history, i, now)
-      and holder.name == (db.names.row(history[i].author_id) else "")
-      and holder.room_id == history[i].room_id
-      and db.rooms.row(holder.room_id)?.name == holder.room
-  }
 }
 
 pub spec fn describes(card: ThingCard, thing: Thing, db: State) -> Bool {

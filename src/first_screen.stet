@@ -3,9 +3,9 @@
 import server/backend { Now, User }
 import server/saved_state
 import ./finder { ThingCard }
-import ./own_taking { OwnTaking }
 import ./school_day { Day }
 import ./search_order
+import ./shown_taking { ShownTaking, is_true_reminder, is_true_to_reader }
 import ./state { State }
 
 // If the thing is missing, `look_first` names the room that heads its list. It's the reader's
@@ -13,7 +13,7 @@ import ./state { State }
 pub data Listing {
   key id: Text,
   thing: ThingCard,
-  own: OwnTaking?,
+  reminder: ShownTaking?,
   look_first: Text?,
   waiting: Int,
   is_my_turn: Bool,
@@ -50,16 +50,18 @@ export query listings(user: User, db: State, now: Now) -> List<Listing> {
 
   claim if succeeds {
     every listing in result {
-      own_taking.is_true(listing.own, db, listing.thing.id, user.id, now, school_day.today(db, now))
+      (card, day) = (listing.thing, school_day.today(db, now))
+      is_true_to_reader(card.holder, db, card.id, user.id, now, day)
+        and is_true_reminder(listing.reminder, db, card.id, user.id, now, day)
     }
   }
 
-  cards = db.things_in_use().map(((id, thing)) => ThingCard(db, user, now, id, thing))
+  today = school_day.today(db, now)
+  cards = db.things_in_use().map(((id, thing)) => ThingCard(db, user, now, today, id, thing))
 
   // Sorting the rooms is slow, so it's done once at most.
   is_any_missing = cards.any(card => card.whereabouts is :missing)
   room_ids = if is_any_missing { db.open_room_ids() } else { List<Text>() }
-  today = school_day.today(db, now)
   cards.map(card => Listing(db, user, now, today, card, room_ids))
 }
 
@@ -73,7 +75,7 @@ fn Listing.new(
 ) -> Listing {
   claim if succeeds { identical(result.thing, card) }
   claim if succeeds {
-    own_taking.is_true(result.own, db, card.id, user.id, now, today)
+    is_true_reminder(result.reminder, db, card.id, user.id, now, today)
   }
 
   claim if succeeds and card.whereabouts is :missing {
@@ -85,7 +87,7 @@ fn Listing.new(
   Listing {
     id: card.id,
     thing: card,
-    own: own_taking.shown(db, user, now, today, card.id),
+    reminder: shown_taking.reminder(db, user, now, today, card.id),
     look_first: if is_missing { first_room(db, user, today, card, room_ids) } else { none },
     waiting: line.size,
     is_my_turn: card.holder is none and line.first() == user.id,

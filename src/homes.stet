@@ -7,7 +7,7 @@ import ./finder { ThingCard }
 import ./records { Thing }
 import ./repeats
 import ./roles { Custodian }
-import ./school_day
+import ./school_day { Day }
 import ./state { State }
 import ./things
 
@@ -43,9 +43,9 @@ export query review(custodian: Custodian, db: State, now: Now) -> List<HomeRevie
     }
   }
 
-  user = User.of_staff(custodian)
+  (user, today) = (User.of_staff(custodian), school_day.today(db, now))
   open_ids = Set.of(db.open_room_ids())
-  db.things_in_use().map(((id, thing)) => HomeReview(db, user, id, thing, now, open_ids))
+  db.things_in_use().map(((id, thing)) => HomeReview(db, user, id, thing, now, today, open_ids))
 }
 
 fn HomeReview.new(
@@ -54,6 +54,7 @@ fn HomeReview.new(
   id: Str,
   thing: Thing,
   now: Moment,
+  today: Day,
   open_ids: Set<Text>,
 ) -> HomeReview {
   proved require are_the_open_rooms(open_ids, db)
@@ -66,7 +67,7 @@ fn HomeReview.new(
   finds = recent_finds(db, user, id, now)
   HomeReview {
     id,
-    thing: ThingCard(db, user, now, id, thing),
+    thing: ThingCard(db, user, now, today, id, thing),
     finds: finds.size,
     finds_at_home: finds.count(room_id => room_id == thing.home_id),
     suggestion: suggest(db, id, thing, finds, open_ids),

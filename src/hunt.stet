@@ -5,11 +5,11 @@ import server/saved_state
 import ./account
 import ./finder { ThingCard }
 import ./lines { Waiter }
-import ./own_taking { OwnTaking }
 import ./records { Report, Thing }
 import ./reports { ShownReport }
 import ./school_day { Day }
 import ./search_order { Lead }
+import ./shown_taking { ShownTaking, is_true_reminder, is_true_to_reader }
 import ./state { State }
 
 pub data Search { author: Text, at: Moment }
@@ -26,11 +26,11 @@ pub data Stop {
   search: Search?,
 }
 
-// A retired thing has no stops, and no `own`.
+// A retired thing has no stops, and no reminder.
 pub data Hunt {
   thing: ThingCard,
   is_in_use: Bool,
-  own: OwnTaking?,
+  reminder: ShownTaking?,
   stops: List<Stop>,
   line: List<Waiter>,
   latest: List<ShownReport>,
@@ -71,20 +71,18 @@ export query plan(user: User, db: State, now: Now, id: Text) -> Hunt {
   claim if succeeds { card_agrees_with_list(result.thing, result.stops) }
 
   claim if succeeds {
-    if db.things.row(id)?.is_in_use == true {
-      own_taking.is_true(result.own, db, id, user.id, now, school_day.today(db, now))
-    } else {
-      result.own is none
-    }
+    day = school_day.today(db, now)
+    is_true_to_reader(result.thing.holder, db, id, user.id, now, day)
+      and is_true_reminder(result.reminder, db, id, user.id, now, day)
   }
 
   thing = db.thing(id)
   latest = db.latest_reports(user, id, latest_count)
   today = school_day.today(db, now)
   Hunt {
-    thing: ThingCard(db, user, now, id, thing),
+    thing: ThingCard(db, user, now, today, id, thing),
     is_in_use: thing.is_in_use,
-    own: if thing.is_in_use { own_taking.shown(db, user, now, today, id) } else { none },
+    reminder: shown_taking.reminder(db, user, now, today, id),
     stops: if thing.is_in_use { stops(db, user, now, id, thing) } else { [] },
     line: lines.waiters(db, user, now, id),
     latest: latest.map(((key, report)) => ShownReport(db, user, key, report)),

@@ -155,12 +155,11 @@ test "the first in line is told once nobody has the thing, and others are asked 
     _ = school.takes(school.ann, "Gym")
     for person in [copy school.bo, copy school.cy] { school.joins(person) }
     (bo, cy) = (school.bo.open_tab("/"), school.cy.open_tab("/"))
-    expect bo.count(css(".reminder")) == 0
+    expect bo.count(css(".notice")) == 0
     set_clock("12:00")
     expect becomes_true(5s, () => bo.is_visible("Wandered") and cy.is_visible("Wandered"))
-    expect bo.texts(css(".reminder :is(a, small)"))
-      == ["Nobody has Ladder", "You're first in line."]
-    expect cy.count(css(".reminder")) == 0
+    expect bo.texts(css(".notice :is(a, small)")) == ["Nobody has Ladder", "You're first in line."]
+    expect cy.count(css(".notice")) == 0
 
     cy.click(css(".thing h2", text: "Ladder"))
     cy.click("I'm taking it")
@@ -169,6 +168,6 @@ test "the first in line is told once nobody has the thing, and others are asked 
     expect cy.is_visible("Go ahead of bo?") and cy.is_visible("bo is first in line for Ladder.")
     cy.click("Take it anyway")
     expect cy.texts(css(".line li")) == ["bo"]
-    expect becomes_true(5s, () => bo.count(css(".reminder")) == 0)
+    expect becomes_true(5s, () => bo.count(css(".notice")) == 0)
   })
 }

@@ -11,13 +11,13 @@ import ./helpers { set_zone, signed_in }
 import ./homes { HomeReview }
 import ./hunt
 import ./lines
-import ./own_taking { OwnTaking }
 import ./people
 import ./records { Outcome, Return }
 import ./reports
 import ./rooms
 import ./rounds
 import ./school { School, at_school }
+import ./shown_taking { ShownTaking }
 import ./takings { Answer }
 import ./things { ThingDetails }
 
@@ -551,7 +551,7 @@ fn check_everything(model: Model, cast: Cast, reader: Person) {
 fn check_hunt(model: Model, cast: Cast, reader: Person, item: Item) {
   plan = cast.client(reader).send(Server.hunt.plan(cast.thing(item)))
   check_card(model, cast, item, plan.thing)
-  check_own(model, cast, reader, item, plan.own)
+  check_own(model, cast, reader, item, plan.thing.holder, plan.reminder)
 
   order = if model.retired.has(item) { List<Place>() } else { model.order(item) }
   expect plan.stops.map(stop => cast.place(stop.room_id)) == order
@@ -579,22 +579,27 @@ fn check_card(model: Model, cast: Cast, item: Item, card: ThingCard) {
     })
 }
 
-fn check_own(model: Model, cast: Cast, reader: Person, item: Item, shown: OwnTaking?) {
-  expect shown.map(own => (cast.place(own.room_id), own.until, own.has_run_out, own.may_extend))
-    == model.own_taking(reader, item).map(((taking, until_hour)) => {
-      (
-        taking.place,
-        model.on_the_clocks(until_hour).time,
-        model.holder(item) is none,
-        until_hour < model.midnight(),
-      )
-    })
+fn check_own(
+  model: Model,
+  cast: Cast,
+  reader: Person,
+  item: Item,
+  holder: ShownTaking?,
+  reminder: ShownTaking?,
+) {
+  own = model.own_taking(reader, item)
+  may_extend = own is some((_, end)) and end < model.midnight()
+  expect holder.map(shown => (shown.is_me, shown.may_extend))
+    == model.holder(item).map(person => (person == reader, may_extend))
+
+  ran_out = if model.holder(item) is none { own } else { none }
+  expect reminder.map(shown => (cast.place(shown.room_id), shown.until, shown.may_extend))
+    == ran_out.map(((taking, end)) => (taking.place, model.on_the_clocks(end).time, may_extend))
 }
 
 fn check_listing(model: Model, cast: Cast, reader: Person, item: Item, listing: Listing) {
   check_card(model, cast, item, listing.thing)
-  check_own(model, cast, reader, item, listing.own)
-  expect listing.thing.holder?.is_me == model.holder(item).map(person => person == reader)
+  check_own(model, cast, reader, item, listing.thing.holder, listing.reminder)
   expect listing.waiting == model.line(item).size
   expect listing.is_my_turn == (model.holder(item) is none and model.priority(item) == reader)
   expect (listing.look_first is not none) == (model.whereabouts(item) is :missing)

@@ -77,7 +77,7 @@ test "another hour stops at the school's midnight" with test_tabs {
 
     move_clock(2h + 5m)
     tab.visit("/")
-    expect school.holder() == "nobody" and tab.count(css(".reminder")) == 0
+    expect school.holder() == "nobody" and tab.count(css(".notice")) == 0
     expect school.extends(school.ann) fails e and e.message == "You no longer have Ladder."
   })
 }
@@ -160,17 +160,16 @@ test "one tap adds one hour, whatever the network does" with test_tabs {
 
 // The time in that person's reminder, as in "10:00", on which both screens have to agree.
 fn reminder(school: School, person: TestClient) -> Text? {
-  own = copy person.send(Server.hunt.plan(school.ladder)).own
+  sent = copy person.send(Server.hunt.plan(school.ladder)).reminder
   listings = person.send(Server.first_screen.listings())
-  expect listings.first_where(listing => listing.id == school.ladder)?.own == own
-  taken = try own
-  if not taken.has_run_out { return none }
+  expect listings.first_where(listing => listing.id == school.ladder)?.reminder == sent
+  taken = try sent
   "{taken.until.hour}:{taken.until.minute.zero_pad(2)}"
 }
 
 const ran_out = "Your time with Ladder ran out at 10:00 AM"
 
-fn reminders(tab: BrowserTab) -> List<Text> { tab.texts(css(".reminder :is(a, button)")) }
+fn notices(tab: BrowserTab) -> List<Text> { tab.texts(css(".notice :is(a, button)")) }
 
 test "only I am told that my time ran out, and another hour runs from the present minute"
     with test_tabs {
@@ -226,13 +225,13 @@ test "from the reminder I can leave the thing or put it back" with test_tabs {
   with_ann_up_the_ladder(school => {
     set_clock("10:20")
     tab = school.ann.open_tab("/")
-    expect reminders(tab) == [ran_out, "Another hour", "Put it back in Store", "Left it here"]
+    expect notices(tab) == [ran_out, "Another hour", "Put it back in Store", "Left it here"]
     tab.click("Left it here")
-    expect reminders(tab).is_empty() and school.list() == "Gym 1, Store 0, Art 0, Hall 0, Library 0"
+    expect notices(tab).is_empty() and school.list() == "Gym 1, Store 0, Art 0, Hall 0, Library 0"
     tab.click("Undo")
     expect tab.is_visible(ran_out)
     tab.click("Put it back in Store")
-    expect reminders(tab).is_empty() and tab.is_visible("At home")
+    expect notices(tab).is_empty() and tab.is_visible("At home")
   })
 }
 
@@ -270,7 +269,7 @@ test "I can be reminded of a thing and be first in line for it" with test_tabs {
   with_ann_up_the_ladder(school => {
     set_clock("10:20")
     school.joins(school.ann)
-    expect reminders(school.ann.open_tab("/")) == [
+    expect notices(school.ann.open_tab("/")) == [
       ran_out, "Another hour", "Put it back in Store", "Left it here",
       "Nobody has Ladder", "Leave the line",
     ]
@@ -286,7 +285,7 @@ test "from the reminder I can't leave a thing in a closed room, but can put it b
     tab.click("Left it here")
     expect tab.is_visible("The custodian has closed Gym.") and school.plan().latest.size == 1
     tab.click("Put it back in Store")
-    expect reminders(tab).is_empty() and tab.is_visible("At home")
+    expect notices(tab).is_empty() and tab.is_visible("At home")
   })
 }
 
@@ -343,7 +342,7 @@ test "reminders come below what I have, and none offers to put back what's at ho
     tab = school.ann.open_tab("/")
     set_clock("10:00")
     expect becomes_true(5s, () => tab.is_visible(ran_out))
-    expect reminders(tab) == [
+    expect notices(tab) == [
       "You have Trolley", "Another hour", "Put it back in Store", "Left it here",
       ran_out, "Another hour", "Left it here",
       "Nobody has Cart", "Leave the line",

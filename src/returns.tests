@@ -72,7 +72,7 @@ test "the first screen begins with what I have, and a return there can be undone
   (button, badge) = each(("Put it back in Store", "At home"), ("Left it here", "Wandered"))
   at_school(school => {
     _ = school.takes(school.ann, "Gym")
-    expect school.bo.open_tab("/").count(css(".reminder")) == 0
+    expect school.bo.open_tab("/").count(css(".notice")) == 0
     tab = school.ann.open_tab("/")
     expect tab.texts(css("main > :first-child :is(a, small, button)")) == [
       "You have Ladder",
@@ -82,7 +82,7 @@ test "the first screen begins with what I have, and a return there can be undone
       "Left it here",
     ]
     tab.click(button)
-    expect tab.count(css(".reminder")) == 0
+    expect tab.count(css(".notice")) == 0
       and tab.texts(css(".things .badge")) == [badge, "Not seen yet"]
     tab.click("Undo")
     expect tab.is_visible("You have Ladder")

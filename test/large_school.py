@@ -107,7 +107,7 @@ def check_keeping_everything(rooms):
         call("takings/extend", thing_id=thing["id"])
     timed_call("takings/extend", thing_id=things[0]["id"])
 
-    offers = [listing["own"]["may_extend"] for listing in timed_call("first_screen/listings")]
+    offers = [listing["thing"]["holder"]["may_extend"] for listing in timed_call("first_screen/listings")]
     assert offers == [False] + [True] * (len(things) - 1)
 
 

@@ -1,7 +1,7 @@
-.reminder { display: flex; flex-wrap: wrap; align-items: center; gap: 0.85rem; padding: 1rem; border-color: var(--signal) }
-.reminder p { flex: 1 1 12rem; margin: 0 }
-.reminder a { color: inherit; font-weight: 600 }
-.reminder small { display: block; color: var(--muted-foreground) }
+.notice { display: flex; flex-wrap: wrap; align-items: center; gap: 0.85rem; padding: 1rem; border-color: var(--signal) }
+.notice p { flex: 1 1 12rem; margin: 0 }
+.notice a { color: inherit; font-weight: 600 }
+.notice small { display: block; color: var(--muted-foreground) }
 
 .kinds { display: flex; gap: 0.5rem; margin: -0.25rem -0.25rem 0.75rem; padding: 0.25rem; overflow-x: auto; scrollbar-width: none }
 .kinds button { flex: none; border-radius: 2rem }

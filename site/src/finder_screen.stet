@@ -3,12 +3,13 @@ import /share/kinds { Kind }
 import /src/account
 import /src/finder { ThingCard }
 import /src/first_screen { Listing }
+import /src/shown_taking { ShownTaking }
 import ./hunt/line { LeaveButton }
 import ./layout { Shell }
 import ./return_buttons { ReturnButtons }
 import ./setup/next_step { NextStep }
 import ./taking { AnotherHour }
-import ./thing_parts { KindPicture, WhereaboutsBadge, end_of, time_ran_out }
+import ./thing_parts { KindPicture, WhereaboutsBadge, end_of, held_by_me, time_ran_out }
 import ./time_ago { TimeAgo }
 import ./word_search { has_all_words }
 
@@ -20,36 +21,12 @@ view Finder(edit search: Text = "", edit kind: Kind? = none) at "/" in Shell {
     @listings.filter(it => (@kind is none or @kind == it.thing.kind) and matches(it.thing, @search))
 
   for listing in @listings {
-    card = listing.thing
-    if card.holder is some(holder) and holder.is_me {
-      <Reminder
-        card={card}
-        title="You have {card.name}"
-        detail="In {holder.room} until {end_of(holder)}"
-      >
-        <AnotherHour thing={card} own={listing.own}/>
-        <ReturnButtons thing={card} own={listing.own}/>
-      </Reminder>
-    }
+    if held_by_me(listing.thing) is some(own) { <YouHaveIt thing={listing.thing} own={own}/> }
   }
   for listing in @listings {
-    card = listing.thing
-    if listing.own is some(own) and own.has_run_out {
-      <Reminder card={card} title={time_ran_out(card, own)} detail="You took it to {own.room}.">
-        <AnotherHour thing={card} own={own}/>
-        <ReturnButtons thing={card} own={own}/>
-      </Reminder>
-    }
+    if listing.reminder is some(own) { <Reminder thing={listing.thing} own={own}/> }
   }
-  for listing in @listings if listing.is_my_turn {
-    <Reminder
-      card={listing.thing}
-      title="Nobody has {listing.thing.name}"
-      detail="You're first in line."
-    >
-      <LeaveButton thing_id={listing.id}/>
-    </Reminder>
-  }
+  for listing in @listings if listing.is_my_turn { <YourTurn thing={listing.thing}/> }
   <header><h1>"What are you looking for?"</h1></header>
   if @is_custodian { <NextStep has_things={not @cards.is_empty()}/> }
   if @cards.is_empty() {
@@ -84,10 +61,31 @@ fn matches(card: ThingCard, search: Str) -> Bool {
   has_all_words("{card.name} {card.kind.label} {card.description}", search)
 }
 
-view Reminder(card: ThingCard, title: Str, detail: Str, children: view()) {
-  <div class="card reminder" role="group" aria-label={title}>
-    <KindPicture kind={card.kind}/>
-    <p><a href="/things/{card.id}">{title}</a><small>{detail}</small></p>
+view YouHaveIt(thing: ThingCard, own: ShownTaking) {
+  <Notice thing={thing} title="You have {thing.name}" detail="In {own.room} until {end_of(own)}">
+    <AnotherHour thing={thing} own={own}/>
+    <ReturnButtons thing={thing} own={own}/>
+  </Notice>
+}
+
+view Reminder(thing: ThingCard, own: ShownTaking) {
+  <Notice thing={thing} title={time_ran_out(thing, own)} detail="You took it to {own.room}.">
+    <AnotherHour thing={thing} own={own}/>
+    <ReturnButtons thing={thing} own={own}/>
+  </Notice>
+}
+
+view YourTurn(thing: ThingCard) {
+  <Notice thing={thing} title="Nobody has {thing.name}" detail="You're first in line.">
+    <LeaveButton thing_id={thing.id}/>
+  </Notice>
+}
+
+// Something for the reader to act on, at the top of the screen. Its children are its buttons.
+view Notice(thing: ThingCard, title: Str, detail: Str, children: view()) {
+  <div class="card notice" role="group" aria-label={title}>
+    <KindPicture kind={thing.kind}/>
+    <p><a href="/things/{thing.id}">{title}</a><small>{detail}</small></p>
     <div class="row">children()</div>
   </div>
 }

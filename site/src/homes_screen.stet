@@ -4,8 +4,9 @@ import fields
 import extra/data_table
 import widgets/toasts
 import /share/advice_limits { days_considered, least_finds }
-import /src/finder { Holder, Whereabouts }
+import /src/finder { Whereabouts }
 import /src/homes { HomeReview, Suggestion }
+import /src/shown_taking { ShownTaking }
 import ./layout { Shell }
 import ./thing_parts { FindsBar, KindPicture, WhereaboutsBadge, WhoHasIt }
 
@@ -90,7 +91,7 @@ data OverviewRow {
   home: Text,
   last_seen: Text,
   whereabouts: Whereabouts,
-  holder: Holder?,
+  holder: ShownTaking?,
   at_home: Int,
   elsewhere: Int,
 }

@@ -1,11 +1,12 @@
 // The ways in which the reader can return a thing, each by one tap.
 import /src/finder { ThingCard }
-import /src/own_taking { OwnTaking }
 import /src/records { Return }
+import /src/shown_taking { ShownTaking }
 import /src/takings
 import ./reporting
 
-pub view ReturnButtons(thing: ThingCard, own: OwnTaking?) {
+// `own` is the taking by which the reader has the thing, or of which they're reminded.
+pub view ReturnButtons(thing: ThingCard, own: ShownTaking?) {
   fn send(room_id: Text, room: Text, way: Return) {
     id = await Server.takings.add_return(thing.id, room_id, way)
     reporting.offer_undo("Everyone will now look in {room} first.", thing.id, id)

@@ -6,13 +6,14 @@ import widgets/dialog
 import widgets/toasts
 import /src/end_time { EndTime }
 import /src/finder { ThingCard }
-import /src/own_taking { OwnTaking }
 import /src/reports { Note }
 import /src/rounds
+import /src/shown_taking { ShownTaking }
 import /src/takings { Answer, Priority }
 import ./forms { FormButtons, FormDialog }
 import ./layout { Field }
 import ./reporting
+import ./thing_parts { held_by_me }
 import ./word_search { has_all_words }
 
 var chosen: ThingCard? = none
@@ -67,7 +68,7 @@ view TakingForm(thing: ThingCard, on.close) {
         <SearchableSelect
           name="room_id"
           options={@options}
-          initial={where_i_have(thing)}
+          initial={held_by_me(thing).map(own => Option { value: own.room_id, label: own.room })}
           placeholder="Type the room's name or number"
           required
           on.search={@typed = value}
@@ -98,12 +99,7 @@ view TakingForm(thing: ThingCard, on.close) {
   </FormDialog>
 }
 
-fn where_i_have(thing: ThingCard) -> Option? {
-  holder = try thing.holder
-  if holder.is_me { Option { value: holder.room_id, label: holder.room } } else { none }
-}
-
-pub view AnotherHour(thing: ThingCard, own: OwnTaking?) {
+pub view AnotherHour(thing: ThingCard, own: ShownTaking?) {
   fn send() {
     thanks = "Everyone can now see that you're keeping {thing.name}."
     await send_taking(thing, thanks, ahead_of => await Server.takings.extend(thing.id, ahead_of))

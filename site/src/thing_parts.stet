@@ -2,8 +2,8 @@
 import icons { Icon }
 import locale
 import /share/kinds { Kind }
-import /src/finder { Holder, ThingCard, Whereabouts }
-import /src/own_taking { OwnTaking }
+import /src/finder { ThingCard, Whereabouts }
+import /src/shown_taking { ShownTaking }
 import ./time_ago { TimeAgo }
 
 pub view KindPicture(kind: Kind) {
@@ -43,16 +43,21 @@ pub view LastSeen(thing: ThingCard) {
   }
 }
 
-pub view WhoHasIt(holder: Holder) {
+// The taking by which the reader has the thing. One that has run out doesn't count.
+pub fn held_by_me(thing: ThingCard) -> ShownTaking? {
+  if thing.holder?.is_me == true { thing.holder } else { none }
+}
+
+pub view WhoHasIt(holder: ShownTaking) {
   "{holder.name} has it in " <strong>{holder.room}</strong> " until {end_of(holder)}"
 }
 
-pub fn end_of(holder: Holder) -> Text {
+pub fn end_of(holder: ShownTaking) -> Text {
   if holder.until.ms_since_midnight() == 0 { "midnight" } else { locale.time(holder.until) }
 }
 
-pub fn time_ran_out(thing: ThingCard, own: OwnTaking) -> Text {
-  "Your time with {thing.name} ran out at {locale.time(own.until)}"
+pub fn time_ran_out(thing: ThingCard, reminder: ShownTaking) -> Text {
+  "Your time with {thing.name} ran out at {locale.time(reminder.until)}"
 }
 
 pub view WhereaboutsBadge(whereabouts: Whereabouts) {

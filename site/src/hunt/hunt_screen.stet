@@ -2,12 +2,14 @@
 import icons { Icon }
 import /src/finder { ThingCard }
 import /src/hunt
-import /src/own_taking { OwnTaking }
+import /src/shown_taking { ShownTaking }
 import ../layout { Shell }
 import ../report_list { ReportList }
 import ../return_buttons { ReturnButtons }
 import ../taking { AnotherHour }
-import ../thing_parts { KindPicture, LastSeen, WhereaboutsBadge, WhoHasIt, time_ran_out }
+import ../thing_parts {
+  KindPicture, LastSeen, WhereaboutsBadge, WhoHasIt, held_by_me, time_ran_out,
+}
 import ./line { Line }
 import ./report_form { ReportForm }
 import ./route { Route }
@@ -15,18 +17,19 @@ import ./route { Route }
 view HuntScreen(id: Text) at "/things/{id}" in Shell {
   live plan = await Server.hunt.plan(id)
   live thing = @plan.thing
+  live own = held_by_me(@thing) else @plan.reminder
   var is_reporting = false
 
   <title>{@thing.name}</title>
   <header>
-    <Heading thing={@thing} own={@plan.own}/>
+    <Heading thing={@thing} reminder={@plan.reminder}/>
     if @plan.is_in_use {
       <div class="row">
         <button class="primary" on.click={taking.open_form(@thing)}>
           <Icon name={icons.hand}/>"I'm taking it"
         </button>
-        <AnotherHour thing={@thing} own={@plan.own}/>
-        <ReturnButtons thing={@thing} own={@plan.own}/>
+        <AnotherHour thing={@thing} own={@own}/>
+        <ReturnButtons thing={@thing} own={@own}/>
         <button on.click={@is_reporting = true}>
           <Icon name={icons.map_pin}/>"Report on any room"
         </button>
@@ -57,7 +60,7 @@ view HuntScreen(id: Text) at "/things/{id}" in Shell {
   </div>
 }
 
-view Heading(thing: ThingCard, own: OwnTaking?) {
+view Heading(thing: ThingCard, reminder: ShownTaking?) {
   <div class="heading">
     <KindPicture kind={thing.kind}/>
     <div>
@@ -66,7 +69,7 @@ view Heading(thing: ThingCard, own: OwnTaking?) {
       </div>
       <p class="muted">{thing.description}</p>
       if thing.holder is some(holder) { <p class="holder"><WhoHasIt holder={holder}/></p> }
-      if own is some(taken) and taken.has_run_out {
+      if reminder is some(taken) {
         <p class="ran-out">{time_ran_out(thing, taken)}</p>
       }
       <p class="last-seen"><LastSeen thing={thing}/></p>

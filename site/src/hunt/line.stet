@@ -1,6 +1,7 @@
 // Who is waiting for a thing.
 import /src/finder { ThingCard }
 import /src/lines { Waiter }
+import ../thing_parts { held_by_me }
 
 pub view Line(thing: ThingCard, waiters: [Waiter]) {
   <div class="line">
@@ -14,7 +15,7 @@ pub view Line(thing: ThingCard, waiters: [Waiter]) {
     }
     if waiters.any(waiter => waiter.is_me) {
       <LeaveButton thing_id={thing.id}/>
-    } else if thing.holder?.is_me != true {
+    } else if held_by_me(thing) is none {
       <button on.click={await Server.lines.join(thing.id)}>"I need it next"</button>
     }
   </div>
