@@ -92,21 +92,17 @@ pub fn State.check_open_to_reports(self, thing_id: Str, room_id: Str) {
 
 // All of a thing's reports, oldest first.
 pub fn State.history(self, _user: User, thing_id: Str) -> List<Report> {
-  claim result == @saved_history(thing_id)
+  histories.whole(@reports, thing_id)
+}
 
-  spec saved = @saved_rows(thing_id)
-  var reports = List<Report>()
-  for row in @reports.all().under(thing_id) {
-    invariant reports.size <= saved.size
-    invariant every i, report in reports { identical(report, saved[i].1) }
-    invariant every i in 0..saved.size { _rest.rows_left().has(saved[i].0) == (i >= reports.size) }
+// As much of that as it takes to tell its finds after `since`.
+pub fn State.recent_history(self, _user: User, thing_id: Str, since: Moment) -> List<Report> {
+  histories.recent(@reports, thing_id, since)
+}
 
-    prove any i in reports.size..saved.size { saved[i].0 == row.key() }
-    prove saved[reports.size].0 == row.key()
-    reports.push(row.value())
-  }
-
-  reports
+// A thing's latest sighting, and the searches in vain that have come after it, newest first.
+pub fn State.trail(self, _user: User, thing_id: Str) -> (Report?, List<Report>) {
+  histories.trail(@reports, thing_id)
 }
 
 pub fn State.latest_reports(
@@ -118,156 +114,16 @@ pub fn State.latest_reports(
   @reports.all().under(thing_id).reversed().limit(count).to_list()
 }
 
-// A thing's latest sighting, and the searches in vain that have come after it, newest first.
-pub fn State.trail(self, _user: User, thing_id: Str) -> (Report?, List<Report>) {
-  claim is_trail(result.0, result.1, @saved_history(thing_id))
-
-  spec saved = @saved_rows(thing_id)
-  var searches = List<Report>()
-  for row in @reports.all().under(thing_id).reversed() {
-    invariant searches.size <= saved.size
-    invariant every i, search in searches {
-      search.outcome is :not_there and identical(search, saved[saved.size - 1 - i].1)
-    }
-
-    invariant every i in 0..saved.size {
-      _rest.rows_left().has(saved[i].0) == (i < saved.size - searches.size)
-    }
-
-    prove any i in 0..saved.size - searches.size { saved[i].0 == row.key() }
-    prove saved[saved.size - 1 - searches.size].0 == row.key()
-    report = row.value()
-    if report.outcome is :seen { return (report, searches) }
-    searches.push(report)
-  }
-
-  (none, searches)
+// The taking by which someone has the thing now.
+pub fn State.holding(self, _user: User, thing_id: Str, now: Moment) -> Taking? {
+  standing.taking(@reports, thing_id, lasting_past: now)
 }
 
-// As much of a thing's history as it takes to tell its finds after `since`, oldest first.
-pub fn State.recent_history(self, _user: User, thing_id: Str, since: Moment) -> List<Report> {
-  claim repeats.is_recent_part(result, @saved_history(thing_id), since)
-
-  // The walk can't stop at the first older report, since the clock may have been set back.
-  first_key = @keys_of_sightings(thing_id, since).min() else return []
-
-  spec saved = @saved_rows(thing_id)
-  var reports = List<Report>()
-  for row in @reports.all().under(thing_id).reversed() {
-    invariant reports.size <= saved.size
-    invariant every i, report in reports { identical(report, saved[saved.size - 1 - i].1) }
-    invariant every i in 0..saved.size {
-      _rest.rows_left().has(saved[i].0) == (i < saved.size - reports.size)
-    }
-
-    prove any i in 0..saved.size - reports.size { saved[i].0 == row.key() }
-    prove saved[saved.size - 1 - reports.size].0 == row.key()
-    report = row.value()
-    is_far_enough = report.outcome is :seen and row.key() < first_key
-    reports.push(report)
-    if is_far_enough { break }
-  }
-
-  reports.reverse()
-  reports
-}
-
-fn State.keys_of_sightings(self, thing_id: Str, since: Moment) -> List<ReportKey> {
-  claim every key: ReportKey {
-    result.has(key)
-      == (key.0 == thing_id and @reports.row(key) is some(report) and is_seen_after(report, since))
-  }
-
-  keys = @reports.all_by(it => it.sighting).under(thing_id).after((thing_id, since)).keys()
-  prove every key: ReportKey {
-    every at: (Text, Moment) {
-      @reports.rows_with(it => it.sighting, at).has(key)
-        == (@reports.row(key) is some(report)
-          and report.outcome is :seen
-          and at == (key.0, report.at))
-    }
-  }
-
-  prove every key in keys {
-    key.0 == thing_id and @reports.row(key) is some(report) and is_seen_after(report, since)
-  }
-
-  prove every key: ReportKey {
-    every at: Moment {
-      if at > since and @reports.rows_with(it => it.sighting, (Text(thing_id), at)).has(key) {
-        keys.has(key)
-      }
-    }
-  }
-
-  prove every key: ReportKey {
-    if key.0 == thing_id and @reports.row(key) is some(report) and is_seen_after(report, since) {
-      keys.has(key)
-    }
-  }
-
-  keys
-}
-
-// The taking by which someone has the thing now, and its end time.
-pub fn State.holding(self, _user: User, thing_id: Str, now: Moment) -> (Report, Moment)? {
-  spec history = @saved_history(thing_id)
-  claim if result is some((held_by, end)) {
-    held_by.handling == some(:taken(end)) and any i in 0..history.size {
-      possession.is_held_by(history, i, now) and history[i] == held_by
-    }
-  } else {
-    not possession.is_held(history, now)
-  }
-
-  key = try @latest_taking(thing_id)
-  spec saved = @saved_rows(thing_id)
-  prove any i in 0..saved.size { saved[i].0 == key }
-  prove every i in 0..saved.size {
-    if possession.is_held_by(history, i, now) { saved[i].0 == key }
-  }
-
-  taking = try @reports.get(key)
-  some(:taken(until)) = taking.handling else return none
-  if until <= now { return none }
-  for row in @reports.all().under(thing_id).after(key) {
-    invariant every other: ReportKey {
-      if other.0 == thing_id and other > key and @reports.row(other) is some(report) {
-        _rest.rows_left().has(other) or not possession.ends(report, taking)
-      }
-    }
-
-    later = row.value()
-    is_there = later.room_id == taking.room_id
-    if later.handling is not none or is_there != (later.outcome is :seen) {
-      prove row.key() > key and possession.ends(later, taking)
-      prove any j in 0..saved.size { saved[j].0 == row.key() }
-      prove every j in 0..saved.size {
-        if saved[j].0 == row.key() { history[j] == later }
-      }
-
-      return none
-    }
-  }
-
-  prove every j in 0..saved.size { saved[j].0 <= key or not possession.ends(history[j], taking) }
-  prove every i in 0..saved.size {
-    if saved[i].0 == key {
-      history[i] == taking and possession.is_held_by(history, i, now)
-    }
-  }
-
-  (taking, until)
-}
-
-fn State.latest_taking(self, thing_id: Str) -> ReportKey? {
-  claim if result is some(latest) { latest.0 == thing_id and @is_taking(latest) }
-  claim every key: ReportKey {
-    if key.0 == thing_id and @is_taking(key) { result is some(latest) and key <= latest }
-  }
-
-  for row in @reports.all_with_key(it => it.taking, thing_id).reversed() { return row.key() }
-  none
+// The taking by which the user has the thing, or had it until their time ran out today. Either one
+// lasts past the day's start, and nobody else may be reminded of it.
+pub fn State.own_taking(self, user: User, thing_id: Str, today: Day) -> Taking? {
+  taking = try standing.taking(@reports, thing_id, lasting_past: today.start)
+  if taking.report.author_id == user.id { taking } else { none }
 }
 
 // One page of the user's reports, newest first.

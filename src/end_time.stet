@@ -1,7 +1,7 @@
 // When a taking ends, as the school's clocks show it.
 import time
 import zone { LocalTime, Zone }
-import ./school_day
+import ./school_day { Day }
 
 // 00:00 is the midnight that ends the day. The date keeps a time that's typed before midnight, and
 // sent or confirmed after it, from lasting through the next day.
@@ -39,4 +39,11 @@ pub fn EndTime.moment(self, now: Moment, school_zone: Zone) -> Moment? {
     :ambiguous(first, second) => if first > now { first } else { second }
     :skipped(..) => none
   }
+}
+
+// When another hour would end. A new time zone can leave `until` after midnight.
+pub fn after_another_hour(until: Moment, now: Moment, today: Day) -> Moment? {
+  if until >= today.end { return none }
+  start = if now < until { until } else { now.round_down(1m) }
+  min(start + 1h, today.end)
 }

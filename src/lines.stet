@@ -21,7 +21,7 @@ export mutation join(user: User, edit db: State, edit tx: Tx, thing_id: Text) {
   claim db.differs_only_in_places_of(old db, old tx.user_id)
 
   thing = db.thing_in_use(thing_id)
-  if db.holding(user, thing_id, tx.now) is some((taking, _)) and taking.author_id == tx.user_id {
+  if db.holding(user, thing_id, tx.now)?.report.author_id == tx.user_id {
     fail calls.invalid("You already have {thing.name}.")
   }
 

@@ -1,3 +1,4 @@
+// Keeping a thing for another hour, and the reminder once its time has run out.
 import tasks
 import test_tabs { BrowserTab, css }
 import server/scenarios { TestClient, becomes_true, kill, move_clock, start, wait }

@@ -3,12 +3,21 @@
 import ./records { Report }
 import ./school_day { Day }
 
+// The report at that position is a taking, and no later report has ended it. Its time may have run
+// out.
+pub spec fn stands(history: [Report], position: Int) -> Bool {
+  0 <= position < history.size
+    and history[position].handling is some(:taken(_))
+    and every later in position + 1..history.size { not ends(history[later], history[position]) }
+}
+
+pub spec fn lasts_past(taking: Report, moment: Moment) -> Bool {
+  taking.handling is some(:taken(until)) and moment < until
+}
+
 // Someone has the thing by the report at that position.
 pub spec fn is_held_by(history: [Report], position: Int, now: Moment) -> Bool {
-  0 <= position < history.size
-    and history[position].handling is some(:taken(until))
-    and now < until
-    and every later in position + 1..history.size { not ends(history[later], history[position]) }
+  stands(history, position) and lasts_past(history[position], now)
 }
 
 // It's another taking, a return, a sighting elsewhere or a search of that room.
@@ -32,10 +41,12 @@ pub proof fn at_most_one_has_it(history: [Report], one: Text, other: Text, now: 
   claim if has_it(history, one, now) and has_it(history, other, now) { one == other }
 }
 
-// The report at that position is that person's taking, and no other report has ended it. Either its
-// time is still to come, or it ran out today.
+// That person has the thing by the report at that position, or had it until their time ran out
+// today. So the taking didn't run out before the day's start.
 pub spec fn is_own(history: [Report], position: Int, person_id: Str, today: Day) -> Bool {
-  is_held_by(history, position, today.start) and history[position].author_id == person_id
+  stands(history, position)
+    and history[position].author_id == person_id
+    and lasts_past(history[position], today.start)
 }
 
 pub spec fn has_run_out(history: [Report], person_id: Str, now: Moment, today: Day) -> Bool {

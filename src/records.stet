@@ -51,6 +51,8 @@ pub data Report {
 // reports stay in order even if the clock is set back.
 pub type ReportKey = (Text, Text)
 
+pub type Reports = store.Table<ReportKey, Report, store.InMemory, ReportIndexes>
+
 pub data ReportIndexes {
   author: store.Index<(Text, Text)>,      // the author's id, and the report's
   sighting: store.Index<(Text, Moment)>,  // the thing's id, and when it was seen

@@ -39,5 +39,5 @@ spec fn State.has_later_taking(self, person_id: Str, key: PlaceKey) -> Bool {
 }
 
 spec fn State.is_taking_by(self, key: ReportKey, person_id: Str) -> Bool {
-  @is_taking(key) and @reports.row(key)?.author_id == person_id
+  standing.is_taking(@reports, key) and @reports.row(key)?.author_id == person_id
 }

@@ -3,10 +3,10 @@ import time
 import server/backend { User }
 import ./account
 import ./end_time { EndTime }
-import ./own_taking
 import ./possession { has_it, has_run_out, is_held, is_held_by, is_own }
 import ./records { Report }
 import ./school_day { Day }
+import ./standing { Taking }
 import ./state { State }
 
 // `name` and `is_me` are about its author, and `until` is by the school's clocks. `may_extend` says
@@ -25,17 +25,17 @@ pub fn holder(db: State, user: User, now: Moment, today: Day, thing_id: Str) -> 
   claim if succeeds { is_true_holder(result, db, db.saved_history(thing_id), now) }
   claim if succeeds { is_true_to_reader(result, db, thing_id, user.id, now, today) }
 
-  (taking, until) = try db.holding(user, thing_id, now)
-  ShownTaking(db, user, now, today, thing_id, taking, until)
+  taking = try db.holding(user, thing_id, now)
+  ShownTaking(db, user, now, today, thing_id, taking)
 }
 
 // The reader's own taking, if it ran out today and the thing is in use. Nobody else is sent this.
 pub fn reminder(db: State, user: User, now: Moment, today: Day, thing_id: Str) -> ShownTaking? {
   claim if succeeds { is_true_reminder(result, db, thing_id, user.id, now, today) }
 
-  (taking, until) = try own_taking.find(db, user, today, thing_id)
-  if now < until or not db.thing(thing_id).is_in_use { return none }
-  ShownTaking(db, user, now, today, thing_id, taking, until)
+  taking = try db.own_taking(user, thing_id, today)
+  if now < taking.until or not db.thing(thing_id).is_in_use { return none }
+  ShownTaking(db, user, now, today, thing_id, taking)
 }
 
 fn ShownTaking.new(
@@ -44,19 +44,19 @@ fn ShownTaking.new(
   now: Moment,
   today: Day,
   thing_id: Str,
-  taking: Report,
-  until: Moment,
+  taking: Taking,
 ) -> ShownTaking {
-  is_me = taking.author_id == user.id
+  Report { author_id, room_id, .. } = taking.report
+  is_me = author_id == user.id
   ShownTaking {
-    name: account.name_of(db, taking.author_id),
+    name: account.name_of(db, author_id),
     is_me,
-    room_id: taking.room_id,
-    room: db.room(taking.room_id).name,
-    until: EndTime(until, school_day.present_zone(db)).time,
+    room_id,
+    room: db.room(room_id).name,
+    until: EndTime(taking.until, school_day.present_zone(db)).time,
     may_extend: is_me
       and db.thing(thing_id).is_in_use
-      and own_taking.later_end(until, now, today) is not none,
+      and end_time.after_another_hour(taking.until, now, today) is not none,
   }
 }
 

@@ -9,15 +9,15 @@ import server/backend { Tx, User }
 import server/members
 import server/saved_state
 import server/store
-import ./possession
+import ./histories
 import ./records {
   Handling, Invitation, InvitationIndexes, Note, Outcome, Place, PlaceIndexes, PlaceKey, Report,
   ReportIndexes, ReportKey, Room, RoomIndexes, Thing, ThingIndexes,
 }
-import ./repeats
 import ./roles { Custodian, Role }
 import ./school_day { Day }
 import ./spelling
+import ./standing { Taking }
 
 // A form shows the message that follows each `where`.
 pub type UserName = Text

@@ -3,7 +3,6 @@ import calls
 import server/backend { Now, Tx, User }
 import ./account
 import ./end_time { EndTime }
-import ./own_taking
 import ./possession
 import ./records { Note, Report, Return }
 import ./school_day { Day }
@@ -105,13 +104,14 @@ export mutation extend(
 
   thing = db.thing_in_use(thing_id)
   today = school_day.today(db, tx.now)
-  (taking, old_end) = own_taking.find(db, user, today, thing_id)
-    else fail calls.invalid("You no longer have {thing.name}.")
-  _ = db.open_room(taking.room_id)
-  until = own_taking.later_end(old_end, tx.now, today)
+  taking =
+    db.own_taking(user, thing_id, today) else fail calls.invalid("You no longer have {thing.name}.")
+  Report { room_id, note, .. } = taking.report
+  _ = db.open_room(room_id)
+  until = end_time.after_another_hour(taking.until, tx.now, today)
     else fail calls.invalid("You can't keep {thing.name} past midnight.")
 
-  save_or_ask(edit db, edit tx, user, thing_id, taking.room_id, until, taking.note, ahead_of)
+  save_or_ask(edit db, edit tx, user, thing_id, room_id, until, note, ahead_of)
 }
 
 fn save_or_ask(
@@ -167,8 +167,8 @@ fn priority(db: State, user: User, thing_id: Str, now: Moment) -> Priority? {
 
   claim if result is some(first) { first.name == (db.names.row(first.person_id) else "") }
 
-  if db.holding(user, thing_id, now) is some((taking, _)) {
-    return Priority(db, taking.author_id, has_it: true)
+  if db.holding(user, thing_id, now) is some(taking) {
+    return Priority(db, taking.report.author_id, has_it: true)
   }
 
   line = db.line(user, thing_id, school_day.today(db, now))
