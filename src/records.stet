@@ -79,6 +79,8 @@ pub data Place { person_id: Text, at: Moment }
 // The thing's id, and then the place's, which sorts among those of the reports.
 pub type PlaceKey = (Text, Text)
 
+pub type Places = store.Table<PlaceKey, Place, store.InMemory, PlaceIndexes>
+
 pub data PlaceIndexes { person: store.Index<Text> }
 
 pub PlaceIndexes is store.Indexes<PlaceKey, Place> {

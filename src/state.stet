@@ -1,6 +1,7 @@
 // What the server saves, and the rules that it follows. Rows are held in memory, and each change is
 // synced to a log on disk before the reply is sent.
 part access
+part lookups
 part saved_places
 part saved_reports
 
@@ -18,6 +19,7 @@ import ./roles { Custodian, Role }
 import ./school_day { Day }
 import ./spelling
 import ./standing { Taking }
+import ./waiting
 
 // A form shows the message that follows each `where`.
 pub type UserName = Text
