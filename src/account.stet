@@ -1,10 +1,7 @@
-// Joining, signing in, and a user's own account.
+// Signing in, and a user's own account.
 import calls
 import server/backend { Password, Session, User }
-import ../share/joining { anyone_may_join }
-import ./account_mail
 import ./roles
-import ./spelling
 import ./state { database, State }
 
 pub type UserName = state.UserName
@@ -15,25 +12,13 @@ export query my_name(user: User, db: State) -> Text { name_of(db, user.id) }
 
 export query is_custodian(user: User) -> Bool { roles.with_rank(user.role) is :custodian }
 
-// The page calls this twice: the first call mails a code, and the second brings it. Without that, a
-// stranger could take someone's address, and be given their records by staff who go by it. The
-// function that's passed last runs in the transaction that adds the user. It can refuse them or
-// save rows.
-export mutation join(
-  edit session: Session,
-  name: UserName,
-  email: Text,
-  password: Password,
-  code: Text?,
-) by anyone {
+// Nobody creates their own account, since the app would tell a stranger where the projectors are,
+// and a pupil where the teachers have been. No screen sends this, but whoever does is told why not.
+export mutation join(name: UserName, email: Text, password: Password, code: Text?) by anyone {
   safe to repeat
 
-  if not anyone_may_join { fail calls.forbidden("You need an invitation to join.") }
-  spelling.check_is_visible(name, longest: 100)
-  account_mail.check_can_send()
-  backend.sign_up_with_code(edit session, email, password, code, database, (draft, user) => {
-    draft.state.names.insert(user.id, name)
-  })
+  _ = (name, email, password, code)  // A request with a field that isn't named here would get 400.
+  fail calls.forbidden("You need an invitation to join.")
 }
 
 export mutation sign_in(edit session: Session, email: Text, password: Password) by anyone {

@@ -1,13 +1,9 @@
 import test_tabs { css, open_tab }
-import server/scenarios { Reply, anonymous, becomes_true, checkpoint }
-import ./helpers { joined, mailed_code, sign_in_by_form }
+import server/scenarios { anonymous, becomes_true }
+import ./helpers { joined, sign_in_by_form }
 import ./main { play }
 import ./people
 import ./school { at_school }
-
-fn post_join(name: Str, code: Text?) -> Reply {
-  anonymous().post_call(Server.account.join(name, "{name}@example.com", "a-password", code))
-}
 
 test "signing in takes the right password, which its owner can change" with scenarios, test_tabs {
   play(() => {
@@ -35,13 +31,14 @@ test "someone who is disabled is asked to sign in, and can't create an account"
   })
 }
 
-test "nobody joins without the code that was mailed to their address" with scenarios {
+test "a request to join is refused, with or without a code, and makes no account" with scenarios {
   play(() => {
-    since = checkpoint()
-    _ = post_join("ann", none)
-    code = if anyone_may_join { mailed_code("ann", since) } else { "" }
-    refusal = if anyone_may_join { "That code is wrong" } else { "You need an invitation" }
-    expect post_join("bo", code).contains(refusal)
+    for code in ["null", `"123456"`] {
+      fields = `"name":"bo","email":"bo@example.com","password":"a-password"`
+      reply = anonymous().post("/_calls/account/join", "\{{fields},\"code\":{code}}")
+      expect reply.status() == 403 and reply.text_at("message") == "You need an invitation to join."
+    }
+
     expect anonymous().send(Server.account.sign_in("bo@example.com", "a-password")) fails _
   })
 }

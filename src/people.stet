@@ -2,7 +2,7 @@
 // own, so a custodian is always left.
 //
 // Nothing here sets a password or an address, since whoever can do that can sign in as anyone, and
-// read what's private to them. People choose their own passwords, by a link that's mailed to them.
+// report in their name. People choose their own passwords, by a link that's mailed to them.
 import fields
 import server/backend { After, Tx }
 import server/members
@@ -15,8 +15,8 @@ import ./roles { Custodian, Role }
 import ./spelling
 import ./state { database, State }
 
-// If the role went to whoever joined first, a stranger could take over a new server. If no
-// custodian can sign in, a new ADMIN_EMAIL adds another, who can then disable the old ones.
+// Nobody can invite the first custodian, so the settings name them. If no custodian can sign in, a
+// new ADMIN_EMAIL adds another, who can then disable the old ones.
 pub fn add_first_custodian() {
   members.add_admin_from_env_with(
     "ADMIN_EMAIL",

@@ -18,7 +18,6 @@ import ./state { database }
 import ./takings
 import ./things
 
-// To keep one user from filling the server, add `calls_per_tenant` (`stet doc OVERLOAD`).
 pub fn config() -> http.Config {
   http.Config {
     logged_params: ["id"],  // The log shows each mutation's id, so it mustn't be a secret.
@@ -42,7 +41,6 @@ pub fn add(edit router: backend.Router) {
   takings.add_routes(edit router)
   things.add_routes(edit router)
   backend.add_sign_out(edit router, database)
-  router.background(() => account_mail.send_codes(database))
   router.background(() => account_mail.send_links(database))
 }
 

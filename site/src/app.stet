@@ -17,7 +17,7 @@ import ./setup/rooms_tab
 import ./setup/things_tab
 import ./sign_in { SignInForm }
 
-// The page's settings, which an ordinary app leaves as they are.
+// The page's settings, which are all at their defaults.
 const config = site.Config {}
 
 // This takes a screen's place if there's no such address, or if a query that the screen awaits is
