@@ -137,6 +137,25 @@ test "a name that can't be seen is refused, as an empty one is" with scenarios, 
   })
 }
 
+test "a name that can't be seen is refused at its field, and one that's taken at the form's end"
+    with scenarios {
+  at_school(school => {
+    (custodian, hall) = (school.custodian, RoomDetails { name: "Hall", area: "" })
+    expect custodian.send(Server.rooms.add(["\u{ad}"], "")) fails e and e.field == "names"
+    expect custodian.send(Server.rooms.add(["Gym"], "")) fails e and e.field is none
+
+    rename = Edit.of(hall, RoomDetails { ..hall, name: "\u{ad}" })
+    expect custodian.send(Server.rooms.update(school.room("Hall"), rename)) fails e
+      and e.field == "name"
+
+    thing = ThingDetails { name: "\u{ad}", home_id: school.room("Gym") }
+    expect custodian.send(Server.things.add(thing)) fails e and e.field == "name"
+    expect custodian.send(Server.things.add(ThingDetails { ..thing, name: "Ladder" })) fails e
+      and e.field is none
+    custodian.send(Server.things.add(ThingDetails { ..thing, name: "Gym" }))
+  })
+}
+
 table Invisible      | text: Str {
   space              | " "
   control            | "\u{1}"

@@ -2,6 +2,7 @@
 import calls { Edit }
 import fields
 import server/backend { Tx }
+import ./naming
 import ./records { Area, Name, Room }
 import ./roles { Custodian }
 import ./spelling
@@ -35,7 +36,7 @@ export mutation add(_: Custodian, edit db: State, edit tx: Tx, names: List<Name>
 
     earlier[key] = name
     id = tx.new_id()
-    check_name(db, id, name, field: "names")
+    naming.check(db, :room, id, name, field: "names")
     db.rooms.insert(id, Room { name, area })
   }
 }
@@ -54,7 +55,7 @@ export mutation update(
 
   saved = db.room(id)
   details = change.over(RoomDetails(saved))
-  check_name(db, id, details.name)
+  naming.check(db, :room, id, details.name)
   db.rooms.put(id, Room { ..saved, name: details.name, area: details.area })
   details
 }
@@ -73,15 +74,4 @@ export mutation set_open(_: Custodian, edit db: State, id: Text, is_open: Bool) 
   }
 
   db.rooms.put(id, Room { ..saved, is_open })
-}
-
-// A room may keep the name that it has, even if only an earlier release would have allowed it.
-fn check_name(db: State, id: Str, name: Str, field: Str = "name") {
-  if db.rooms.get(id)?.name == name { return }
-  spelling.check_is_visible(name, field: field)
-  for holder in db.rooms.all_with_key(it => it.name, spelling.key(name)) {
-    if holder.key() != id {
-      fail calls.invalid("There's already a room called {holder.value().name}.")
-    }
-  }
 }

@@ -63,7 +63,7 @@ test "either of two rooms that an earlier release saved as twins can be edited, 
   )
 
   var after = copy before, tx = saved_state.fake_tx("cus", Moment.epoch(), Role.custodian.rank())
-  check_name(before, id, changed.name)
+  naming.check(before, :room, id, changed.name)
   after.rooms.put(id, changed)
   saved_state.run_rules(before, after, edit tx)
   expect tx.broken_rule is none

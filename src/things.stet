@@ -3,9 +3,9 @@ import calls { Edit }
 import fields
 import server/backend { Tx }
 import ../share/kinds { Kind }
+import ./naming
 import ./records { Name, Note, Thing }
 import ./roles { Custodian }
-import ./spelling
 import ./state { State }
 
 pub data ThingDetails { name: Name, kind: Kind = :ladder, description: Note = "", home_id: Text }
@@ -68,22 +68,11 @@ export mutation set_in_use(custodian: Custodian, edit db: State, id: Text, is_in
 }
 
 pub fn save(edit db: State, id: Str, take thing: Thing) {
-  check_name(db, id, thing.name)
+  naming.check(db, :thing, id, thing.name)
   home = db.room(thing.home_id)
   if thing.is_in_use and not home.is_open {
     fail calls.invalid("{home.name} is closed, so {thing.name} needs another home.")
   }
 
   db.things.put(id, thing)
-}
-
-// A thing may keep the name that it has, even if only an earlier release would have allowed it.
-fn check_name(db: State, id: Str, name: Str) {
-  if db.things.get(id)?.name == name { return }
-  spelling.check_is_visible(name)
-  for holder in db.things.all_with_key(it => it.name, spelling.key(name)) {
-    if holder.key() != id {
-      fail calls.invalid("There's already a thing called {holder.value().name}.")
-    }
-  }
 }
