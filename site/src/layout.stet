@@ -82,7 +82,3 @@ view NavLink(section: Str, icon: icons.Drawing, label: Str, ...a) {
 }
 
 fn current_section() -> Text { router.segments().first() else "things" }
-
-// An input and its label. If what's typed is refused, Stet puts the reason after the label, inside
-// the div.
-pub view Field(label: Str, ...input) {<div><label>{label} <input .../></label></div>}

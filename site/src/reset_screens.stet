@@ -1,7 +1,8 @@
 // A form that asks for a link by email, and the form that a reset link or an invitation opens.
 import router
 import ../../src/reset
-import ./layout { Doorstep, Field, Layout }
+import ./forms { Field }
+import ./layout { Doorstep, Layout }
 
 view Outside(children: view()) in Layout { <Doorstep>children()</Doorstep> }
 

@@ -1,7 +1,7 @@
 // "I'm taking it" and "Another hour". Any screen may offer the first, so its form is drawn once, in
 // the Shell.
 import time
-import widgets/combobox { Option, SearchableSelect }
+import widgets/combobox { Option }
 import widgets/dialog
 import widgets/toasts
 import /src/end_time { EndTime }
@@ -11,10 +11,9 @@ import /src/rounds
 import /src/shown_taking { ShownTaking }
 import /src/takings { Answer, Priority }
 import ./forms { FormButtons, FormDialog }
-import ./layout { Field }
+import ./report_fields { HintField, RoomField }
 import ./reporting
 import ./thing_parts { held_by_me }
-import ./word_search { has_all_words }
 
 var chosen: ThingCard? = none
 
@@ -31,12 +30,7 @@ view TakingForm(thing: ThingCard, on.close) {
   live offered = Server.takings.offered_end()
   var typed_end: EndTime? = none
   live shown_end = @typed_end else @offered
-  var typed = ""
-  live options = @rooms.map(all => {
-    all
-      .filter(room => has_all_words(room.name, @typed))
-      .map(room => Option { value: room.id, label: room.name })
-  })
+  live options = @rooms.map(all => all.map(room => Option { value: room.id, label: room.name }))
 
   // A time belongs to the school's day on which it's typed, and only the offer says which that is.
   fn keep_end(until: time.TimeOfDay?) {
@@ -63,17 +57,12 @@ view TakingForm(thing: ThingCard, on.close) {
         on.close()
       }
     >
-      <label>
-        "Where is it going?"
-        <SearchableSelect
-          name="room_id"
-          options={@options}
-          initial={held_by_me(thing).map(own => Option { value: own.room_id, label: own.room })}
-          placeholder="Type the room's name or number"
-          required
-          on.search={@typed = value}
-        />
-      </label>
+      <RoomField
+        label="Where is it going?"
+        placeholder="Type the room's name or number"
+        rooms={@options}
+        initial={held_by_me(thing).map(own => Option { value: own.room_id, label: own.room })}
+      />
       <div>
         <label>
           "Until"
@@ -88,12 +77,7 @@ view TakingForm(thing: ThingCard, on.close) {
           <small>"By the school's clocks, and midnight at the latest."</small>
         </label>
       </div>
-      <Field
-        label="A hint for the next person"
-        name="note"
-        placeholder="Knock first"
-        autocomplete="off"
-      />
+      <HintField example="Knock first"/>
       <FormButtons submit="Take it" on.cancel={on.close()}/>
     </form>
   </FormDialog>

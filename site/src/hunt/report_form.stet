@@ -1,17 +1,14 @@
 // A report on any room, for someone who wasn't following the list or has something to add.
-import widgets/combobox { Option, SearchableSelect }
+import widgets/combobox { Option }
 import /src/finder { ThingCard }
 import /src/hunt { Stop }
 import /src/reports { Note, Outcome }
 import ../forms { FormButtons, FormDialog }
-import ../layout { Field }
+import ../report_fields { HintField, RoomField }
 import ../reporting
-import ../word_search { has_all_words }
 
 pub view ReportForm(thing: ThingCard, stops: [Stop], on.close) {
-  var typed = ""
-  live matches = stops.filter(stop => has_all_words(stop.name, @typed))
-  live options = @matches.map(stop => Option { value: stop.room_id, label: stop.name })
+  live options = stops.map(stop => Option { value: stop.room_id, label: stop.name })
 
   fn send(room_id: Text, outcome: Outcome, note: Note) {
     room = stops.first_where(stop => stop.room_id == room_id)?.name else "that room"
@@ -26,27 +23,13 @@ pub view ReportForm(thing: ThingCard, stops: [Stop], on.close) {
         on.close()
       }
     >
-      <label>
-        "Room"
-        <SearchableSelect
-          name="room_id"
-          options={@options}
-          placeholder="Type its name or number"
-          required
-          on.search={@typed = value}
-        />
-      </label>
+      <RoomField label="Room" placeholder="Type its name or number" rooms={@options}/>
       <fieldset>
         <legend>"What did you find?"</legend>
         <label><input type="radio" name="outcome" value="seen" checked/>"It's there"</label>
         <label><input type="radio" name="outcome" value="not_there"/>"It isn't there"</label>
       </fieldset>
-      <Field
-        label="A hint for the next person"
-        name="note"
-        placeholder="Behind the stage curtain"
-        autocomplete="off"
-      />
+      <HintField example="Behind the stage curtain"/>
       <FormButtons submit="Send" on.cancel={on.close()}/>
     </form>
   </FormDialog>

@@ -5,8 +5,7 @@ import extra/data_table { DataTable }
 import widgets/menus { Menu, MenuItem }
 import /src/people { Person }
 import /src/roles { Role }
-import ../forms { FormButtons, FormDialog }
-import ../layout { Field }
+import ../forms { Field, FormButtons, FormDialog }
 import ./frame { Setup }
 
 // The table searches a row's fields, and not what's drawn from them.

@@ -6,8 +6,7 @@ import extra/data_table { DataTable }
 import widgets/combobox
 import widgets/menus { Menu, MenuItem }
 import /src/rooms { ListedRoom }
-import ../forms { FormButtons, FormDialog }
-import ../layout { Field }
+import ../forms { Field, FormButtons, FormDialog }
 import ./frame { Setup }
 
 // The table searches a row's fields, and not what's drawn from them.

@@ -7,8 +7,7 @@ import widgets/menus { Menu, MenuItem }
 import /share/kinds { Kind }
 import /src/rooms { ListedRoom }
 import /src/things { ListedThing, ThingDetails }
-import ../forms { FormButtons, FormDialog }
-import ../layout { Field }
+import ../forms { Field, FormButtons, FormDialog }
 import ./frame { Setup }
 
 // The table searches a row's fields, and not what's drawn from them.
