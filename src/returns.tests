@@ -43,6 +43,7 @@ test "anyone can put back a thing that's out, and whoever has it can leave it" w
     expect ways_to_return(tab) == ["Put it back in Store", "Left it here"]
 
     tab.click("Left it here")
+    expect tab.is_visible("Everyone will now look in Gym first.")
     expect ways_to_return(tab) == ["Put it back in Store"] and tab.is_visible("Wandered")
     tab.click("Put it back in Store")
     expect ways_to_return(tab).is_empty() and tab.is_visible("At home")

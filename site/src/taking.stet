@@ -12,12 +12,22 @@ import /src/shown_taking { ShownTaking }
 import /src/takings { Answer, Priority }
 import ./forms { FormButtons, FormDialog }
 import ./report_fields { HintField, RoomField }
-import ./reporting
 import ./thing_parts { held_by_me }
+import ./undo
 
 var chosen: ThingCard? = none
 
 pub fn open_form(thing: ThingCard) { @chosen = thing }
+
+// A sighting's toast has room for just its Undo, so this offer has a toast of its own.
+task offer_taking {
+  restart on undo.latest
+
+  thing = undo.latest?.sighted else return
+  if await toasts.show_with_button("Carrying {thing.name} off?", "I'm taking it") {
+    open_form(thing)
+  }
+}
 
 pub view TakingDialog() {
   if @chosen is some(thing) {
@@ -106,7 +116,7 @@ fn send_taking<E>(thing: ThingCard, thanks: Text, attempt: fn(Text?) -> Answer f
         ahead_of = first.person_id
       }
       :saved(id) => {
-        reporting.offer_undo(thanks, thing.id, id)
+        undo.offer(thanks, thing.id, id)
         return
       }
     }
