@@ -1,6 +1,7 @@
-import test_tabs { BrowserTab, css }
+import test_tabs { BrowserTab, css, open_tab }
 import server/scenarios { becomes_true, wait }
-import ./helpers { set_zone }
+import ./helpers { set_zone, sign_in_by_form }
+import ./main { play }
 import ./records { Name }
 import ./reports
 import ./rooms
@@ -16,6 +17,34 @@ fn bo_hunts(school: School) -> BrowserTab {
   school.reports_each(school.ann, :seen, ["Library", "Gym", "Library", "Gym", "Library", "Hall"])
   _ = school.ann.send(Server.reports.add(school.projector, school.room("Art"), :seen))
   school.bo.open_tab("/things/{school.ladder}")
+}
+
+test "the first hunt in README.md goes as it says" with test_tabs {
+  play(() => {
+    tab = open_tab("/")
+    sign_in_by_form(tab, "admin", "a-password")
+    tab.click("List the rooms")
+    tab.click("Add rooms")
+    for room in ["Gym", "Hall", "Store"] {
+      tab.type("Names", room)
+      tab.press("enter")
+    }
+
+    tab.click("Add")
+    tab.click("Things")
+    tab.click("Add a thing")
+    tab.type("Name", "Ladder")
+    tab.type("Where it's kept", "Store")
+    tab.click("Add")
+
+    tab.click("Find")
+    tab.click(css(".thing"))
+    expect route(tab) == "Store Gym Hall"
+    tab.click("Not here in Store")
+    expect route(tab) == "Gym Hall Store"
+    tab.click("Found it in Hall")
+    expect route(tab) == "Hall Gym Store"
+  })
 }
 
 test "the last known room is first, and the others follow by their finds" with test_tabs {
