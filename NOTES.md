@@ -52,7 +52,7 @@ Taking and returning:
 - "I'm taking it" is on a thing's screen. It's also offered for as long as Undo is, after a sighting that isn't itself a taking or a return.
 - Someone still has a thing after they're disabled, its room is closed, it's retired or the time zone changes.
 - "Put it back" is offered to everyone while a thing in use isn't "At home" or "Not seen yet", and reports the home that was shown. "Left it here" is offered to whoever has it or is reminded of it, and reports the room that they took it to.
-- "Another hour" is 60 real minutes, also when the clocks change, and has Undo. From a screen that's out of date, it adds to the taking that the person has by then.
+- "Another hour" and a reminder are on the first screen and on the thing's own. The hour is a new taking, with Undo, and is 60 real minutes even when the clocks change. From a screen that's out of date, it adds to the taking that the person has by then, and is refused if they neither have the thing nor are reminded of it.
 - The first screen begins with the things that the reader has. Next come those whose time has run out, and then those that nobody has and that they're first in line for.
 
 Lines:

@@ -58,7 +58,7 @@ It's proved that:
 The end time that's offered or shown is only tested. So are the day that a typed time keeps, the meaning of 00:00 and of a time that the clocks show twice, and the reason that "Go ahead of …?" gives.
 
 ### Lines
-It's proved that anyone but whoever has a thing in use can join its line, and that the first is the earliest to join today who hasn't since left or taken it. A place has its real owner and time, and waiting never changes a list, a count or the advice.
+It's proved that someone can join a line exactly when the thing is in use and they don't have it. The first in line is the earliest to join today who hasn't since left or taken the thing. A place has its real owner and time, and waiting never changes a list, a count or the advice.
 
 It's only tested that joining gives someone a place, that their other lines are left alone, and that disabling or retiring ends places. So are the line that's shown, its count, and who is told that it's their turn.
 
