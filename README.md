@@ -35,7 +35,7 @@ A *report* is a sighting, a search in vain, a taking or a return, and the last t
 The proofs cover what the server saves and sends. What the page shows, and that it sends what was typed, is only tested.
 
 ### The brief's three rules
-All three are proved.
+These are from [SPEC.md](SPEC.md), and all three are proved.
 1. **A room that was searched in vain today drops to the bottom of everyone's list, until the thing is seen there again.** The latest search is last. "Today" runs from midnight to midnight at the school.
 2. **The other rooms follow the latest sighting in order of past finds.** Ties go to the later find, then to home, and then by area and name. Each open room is listed once, with its true count.
 3. **Only its author can retract a report.** That report alone goes, and then counts for nothing.
